@@ -1,0 +1,96 @@
+// Points and polygons on a flat map, in whole millimeters. All the arithmetic is exact, so rounding
+// never decides whether a turbine keeps its distance.
+
+// 100,000 km covers every map grid, including those with a zone number in front of the easting.
+pub const max_coordinate = 100_000_000_000
+
+// This is 20 km. With `max_coordinate`, it keeps the products below within 128 bits.
+pub const max_distance = 20_000_000
+
+pub type Coordinate = Int where -max_coordinate <= it <= max_coordinate
+pub type Distance = Int where 0 <= it <= max_distance
+
+// x runs east and y runs north.
+pub data Point { x: Coordinate, y: Coordinate }
+
+pub spec fn squared_gap(a: Point, b: Point) -> Int {
+  (a.x - b.x) * (a.x - b.x) + (a.y - b.y) * (a.y - b.y)
+}
+
+pub fn are_apart(a: Point, b: Point, distance: Distance) -> Bool {
+  claim result == (squared_gap(a, b) >= distance * distance)
+
+  dot(a, b, b) >= distance * distance
+}
+
+// The dot product of the arrows from `origin` to `a` and to `b`.
+fn dot(origin: Point, a: Point, b: Point) -> i128 {
+  i128(a.x - origin.x) * (b.x - origin.x) + i128(a.y - origin.y) * (b.y - origin.y)
+}
+
+pub data Edge { from: Point, to: Point }
+
+// This is positive if the point is to the left of the edge, and 0 if it's in line with it. Its size
+// is the edge's length times the point's distance from that line.
+fn Edge.cross(self, point: Point) -> i128 {
+  i128(@to.x - @from.x) * (point.y - @from.y) - i128(@to.y - @from.y) * (point.x - @from.x)
+}
+
+// Whether no part of the edge is nearer to the point than `distance`.
+pub fn Edge.is_clear_of(self, point: Point, distance: Distance) -> Bool {
+  if dot(@from, @to, point) <= 0 { return are_apart(point, @from, distance) }
+  if dot(@to, @from, point) <= 0 { return are_apart(point, @to, distance) }
+
+  // The nearest part is between the ends. A cross product that's too large to square is settled
+  // first, by a length that's at least the edge's.
+  cross = @cross(point).abs()
+  if cross >= i128(distance) * ((@to.x - @from.x).abs() + (@to.y - @from.y).abs()) { return true }
+  cross * cross >= dot(@from, @to, @to) * (distance * distance)
+}
+
+// Whether each edge passes from one side of the other to its other side. Touching isn't crossing.
+fn Edge.crosses(self, other: Edge) -> Bool {
+  @cross(other.from).sign() * @cross(other.to).sign() < 0
+    and other.cross(@from).sign() * other.cross(@to).sign() < 0
+}
+
+pub type Polygon { pub readonly edges: List<Edge> }
+
+pub table ShapeProblem | message: Str {
+  no_area              | "encloses no area"
+  crosses_itself       | "crosses itself"
+}
+
+// The corners may go either way round, and the last may repeat the first.
+pub fn Polygon.new(corners: [Point]) -> Polygon {
+  var edges = List<Edge>()
+  for index, from in corners {
+    to = corners[(index + 1) % corners.size]
+    if from != to { edges.push(Edge { from, to }) }
+  }
+
+  for index, edge in edges {
+    if edges[..index].any(other => edge.crosses(other)) { fail ShapeProblem.crosses_itself }
+  }
+
+  if edges.all(edge => edge.cross(corners[0]) == 0) { fail ShapeProblem.no_area }
+  Polygon { edges }
+}
+
+// Whether the point is inside the polygon or on its border.
+pub fn Polygon.contains(self, point: Point) -> Bool {
+  var windings = 0
+  for edge in @edges {
+    if point.y < min(edge.from.y, edge.to.y) or point.y > max(edge.from.y, edge.to.y) { continue }
+    cross = edge.cross(point)
+    if cross == 0 and dot(point, edge.from, edge.to) <= 0 { return true }
+    if point.y < edge.to.y and cross > 0 { windings += 1 }
+    if point.y < edge.from.y and cross < 0 { windings -= 1 }
+  }
+
+  windings != 0
+}
+
+pub fn Polygon.border_is_clear_of(self, point: Point, distance: Distance) -> Bool {
+  @edges.all(edge => edge.is_clear_of(point, distance))
+}
