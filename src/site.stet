@@ -1,0 +1,35 @@
+// The land, and the rules about where a turbine may stand on it.
+import ./geometry { Distance, Point, Polygon, are_apart }
+
+pub data Setbacks { outline: Distance, houses: Distance, wetlands: Distance }
+
+pub data Site {
+  outline: Polygon,
+  houses: List<Point>,
+  wetlands: List<Polygon>,
+  setbacks: Setbacks,
+  spacing: Distance,
+  existing: List<Point>,
+}
+
+pub table Breach | message: Str {
+  off_property   | "is outside the property"
+  near_outline   | "is too near the property line"
+  near_house     | "is too near a house"
+  in_wetland     | "is in a wetland"
+  near_wetland   | "is too near a wetland"
+}
+
+// Returns the first reason that a turbine can't stand here, apart from the other turbines.
+pub fn Site.breach(self, point: Point) -> Breach? {
+  if not @outline.contains(point) { return :off_property }
+  if not @outline.border_is_clear_of(point, @setbacks.outline) { return :near_outline }
+  if not @houses.all(house => are_apart(point, house, @setbacks.houses)) { return :near_house }
+
+  for wetland in @wetlands {
+    if wetland.contains(point) { return :in_wetland }
+    if not wetland.border_is_clear_of(point, @setbacks.wetlands) { return :near_wetland }
+  }
+
+  none
+}

@@ -1,0 +1,89 @@
+// Reads the site file, which is JSON with lengths in meters.
+import json { Json }
+import ./bad_input { bad_input }
+import ./geometry { Coordinate, Distance, Point, Polygon, are_apart, max_coordinate, max_distance }
+import ./site { Setbacks, Site }
+
+// The file is where the rotor is described too, since the turbine's table has only its curves.
+pub data SiteFile { site: Site, rotor_meters: F64, wake_decay: F64 }
+
+type RawPoint = [F64; 2]
+type RotorMeters = F64 where 1.0 <= it <= 1000.0, "must be from 1 to 1000 meters"
+type WakeDecay = F64 where 0.0 < it <= 1.0, "must be above 0 and at most 1"
+
+// No setback has a default, so one that's forgotten can't become 0.
+data RawSetbacks { outline: F64, houses: F64, wetlands: F64 }
+
+data RawSite {
+  outline: List<RawPoint>,
+  houses: List<RawPoint> = [],
+  wetlands: List<List<RawPoint>> = [],
+  existing: List<RawPoint> = [],
+  setbacks: RawSetbacks,
+  spacing: F64,
+  rotor_diameter: RotorMeters,
+  wake_decay: WakeDecay = 0.075,
+}
+
+RawSite is Json
+
+pub fn read(text: Str) -> SiteFile {
+  // A misspelled "wetlands" would otherwise be skipped, and a turbine put in the marsh.
+  raw = json.decode_strict<RawSite>(text, accepts_non_finite: false) catch e {
+    fail bad_input("{e}")
+  }
+
+  var wetlands = List<Polygon>()
+  for index, corners in raw.wetlands { wetlands.push(polygon("wetlands[{index}]", corners)) }
+
+  site = Site {
+    outline: polygon("outline", raw.outline),
+    houses: points("houses", raw.houses),
+    wetlands,
+    setbacks: Setbacks {
+      outline: distance("setbacks.outline", raw.setbacks.outline),
+      houses: distance("setbacks.houses", raw.setbacks.houses),
+      wetlands: distance("setbacks.wetlands", raw.setbacks.wetlands),
+    },
+    spacing: distance("spacing", raw.spacing),
+    existing: points("existing", raw.existing),
+  }
+
+  check_rotors_clear(site, distance("rotor_diameter", raw.rotor_diameter))
+  SiteFile { site, rotor_meters: raw.rotor_diameter, wake_decay: raw.wake_decay }
+}
+
+fn check_rotors_clear(site: Site, rotor: Distance) {
+  if site.spacing < rotor {
+    fail bad_input("spacing: must be at least the rotor's diameter")
+  }
+
+  for index, point in site.existing {
+    if site.existing[..index].find_where(other => not are_apart(point, other, rotor))
+        is some(near) {
+      fail bad_input("existing[{index}]: its blades would hit those of existing[{near}]")
+    }
+  }
+}
+
+// Rounds up, so that a setback never shrinks.
+fn distance(name: Str, meters: F64) -> Distance {
+  nearest = (meters * 1000.0).round()
+  millimeters = if nearest / 1000.0 < meters { nearest + 1.0 } else { nearest }
+  if meters >= 0.0 and millimeters.to_int(0, max_distance) is some(whole) { return whole }
+  fail bad_input("{name}: must be from 0 to {max_distance / 1000} meters")
+}
+
+fn coordinate(name: Str, meters: F64) -> Coordinate {
+  (meters * 1000.0).round().to_int(-max_coordinate, max_coordinate)
+    else fail bad_input("{name}: a coordinate must be within {max_coordinate / 1000} meters of 0")
+}
+
+fn points(name: Str, pairs: [RawPoint]) -> List<Point> {
+  pairs.map(pair => Point { x: coordinate(name, pair[0]), y: coordinate(name, pair[1]) })
+}
+
+fn polygon(name: Str, pairs: [RawPoint]) -> Polygon {
+  corners = points(name, pairs)
+  Polygon(corners) catch problem { fail bad_input("{name}: {problem.message}") }
+}

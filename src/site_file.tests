@@ -1,0 +1,54 @@
+import ./bad_input { BadInput }
+import ./samples { farm }
+
+const sample = """
+  \{
+    "outline": [[0, 0], [2000, 0], [2000, 2000], [0, 2000]],
+    "houses": [[500, 500]],
+    "wetlands": [[[1200, 1200], [1600, 1200], [1600, 1600], [1200, 1600]]],
+    "existing": [[1500, 500]],
+    "setbacks": \{"outline": 100, "houses": 300, "wetlands": 50},
+    "spacing": 400,
+    "rotor_diameter": 100
+  }
+  """
+
+// Returns the complaint about the sample with one part replaced.
+fn complaint(part: Str, replacement: Str) -> Text {
+  _ = read(sample.replace(part, replacement)) catch BadInput(bad) { return bad.message }
+  "accepted"
+}
+
+test "every field ends up in its place" {
+  expect read(sample) == SiteFile { site: farm(), rotor_meters: 100.0, wake_decay: 0.075 }
+}
+
+test "coordinates go to the nearest millimeter, and distances go up" {
+  expect coordinate("x", 32_512_345.678_4) == 32_512_345_678
+  expect coordinate("x", -0.0016) == -2
+  expect distance("d", 100.0001) == 100_001
+}
+
+test "a whole number of millimeters is read exactly" (x: Coordinate, length: Distance) {
+  expect coordinate("x", F64(x) / 1000.0) == x
+  expect distance("d", F64(length) / 1000.0) == length
+}
+
+test "nothing that protects a neighbor can be dropped by a slip" {
+  expect complaint(`"wetlands": [`, `"wetland": [`)
+    == "line 4: wetland isn't allowed here. Did you mean wetlands?"
+  expect complaint(`"houses": 300, `, "") == `"setbacks.houses": is needed`
+  expect complaint(`"spacing"`, `"houses": [], "spacing"`) == `"houses": appears twice`
+}
+
+test "impossible values are refused by name" {
+  expect complaint("300", "-0.0001") == "setbacks.houses: must be from 0 to 20000 meters"
+  expect complaint("[500, 500]", "[1e300, 0]")
+    == "houses: a coordinate must be within 100000000 meters of 0"
+  expect complaint("[500, 500]", "[500]") == `"houses[0]": has the wrong number of items`
+  expect complaint(": 400", ": 99") == "spacing: must be at least the rotor's diameter"
+  expect complaint("[1500, 500]", "[1500, 500], [1500, 599]")
+    == "existing[1]: its blades would hit those of existing[0]"
+  expect complaint("[0, 0], [2000, 0]", "[2000, 0], [0, 0]") == "outline: crosses itself"
+  expect complaint(", [1600, 1600], [1200, 1600]", "") == "wetlands[0]: encloses no area"
+}
