@@ -1,0 +1,86 @@
+// How long the wind blows from each direction, at each speed, in a year.
+import csv
+import ./bad_input { bad_input }
+import ./tables { Speed }
+
+const hours_per_year = 8760.0
+
+// A table with few directions doesn't mean that the wind covers a half or all of the compass.
+const widest_guessed_sector = 45.0
+
+// A wake is wider than this at any distance that matters, so none can hide between two directions.
+const widest_step = 3.0
+
+pub type Degrees = F64 where 0.0 <= it <= 360.0, "must be from 0 to 360 degrees"
+type Percent = F64 where 0.0 <= it <= 100.0, "must be from 0 to 100"
+
+data Row { direction: Degrees, speed: Speed, percent: Percent }
+
+Row is csv.Csv
+
+pub data Spell { speed: F64, hours: F64 }
+
+// The wind comes from `degrees`, clockwise from north. `east` and `north` are the unit vector that
+// it blows along.
+pub data Direction { degrees: F64, east: F64, north: F64, spells: List<Spell> }
+
+pub fn Direction.new(degrees: F64, take spells: List<Spell>) -> Direction {
+  angle = degrees.to_radians()
+  Direction { degrees: degrees.floor_mod(360.0), east: -angle.sin(), north: -angle.cos(), spells }
+}
+
+// The directions are in order of their degrees.
+pub type Rose { pub readonly directions: List<Direction>, pub readonly sector_degrees: F64 }
+
+// Each direction in the table stands for a sector around it, and its hours are spread over that.
+// Otherwise a search would hide turbines between the listed directions, and report almost no loss.
+pub fn read(text: Str, sector_degrees: Degrees? = none) -> Rose {
+  sectors = sectors_of(tables.read_rows<Row>(text))
+  width = sector_degrees else smallest_gap(sectors)
+  steps = max((width / widest_step).ceil().to_int() else panic("a sector is finite"), 1)
+
+  var directions = List<Direction>()
+  for sector in sectors {
+    spells = sector.spells
+      .filter(spell => spell.hours > 0.0)
+      .map(spell => Spell { ..spell, hours: spell.hours / F64(steps) })
+    if spells.is_empty() { continue }
+
+    for step in 0..steps {
+      offset = ((F64(step) + 0.5) / F64(steps) - 0.5) * width
+      directions.push(Direction(sector.degrees + offset, spells))
+    }
+  }
+
+  directions.sort_by(direction => direction.degrees)
+  Rose { directions, sector_degrees: width }
+}
+
+// Returns the table's own directions, in order, with their hours scaled to exactly a year.
+fn sectors_of(rows: [Row]) -> List<Direction> {
+  // Scaling up a table that leaves out its calms would overstate the output.
+  total = rows.sum(row => F64(row.percent))
+  if not (99.0 <= total.round_to(6) <= 101.0) {
+    fail bad_input("the percentages add up to {total.round_to(6)}, but should make 100 with calms")
+  }
+
+  var sectors = List<Direction>()
+  for row in rows.sorted_by(row => row.direction.floor_mod(360.0)) {
+    degrees = row.direction.floor_mod(360.0)
+    if sectors.last()?.degrees != degrees { sectors.push(Direction(degrees, [])) }
+    hours = row.percent / total * hours_per_year
+    sectors[sectors.size - 1].spells.push(Spell { speed: row.speed, hours })
+  }
+
+  sectors
+}
+
+fn smallest_gap(sectors: [Direction]) -> F64 {
+  var gap =
+    min(widest_guessed_sector, sectors[0].degrees + 360.0 - sectors[sectors.size - 1].degrees)
+  for index in 1..sectors.size {
+    gap = min(gap, sectors[index].degrees - sectors[index - 1].degrees)
+  }
+
+  gap
+}

@@ -1,0 +1,46 @@
+import ./bad_input { BadInput }
+
+const header = "direction,speed,percent\n"
+
+fn complaint(rows: Str) -> Text {
+  _ = read(header + rows) catch BadInput(bad) { return bad.message }
+  "accepted"
+}
+
+fn Rose.hours(self) -> F64 {
+  @directions.sum(direction => direction.spells.sum(spell => spell.hours))
+}
+
+test "a west wind blows east, and a north wind blows south" {
+  rose = read(header + "270,8,75\n0,10,25\n", 0.0)
+  [north, west] = rose.directions else panic("there are two directions")
+  expect north.east.is_near(0.0, 1e-12) and north.north == -1.0
+  expect north.spells == [Spell { speed: 10.0, hours: 2190.0 }]
+  expect west.east == 1.0 and west.north.is_near(0.0, 1e-12)
+  expect west.spells == [Spell { speed: 8.0, hours: 6570.0 }]
+}
+
+test "a sector's hours are spread evenly around its direction" {
+  rose = read(header + "360,8,100\n", 12.0)
+  expect rose.directions.map(each => each.degrees) == [1.5, 4.5, 355.5, 358.5]
+  expect rose.directions.all(each => each.spells == [Spell { speed: 8.0, hours: 2190.0 }])
+}
+
+test "a sector is as wide as the smallest gap in the table, up to 45 degrees" {
+  expect read(header + "90,8,50\n120,8,0\n270,8,50\n").sector_degrees == 30.0
+  expect read(header + "355,8,50\n5,8,50\n").sector_degrees == 10.0
+  expect read(header + "0,8,50\n360,9,50\n").sector_degrees == 45.0
+}
+
+test "the hours make a year, despite rounded percentages" {
+  rose = read(header + "0,8,33.3\n22.5,8,33.3\n0,0,33.3\n", each(none, 0.0, 7.0, 360.0))
+  expect rose.hours().is_near(8760.0, 1e-6)
+}
+
+test "a table that isn't a year of wind is refused" {
+  expect complaint("") == "the percentages add up to 0, but should make 100 with calms"
+  expect complaint("0,8,92\n") == "the percentages add up to 92, but should make 100 with calms"
+  expect complaint("0,8,60\n90,8,60\n").contains("add up to 120")
+  expect complaint("361,8,100\n").contains("must be from 0 to 360 degrees")
+  expect complaint("0,-8,100\n").contains("must be from 0 to 200 m/s")
+}
