@@ -1,6 +1,9 @@
-// Sites that several modules' tests share. Their arguments are in meters.
+// Sites and winds that several modules' tests share. Their arguments are in meters.
+import ./curves
 import ./geometry { Point, Polygon }
 import ./site { Setbacks, Site }
+import ./wakes { Model }
+import ./wind
 
 pub fn at(x: Int, y: Int) -> Point { Point { x: x * 1000, y: y * 1000 } }
 
@@ -28,4 +31,24 @@ pub fn farm() -> Site {
     spacing: 400_000,
     existing: [at(1500, 500)],
   }
+}
+
+// From 4 to 12 m/s, the power rises by 250 kW and the thrust falls by 0.05 for each m/s.
+pub const curves_csv = "speed,power_kw,thrust_coefficient\n4,0,0.95\n12,2000,0.55\n25,2000,0.1\n"
+
+// A 100 m rotor in these rows of wind, which have a direction, a speed and a percentage.
+pub fn model(rows: Str, sector_degrees: wind.Degrees? = 0.0) -> Model {
+  Model {
+    curves: curves.read(curves_csv) catch _ { panic("a bad sample") },
+    rose: wind.read("direction,speed,percent\n{rows}", sector_degrees) catch _ {
+      panic("a bad sample")
+    },
+    rotor_meters: 100.0,
+    wake_decay: 0.1,
+  }
+}
+
+// The wind is mostly from the west, in sectors of 45 degrees.
+pub fn mixed_winds() -> Model {
+  model("270,7,30\n270,11,20\n225,9,25\n0,6,15\n90,14,10\n", none)
 }

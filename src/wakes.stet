@@ -1,0 +1,107 @@
+// Solves the wakes of a whole farm with Jensen's model, as Katic extended it to many turbines.
+//
+// A wake is a cone that starts as wide as the rotor. It slows a turbine by the share of the rotor
+// that it covers, and several wakes add as the root of the sum of their squares.
+import math { pi }
+import ./curves { Curves }
+import ./geometry { Point }
+import ./wind { Direction, Rose }
+
+// A wake's radius grows by `wake_decay` meters for each meter that it travels.
+pub data Model { curves: Curves, rose: Rose, rotor_meters: F64, wake_decay: F64 }
+
+// A position in meters, along the wind and across it.
+data Spot { along: F64, across: F64 }
+
+fn spot_of(point: Point, direction: Direction) -> Spot {
+  (x, y) = (F64(point.x) / 1000.0, F64(point.y) / 1000.0)
+  Spot {
+    along: x * direction.east + y * direction.north,
+    across: x * direction.north - y * direction.east,
+  }
+}
+
+// The share of the wind's speed that's lost just behind a rotor. The formula ends at a thrust of 1.
+pub fn strength(thrust: F64) -> F64 { 1.0 - (1.0 - min(thrust, 1.0)).sqrt() }
+
+// How much of a wake's strength is felt by a rotor that's this many meters behind its source, and
+// this many to either side.
+pub fn Model.exposure(self, behind: F64, aside: F64) -> F64 {
+  claim if behind <= 0.0 { result == 0.0 }
+
+  rotor = @rotor_meters / 2.0
+  wake = rotor + @wake_decay * behind
+  if behind <= 0.0 or aside.abs() >= wake + rotor { return 0.0 }
+  covered_share(rotor, wake, aside.abs()) * (rotor * rotor) / (wake * wake)
+}
+
+// The share of a rotor's disk that lies in a wider disk, whose center is `gap` away.
+fn covered_share(rotor: F64, wake: F64, gap: F64) -> F64 {
+  if gap <= wake - rotor { return 1.0 }
+
+  // The overlap is a segment of each disk, on the two sides of the chord that they share.
+  to_chord = (gap * gap + rotor * rotor - wake * wake) / (2.0 * gap)
+  (segment_area(rotor, to_chord) + segment_area(wake, gap - to_chord)) / (pi * rotor * rotor)
+}
+
+fn segment_area(radius: F64, to_chord: F64) -> F64 {
+  cosine = (to_chord / radius).clamp(-1.0, 1.0)  // Rounding can pass 1 where the disks just touch.
+  radius * radius * (cosine.acos() - cosine * (1.0 - cosine * cosine).sqrt())
+}
+
+data Wake { source: Size, exposure: F64 }
+
+// The wakes that reach a turbine. Nothing else slows it.
+fn Model.wakes_on(self, target: Spot, spots: [Spot]) -> List<Wake> {
+  claim every wake in result {
+    wake.source < spots.size and spots[wake.source].along < target.along
+  }
+
+  var wakes = List<Wake>()
+  for source, spot in spots {
+    if spot.along < target.along {
+      exposure = @exposure(target.along - spot.along, target.across - spot.across)
+      if exposure > 0.0 { wakes.push(Wake { source, exposure }) }
+    }
+  }
+
+  wakes
+}
+
+// Each turbine's MWh in the hours of the year when the wind is from this direction.
+fn Model.yields_from(self, direction: Direction, turbines: [Point]) -> List<F64> {
+  spots = turbines.map(point => spot_of(point, direction))
+  wakes = spots.map(spot => @wakes_on(spot, spots))
+
+  // A slowed turbine has another thrust, so each has to be solved before those behind it.
+  upwind_first = List.filled_by(spots.size, index => index).sorted_by(index => spots[index].along)
+  var yields = List.filled(spots.size, 0.0), strengths = List.filled(spots.size, 0.0)
+  for spell in direction.spells {
+    for index in upwind_first {
+      squares = wakes[index].sum(wake => (strengths[wake.source] * wake.exposure).powi(2))
+      response = @curves.at(slowed(spell.speed, squares.sqrt()))
+      strengths[index] = strength(response.thrust)
+      yields[index] += response.kilowatts * spell.hours / 1000.0
+    }
+  }
+
+  yields
+}
+
+// Many close wakes can add up to more than all of the wind, which then stops but doesn't reverse.
+pub fn slowed(speed: F64, lost_share: F64) -> F64 { speed * max(1.0 - lost_share, 0.0) }
+
+// Each turbine's MWh a year, after wakes.
+pub fn Model.yields(self, turbines: [Point]) -> List<F64> {
+  var totals = List.filled(turbines.size, 0.0)
+  for direction in @rose.directions {
+    for index, energy in @yields_from(direction, turbines) { totals[index] += energy }
+  }
+
+  totals
+}
+
+pub fn Model.total_yield(self, turbines: [Point]) -> F64 { @yields(turbines).sum() }
+
+// The MWh a year of a turbine that stands alone.
+pub fn Model.free_yield(self) -> F64 { @total_yield([Point { x: 0, y: 0 }]) }

@@ -1,0 +1,106 @@
+import ./samples { at, mixed_winds, model }
+
+type Cell = Int where 0 <= it <= 7
+type Compass = Int where 0 <= it < 360
+
+// Turbines on a grid that's tight enough for most to be in several wakes.
+fn on_grid(cells: [(Cell, Cell)]) -> List<Point> {
+  Set.of(cells).keys().map(((x, y)) => at(x * 170, y * 110))
+}
+
+// The MWh a year of the sample turbine, at a steady speed from 4 to 12 m/s.
+fn steady_yield(speed: F64) -> F64 { (speed - 4.0) * 250.0 * 8.76 }
+
+test "three in a row, worked by hand" {
+  // At 8 m/s the thrust is 0.75, so half the speed is lost behind the rotor. After 500 m, the wake
+  // has four times the area, which leaves 7 m/s. There the thrust is 0.8.
+  third = 8.0 * (1.0 - (0.5 / 9.0).hypot((1.0 - (0.2).sqrt()) / 4.0))
+  yields = model("270,8,100").yields([at(1000, 0), at(0, 0), at(500, 0)])
+  expect yields[1] == steady_yield(8.0)
+  expect yields[2].is_near(steady_yield(7.0), 1e-6)
+  expect yields[0].is_near(steady_yield(third), 1e-6)
+}
+
+test "turbines side by side or just outside a wake lose nothing" {
+  west = model("270,8,100")
+  expect west.yields([at(0, 0), at(0, 100), at(500, 250)]) == List.filled(3, west.free_yield())
+}
+
+test "a turbine that a storm has stopped leaves no wake" {
+  expect model("270,26,100").yields([at(0, 0), at(200, 0)]) == [0.0, 0.0]
+}
+
+test "a thrust above 1 counts as 1, and the wind never reverses" {
+  expect strength(1.2) == 1.0
+  expect slowed(8.0, 1.5) == 0.0
+}
+
+// The share of the rotor that's in the wake, added up in thin strips.
+fn covered_by_strips(wake: F64, aside: F64) -> F64 {
+  var covered = 0.0, whole = 0.0
+  for strip in 0..2000 {
+    x = (F64(strip) + 0.5) / 20.0 - 50.0
+    height = (2500.0 - x * x).sqrt()
+    whole += height
+    covered += min(height, max(wake * wake - (x - aside) * (x - aside), 0.0).sqrt())
+  }
+
+  covered / whole
+}
+
+// A plain version, which finds the speed at a turbine by recursion and not by sorting.
+fn plain_speed(turbines: [Point], target: Point, degrees: F64, edit known: Map<Point, F64>) -> F64 {
+  if known.get(target) is some(speed) { return speed }
+
+  var squares = 0.0
+  for source in turbines {
+    (east, north) = (F64(source.x - target.x) / 1000.0, F64(source.y - target.y) / 1000.0)
+    off_wind = east.atan2(north) - degrees.to_radians()
+    behind = east.hypot(north) * off_wind.cos()
+    if behind < 1e-6 { continue }
+
+    speed = plain_speed(turbines, source, degrees, edit known)
+    thrust = if speed < 4.0 { 0.0 } else { 0.95 - 0.05 * (speed - 4.0) }
+    wake = 50.0 + 0.1 * behind
+    covered = covered_by_strips(wake, east.hypot(north) * off_wind.sin())
+    squares += ((1.0 - (1.0 - thrust).sqrt()) * (50.0 / wake).powi(2) * covered).powi(2)
+  }
+
+  known[target] = 11.0 * (1.0 - squares.sqrt())
+  11.0 * (1.0 - squares.sqrt())
+}
+
+test "the solver agrees with a plain version" (cells: [(Cell, Cell); 8], degrees: Compass) {
+  turbines = on_grid(cells)
+  var known = Map<Point, F64>()
+  for index, energy in model("{degrees},11,100").yields(turbines) {
+    speed = plain_speed(turbines, turbines[index], F64(degrees), edit known)
+    expect energy.is_near(steady_yield(max(speed, 4.0)), 1.0)
+  }
+}
+
+test "taking away all that isn't upwind changes nothing" (
+  cells: [(Cell, Cell); 16],
+  degrees: Compass,
+) {
+  turbines = on_grid(cells)
+  steady = model("{degrees},9,100")
+  (east, north) = (F64(degrees).to_radians().sin(), F64(degrees).to_radians().cos())
+  for index, energy in steady.yields(turbines) {
+    target = turbines[index]
+    upwind = turbines.filter(
+      other => F64(other.x - target.x) * east + F64(other.y - target.y) * north > 1.0
+    )
+    expect steady.yields([target] + upwind)[0].is_near(energy, 1e-6)
+  }
+}
+
+test "the yields don't depend on the map's origin, and wakes only cost" (cells: [(Cell, Cell); 6]) {
+  winds = mixed_winds()
+  turbines = on_grid(cells)
+  moved = winds.yields(turbines.map(p => Point { x: p.x + 32_500_000_000, y: p.y - 9_000_000_000 }))
+  for index, energy in winds.yields(turbines) {
+    expect energy.is_near(moved[index], 1e-3)
+    expect 0.0 <= energy <= winds.free_yield()
+  }
+}
