@@ -33,3 +33,5 @@ pub fn Site.breach(self, point: Point) -> Breach? {
 
   none
 }
+
+pub fn Site.allows(self, point: Point) -> Bool { @breach(point) is none }

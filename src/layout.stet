@@ -1,0 +1,67 @@
+// A set of new turbines on a site. Its fields can only be changed here, so no search can trade a
+// rule for energy, or move an existing turbine.
+import ./geometry { Point, are_apart, squared_gap }
+import ./site { Site }
+
+pub type Layout { pub readonly site: Frozen<Site>, pub readonly added: List<Point> }
+  claim every point in @added { @site.allows(point) }
+  claim every point in @added {
+    every other in @site.existing { is_spaced(@site, point, other) }
+  }
+  claim every i in 0..@added.size {
+    every j in 0..@added.size {
+      if i != j { is_spaced(@site, @added[i], @added[j]) }
+    }
+  }
+
+spec fn is_spaced(site: Site, a: Point, b: Point) -> Bool {
+  squared_gap(a, b) >= site.spacing * site.spacing
+}
+
+pub fn Layout.new(take site: Site) -> Layout { Layout { site: Frozen.of(site), added: [] } }
+
+// The existing turbines, and then the new ones.
+pub fn Layout.turbines(self) -> List<Point> { @site.existing + @added }
+
+pub fn Layout.size(self) -> Int { @site.existing.size + @added.size }
+
+// Whether a turbine could stand here. If it's one of `added`, `moving` is its index.
+pub fn Layout.has_room(self, point: Point, moving: Size? = none) -> Bool {
+  for index, other in @added {
+    if index != moving and not are_apart(point, other, @site.spacing) { return false }
+  }
+
+  @site.existing.all(other => are_apart(point, other, @site.spacing)) and @site.allows(point)
+}
+
+// Returns false, and changes nothing, if there's no room.
+pub fn Layout.add(edit self, point: Point) -> Bool {
+  if not @has_room(point) { return false }
+  @added.push(point)
+  true
+}
+
+// Returns false, and changes nothing, if there's no room.
+pub fn Layout.move(edit self, index: Size, point: Point) -> Bool {
+  require index < @added.size
+
+  if not @has_room(point, index) { return false }
+  @added[index] = point
+  true
+}
+
+pub fn Layout.remove(edit self, index: Size) {
+  require index < @added.size
+
+  _ = @added.remove(index)
+}
+
+// The same site with these new turbines instead, or none if they'd break a rule.
+pub fn Layout.with_added(self, points: [Point]) -> Layout? {
+  var layout = Layout { site: @site, added: [] }
+  for point in points {
+    if not layout.add(point) { return none }
+  }
+
+  layout
+}

@@ -1,0 +1,47 @@
+import ./samples { at, farm }
+
+type Cell = Int where -1 <= it <= 21
+type Step = add(Cell, Cell) | move(u8, Cell, Cell) | remove(u8)
+
+// The sample farm's rules, written out in its own numbers.
+fn is_free(point: Point, others: [Point]) -> Bool {
+  (x, y) = (F64(point.x) / 1000.0, F64(point.y) / 1000.0)
+  to_wetland = max((x - 1400.0).abs() - 200.0, 0.0).hypot(max((y - 1400.0).abs() - 200.0, 0.0))
+  100.0 <= x <= 1900.0
+    and 100.0 <= y <= 1900.0
+    and (x - 500.0).hypot(y - 500.0) >= 300.0
+    and to_wetland >= 50.0
+    and others.all(other => F64(point.x - other.x).hypot(F64(point.y - other.y)) >= 400_000.0)
+}
+
+test "a layout takes just the changes that keep the rules" (steps: List<Step>) {
+  var layout = Layout(farm()), expected: List<Point> = [at(1500, 500)]
+  for step in steps {
+    match step {
+      :add(x, y) => {
+        point = at(x * 100, y * 100)
+        fits = is_free(point, expected)
+        expect layout.add(point) == fits
+        if fits { expected.push(point) }
+      }
+      :move(index, x, y) => if index < layout.added.size {
+        (point, slot) = (at(x * 100, y * 100), Int(index) + 1)
+        fits = is_free(point, expected[..slot] + expected[slot + 1..])
+        expect layout.move(index, point) == fits
+        if fits { expected[slot] = point }
+      }
+      :remove(index) => if index < layout.added.size {
+        layout.remove(index)
+        _ = expected.remove(Int(index) + 1)
+      }
+    }
+
+    expect layout.turbines() == expected and layout.size() == expected.size
+  }
+}
+
+test "a whole set of turbines is taken or refused together" {
+  empty = Layout(farm())
+  expect empty.with_added([at(100, 1000), at(500, 1000)])?.size() == 3
+  expect empty.with_added([at(100, 1000), at(499, 1000)]) is none
+}
