@@ -1,0 +1,148 @@
+// Finds the edges and corners of the land that turbines may use. It works in floats and only
+// suggests points, which the site's exact rules then judge.
+import ./geometry { Coordinate, Point, Polygon, max_coordinate }
+import ./layout { Layout }
+import ./site { Site }
+
+// In millimeters.
+pub data Vector { x: F64, y: F64 }
+
+pub Vector is vector
+
+pub fn Vector.of(point: Point) -> Vector { Vector { x: F64(point.x), y: F64(point.y) } }
+
+pub fn Vector.toward(angle: F64) -> Vector { Vector { x: angle.cos(), y: angle.sin() } }
+
+pub fn Vector.dot(self, other: Vector) -> F64 { @x * other.x + @y * other.y }
+
+pub fn Vector.length(self) -> F64 { @dot(self).sqrt() }
+
+fn Vector.turned_left(self) -> Vector { Vector { x: -@y, y: @x } }
+
+// The nearest point, or none if it's off the map.
+pub fn Vector.point(self) -> Point? {
+  x: Coordinate = try @x.round().to_int(-max_coordinate, max_coordinate)
+  y: Coordinate = try @y.round().to_int(-max_coordinate, max_coordinate)
+  Point { x, y }
+}
+
+// A fence is where a setback or the spacing is just met.
+pub type Fence = line(Line) | arc(Arc)
+
+// `along` and `outward` have length 1, and `outward` points away from what's being kept clear.
+data Line { start: Vector, along: Vector, length: F64, outward: Vector }
+
+// Around a polygon's corner, the arc leaves out whatever is beside either of the corner's `edges`.
+data Arc { center: Vector, radius: F64, edges: [Vector; 2] }
+
+pub fn circle(center: Point, radius: Int) -> Fence {
+  no_edge = Vector { x: 0.0, y: 0.0 }
+  :arc(Arc { center: Vector.of(center), radius: F64(radius), edges: [no_edge, no_edge] })
+}
+
+// Fences both sides of the border, so it doesn't matter which way round the polygon goes.
+fn fences_around(polygon: Polygon, setback: Int) -> List<Fence> {
+  arrows = polygon.edges.map(edge => Vector.of(edge.to) - Vector.of(edge.from))
+  var fences = List<Fence>()
+  for index, edge in polygon.edges {
+    (corner, length) = (Vector.of(edge.from), arrows[index].length())
+    along = arrows[index] / length
+    for outward in [along.turned_left(), -along.turned_left()] {
+      fences.push(:line(Line { start: corner + outward * F64(setback), along, length, outward }))
+    }
+
+    before = arrows[(index - 1).floor_mod(arrows.size)]
+    edges = [along, -before / before.length()]
+    fences.push(:arc(Arc { center: corner, radius: F64(setback), edges }))
+  }
+
+  fences
+}
+
+// Fences that meet end to end mustn't miss each other by a rounding.
+const end_slack = 2.0
+
+fn Fence.spans(self, spot: Vector) -> Bool {
+  match self {
+    :line(line) => -end_slack <= (spot - line.start).dot(line.along) <= line.length + end_slack
+    :arc(arc) => arc.edges.all(edge => (spot - arc.center).dot(edge) <= end_slack)
+  }
+}
+
+fn Fence.moved_out(self, margin: F64) -> Fence {
+  match self {
+    :line(line) => :line(Line { ..line, start: line.start + line.outward * margin })
+    :arc(arc) => :arc(Arc { ..arc, radius: arc.radius + margin })
+  }
+}
+
+// Where two fences would meet, if they were endless lines and whole circles.
+fn meetings(a: Fence, b: Fence) -> [Vector; 2]? {
+  match (a, b) {
+    (:line(first), :line(second)) => {
+      slope = first.along.dot(second.outward)
+      if slope == 0.0 { return none }
+      spot = first.start + first.along * ((second.start - first.start).dot(second.outward) / slope)
+      [spot, spot]
+    }
+    (:line(line), :arc(arc)) | (:arc(arc), :line(line)) => {
+      chord(arc, line.outward, (line.start - arc.center).dot(line.outward))
+    }
+    (:arc(first), :arc(second)) => {
+      gap = (second.center - first.center).length()
+      if gap == 0.0 { return none }
+      to_chord = (gap * gap + first.radius.powi(2) - second.radius.powi(2)) / (2.0 * gap)
+      chord(first, (second.center - first.center) / gap, to_chord)
+    }
+  }
+}
+
+// The ends of the chord that's `distance` from the arc's center, in the direction `toward`.
+fn chord(arc: Arc, toward: Vector, distance: F64) -> [Vector; 2]? {
+  if distance.abs() > arc.radius { return none }
+  middle = arc.center + toward * distance
+  half = toward.turned_left() * (arc.radius * arc.radius - distance * distance).sqrt()
+  [middle - half, middle + half]
+}
+
+// Adds the usable points where `fence` crosses one of `others`.
+pub fn add_crossings(
+  edit points: Set<Point>,
+  fence: Fence,
+  others: [Fence],
+  is_usable: fn(Point) -> Bool,
+) {
+  // A crossing may round to the wrong side of a fence, but not one that's a millimeter further out.
+  for margin in [0.0, 1.0] {
+    moved = fence.moved_out(margin)
+    for other in others {
+      for spot in meetings(moved, other.moved_out(margin)) else continue {
+        if fence.spans(spot)
+            and other.spans(spot)
+            and spot.point() is some(point)
+            and is_usable(point) {
+          _ = points.add(point)
+        }
+      }
+    }
+  }
+}
+
+// A nook is a usable point where two fences cross. Every patch of usable land has some, however
+// small it is, and a grid of samples would miss the small ones.
+pub type Survey { pub readonly fences: List<Fence>, pub readonly nooks: Set<Point> }
+
+pub fn Survey.new(site: Site) -> Survey {
+  var fences = fences_around(site.outline, site.setbacks.outline)
+  for wetland in site.wetlands { fences += fences_around(wetland, site.setbacks.wetlands) }
+  for house in site.houses { fences.push(circle(house, site.setbacks.houses)) }
+  for turbine in site.existing { fences.push(circle(turbine, site.spacing)) }
+
+  empty = Layout(site)
+  var nooks = Set<Point>()
+  for index, fence in fences {
+    add_crossings(edit nooks, fence, fences[..index], point => empty.has_room(point))
+  }
+
+  Survey { fences, nooks }
+}

@@ -1,0 +1,31 @@
+import ./samples { at, farm, open_land, rectangle, shape }
+import ./site { Setbacks }
+
+test "the corners of the usable land are nooks" {
+  nooks = Survey(farm()).nooks
+  expect [at(100, 100), at(1900, 100), at(1900, 1900), at(100, 1900)].all(point => nooks.has(point))
+}
+
+test "a patch of a few millimeters is found between four houses" {
+  houses = [at(0, 0), at(600, 0), at(600, 800), at(0, 800)]
+  setbacks = Setbacks { outline: 0, houses: 499_997, wetlands: 0 }
+  site = Site { ..open_land(rectangle(250, 350, 350, 450), 400), houses, setbacks }
+  nooks = Survey(site).nooks
+  expect not nooks.is_empty()
+  expect nooks.all(nook => (Vector.of(nook) - Vector.of(at(300, 400))).length() < 10.0)
+}
+
+test "a narrow slanting strip has nooks, even far from the origin" {
+  (x, y) = (32_512_000, 5_904_000)
+  strip = shape([at(x, y), at(x + 9001, y + 7003), at(x + 9001, y + 7032), at(x, y + 27)])
+  site = Site {
+    ..open_land(strip, 400),
+    setbacks: Setbacks { outline: 10_000, houses: 0, wetlands: 0 },
+  }
+
+  expect Survey(site).nooks.size >= 4
+}
+
+test "a site with no usable land has no nooks" {
+  expect Survey(Site { ..farm(), wetlands: [rectangle(0, 0, 2000, 2000)] }).nooks.is_empty()
+}
