@@ -4,23 +4,28 @@ import io
 import system
 import ./bad_input { BadInput }
 import ./curves
+import ./plan { NoLayout }
 import ./report
 import ./site_file
 import ./wakes { Model }
 import ./wind
 
+type Count = Int where it >= 1, "must be at least 1"
+
 // Places wind turbines on a property to capture the most energy in a year.
 data Options {
   site: cli.File,
+  turbines: Count,              // how many the layout has, counting the existing ones
   wind: cli.File,               // CSV of direction, speed and percent
   curves: cli.File,             // CSV of speed, power_kw and thrust_coefficient
   sector_width: wind.Degrees?,  // degrees that each wind direction stands for, if not their spacing
 }
 
-Options is cli.Cli { site as "SITE.json" }
+Options is cli.Cli { site as "SITE.json", turbines as "-n --turbines" }
 
 data Failure { exit_code: u8, message: Text }
 
+const no_room_code: u8 = 1
 const bad_input_code: u8 = 2
 const lost_output_code: u8 = 3
 
@@ -35,6 +40,19 @@ fn load<T: Owned>(file: cli.File, parse: fn(Str) -> T fails BadInput) -> T {
   }
 }
 
+fn explain(problem: NoLayout, count: Count, existing: Int) -> Failure {
+  match problem {
+    :fewer_than_existing => Failure {
+      exit_code: bad_input_code,
+      message: "--turbines counts the {existing} existing turbines, so it can't be {count}",
+    }
+    :no_room(most) => Failure {
+      exit_code: no_room_code,
+      message: "couldn't fit {count.with_noun("turbine", "turbines")} within the spacing and setbacks; the most that it fitted was {most}, including {existing} existing",
+    }
+  }
+}
+
 fn run(options: Options) {
   file = load(options.site, text => site_file.read(text))
   site = file.site
@@ -45,7 +63,11 @@ fn run(options: Options) {
     wake_decay: file.wake_decay,
   }
 
-  output = "{report.turbine_table(site, model, site.existing)}\n{report.notes(site, model)}"
+  layout = plan.plan(site, options.turbines) catch problem {
+    fail explain(problem, options.turbines, site.existing.size)
+  }
+
+  output = "{report.turbine_table(site, model, layout.turbines())}\n{report.notes(site, model)}"
   io.with_stdout(print => print(output)) catch e {
     fail Failure { exit_code: lost_output_code, message: "the output is incomplete: {e.text()}" }
   }

@@ -33,7 +33,7 @@ fn refusal(message: Str) -> CommandResult {
 
 test "the existing turbines are reported" with scenarios {
   with_tool(() => {
-    expect wakes("") == CommandResult {
+    expect wakes("-n 1") == CommandResult {
       stdout: """
         Turbine    East m  North m  Gross MWh  Wake loss MWh  Loss %  Net MWh
         E1       1000.000    0.000     8760.0            0.0    0.00   8760.0
@@ -46,14 +46,34 @@ test "the existing turbines are reported" with scenarios {
   })
 }
 
+test "the strip is filled exactly, or the command says that it's full" with scenarios {
+  with_tool(() => {
+    rows = wakes("-n 3").stdout.lines()[1..4].map(line => line.words().list()[1..3].join(" "))
+    expect rows[0] == "1000.000 0.000"
+    expect rows[1..].sorted() == ["0.000 0.000", "500.000 0.000"]
+    expect wakes("-n 4") == CommandResult {
+      exit_code: 1,
+      stderr: "wakes: couldn't fit 4 turbines within the spacing and setbacks; the most that it fitted was 3, including 1 existing\n",
+    }
+  })
+}
+
+test "no existing turbine is dropped to meet the count" with scenarios {
+  with_tool(() => {
+    write_file("site.json", strip.replace("[1000, 0]", "[1000, 0], [0, 0]"))
+    expect wakes("-n 1") == refusal("--turbines counts the 2 existing turbines, so it can't be 1")
+    expect wakes("-n 0").exit_code == 2
+  })
+}
+
 test "a bad input is refused, with its file's name" with scenarios {
   with_tool(() => {
-    expect run_command("x --wind wind.csv --curves curves.csv")
+    expect run_command("x -n 1 --wind wind.csv --curves curves.csv")
       == refusal("x: no such file or folder")
     write_file("wind.csv", "direction,speed,percent\n270,8,1\n")
-    expect wakes("")
+    expect wakes("-n 1")
       == refusal("wind.csv: the percentages add up to 1, but should make 100 with calms")
     write_file("site.json", strip.replace("500,\n", "50,\n"))
-    expect wakes("") == refusal("site.json: spacing: must be at least the rotor's diameter")
+    expect wakes("-n 1") == refusal("site.json: spacing: must be at least the rotor's diameter")
   })
 }

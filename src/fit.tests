@@ -1,0 +1,36 @@
+import ./samples { at, farm, open_land, rectangle, shape }
+import ./site { Site }
+
+fn fitted(site: Site, count: Int) -> Int { fit(Layout(site), Survey(site), count).size() }
+
+test "it stops at the count, which includes the existing turbine" {
+  count = each(1, 2, 12)
+  expect fitted(farm(), count) == count
+}
+
+test "a row fits with nothing to spare" {
+  expect fitted(open_land(rectangle(0, 0, 2000, 1), 500), 99) == 5
+  expect fitted(open_land(shape([at(0, 0), at(1600, 1200), at(800, 601)]), 500), 99) == 5
+}
+
+test "a square grid fits with nothing to spare" {
+  expect fitted(open_land(rectangle(0, 0, 1000, 1000), 500), 99) == 9
+}
+
+test "land on both sides of a wetland is used" {
+  site = Site {
+    ..open_land(rectangle(0, 0, 3000, 10), 500),
+    wetlands: [rectangle(1, -5, 2999, 15)],
+  }
+
+  expect fitted(site, 99) == 2
+}
+
+test "no turbine fits where there's no land" {
+  expect fitted(Site { ..farm(), wetlands: [rectangle(0, 0, 2000, 2000)] }, 5) == 1
+}
+
+test "asking for as many as were found succeeds" {
+  most = fitted(farm(), 99)
+  expect 20 < most < 99 and fitted(farm(), most) == most
+}
