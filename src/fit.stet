@@ -2,20 +2,24 @@
 import math { tau }
 import ./geometry { are_apart }
 import ./layout { Layout }
+import ./squeeze
 import ./survey { Survey, Vector }
+import ./tuning { Tuning }
 
 const compass_sweeps = 48
 const edge_sweeps = 6
 
 // Returns a layout of `count` turbines, or else the fullest that was found. `count` only decides
 // when to stop, so asking again for as many as were found succeeds.
-pub fn fit(empty: Layout, land: Survey, count: Int) -> Layout {
+pub fn fit(empty: Layout, land: Survey, count: Int, tuning: Tuning) -> Layout {
   var best = empty
   for heading in headings(empty) {
     if best.size() >= count { break }
     swept = sweep(empty, land, heading, count)
     if swept.size() > best.size() { best = swept }
   }
+
+  while best.size() < count { best = squeeze.one_more(best, land, tuning) else break }
 
   best
 }
@@ -37,7 +41,7 @@ fn headings(layout: Layout) -> List<Vector> {
 
 // Packs the site from one side, always taking the rearmost nook. Each turbine makes new nooks.
 fn sweep(empty: Layout, land: Survey, heading: Vector, count: Int) -> Layout {
-  var layout = empty, fences = land.fences, nooks = land.nooks
+  var layout = empty, fences = land.fences, nooks = Set.of(land.nooks)
   while layout.size() < count {
     point = nooks.keys().min_by(nook => Vector.of(nook).dot(heading)) else break
     if not layout.add(point) { panic("there's room at every nook") }

@@ -1,7 +1,9 @@
 import ./samples { at, farm, open_land, rectangle, shape }
 import ./site { Site }
 
-fn fitted(site: Site, count: Int) -> Int { fit(Layout(site), Survey(site), count).size() }
+fn fitted(site: Site, count: Int) -> Int {
+  fit(Layout(site), Survey(site), count, Tuning { effort: 1 }).size()
+}
 
 test "it stops at the count, which includes the existing turbine" {
   count = each(1, 2, 12)
@@ -33,4 +35,12 @@ test "no turbine fits where there's no land" {
 test "asking for as many as were found succeeds" {
   most = fitted(farm(), 99)
   expect 20 < most < 99 and fitted(farm(), most) == most
+}
+
+// The widest spacings at which this many points fit in a square of 1000 m, rounded down. These are
+// the proved optima for packing circles in a square.
+test "it comes within 2% of the best possible packing" {
+  (count, widest) = each((5, 707), (6, 600), (7, 535), (10, 421), (11, 398), (13, 366))
+  expect fitted(open_land(rectangle(0, 0, 1000, 1000), widest * 98 / 100), count) == count
+  expect fitted(open_land(rectangle(0, 0, 1000, 1000), widest + 1), count) < count
 }

@@ -7,6 +7,7 @@ import ./curves
 import ./plan { NoLayout }
 import ./report
 import ./site_file
+import ./tuning { Effort, Tuning }
 import ./wakes { Model }
 import ./wind
 
@@ -15,10 +16,12 @@ type Count = Int where it >= 1, "must be at least 1"
 // Places wind turbines on a property to capture the most energy in a year.
 data Options {
   site: cli.File,
-  turbines: Count,              // how many the layout has, counting the existing ones
-  wind: cli.File,               // CSV of direction, speed and percent
-  curves: cli.File,             // CSV of speed, power_kw and thrust_coefficient
+  turbines: Count,  // how many the layout has, counting the existing ones
+  wind: cli.File,  // CSV of direction, speed and percent
+  curves: cli.File,  // CSV of speed, power_kw and thrust_coefficient
   sector_width: wind.Degrees?,  // degrees that each wind direction stands for, if not their spacing
+  effort: Effort = tuning.default_effort,  // how long to search; the time grows in step with it
+  seed: Int = 1,  // another seed gives another search
 }
 
 Options is cli.Cli { site as "SITE.json", turbines as "-n --turbines" }
@@ -63,7 +66,8 @@ fn run(options: Options) {
     wake_decay: file.wake_decay,
   }
 
-  layout = plan.plan(site, options.turbines) catch problem {
+  search = Tuning { effort: options.effort, seed: options.seed }
+  layout = plan.plan(site, options.turbines, search) catch problem {
     fail explain(problem, options.turbines, site.existing.size)
   }
 

@@ -24,7 +24,7 @@ fn with_tool(scene: fn()) {
 }
 
 fn wakes(options: Str) -> CommandResult {
-  run_command("site.json --wind wind.csv --curves curves.csv --sector-width 0 {options}")
+  run_command("site.json --wind wind.csv --curves curves.csv --sector-width 0 --effort 1 {options}")
 }
 
 fn refusal(message: Str) -> CommandResult {

@@ -1,5 +1,7 @@
 // Finds the edges and corners of the land that turbines may use. It works in floats and only
 // suggests points, which the site's exact rules then judge.
+import math { tau }
+import random { Rng }
 import ./geometry { Coordinate, Point, Polygon, max_coordinate }
 import ./layout { Layout }
 import ./site { Site }
@@ -130,7 +132,12 @@ pub fn add_crossings(
 
 // A nook is a usable point where two fences cross. Every patch of usable land has some, however
 // small it is, and a grid of samples would miss the small ones.
-pub type Survey { pub readonly fences: List<Fence>, pub readonly nooks: Set<Point> }
+pub type Survey {
+  pub readonly fences: List<Fence>,
+  pub readonly nooks: List<Point>,
+  southwest: Vector,  // These are the corners of a box around the property.
+  northeast: Vector,
+}
 
 pub fn Survey.new(site: Site) -> Survey {
   var fences = fences_around(site.outline, site.setbacks.outline)
@@ -144,5 +151,33 @@ pub fn Survey.new(site: Site) -> Survey {
     add_crossings(edit nooks, fence, fences[..index], point => empty.has_room(point))
   }
 
-  Survey { fences, nooks }
+  var southwest = Vector.of(site.outline.edges[0].from), northeast = southwest
+  for edge in site.outline.edges {
+    corner = Vector.of(edge.from)
+    southwest = Vector { x: min(southwest.x, corner.x), y: min(southwest.y, corner.y) }
+    northeast = Vector { x: max(northeast.x, corner.x), y: max(northeast.y, corner.y) }
+  }
+
+  Survey { fences, nooks: nooks.keys(), southwest, northeast }
+}
+
+// Suggests a point anywhere on the site, which may not be usable. Nooks and fences get a large
+// share, since good layouts are pressed against them, and they reach the smallest patches.
+pub fn Survey.anywhere(self, edit rng: Rng) -> Point? {
+  match rng.below(4) {
+    0 => rng.choice(@nooks)
+    1 => match (try rng.choice(@fences)).moved_out(1.0) {
+      :line(line) => (line.start + line.along * (line.length * rng.float())).point()
+      :arc(arc) => (arc.center + Vector.toward(tau * rng.float()) * arc.radius).point()
+    }
+    else => {
+      size = @northeast - @southwest
+      (@southwest + Vector { x: size.x * rng.float(), y: size.y * rng.float() }).point()
+    }
+  }
+}
+
+// Suggests a point that's about `reach` millimeters from this one.
+pub fn near(point: Point, reach: F64, edit rng: Rng) -> Point? {
+  (Vector.of(point) + Vector { x: rng.normal(), y: rng.normal() } * reach).point()
 }
