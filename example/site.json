@@ -11,5 +11,12 @@
   "existing": [[450, 550], [950, 450]],
   "setbacks": {"outline": 120, "houses": 600, "wetlands": 100},
   "spacing": 390,
-  "rotor_diameter": 130
+  "rotor_diameter": 130,
+  "costs": {
+    "price_per_mwh": 48,
+    "turbine_cost": 4600000,
+    "yearly_upkeep": 130000,
+    "life_years": 25,
+    "discount_percent": 7
+  }
 }

@@ -50,10 +50,11 @@ pub fn Layout.move(edit self, index: Size, point: Point) -> Bool {
   true
 }
 
-pub fn Layout.remove(edit self, index: Size) {
+pub fn Layout.without(take self, index: Size) -> Layout {
   require index < @added.size
 
   _ = @added.remove(index)
+  self
 }
 
 // The same site with these new turbines instead, or none if they'd break a rule.

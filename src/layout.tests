@@ -31,7 +31,7 @@ test "a layout takes just the changes that keep the rules" (steps: List<Step>) {
         if fits { expected[slot] = point }
       }
       :remove(index) => if index < layout.added.size {
-        layout.remove(index)
+        layout = layout.without(index)
         _ = expected.remove(Int(index) + 1)
       }
     }

@@ -67,11 +67,11 @@ fn run(options: Options) {
   }
 
   search = Tuning { effort: options.effort, seed: options.seed }
-  layout = plan.plan(site, options.turbines, search) catch problem {
+  found = plan.plan(site, model, options.turbines, search) catch problem {
     fail explain(problem, options.turbines, site.existing.size)
   }
 
-  output = "{report.turbine_table(site, model, layout.turbines())}\n{report.notes(site, model)}"
+  output = report.report(found, model, file.costs)
   io.with_stdout(print => print(output)) catch e {
     fail Failure { exit_code: lost_output_code, message: "the output is incomplete: {e.text()}" }
   }

@@ -12,7 +12,11 @@ const strip = """
     "setbacks": \{"outline": 50, "houses": 500, "wetlands": 30},
     "spacing": 500,
     "rotor_diameter": 100,
-    "wake_decay": 0.1
+    "wake_decay": 0.1,
+    "costs": \{
+      "price_per_mwh": 50, "turbine_cost": 4e6, "yearly_upkeep": 1e5,
+      "life_years": 20, "discount_percent": 0
+    }
   }
   """
 
@@ -39,6 +43,8 @@ test "the existing turbines are reported" with scenarios {
         E1       1000.000    0.000     8760.0            0.0    0.00   8760.0
         Total                          8760.0            0.0    0.00   8760.0
 
+        No turbine is new, so there's no last one to judge.
+
         Energy is per year. Each wind direction was spread over 0 degrees.
 
         """,
@@ -55,6 +61,22 @@ test "the strip is filled exactly, or the command says that it's full" with scen
       exit_code: 1,
       stderr: "wakes: couldn't fit 4 turbines within the spacing and setbacks; the most that it fitted was 3, including 1 existing\n",
     }
+  })
+}
+
+// The second turbine stands clear, but slows the existing one from 8 m/s to 7.56. The third makes
+// 6570 MWh itself, which would pay, but takes over 1600 from the existing one.
+test "the second turbine on the strip earns its cost, and the third doesn't" with scenarios {
+  with_tool(() => {
+    expect wakes("-n 2").stdout.contains("""
+      The last turbine earns its cost.
+        Best found with 1 turbine  8760.0  MWh
+        Added by the last turbine  7786.7  MWh
+        Its income                 389333  a year
+        Its cost                   300000  a year
+        Price at which it pays      38.53  per MWh
+      """)
+    expect wakes("-n 3").stdout.contains("The last turbine does not earn its cost.")
   })
 }
 

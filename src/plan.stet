@@ -1,19 +1,49 @@
 // Works out the answer that the command prints.
+import parallel
 import ./fit
 import ./layout { Layout }
+import ./search
 import ./site { Site }
 import ./survey { Survey }
 import ./tuning { Tuning }
+import ./wakes { Model }
+
+// `one_fewer` is what the last turbine is judged against. It's none if no turbine is new.
+pub data Plan { layout: Layout, one_fewer: Layout? }
 
 pub type NoLayout =
   | fewer_than_existing
   | no_room(most: Int)  // `most` is the most that were fitted, with the existing ones.
 
 // `count` includes the existing turbines.
-pub fn plan(site: Site, count: Int, tuning: Tuning) -> Layout {
+pub fn plan(site: Site, model: Model, count: Int, tuning: Tuning) -> Plan {
   if count < site.existing.size { fail NoLayout.fewer_than_existing }
 
-  layout = fit.fit(Layout(site), Survey(site), count, tuning)
+  empty = Layout(site)
+  if count == site.existing.size { return Plan { layout: empty, one_fewer: none } }
+
+  land = Survey(site)
+  layout = best_layout(empty, land, model, count, tuning)
+
+  // With one fewer, the rest can spread out, so it gets a search of its own. That search may be
+  // unlucky, and a poor rival would flatter the last turbine, so the plain removal competes too.
+  spread_out = best_layout(empty, land, model, count - 1, tuning)
+  Plan { layout, one_fewer: search.better(spread_out, without_weakest(layout, model), model) }
+}
+
+fn best_layout(empty: Layout, land: Survey, model: Model, count: Int, tuning: Tuning) -> Layout {
+  layout = fit.fit(empty, land, count, tuning)
   if layout.size() < count { fail NoLayout.no_room(layout.size()) }
-  layout
+  search.improve(layout, land, model, tuning)
+}
+
+// Removes the new turbine that the farm would miss least.
+fn without_weakest(layout: Layout, model: Model) -> Layout {
+  require not layout.added.is_empty()
+
+  totals = parallel.filled_by(
+    layout.added.size,
+    index => model.total_yield(layout.without(index).turbines()),
+  )
+  layout.without(totals.find_min_by(total => -total) else panic("there's a new turbine"))
 }

@@ -1,10 +1,21 @@
 // The text that the command prints.
 import unicode
+import ./costs { Costs }
 import ./geometry { Coordinate, Point, are_apart }
+import ./plan { Plan }
 import ./site { Site }
 import ./wakes { Model }
 
 type Meters = Decimal(3)
+
+pub fn report(plan: Plan, model: Model, costs: Costs) -> Text {
+  site = plan.layout.site
+  [
+    turbine_table(site, model, plan.layout.turbines()),
+    last_turbine(plan, model, costs),
+    notes(site, model),
+  ].join("\n")
+}
 
 // Every millimeter is printed, so the position on paper is the one that kept the rules.
 fn meters(millimeters: Coordinate) -> Text { Meters.units(millimeters).text() }
@@ -24,7 +35,7 @@ fn energy_cells(gross: F64, net: F64) -> List<Text> {
   [fixed(gross, 1), fixed(gross - net, 1), percent, fixed(net, 1)]
 }
 
-pub fn turbine_table(site: Site, model: Model, turbines: [Point]) -> Text {
+fn turbine_table(site: Site, model: Model, turbines: [Point]) -> Text {
   var rows: List<List<Text>> = [
     ["Turbine", "East m", "North m", "Gross MWh", "Wake loss MWh", "Loss %", "Net MWh"],
   ]
@@ -41,8 +52,28 @@ pub fn turbine_table(site: Site, model: Model, turbines: [Point]) -> Text {
   unicode.format_table(rows, [:left, :right, :right, :right, :right, :right, :right])
 }
 
+fn last_turbine(plan: Plan, model: Model, costs: Costs) -> Text {
+  fewer = plan.one_fewer else return "No turbine is new, so there's no last one to judge.\n"
+  before = model.total_yield(fewer.turbines())
+  added = model.total_yield(plan.layout.turbines()) - before
+  verdict = costs.verdict(added)
+
+  var rows: List<List<Text>> = [
+    ["  Best found with {fewer.size().with_noun("turbine", "turbines")}", fixed(before, 1), "MWh"],
+    ["  Added by the last turbine", fixed(added, 1), "MWh"],
+    ["  Its income", fixed(verdict.income, 0), "a year"],
+    ["  Its cost", fixed(verdict.cost, 0), "a year"],
+  ]
+  if verdict.break_even_price is some(price) {
+    rows.push(["  Price at which it pays", fixed(price, 2), "per MWh"])
+  }
+
+  earns = if verdict.earns_its_cost { "earns" } else { "does not earn" }
+  "The last turbine {earns} its cost.\n{unicode.format_table(rows, [:left, :right, :left])}"
+}
+
 // What the reader should know about how the inputs were taken.
-pub fn notes(site: Site, model: Model) -> Text {
+fn notes(site: Site, model: Model) -> Text {
   sector = model.rose.sector_degrees.round_to(3)
   var text = "Energy is per year. Each wind direction was spread over {sector} degrees.\n"
   for index, point in site.existing {

@@ -1,4 +1,5 @@
-// Sites and winds that several modules' tests share. Their arguments are in meters.
+// Inputs that several modules' tests share. The helpers take meters.
+import ./costs { Costs }
 import ./curves
 import ./geometry { Point, Polygon }
 import ./site { Setbacks, Site }
@@ -51,4 +52,13 @@ pub fn model(rows: Str, sector_degrees: wind.Degrees? = 0.0) -> Model {
 // The wind is mostly from the west, in sectors of 45 degrees.
 pub fn mixed_winds() -> Model {
   model("270,7,30\n270,11,20\n225,9,25\n0,6,15\n90,14,10\n", none)
+}
+
+// A turbine costs 300,000 a year, so it needs 6000 MWh.
+pub const plain_costs = Costs {
+  price_per_mwh: 50.0,
+  turbine_cost: 4_000_000.0,
+  yearly_upkeep: 100_000.0,
+  life_years: 20,
+  discount_percent: 0.0,
 }

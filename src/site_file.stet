@@ -1,11 +1,12 @@
 // Reads the site file, which is JSON with lengths in meters.
 import json { Json }
 import ./bad_input { bad_input }
+import ./costs { Costs }
 import ./geometry { Coordinate, Distance, Point, Polygon, are_apart, max_coordinate, max_distance }
 import ./site { Setbacks, Site }
 
 // The file is where the rotor is described too, since the turbine's table has only its curves.
-pub data SiteFile { site: Site, rotor_meters: F64, wake_decay: F64 }
+pub data SiteFile { site: Site, rotor_meters: F64, wake_decay: F64, costs: Costs }
 
 type RawPoint = [F64; 2]
 type RotorMeters = F64 where 1.0 <= it <= 1000.0, "must be from 1 to 1000 meters"
@@ -23,6 +24,7 @@ data RawSite {
   spacing: F64,
   rotor_diameter: RotorMeters,
   wake_decay: WakeDecay = 0.075,
+  costs: Costs,
 }
 
 RawSite is Json
@@ -50,7 +52,7 @@ pub fn read(text: Str) -> SiteFile {
   }
 
   check_rotors_clear(site, distance("rotor_diameter", raw.rotor_diameter))
-  SiteFile { site, rotor_meters: raw.rotor_diameter, wake_decay: raw.wake_decay }
+  SiteFile { site, rotor_meters: raw.rotor_diameter, wake_decay: raw.wake_decay, costs: raw.costs }
 }
 
 fn check_rotors_clear(site: Site, rotor: Distance) {

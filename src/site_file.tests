@@ -9,7 +9,11 @@ const sample = """
     "existing": [[1500, 500]],
     "setbacks": \{"outline": 100, "houses": 300, "wetlands": 50},
     "spacing": 400,
-    "rotor_diameter": 100
+    "rotor_diameter": 100,
+    "costs": \{
+      "price_per_mwh": 50, "turbine_cost": 4e6, "yearly_upkeep": 1e5,
+      "life_years": 20, "discount_percent": 0
+    }
   }
   """
 
@@ -20,7 +24,8 @@ fn complaint(part: Str, replacement: Str) -> Text {
 }
 
 test "every field ends up in its place" {
-  expect read(sample) == SiteFile { site: farm(), rotor_meters: 100.0, wake_decay: 0.075 }
+  expect read(sample)
+    == SiteFile { site: farm(), rotor_meters: 100.0, wake_decay: 0.075, costs: samples.plain_costs }
 }
 
 test "coordinates go to the nearest millimeter, and distances go up" {
@@ -46,6 +51,7 @@ test "impossible values are refused by name" {
   expect complaint("[500, 500]", "[1e300, 0]")
     == "houses: a coordinate must be within 100000000 meters of 0"
   expect complaint("[500, 500]", "[500]") == `"houses[0]": has the wrong number of items`
+  expect complaint(`years": 20`, `years": 0`) == `"costs.life_years": must be from 1 to 1000`
   expect complaint(": 400", ": 99") == "spacing: must be at least the rotor's diameter"
   expect complaint("[1500, 500]", "[1500, 500], [1500, 599]")
     == "existing[1]: its blades would hit those of existing[0]"

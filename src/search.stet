@@ -1,0 +1,76 @@
+// Moves the new turbines to raise the yearly output, by simulated annealing.
+import parallel
+import random { Rng }
+import ./estimate { Estimate }
+import ./geometry { Point }
+import ./layout { Layout }
+import ./survey { Survey }
+import ./tuning { Tuning, cooled }
+import ./wakes { Model }
+
+const runs = 4
+const rounds_per_effort = 40
+const tries_per_turn = 16
+const jump_chance = 0.25
+
+// The loss that a move may well be allowed, as a share of one turbine's yield.
+const first_temperature = 0.003
+const last_temperature = 0.00002
+
+// The shortest steps, as shares of the spacing. The longest is the whole spacing.
+const first_short_step = 0.1
+const last_short_step = 0.002
+
+// The estimate steers several runs, and the full solver picks the best, or `start` if none beats
+// it.
+pub fn improve(start: Layout, land: Survey, model: Model, tuning: Tuning) -> Layout {
+  annealed = parallel.filled_by(runs, run => {
+    var rng = random.stream(tuning.seed, run)
+    anneal(start, land, model, rounds_per_effort * tuning.effort, edit rng)
+  })
+
+  var best = start
+  for layout in annealed { best = better(best, layout, model) }
+  best
+}
+
+pub fn better(take a: Layout, take b: Layout, model: Model) -> Layout {
+  if model.total_yield(b.turbines()) > model.total_yield(a.turbines()) { b } else { a }
+}
+
+fn anneal(start: Layout, land: Survey, model: Model, rounds: Int, edit rng: Rng) -> Layout {
+  var layout = start, estimate = Estimate(model, start.turbines())
+  free_yield = model.free_yield()
+  for round in 0..rounds {
+    temperature = free_yield * cooled(first_temperature, last_temperature, round, rounds)
+    short_step = cooled(first_short_step, last_short_step, round, rounds)
+    for index in 0..layout.added.size {
+      slot = layout.site.existing.size + index
+      estimate.lift(slot)
+      var worth = estimate.worth(layout.added[index])
+      for _ in 0..tries_per_turn {
+        target = suggest(layout, index, land, short_step, edit rng) else continue
+        new_worth = estimate.worth(target)
+        if new_worth - worth > temperature * rng.float().ln() and layout.move(index, target) {
+          worth = new_worth
+        }
+      }
+
+      estimate.place(slot, layout.added[index])
+    }
+  }
+
+  layout
+}
+
+// Another place where the turbine could stand, if this try finds one.
+fn suggest(layout: Layout, index: Size, land: Survey, short_step: F64, edit rng: Rng) -> Point? {
+  target = if rng.chance(jump_chance) {
+    try land.anywhere(edit rng)
+  } else {
+    reach = F64(layout.site.spacing) * short_step.pow(rng.float())
+    try survey.near(layout.added[index], reach, edit rng)
+  }
+
+  if layout.has_room(target, index) { target } else { none }
+}

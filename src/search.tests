@@ -1,0 +1,49 @@
+import ./samples { at, farm, mixed_winds, model, open_land, rectangle }
+import ./site { Site }
+
+fn improved(site: Site, points: [Point], winds: Model, seed: Int = 1) -> Layout {
+  start = Layout(site).with_added(points) else panic("the start keeps the rules")
+  improve(start, Survey(site), winds, Tuning { effort: 1, seed })
+}
+
+test "a row along the wind is moved until nothing is lost" {
+  west = model("270,8,100")
+  row = List.filled_by(5, index => at(index * 400, 500))
+  layout = improved(open_land(rectangle(0, 0, 1600, 1000), 400), row, west)
+  expect west.total_yield(layout.turbines()).is_near(5.0 * west.free_yield(), 5.0)
+}
+
+test "where wakes can't be dodged, the turbines go to the far ends" {
+  strip = open_land(rectangle(0, 0, 3000, 2), 400)
+  layout = improved(strip, [at(1000, 1), at(1400, 1)], model("270,8,100"))
+  expect (layout.added[0].x - layout.added[1].x).abs() > 2_990_000
+}
+
+test "a new turbine keeps its wake off an existing one" {
+  west = model("270,8,100")
+  site = Site { ..open_land(rectangle(0, 0, 500, 400), 400), existing: [at(900, 100)] }
+  layout = improved(site, [at(500, 100)], west)
+  expect layout.turbines()[0] == at(900, 100)
+  expect west.yields(layout.turbines())[0].is_near(west.free_yield(), 1.0)
+}
+
+test "no spot on a 50 m grid is much better for any one turbine" {
+  winds = model("270,8,60\n0,10,40\n", 15.0)
+  layout = improved(farm(), List.filled_by(5, index => at(100 + index * 400, 1000)), winds)
+  found = winds.total_yield(layout.turbines())
+  for index in 0..5 {
+    for cell in 0..1600 {
+      var moved = copy layout
+      if moved.move(index, at(cell % 40 * 50, cell / 40 * 50)) {
+        expect winds.total_yield(moved.turbines()) < found * 1.001
+      }
+    }
+  }
+}
+
+test "a seed repeats its layout" {
+  start = [at(100, 1000), at(500, 1000)]
+  first = improved(farm(), start, mixed_winds(), 7)
+  expect improved(farm(), start, mixed_winds(), 7).added == first.added
+  expect improved(farm(), start, mixed_winds(), 8).added != first.added
+}
