@@ -12,8 +12,8 @@ data Row { speed: Speed, power_kw: Kilowatts, thrust_coefficient: Thrust }
 
 Row is csv.Csv
 
-// The rows are in order of speed, and there are at least two.
-pub type Curves { rows: List<Row> }
+// The rows are in order of speed.
+pub type Curves { rows: List<Row> } where rows.size >= 2
 
 pub data Response { kilowatts: F64, thrust: F64 }
 

@@ -1,5 +1,6 @@
 // Points and polygons on a flat map, in whole millimeters. All the arithmetic is exact, so rounding
 // never decides whether a turbine keeps its distance.
+part geometry_proofs
 
 // 100,000 km covers every map grid, including those with a zone number in front of the easting.
 pub const max_coordinate = 100_000_000_000
@@ -36,8 +37,25 @@ fn Edge.cross(self, point: Point) -> i128 {
   i128(@to.x - @from.x) * (point.y - @from.y) - i128(@to.y - @from.y) * (point.x - @from.x)
 }
 
+// Whether the point is at least `distance` from the place that's `part / whole` of the way along
+// the edge. Everything is multiplied by `whole`, to stay in whole numbers.
+spec fn is_clear_at(edge: Edge, part: Int, whole: Int, point: Point, distance: Int) -> Bool {
+  x = whole * (point.x - edge.from.x) - part * (edge.to.x - edge.from.x)
+  y = whole * (point.y - edge.from.y) - part * (edge.to.y - edge.from.y)
+  x * x + y * y >= whole * whole * distance * distance
+}
+
+pub spec fn is_clear_all_along(edge: Edge, point: Point, distance: Int) -> Bool {
+  every whole: Int {
+    every part in 0..=whole { is_clear_at(edge, part, whole, point, distance) }
+  }
+}
+
 // Whether no part of the edge is nearer to the point than `distance`.
 pub fn Edge.is_clear_of(self, point: Point, distance: Distance) -> Bool {
+  claim if result { is_clear_all_along(self, point, distance) }
+
+  proof clear_all_along(self, point, distance)
   if dot(@from, @to, point) <= 0 { return are_apart(point, @from, distance) }
   if dot(@to, @from, point) <= 0 { return are_apart(point, @to, distance) }
 
@@ -92,5 +110,9 @@ pub fn Polygon.contains(self, point: Point) -> Bool {
 }
 
 pub fn Polygon.border_is_clear_of(self, point: Point, distance: Distance) -> Bool {
+  claim if result {
+    every edge in @edges { is_clear_all_along(edge, point, distance) }
+  }
+
   @edges.all(edge => edge.is_clear_of(point, distance))
 }

@@ -1,10 +1,10 @@
 // A set of new turbines on a site. Its fields can only be changed here, so no search can trade a
 // rule for energy, or move an existing turbine.
 import ./geometry { Point, are_apart, squared_gap }
-import ./site { Site }
+import ./site { Site, keeps_setbacks }
 
 pub type Layout { pub readonly site: Frozen<Site>, pub readonly added: List<Point> }
-  claim every point in @added { @site.allows(point) }
+  claim every point in @added { keeps_setbacks(@site, point) }
   claim every point in @added {
     every other in @site.existing { is_spaced(@site, point, other) }
   }
@@ -18,10 +18,17 @@ spec fn is_spaced(site: Site, a: Point, b: Point) -> Bool {
   squared_gap(a, b) >= site.spacing * site.spacing
 }
 
+pub spec fn is_on(layout: Layout, site: Site) -> Bool { identical(layout.site, site) }
+
 pub fn Layout.new(take site: Site) -> Layout { Layout { site: Frozen.of(site), added: [] } }
 
 // The existing turbines, and then the new ones.
-pub fn Layout.turbines(self) -> List<Point> { @site.existing + @added }
+pub fn Layout.turbines(self) -> List<Point> {
+  claim result.size == @size()
+  claim result[..@site.existing.size] == @site.existing and result[@site.existing.size..] == @added
+
+  @site.existing + @added
+}
 
 pub fn Layout.size(self) -> Int { @site.existing.size + @added.size }
 
@@ -59,6 +66,8 @@ pub fn Layout.without(take self, index: Size) -> Layout {
 
 // The same site with these new turbines instead, or none if they'd break a rule.
 pub fn Layout.with_added(self, points: [Point]) -> Layout? {
+  claim if result is some(made) { made.added.size == points.size and is_on(made, @site) }
+
   var layout = Layout { site: @site, added: [] }
   for point in points {
     if not layout.add(point) { return none }

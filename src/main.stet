@@ -57,6 +57,8 @@ fn explain(problem: NoLayout, count: Count, existing: Int) -> Failure {
 }
 
 fn run(options: Options) {
+  claim before report.report(reported, _, _) { reported.layout.size() == options.turbines }
+
   file = load(options.site, text => site_file.read(text))
   site = file.site
   model = Model {

@@ -1,7 +1,7 @@
 // Works out the answer that the command prints.
 import parallel
 import ./fit
-import ./layout { Layout }
+import ./layout { Layout, is_on }
 import ./search
 import ./site { Site }
 import ./survey { Survey }
@@ -17,6 +17,12 @@ pub type NoLayout =
 
 // `count` includes the existing turbines.
 pub fn plan(site: Site, model: Model, count: Int, tuning: Tuning) -> Plan {
+  claim if succeeds { result.layout.size() == count and is_on(result.layout, site) }
+  claim if succeeds { (result.one_fewer is none) == (count == site.existing.size) }
+  claim if succeeds and result.one_fewer is some(fewer) {
+    fewer.size() == count - 1 and is_on(fewer, site)
+  }
+
   if count < site.existing.size { fail NoLayout.fewer_than_existing }
 
   empty = Layout(site)
@@ -32,6 +38,9 @@ pub fn plan(site: Site, model: Model, count: Int, tuning: Tuning) -> Plan {
 }
 
 fn best_layout(empty: Layout, land: Survey, model: Model, count: Int, tuning: Tuning) -> Layout {
+  require empty.size() <= count
+  claim if succeeds { result.size() == count and is_on(result, empty.site) }
+
   layout = fit.fit(empty, land, count, tuning)
   if layout.size() < count { fail NoLayout.no_room(layout.size()) }
   search.improve(layout, land, model, tuning)
@@ -40,6 +49,7 @@ fn best_layout(empty: Layout, land: Survey, model: Model, count: Int, tuning: Tu
 // Removes the new turbine that the farm would miss least.
 fn without_weakest(layout: Layout, model: Model) -> Layout {
   require not layout.added.is_empty()
+  claim result.size() == layout.size() - 1 and is_on(result, layout.site)
 
   totals = parallel.filled_by(
     layout.added.size,

@@ -3,7 +3,7 @@ import parallel
 import random { Rng }
 import ./estimate { Estimate }
 import ./geometry { Point }
-import ./layout { Layout }
+import ./layout { Layout, is_on }
 import ./survey { Survey }
 import ./tuning { Tuning, cooled }
 import ./wakes { Model }
@@ -24,6 +24,8 @@ const last_short_step = 0.002
 // The estimate steers several runs, and the full solver picks the best, or `start` if none beats
 // it.
 pub fn improve(start: Layout, land: Survey, model: Model, tuning: Tuning) -> Layout {
+  claim is_on(result, start.site) and result.size() == start.size()
+
   annealed = parallel.filled_by(runs, run => {
     var rng = random.stream(tuning.seed, run)
     anneal(start, land, model, rounds_per_effort * tuning.effort, edit rng)
@@ -35,10 +37,14 @@ pub fn improve(start: Layout, land: Survey, model: Model, tuning: Tuning) -> Lay
 }
 
 pub fn better(take a: Layout, take b: Layout, model: Model) -> Layout {
+  claim identical(result, old a) or identical(result, old b)
+
   if model.total_yield(b.turbines()) > model.total_yield(a.turbines()) { b } else { a }
 }
 
 fn anneal(start: Layout, land: Survey, model: Model, rounds: Int, edit rng: Rng) -> Layout {
+  claim is_on(result, start.site) and result.size() == start.size()
+
   var layout = start, estimate = Estimate(model, start.turbines())
   free_yield = model.free_yield()
   for round in 0..rounds {

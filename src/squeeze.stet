@@ -3,7 +3,7 @@
 import parallel
 import random { Rng }
 import ./geometry { Point }
-import ./layout { Layout }
+import ./layout { Layout, is_on }
 import ./site { Site }
 import ./survey { Survey, Vector }
 import ./tuning { Tuning, cooled }
@@ -19,6 +19,10 @@ const jump_chance = 0.1
 const aim = 1.001
 
 pub fn one_more(layout: Layout, land: Survey, tuning: Tuning) -> Layout? {
+  claim if result is some(fuller) {
+    is_on(fuller, layout.site) and fuller.size() == layout.size() + 1
+  }
+
   attempts = parallel.filled_by(first_steps.size, attempt => {
     var rng = random.stream(tuning.seed, attempt)
     jostle(layout, land, first_steps[attempt], rounds_per_effort * tuning.effort, edit rng)
@@ -28,6 +32,10 @@ pub fn one_more(layout: Layout, land: Survey, tuning: Tuning) -> Layout? {
 }
 
 fn jostle(layout: Layout, land: Survey, first_step: F64, rounds: Int, edit rng: Rng) -> Layout? {
+  claim if result is some(fuller) {
+    is_on(fuller, layout.site) and fuller.size() == layout.size() + 1
+  }
+
   site = layout.site
   var points = layout.added + [try rng.choice(land.nooks)]
   for round in 0..rounds {
