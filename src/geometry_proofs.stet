@@ -9,16 +9,6 @@ spec fn norm(x: Int, y: Int) -> Int { x * x + y * y }
 proof fn clear_behind(x: Int, y: Int, run: Int, rise: Int, part: Int, whole: Int, distance: Int) {
   require part >= 0, whole >= 0, x * run + y * rise <= 0, norm(x, y) >= distance * distance
   claim norm(whole * x - part * run, whole * y - part * rise) >= whole * whole * distance * distance
-
-  prove norm(whole * x - part * run, whole * y - part * rise)
-    == whole * whole * norm(x, y)
-      - 2 * (whole * part) * (x * run + y * rise)
-      + norm(part * run, part * rise)
-  prove whole * part >= 0
-  prove (whole * part) * (x * run + y * rise) <= 0
-  prove norm(part * run, part * rise) >= 0
-
-  multiply(whole * whole, norm(x, y), distance * distance)
 }
 
 // No place on a line is nearer to a point than the foot of its perpendicular.
@@ -33,7 +23,6 @@ proof fn clear_beside(x: Int, y: Int, run: Int, rise: Int, part: Int, whole: Int
   prove norm(run, rise) * gap == whole * whole * (cross * cross) + along * along
   prove along * along >= 0
   multiply(whole * whole, cross * cross, norm(run, rise) * (distance * distance))
-  divide(norm(run, rise), gap, whole * whole * distance * distance)
 }
 
 // An edge is no longer than its run and its rise together.
@@ -43,20 +32,12 @@ proof fn shortcut_is_safe(cross: Int, run: Int, rise: Int, distance: Int) {
 
   length = run.abs() + rise.abs()
   prove length * length >= norm(run, rise)
-  prove distance * length >= 0
   multiply(cross, cross, distance * length)
-  multiply(distance * length, cross, distance * length)
-  multiply(distance * distance, length * length, norm(run, rise))
 }
 
 proof fn multiply(factor: Int, a: Int, b: Int) {
   require factor >= 0, a >= b
   claim factor * a >= factor * b
-}
-
-proof fn divide(factor: Int, a: Int, b: Int) {
-  require factor > 0, factor * a >= factor * b
-  claim a >= b
 }
 
 spec fn is_clear_by_cases(x: Int, y: Int, run: Int, rise: Int, distance: Int) -> Bool {
@@ -75,13 +56,14 @@ proof fn clear_at(x: Int, y: Int, run: Int, rise: Int, part: Int, whole: Int, di
   claim norm(whole * x - part * run, whole * y - part * rise) >= whole * whole * distance * distance
 
   if x * run + y * rise <= 0 {
+    // The start is the nearest place.
     clear_behind(x, y, run, rise, part, whole, distance)
   } else if (x - run) * -run + (y - rise) * -rise <= 0 {
+    // The end is the nearest place, so look at the edge backward.
     clear_behind(x - run, y - rise, -run, -rise, whole - part, whole, distance)
   } else {
     cross = (run * y - rise * x).abs()
     if cross >= distance * (run.abs() + rise.abs()) { shortcut_is_safe(cross, run, rise, distance) }
-    prove cross * cross == (run * y - rise * x) * (run * y - rise * x)
     clear_beside(x, y, run, rise, part, whole, distance)
   }
 }
