@@ -72,7 +72,49 @@ fn Edge.crosses(self, other: Edge) -> Bool {
     and other.cross(@from).sign() * other.cross(@to).sign() < 0
 }
 
-pub type Polygon { pub readonly edges: List<Edge> }
+data Bounds { west: Coordinate, east: Coordinate, south: Coordinate, north: Coordinate }
+
+fn Bounds.around(edges: [Edge]) -> Bounds {
+  claim every edge in edges { holds(result, edge.from) and holds(result, edge.to) }
+
+  far = max_coordinate
+  var bounds = Bounds { west: far, east: -far, south: far, north: -far }
+  for edge in edges { bounds = bounds.including(edge.from).including(edge.to) }
+  bounds
+}
+
+fn Bounds.including(self, point: Point) -> Bounds {
+  Bounds {
+    west: min(@west, point.x),
+    east: max(@east, point.x),
+    south: min(@south, point.y),
+    north: max(@north, point.y),
+  }
+}
+
+spec fn holds(bounds: Bounds, point: Point) -> Bool {
+  bounds.west <= point.x <= bounds.east and bounds.south <= point.y <= bounds.north
+}
+
+fn Bounds.is_far_from(self, point: Point, distance: Distance) -> Bool {
+  max(@west - point.x, point.x - @east) >= distance
+    or max(@south - point.y, point.y - @north) >= distance
+}
+
+// A surveyed border has thousands of edges. Each stretch of this many has bounds, so that those far
+// from a point can be passed over.
+const stretch_size = 32
+
+pub type Polygon { pub readonly edges: List<Edge>, stretches: List<Bounds> }
+  claim @stretches.size == (@edges.size + stretch_size - 1) / stretch_size
+  claim every index, edge in @edges {
+    holds(@stretches[index / stretch_size], edge.from)
+      and holds(@stretches[index / stretch_size], edge.to)
+  }
+
+fn stretch_of(edges: [Edge], stretch: Size) -> [Edge] {
+  edges[stretch * stretch_size..min((stretch + 1) * stretch_size, edges.size)]
+}
 
 pub table ShapeProblem | message: Str {
   no_area              | "encloses no area"
@@ -92,18 +134,27 @@ pub fn Polygon.new(corners: [Point]) -> Polygon {
   }
 
   if edges.all(edge => edge.cross(corners[0]) == 0) { fail ShapeProblem.no_area }
-  Polygon { edges }
+  stretches = List.filled_by(
+    edges.size.ceil_div(stretch_size),
+    stretch => Bounds.around(stretch_of(edges, stretch)),
+  )
+  Polygon { edges, stretches }
 }
 
 // Whether the point is inside the polygon or on its border.
 pub fn Polygon.contains(self, point: Point) -> Bool {
   var windings = 0
-  for edge in @edges {
-    if point.y < min(edge.from.y, edge.to.y) or point.y > max(edge.from.y, edge.to.y) { continue }
-    cross = edge.cross(point)
-    if cross == 0 and dot(point, edge.from, edge.to) <= 0 { return true }
-    if point.y < edge.to.y and cross > 0 { windings += 1 }
-    if point.y < edge.from.y and cross < 0 { windings -= 1 }
+  for stretch, bounds in @stretches {
+    // Only the edges that a line due east from the point meets are counted.
+    if point.y < bounds.south or point.y > bounds.north or point.x > bounds.east { continue }
+
+    for edge in stretch_of(@edges, stretch) {
+      if point.y < min(edge.from.y, edge.to.y) or point.y > max(edge.from.y, edge.to.y) { continue }
+      cross = edge.cross(point)
+      if cross == 0 and dot(point, edge.from, edge.to) <= 0 { return true }
+      if point.y < edge.to.y and cross > 0 { windings += 1 }
+      if point.y < edge.from.y and cross < 0 { windings -= 1 }
+    }
   }
 
   windings != 0
@@ -114,5 +165,20 @@ pub fn Polygon.border_is_clear_of(self, point: Point, distance: Distance) -> Boo
     every edge in @edges { is_clear_all_along(edge, point, distance) }
   }
 
-  @edges.all(edge => edge.is_clear_of(point, distance))
+  for stretch, bounds in @stretches {
+    invariant every index in 0..min(stretch * stretch_size, @edges.size) {
+      is_clear_all_along(@edges[index], point, distance)
+    }
+
+    edges = stretch_of(@edges, stretch)
+    if bounds.is_far_from(point, distance) {
+      prove every edge in edges { is_clear_all_along(edge, point, distance) } by {
+        clear_of_bounds(bounds, edge, point, distance)
+      }
+    } else if not edges.all(edge => edge.is_clear_of(point, distance)) {
+      return false
+    }
+  }
+
+  true
 }

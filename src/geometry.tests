@@ -67,3 +67,29 @@ test "a shape that's flat or twisted is refused" {
   expect Polygon([at(0, 0), at(1, 1), at(3, 3)]) fails :no_area
   expect Polygon([at(0, 0), at(4, 4), at(4, 0), at(0, 4)]) fails :crosses_itself
 }
+
+test "a border with many stretches is the same shape as one with few" {
+  // The same U, a hundred times as large, with each edge cut in a hundred.
+  var corners = List<Point>()
+  for edge in Polygon(u_corners()).edges {
+    for step in 0..100 {
+      corners.push(
+        at(
+          edge.from.x * (100 - step) + edge.to.x * step,
+          edge.from.y * (100 - step) + edge.to.y * step,
+        )
+      )
+    }
+  }
+
+  (fine, coarse) =
+    (Polygon(corners), Polygon(u_corners().map(corner => at(corner.x * 100, corner.y * 100))))
+  for x in -50..=650 by 10 {
+    for y in -50..=650 by 10 {
+      point = at(x, y)
+      expect fine.contains(point) == coarse.contains(point)
+      expect fine.border_is_clear_of(point, 30)
+        == coarse.edges.all(edge => edge.is_clear_of(point, 30))
+    }
+  }
+}

@@ -90,3 +90,43 @@ proof fn clear_all_along(edge: Edge, point: Point, distance: Int) {
     }
   }
 }
+
+// An edge stays within any bounds that hold its ends.
+proof fn clear_of_bounds(bounds: Bounds, edge: Edge, point: Point, distance: Distance) {
+  require holds(bounds, edge.from), holds(bounds, edge.to), bounds.is_far_from(point, distance)
+  claim is_clear_all_along(edge, point, distance)
+
+  prove every whole: Int {
+    every part in 0..=whole { is_clear_at(edge, part, whole, point, distance) }
+  } by {
+    clear_on_one_axis(point.x - edge.from.x, edge.to.x - edge.from.x, part, whole, distance)
+    clear_on_one_axis(point.y - edge.from.y, edge.to.y - edge.from.y, part, whole, distance)
+  }
+}
+
+proof fn clear_on_one_axis(x: Int, run: Int, part: Int, whole: Int, distance: Int) {
+  require 0 <= part <= whole, distance >= 0
+  claim (whole * x - part * run) * (whole * x - part * run) >= 0
+  claim if min(x, x - run) >= distance or max(x, x - run) <= -distance {
+    (whole * x - part * run) * (whole * x - part * run) >= whole * whole * distance * distance
+  }
+
+  gap = whole * x - part * run
+  if min(x, x - run) >= distance {
+    multiply(whole - part, x, distance)
+    multiply(part, x - run, distance)
+    square(gap, whole * distance)
+  } else if max(x, x - run) <= -distance {
+    multiply(whole - part, -x, distance)
+    multiply(part, run - x, distance)
+    square(-gap, whole * distance)
+  }
+}
+
+proof fn square(a: Int, b: Int) {
+  require a >= b >= 0
+  claim a * a >= b * b
+
+  multiply(a, a, b)
+  multiply(b, a, b)
+}
