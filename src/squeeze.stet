@@ -2,10 +2,9 @@
 // and jostles them all, more and more gently, until they've pushed each other apart.
 import parallel
 import random { Rng }
-import ./geometry { Point }
+import ./crowd { Crowd }
 import ./layout { Layout, is_on }
-import ./site { Site }
-import ./survey { Survey, Vector }
+import ./survey { Survey }
 import ./tuning { Tuning, cooled }
 
 // The first steps of each attempt, as shares of the spacing. Long ones find a new arrangement of a
@@ -14,9 +13,6 @@ const first_steps = [0.4, 0.3, 0.25, 0.2, 0.15, 0.1, 0.07, 0.05]
 const last_step = 0.001
 const rounds_per_effort = 1000
 const jump_chance = 0.1
-
-// Aiming a little wide gets the turbines all the way apart, and not just ever closer to it.
-const aim = 1.001
 
 pub fn one_more(layout: Layout, land: Survey, tuning: Tuning) -> Layout? {
   claim if result is some(fuller) {
@@ -38,43 +34,25 @@ fn jostle(layout: Layout, land: Survey, first_step: F64, rounds: Int, edit rng: 
 
   site = layout.site
   var points = layout.added + [try rng.choice(land.nooks)]
+  var crowd = Crowd(site.spacing, site.existing + points)
   for round in 0..rounds {
     step = cooled(first_step, last_step, round, rounds)
     temperature = 0.1 * step * step
-    for index in 0..points.size {
+    for edit point in points {
       target = if rng.chance(jump_chance) {
         land.anywhere(edit rng) else continue
       } else {
-        survey.near(points[index], step * F64(site.spacing) * rng.float(), edit rng) else continue
+        survey.near(point, step * F64(site.spacing) * rng.float(), edit rng) else continue
       }
 
-      worse_by =
-        crowding(site, points, index, target) - crowding(site, points, index, points[index])
-      if worse_by < -temperature * rng.float().ln() and site.allows(target) {
-        points[index] = target
-      }
+      crowd.remove(point)
+      worse_by = crowd.pressure(target) - crowd.pressure(point)
+      if worse_by < -temperature * rng.float().ln() and site.allows(target) { point = target }
+      crowd.add(point)
     }
 
-    if layout.with_added(points) is some(fuller) { return fuller }
+    if not points.any(point => crowd.is_cramped(point)) { return layout.with_added(points) }
   }
 
   none
-}
-
-// How badly turbine `index` would crowd the others if it stood at `point`.
-fn crowding(site: Site, points: [Point], index: Size, point: Point) -> F64 {
-  wanted = F64(site.spacing) * aim
-  overlaps(points[..index], point, wanted)
-    + overlaps(points[index + 1..], point, wanted)
-    + overlaps(site.existing, point, wanted)
-}
-
-fn overlaps(others: [Point], point: Point, wanted: F64) -> F64 {
-  var total = 0.0
-  for other in others {
-    arrow = Vector.of(other) - Vector.of(point)
-    if arrow.dot(arrow) < wanted * wanted { total += (1.0 - arrow.length() / wanted).powi(2) }
-  }
-
-  total
 }
