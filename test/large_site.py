@@ -1,0 +1,33 @@
+#!/usr/bin/env python3
+"""Runs the built program on a large farm, whose borders have 10,000 surveyed corners."""
+import json, math, os, random, re, subprocess
+
+EXAMPLE = os.path.join(os.path.dirname(os.path.abspath(__file__)), "..", "example")
+rng = random.Random(1)
+
+
+def place():
+    return [rng.uniform(-5000, 5000), rng.uniform(-5000, 5000)]
+
+
+def blob(center, radius, corners):
+    def corner(angle):
+        arm = radius * (1 + 0.2 * math.sin(5 * angle)) + rng.uniform(-1, 1)
+        return [center[0] + arm * math.cos(angle), center[1] + arm * math.sin(angle)]
+
+    return [corner(math.tau * index / corners) for index in range(corners)]
+
+
+with open(f"{EXAMPLE}/site.json") as file:
+    site = json.load(file) | {
+        "outline": blob([0, 0], 5000, 2500),
+        "houses": [place() for _ in range(25)],
+        "wetlands": [blob(place(), 300, 250) for _ in range(30)],
+    }
+with open("site.json", "w") as file:
+    json.dump(site, file)
+
+command = [os.environ["PROGRAM"], "site.json", "-n", "100", "--effort", "1"]
+command += ["--wind", f"{EXAMPLE}/wind.csv", "--curves", f"{EXAMPLE}/turbine.csv"]
+report = subprocess.run(command, stdout=subprocess.PIPE, text=True, check=True).stdout
+assert len(re.findall(r"^[EN]\d+  ", report, re.M)) == 100
