@@ -17,13 +17,25 @@ pub type Curves { rows: List<Row> } where rows.size >= 2
 
 pub data Response { kilowatts: F64, thrust: F64 }
 
+// Wind tables often have a speed that's exactly the cut-in. If the curves began with a step there,
+// the faintest wake would cost a turbine all of those hours. So they fade in over this many m/s.
+const fade_in = 0.5
+
 pub fn read(text: Str) -> Curves {
-  rows = tables.read_rows<Row>(text).sorted_by(row => row.speed)
+  var rows = tables.read_rows<Row>(text).sorted_by(row => row.speed)
   if rows.size < 2 { fail bad_input("the curves need at least two speeds") }
 
   for index in 1..rows.size {
     speed = rows[index].speed
     if speed == rows[index - 1].speed { fail bad_input("the speed {speed} appears twice") }
+  }
+
+  if rows[0].speed > 0.0 {
+    rows.insert(0, Row {
+      speed: max(rows[0].speed - fade_in, 0.0),
+      power_kw: 0.0,
+      thrust_coefficient: 0.0,
+    })
   }
 
   Curves { rows }

@@ -17,7 +17,12 @@ test "the curves run straight between rows, in whatever order those come" {
 
 test "a stopped turbine makes no power and no wake" {
   curves = read(header + "4,100,1\n25,2000,0.1\n")
-  expect curves.at(each(0.0, 3.99, 25.01)) == Response { kilowatts: 0.0, thrust: 0.0 }
+  expect curves.at(each(0.0, 3.5, 25.01)) == Response { kilowatts: 0.0, thrust: 0.0 }
+}
+
+test "the curves fade in below their first row" {
+  expect read(header + "4,100,1\n25,2000,0.1\n").at(3.75)
+    == Response { kilowatts: 50.0, thrust: 0.5 }
 }
 
 test "impossible curves are refused" {

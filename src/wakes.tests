@@ -30,6 +30,12 @@ test "a turbine that a storm has stopped leaves no wake" {
   expect model("270,26,100").yields([at(0, 0), at(200, 0)]) == [0.0, 0.0]
 }
 
+test "a faint wake costs little, even in a wind that's exactly at the cut-in" {
+  steep = curves.read("speed,power_kw,thrust_coefficient\n3,40,0.8\n12,2000,0.5\n")
+  light = Model { ..model("270,3,100"), curves: steep }
+  expect light.yields([at(0, 0), at(50_000, 0)])[1] > 0.999 * light.free_yield()
+}
+
 test "a thrust above 1 counts as 1, and the wind never reverses" {
   expect strength(1.2) == 1.0
   expect slowed(8.0, 1.5) == 0.0
@@ -60,7 +66,7 @@ fn plain_speed(turbines: [Point], target: Point, degrees: F64, edit known: Map<P
     if behind < 1e-6 { continue }
 
     speed = plain_speed(turbines, source, degrees, edit known)
-    thrust = if speed < 4.0 { 0.0 } else { 0.95 - 0.05 * (speed - 4.0) }
+    thrust = if speed < 4.0 { 1.9 * max(speed - 3.5, 0.0) } else { 0.95 - 0.05 * (speed - 4.0) }
     wake = 50.0 + 0.1 * behind
     covered = covered_by_strips(wake, east.hypot(north) * off_wind.sin())
     squares += ((1.0 - (1.0 - thrust).sqrt()) * (50.0 / wake).powi(2) * covered).powi(2)

@@ -14,7 +14,8 @@ def read_table(name):
         return [[float(cell) for cell in row] for row in list(csv.reader(file))[1:]]
 
 
-WIND, CURVES = read_table("wind.csv"), read_table("turbine.csv")
+# The curves fade in from 0.5 m/s below their first row.
+WIND, CURVES = read_table("wind.csv"), [[2.5, 0, 0]] + read_table("turbine.csv")
 
 
 def run(count):
