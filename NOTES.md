@@ -13,3 +13,18 @@
 4. My existing turbines stay where they are.
 5. A turbine is only slowed by those upwind of it.
 6. The last turbine is only credited with what it adds to the whole farm, after what its wake takes from the others.
+
+## Other rules
+- A distance that equals its setback or the spacing is allowed. With a setback of 0, a turbine may stand on the property line, but not on a wetland's border.
+- Coordinates are rounded to the nearest millimeter as they're read, and setbacks and the spacing are rounded up to one.
+- Coordinates must be within 100,000 km of 0, and setbacks and the spacing at most 20 km, so that the geometry is exact.
+- An outline may go either way round, and is refused if it crosses itself or has no area. Houses, wetlands and existing turbines may be off the property.
+- An unknown or repeated field in the site file is refused, and so is a missing setback.
+- A spacing under the rotor's diameter is refused, and so are existing turbines closer together than that.
+- Asking for fewer turbines than already exist is bad input.
+- If it says that it fitted at most some number, asking for that number with the same seed and effort succeeds.
+- The wind's percentages must add up to between 99 and 101, and are scaled to 8760 hours. Rows with the same direction and speed add up.
+- The curves run straight between rows, and fade to nothing over the 0.5 m/s below the first. Above the last, the turbine is stopped and has no wake.
+- A thrust coefficient from 1 to 2 counts as 1, and a higher one is refused.
+- A wake loss can be negative, if the power curve falls in high wind.
+- A turbine that exactly breaks even earns its cost. The verdict is reached before the figures are rounded for printing.
