@@ -166,10 +166,6 @@ pub fn Polygon.border_is_clear_of(self, point: Point, distance: Distance) -> Boo
   }
 
   for stretch, bounds in @stretches {
-    invariant every index in 0..min(stretch * stretch_size, @edges.size) {
-      is_clear_all_along(@edges[index], point, distance)
-    }
-
     edges = stretch_of(@edges, stretch)
     if bounds.is_far_from(point, distance) {
       prove every edge in edges { is_clear_all_along(edge, point, distance) } by {

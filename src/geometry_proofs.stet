@@ -113,12 +113,8 @@ proof fn clear_on_one_axis(x: Int, run: Int, part: Int, whole: Int, distance: In
 
   gap = whole * x - part * run
   if min(x, x - run) >= distance {
-    multiply(whole - part, x, distance)
-    multiply(part, x - run, distance)
     square(gap, whole * distance)
   } else if max(x, x - run) <= -distance {
-    multiply(whole - part, -x, distance)
-    multiply(part, run - x, distance)
     square(-gap, whole * distance)
   }
 }
@@ -126,7 +122,4 @@ proof fn clear_on_one_axis(x: Int, run: Int, part: Int, whole: Int, distance: In
 proof fn square(a: Int, b: Int) {
   require a >= b >= 0
   claim a * a >= b * b
-
-  multiply(a, a, b)
-  multiply(b, a, b)
 }
