@@ -1,6 +1,6 @@
 // Points and polygons on a flat map, in whole millimeters. All the arithmetic is exact, so rounding
 // never decides whether a turbine keeps its distance.
-part geometry_proofs
+part geometry_proofs, shape_check
 
 // 100,000 km covers every map grid, including those with a zone number in front of the easting.
 pub const max_coordinate = 100_000_000_000
@@ -66,12 +66,6 @@ pub fn Edge.is_clear_of(self, point: Point, distance: Distance) -> Bool {
   cross * cross >= dot(@from, @to, @to) * (distance * distance)
 }
 
-// Whether each edge passes from one side of the other to its other side. Touching isn't crossing.
-fn Edge.crosses(self, other: Edge) -> Bool {
-  @cross(other.from).sign() * @cross(other.to).sign() < 0
-    and other.cross(@from).sign() * other.cross(@to).sign() < 0
-}
-
 data Bounds { west: Coordinate, east: Coordinate, south: Coordinate, north: Coordinate }
 
 fn Bounds.around(edges: [Edge]) -> Bounds {
@@ -116,11 +110,6 @@ fn stretch_of(edges: [Edge], stretch: Size) -> [Edge] {
   edges[stretch * stretch_size..min((stretch + 1) * stretch_size, edges.size)]
 }
 
-pub table ShapeProblem | message: Str {
-  no_area              | "encloses no area"
-  crosses_itself       | "crosses itself"
-}
-
 // The corners may go either way round, and the last may repeat the first.
 pub fn Polygon.new(corners: [Point]) -> Polygon {
   var edges = List<Edge>()
@@ -129,11 +118,7 @@ pub fn Polygon.new(corners: [Point]) -> Polygon {
     if from != to { edges.push(Edge { from, to }) }
   }
 
-  for index, edge in edges {
-    if edges[..index].any(other => edge.crosses(other)) { fail ShapeProblem.crosses_itself }
-  }
-
-  if edges.all(edge => edge.cross(corners[0]) == 0) { fail ShapeProblem.no_area }
+  check_shape(edges)
   stretches = List.filled_by(
     edges.size.ceil_div(stretch_size),
     stretch => Bounds.around(stretch_of(edges, stretch)),

@@ -1,3 +1,5 @@
+import math { tau }
+
 type Small = Int where -6 <= it <= 6
 
 fn at(x: Coordinate, y: Coordinate) -> Point { Point { x, y } }
@@ -66,6 +68,115 @@ test "a shape that's flat or twisted is refused" {
   expect Polygon([]) fails :no_area
   expect Polygon([at(0, 0), at(1, 1), at(3, 3)]) fails :no_area
   expect Polygon([at(0, 0), at(4, 4), at(4, 0), at(0, 4)]) fails :crosses_itself
+}
+
+test "a shape that crosses itself at a corner, or only goes out and back, is refused" {
+  expect Polygon([at(0, 0), at(5, 5), at(10, 10), at(10, 0), at(0, 10)]) fails :crosses_itself
+  expect Polygon([
+    at(0, 0),
+    at(5, 5),
+    at(10, 10),
+    at(10, 0),
+    at(5, 5),
+    at(0, 10),
+  ]) fails :crosses_itself
+  expect Polygon([at(0, 0), at(10, 0), at(10, 10), at(10, 0)]) fails :no_area
+  expect Polygon(u_corners() + [at(0, 0)] + u_corners().reversed()) fails :no_area
+}
+
+test "a parcel is left out by going round it the other way, and the same way is refused" {
+  scale = each(1, -1, max_coordinate / 30)
+  outside = [(0, 0), (30, 0), (30, 30), (0, 30), (0, 0)].map(((x, y)) => at(x * scale, y * scale))
+  parcel = [(5, 7), (25, 7), (25, 25), (5, 25), (5, 7)].map(((x, y)) => at(x * scale, y * scale))
+  expect Polygon(outside + parcel) fails :crosses_itself
+
+  land = Polygon(outside + parcel.reversed())
+  for x in 0..=30 {
+    for y in 0..=30 {
+      expect land.contains(at(x * scale, y * scale)) == not (5 < x < 25 and 7 < y < 25)
+    }
+  }
+}
+
+test "a twist of one millimeter is found in the widest shape" {
+  far = max_coordinate
+  square = [at(-far, -far), at(far, -far), at(far, far - 1), at(far - 1, far - 1)]
+  expect Polygon(square + [at(far - 1, far), at(far - 2, far), at(far - 1, far - 1)]) succeeds
+  expect Polygon(
+    square + [at(far - 2, far), at(far - 1, far), at(far - 1, far - 1)]
+  ) fails :crosses_itself
+}
+
+// How many times the border goes round a spot, by adding up the angles that are seen from there.
+// It's none on the border.
+fn laps_by_angles(corners: [Point], x: Int, y: Int) -> Int? {
+  var angle = 0.0
+  for index, from in corners {
+    to = corners[(index + 1) % corners.size]
+    (ax, ay, bx, by) = (from.x - x, from.y - y, to.x - x, to.y - y)
+    (sine, cosine) = (ax * by - ay * bx, ax * bx + ay * by)
+    if sine == 0 and cosine <= 0 { return none }
+    angle += F64(sine).atan2(F64(cosine))
+  }
+
+  (angle / tau).round().to_int() else panic("the angles are finite")
+}
+
+// Whether the lines from a to b and from c to d meet in one place, short of all four ends.
+fn meet_midway(a: Point, b: Point, c: Point, d: Point) -> Bool {
+  whole = F64((b.x - a.x) * (d.y - c.y) - (b.y - a.y) * (d.x - c.x))
+  first = F64((c.x - a.x) * (d.y - c.y) - (c.y - a.y) * (d.x - c.x)) / whole
+  second = F64((c.x - a.x) * (b.y - a.y) - (c.y - a.y) * (b.x - a.x)) / whole
+  0.0 < first < 1.0 and 0.0 < second < 1.0
+}
+
+// The corners are on a grid whose squares are 3 wide, so every piece of ground has a whole point
+// in it.
+fn expect_as_angles_say(cells: [Int], width: Int) {
+  corners = cells.map(cell => at(cell % width * 3, cell / width * 3))
+  closed = corners + corners.first_items(1)
+  for i in 0..corners.size {
+    for j in 0..i {
+      if meet_midway(closed[i], closed[i + 1], closed[j], closed[j + 1]) {
+        expect Polygon(corners) fails :crosses_itself
+        return
+      }
+    }
+  }
+
+  reach = 3 * width - 2
+  points = List.filled_by(reach * reach, index => at(index % reach, index / reach))
+  laps = points.map(point => laps_by_angles(corners, point.x, point.y))
+  match Set.of(laps.filter(count => (count else 0) != 0)).size {
+    0 => expect Polygon(corners) fails :no_area
+    1 => {
+      polygon = Polygon(corners)
+      expect points.map(point => polygon.contains(point)) == laps.map(count => count != 0)
+    }
+    else => expect Polygon(corners) fails :crosses_itself
+  }
+}
+
+test "every shape of five corners on a small grid is judged as its angles say" {
+  set_time_limit(120s)
+  for first in [0, 1, 4] {  // These are a corner of the grid, a side and the middle.
+    for rest in 0..9.pow(4) {
+      expect_as_angles_say([first, rest % 9, rest / 9 % 9, rest / 81 % 9, rest / 729], 3)
+    }
+  }
+}
+
+type Heading = Int where 0 <= it < 8
+
+// A walk between neighboring cells meets itself often, and mostly at a corner or along an edge.
+test "a long walk on a small grid is judged as its angles say" (steps: [Heading; 16]) {
+  var cells: List<Int> = [5]
+  for step in steps {
+    (east, north) = [(1, 0), (1, 1), (0, 1), (-1, 1), (-1, 0), (-1, -1), (0, -1), (1, -1)][step]
+    last = cells[cells.size - 1]
+    cells.push((last % 4 + east).clamp(0, 3) + (last / 4 + north).clamp(0, 3) * 4)
+    expect_as_angles_say(cells, 4)
+  }
 }
 
 test "a border with many stretches is the same shape as one with few" {
