@@ -20,6 +20,7 @@
 - Coordinates must be within 100,000 km of 0, and setbacks and the spacing at most 20 km, so that the geometry is exact.
 - An outline may go either way round, and is refused if it crosses itself or has no area. It crosses itself if two edges pass through each other, or if it goes round some ground the other way, or more often, than the rest.
 - An outline may touch itself or run back along itself. So it can leave out a parcel, by going in to it, round it the other way and back.
+- If part of the property line has the property on neither side, as a link between two parcels does, the outline's setback must be above 0.
 - Houses, wetlands and existing turbines may be off the property.
 - An unknown or repeated field in the site file is refused, and so is a missing setback.
 - A spacing under the rotor's diameter is refused, and so are existing turbines closer together than that.

@@ -91,11 +91,20 @@ test "a parcel is left out by going round it the other way, and the same way is 
   expect Polygon(outside + parcel) fails :crosses_itself
 
   land = Polygon(outside + parcel.reversed())
+  expect not land.has_bare_line()
   for x in 0..=30 {
     for y in 0..=30 {
       expect land.contains(at(x * scale, y * scale)) == not (5 < x < 25 and 7 < y < 25)
     }
   }
+}
+
+test "a spike is a bare line if it points out of the shape, whichever way it runs" {
+  (east, north) = (each(-1..2), each(-1..2))
+  corner = at(10, 10)
+  spike = [corner, at(10 + east, 10 + north), corner]
+  polygon = Polygon([at(0, 0), at(10, 0)] + spike + [at(0, 10)])
+  expect polygon.has_bare_line() == (east > 0 or north > 0)
 }
 
 test "a twist of one millimeter is found in the widest shape" {

@@ -21,6 +21,17 @@ fn check_shape(edges: [Edge]) {
   if laps.size > 1 { fail ShapeProblem.crosses_itself }
 }
 
+// Whether some of the border has the outside on both its sides, as a link between two parcels does.
+pub fn Polygon.has_bare_line(self) -> Bool {
+  // A cross section misses the edges that run east or west, but meets their mirror images.
+  mirrored = @edges.map(edge => Edge { from: edge.from.mirrored(), to: edge.to.mirrored() })
+  (cross_sections(@edges) + cross_sections(mirrored)).any(laps => any index in 1..laps.size {
+    laps[index - 1] == 0 and laps[index] == 0
+  })
+}
+
+fn Point.mirrored(self) -> Point { Point { x: @y, y: @x } }
+
 // Whether each edge passes from one side of the other to its other side. Touching isn't crossing.
 fn Edge.crosses(self, other: Edge) -> Bool {
   @cross(other.from).sign() * @cross(other.to).sign() < 0

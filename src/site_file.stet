@@ -51,6 +51,11 @@ pub fn read(text: Str) -> SiteFile {
     existing: points("existing", raw.existing),
   }
 
+  // With no setback, a turbine could stand on such a line, with a neighbor's land all round it.
+  if site.setbacks.outline == 0 and site.outline.has_bare_line() {
+    fail bad_input("outline: has a part with no width, so setbacks.outline must be above 0")
+  }
+
   check_rotors_clear(site, distance("rotor_diameter", raw.rotor_diameter))
   SiteFile { site, rotor_meters: raw.rotor_diameter, wake_decay: raw.wake_decay, costs: raw.costs }
 }

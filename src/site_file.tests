@@ -58,3 +58,18 @@ test "impossible values are refused by name" {
   expect complaint("[0, 0], [2000, 0]", "[2000, 0], [0, 0]") == "outline: crosses itself"
   expect complaint(", [1600, 1600], [1200, 1600]", "") == "wetlands[0]: encloses no area"
 }
+
+test "two parcels may be linked by a line, if a setback keeps the turbines off it" {
+  linked = sample.replace(
+    "[2000, 0], ",
+    "[2000, 0], [5000, 0], [6000, 0], [6000, 900], [5000, 0], [2000, 0], ",
+  )
+  site = read(linked.replace(`"outline": 100`, `"outline": 0.0001`)).site
+  expect site.breach(samples.at(5900, 100)) is none
+  expect site.breach(samples.at(3500, 0)) == :near_outline
+  expect read(linked.replace(`"outline": 100`, `"outline": 0`)) fails BadInput {
+    message: "outline: has a part with no width, so setbacks.outline must be above 0",
+  }
+
+  expect complaint(`"outline": 100`, `"outline": 0`) == "accepted"
+}
