@@ -110,10 +110,27 @@ fn stretch_of(edges: [Edge], stretch: Size) -> [Edge] {
   edges[stretch * stretch_size..min((stretch + 1) * stretch_size, edges.size)]
 }
 
+// The edge from each corner to the next, and from the last to the first. A repeated corner adds
+// none.
+pub spec fn border_through(corners: [Point]) -> [Edge] {
+  range_list(0, corners.size)
+    .map(index => edge_from(corners, index))
+    .filter(edge => edge.from != edge.to)
+}
+
+spec fn edge_from(corners: [Point], index: Int) -> Edge {
+  Edge { from: corners[index], to: corners[if index + 1 == corners.size { 0 } else { index + 1 }] }
+}
+
 // The corners may go either way round, and the last may repeat the first.
 pub fn Polygon.new(corners: [Point]) -> Polygon {
+  claim if succeeds { result.edges == border_through(corners) }
+
   var edges = List<Edge>()
   for index, from in corners {
+    invariant edges
+      == range_list(0, index).map(at => edge_from(corners, at)).filter(edge => edge.from != edge.to)
+
     to = corners[(index + 1) % corners.size]
     if from != to { edges.push(Edge { from, to }) }
   }
@@ -126,14 +143,67 @@ pub fn Polygon.new(corners: [Point]) -> Polygon {
   Polygon { edges, stretches }
 }
 
+spec fn is_between(value: Int, a: Int, b: Int) -> Bool { min(a, b) <= value <= max(a, b) }
+
+pub spec fn passes_through(edge: Edge, point: Point) -> Bool {
+  (from, to) = (edge.from, edge.to)
+  is_between(point.x, from.x, to.x)
+    and is_between(point.y, from.y, to.y)
+    and (from.x - point.x) * (to.y - point.y) == (to.x - point.x) * (from.y - point.y)
+}
+
+// Whether an edge that goes north meets the line due east from the point. Its northern end is left
+// out, so that a corner on that line is counted once.
+spec fn passes_east_of(south: Point, north: Point, point: Point) -> Bool {
+  south.y <= point.y < north.y
+    and (south.x - point.x) * (north.y - point.y) + (north.x - point.x) * (point.y - south.y) > 0
+}
+
+// Over a whole border, these add up to how many times it goes counterclockwise round the point.
+pub spec fn winding(edge: Edge, point: Point) -> Int {
+  if passes_east_of(edge.from, edge.to, point) { return 1 }
+  if passes_east_of(edge.to, edge.from, point) { -1 } else { 0 }
+}
+
+// Whether the point is on the border, or the border goes round it.
+pub spec fn encloses(border: [Edge], point: Point) -> Bool {
+  (any edge in border { passes_through(edge, point) })
+    or border.sum(edge => winding(edge, point)) != 0
+}
+
 // Whether the point is inside the polygon or on its border.
 pub fn Polygon.contains(self, point: Point) -> Bool {
+  claim result == encloses(@edges, point)
+
   var windings = 0
   for stretch, bounds in @stretches {
-    // Only the edges that a line due east from the point meets are counted.
-    if point.y < bounds.south or point.y > bounds.north or point.x > bounds.east { continue }
+    spec done = @edges[..min(stretch * stretch_size, @edges.size)]
 
-    for edge in stretch_of(@edges, stretch) {
+    invariant windings == done.sum(edge => winding(edge, point))
+    invariant every edge in done { not passes_through(edge, point) }
+
+    edges = stretch_of(@edges, stretch)
+    prove @edges[..min((stretch + 1) * stretch_size, @edges.size)] == done + edges
+
+    // Only the edges that a line due east from the point meets are counted.
+    if point.y < bounds.south or point.y > bounds.north or point.x > bounds.east {
+      prove every edge in edges {
+        winding(edge, point) == 0 and not passes_through(edge, point)
+      } by {
+        prove holds(bounds, edge.from) and holds(bounds, edge.to)
+        misses_bounds(bounds, edge, point)
+      }
+
+      prove edges.sum(edge => winding(edge, point)) == 0
+      continue
+    }
+
+    spec before = windings
+    for index, edge in edges {
+      invariant windings == before + edges[..index].sum(each => winding(each, point))
+      invariant every each in edges[..index] { not passes_through(each, point) }
+
+      proof read_from_products(edge, point)
       if point.y < min(edge.from.y, edge.to.y) or point.y > max(edge.from.y, edge.to.y) { continue }
       cross = edge.cross(point)
       if cross == 0 and dot(point, edge.from, edge.to) <= 0 { return true }

@@ -1,5 +1,5 @@
 // The land, and the rules about where a turbine may stand on it.
-import ./geometry { Distance, Point, Polygon, are_apart, is_clear_all_along, squared_gap }
+import ./geometry { Distance, Point, Polygon, are_apart, encloses, is_clear_all_along, squared_gap }
 
 pub data Setbacks { outline: Distance, houses: Distance, wetlands: Distance }
 
@@ -42,13 +42,13 @@ pub fn Site.allows(self, point: Point) -> Bool {
 
 pub spec fn keeps_setbacks(site: Site, point: Point) -> Bool {
   setbacks = site.setbacks
-  site.outline.contains(point)
+  encloses(site.outline.edges, point)
     and every edge in site.outline.edges { is_clear_all_along(edge, point, setbacks.outline) }
     and every house in site.houses {
       squared_gap(point, house) >= setbacks.houses * setbacks.houses
     }
     and every wetland in site.wetlands {
-      not wetland.contains(point)
+      not encloses(wetland.edges, point)
         and every edge in wetland.edges { is_clear_all_along(edge, point, setbacks.wetlands) }
     }
 }
