@@ -1,6 +1,6 @@
 // Points and polygons on a flat map, in whole millimeters. All the arithmetic is exact, so rounding
 // never decides whether a turbine keeps its distance.
-part geometry_proofs, shape_check
+part geometry_proofs, inside_proofs, shape_check
 
 // 100,000 km covers every map grid, including those with a zone number in front of the easting.
 pub const max_coordinate = 100_000_000_000
