@@ -4,6 +4,7 @@ import io
 import system
 import ./bad_input { BadInput }
 import ./curves
+import ./layout { is_on }
 import ./plan { NoLayout }
 import ./report
 import ./site_file
@@ -58,6 +59,22 @@ fn explain(problem: NoLayout, count: Count, existing: Int) -> Failure {
 
 fn run(options: Options) {
   claim before report.report(reported, _, _) { reported.layout.size() == options.turbines }
+
+  // The layout is on the site in the file that was named, and is priced by that file's costs.
+  claim before report.report(reported, _, costs) {
+    any io.read_text(path, _) returned text {
+      path == options.site.path() and any site_file.read(parsed) returned file {
+        parsed == text and is_on(reported.layout, file.site) and identical(costs, file.costs)
+      }
+    }
+  }
+
+  // All that's printed is that report. So nothing is, if the turbines don't fit.
+  claim if succeeds {
+    any report.report(_, _, _) returned text { io.printed() == text.bytes }
+  }
+
+  claim before io.with_stdout(_) { report.report returned _ }
 
   file = load(options.site, text => site_file.read(text))
   site = file.site

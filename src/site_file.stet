@@ -2,7 +2,9 @@
 import json { Json }
 import ./bad_input { bad_input }
 import ./costs { Costs }
-import ./geometry { Coordinate, Distance, Point, Polygon, are_apart, max_coordinate, max_distance }
+import ./geometry {
+  Coordinate, Distance, Point, Polygon, are_apart, border_through, max_coordinate, max_distance,
+}
 import ./site { Setbacks, Site }
 
 // The file is where the rotor is described too, since the turbine's table has only its curves.
@@ -29,14 +31,60 @@ data RawSite {
 
 RawSite is Json
 
+// Nothing that the file has is dropped, swapped or moved by more than its rounding.
+spec fn is_as_written(site: Site, raw: RawSite) -> Bool {
+  site.outline.edges == border_through(nearest_points(raw.outline))
+    and site.wetlands.size == raw.wetlands.size
+    and every index, wetland in site.wetlands {
+      wetland.edges == border_through(nearest_points(raw.wetlands[index]))
+    }
+    and site.houses == nearest_points(raw.houses)
+    and site.existing == nearest_points(raw.existing)
+    and is_rounded_up(site.setbacks.outline, raw.setbacks.outline)
+    and is_rounded_up(site.setbacks.houses, raw.setbacks.houses)
+    and is_rounded_up(site.setbacks.wetlands, raw.setbacks.wetlands)
+    and is_rounded_up(site.spacing, raw.spacing)
+}
+
+spec fn nearest_points(pairs: [RawPoint]) -> [Point] {
+  pairs.map(pair => Point { x: nearest_millimeter(pair[0]), y: nearest_millimeter(pair[1]) })
+}
+
+spec fn nearest_millimeter(meters: F64) -> Coordinate {
+  (meters * 1000.0).round().to_int(-max_coordinate, max_coordinate) else 0
+}
+
+spec fn is_rounded_up(millimeters: Distance, meters: F64) -> Bool {
+  meters <= F64(millimeters) / 1000.0 <= meters + 0.001_001
+}
+
 pub fn read(text: Str) -> SiteFile {
+  claim if succeeds {
+    any json.decode_strict<RawSite>(source, _, _) returned raw {
+      source == text.bytes
+        and is_as_written(result.site, raw)
+        and identical(result.costs, raw.costs)
+        and identical(
+          (result.rotor_meters, result.wake_decay),
+          (raw.rotor_diameter, raw.wake_decay),
+        )
+    }
+  }
+
   // A misspelled "wetlands" would otherwise be skipped, and a turbine put in the marsh.
   raw = json.decode_strict<RawSite>(text, accepts_non_finite: false) catch e {
     fail bad_input("{e}")
   }
 
   var wetlands = List<Polygon>()
-  for index, corners in raw.wetlands { wetlands.push(polygon("wetlands[{index}]", corners)) }
+  for index, corners in raw.wetlands {
+    invariant wetlands.size == index
+    invariant every at, wetland in wetlands {
+      wetland.edges == border_through(nearest_points(raw.wetlands[at]))
+    }
+
+    wetlands.push(polygon("wetlands[{index}]", corners))
+  }
 
   site = Site {
     outline: polygon("outline", raw.outline),
@@ -75,22 +123,33 @@ fn check_rotors_clear(site: Site, rotor: Distance) {
 
 // Rounds up, so that a setback never shrinks.
 fn distance(name: Str, meters: F64) -> Distance {
-  nearest = (meters * 1000.0).round()
-  millimeters = if nearest / 1000.0 < meters { nearest + 1.0 } else { nearest }
-  if meters >= 0.0 and millimeters.to_int(0, max_distance) is some(whole) { return whole }
-  fail bad_input("{name}: must be from 0 to {max_distance / 1000} meters")
+  claim if succeeds { is_rounded_up(result, meters) }
+
+  if not (0.0 <= meters <= F64(max_distance / 1000)) {
+    fail bad_input("{name}: must be from 0 to {max_distance / 1000} meters")
+  }
+
+  nearest = (meters * 1000.0).round().to_int() else panic("it's in range")
+  if F64(nearest) / 1000.0 < meters { nearest + 1 } else { nearest }
 }
 
 fn coordinate(name: Str, meters: F64) -> Coordinate {
+  claim if succeeds { result == nearest_millimeter(meters) }
+  claim if succeeds { (F64(result) / 1000.0 - meters).abs() <= 0.000_501 }
+
   (meters * 1000.0).round().to_int(-max_coordinate, max_coordinate)
     else fail bad_input("{name}: a coordinate must be within {max_coordinate / 1000} meters of 0")
 }
 
 fn points(name: Str, pairs: [RawPoint]) -> List<Point> {
+  claim if succeeds { result == nearest_points(pairs) }
+
   pairs.map(pair => Point { x: coordinate(name, pair[0]), y: coordinate(name, pair[1]) })
 }
 
 fn polygon(name: Str, pairs: [RawPoint]) -> Polygon {
+  claim if succeeds { result.edges == border_through(nearest_points(pairs)) }
+
   corners = points(name, pairs)
   Polygon(corners) catch problem { fail bad_input("{name}: {problem.message}") }
 }

@@ -39,6 +39,13 @@ test "a whole number of millimeters is read exactly" (x: Coordinate, length: Dis
   expect distance("d", F64(length) / 1000.0) == length
 }
 
+test "the largest coordinate and distance are taken, and nothing beyond them" {
+  expect coordinate("x", -1e8) == -max_coordinate and distance("d", 20_000.0) == max_distance
+  expect distance("d", 19_999.999_9) == max_distance
+  expect coordinate("x", each(-100_000_000.001, 100_000_000.001)) fails BadInput { .. }
+  expect distance("d", each(20_000.000_1, 1e300)) fails BadInput { .. }
+}
+
 test "nothing that protects a neighbor can be dropped by a slip" {
   expect complaint(`"wetlands": [`, `"wetland": [`)
     == "line 4: wetland isn't allowed here. Did you mean wetlands?"
