@@ -2,10 +2,12 @@
 //
 // A wake is a cone that starts as wide as the rotor. It slows a turbine by the share of the rotor
 // that it covers, and several wakes add as the root of the sum of their squares.
+part wakes_spec, wakes_proofs
+
 import math { pi }
-import ./curves { Curves }
+import ./curves { Curves, Response }
 import ./geometry { Point }
-import ./wind { Direction, Rose }
+import ./wind { Direction, Rose, Spell }
 
 // A wake's radius grows by `wake_decay` meters for each meter that it travels.
 pub data Model { curves: Curves, rose: Rose, rotor_meters: F64, wake_decay: F64 }
@@ -57,8 +59,12 @@ fn Model.wakes_on(self, target: Spot, spots: [Spot]) -> List<Wake> {
     wake.source < spots.size and spots[wake.source].along < target.along
   }
 
+  claim identical(result, wakes_among(self, spots, target))
+
   var wakes = List<Wake>()
   for source, spot in spots {
+    invariant identical(wakes, wakes_among(self, spots[..source], target))
+
     if spot.along < target.along {
       exposure = @exposure(target.along - spot.along, target.across - spot.across)
       if exposure > 0.0 { wakes.push(Wake { source, exposure }) }
@@ -70,22 +76,97 @@ fn Model.wakes_on(self, target: Spot, spots: [Spot]) -> List<Wake> {
 
 // Each turbine's MWh in the hours of the year when the wind is from this direction.
 fn Model.yields_from(self, direction: Direction, turbines: [Point]) -> List<F64> {
+  claim result.size == turbines.size
+  claim every index, point in turbines {
+    identical(result[index], yield_from(self, direction, turbines, point))
+  }
+
   spots = turbines.map(point => spot_of(point, direction))
   wakes = spots.map(spot => @wakes_on(spot, spots))
+  order = upwind_first(spots)
+  var yields = List.filled(spots.size, 0.0)
+  for done, spell in direction.spells {
+    invariant yields.size == spots.size
+    invariant every index, spot in spots {
+      identical(
+        yields[index],
+        yield_behind(self, direction.spells[..done], upwind_of(spot, spots), spot),
+      )
+    }
 
-  // A slowed turbine has another thrust, so each has to be solved before those behind it.
-  upwind_first = List.filled_by(spots.size, index => index).sorted_by(index => spots[index].along)
-  var yields = List.filled(spots.size, 0.0), strengths = List.filled(spots.size, 0.0)
-  for spell in direction.spells {
-    for index in upwind_first {
-      squares = wakes[index].sum(wake => (strengths[wake.source] * wake.exposure).powi(2))
-      response = @curves.at(slowed(spell.speed, squares.sqrt()))
-      strengths[index] = strength(response.thrust)
-      yields[index] += response.kilowatts * spell.hours / 1000.0
+    spec before = yields
+    powers = @kilowatts(spell.speed, spots, wakes, order)
+    for index, kilowatts in powers {
+      invariant yields.size == spots.size
+      invariant every at in 0..spots.size {
+        identical(
+          yields[at],
+          if at < index { before[at] + powers[at] * spell.hours / 1000.0 } else { before[at] },
+        )
+      }
+
+      yields[index] += kilowatts * spell.hours / 1000.0
     }
   }
 
   yields
+}
+
+fn upwind_first(spots: [Spot]) -> List<Int> {
+  claim is_upwind_first(result, spots)
+
+  List.filled_by(spots.size, index => index).sorted_by(index => spots[index].along)
+}
+
+// Each turbine's power in one wind. A slowed turbine has another thrust, so each has to be solved
+// before those behind it.
+fn Model.kilowatts(
+  self,
+  free_speed: F64,
+  spots: [Spot],
+  wakes: [List<Wake>],
+  order: [Int],
+) -> List<F64> {
+  proved require is_upwind_first(order, spots), wakes.size == spots.size
+  proved require every index, spot in spots {
+    identical(wakes[index], wakes_among(self, spots, spot))
+  }
+
+  claim result.size == spots.size
+  claim every index, spot in spots {
+    identical(result[index], response_among(self, free_speed, spots, spot).kilowatts)
+  }
+
+  var kilowatts = List.filled(spots.size, 0.0), strengths = List.filled(spots.size, 0.0)
+  for done, index in order {
+    invariant kilowatts.size == spots.size and strengths.size == spots.size
+    invariant every at in 0..done {
+      expected = response_among(self, free_speed, spots, spots[order[at]])
+      identical(kilowatts[order[at]], expected.kilowatts)
+        and identical(strengths[order[at]], strength(expected.thrust))
+    }
+
+    prove every source, spot in spots {
+      if spot.along < spots[index].along {
+        identical(strengths[source], strength(response_among(self, free_speed, spots, spot).thrust))
+      }
+    } by {
+      prove order.has(source)
+    }
+
+    proof losses_agree(self, free_speed, spots, spots.size, spots[index], strengths)
+    response = @curves.at(slowed(free_speed, sum_of_squares(wakes[index], strengths).sqrt()))
+    strengths[index] = strength(response.thrust)
+    kilowatts[index] = response.kilowatts
+  }
+
+  kilowatts
+}
+
+fn sum_of_squares(wakes: [Wake], strengths: [F64]) -> F64 {
+  claim identical(result, squares_of(wakes, strengths))
+
+  wakes.sum(wake => (strengths[wake.source] * wake.exposure).powi(2))
 }
 
 // Many close wakes can add up to more than all of the wind, which then stops but doesn't reverse.
@@ -93,9 +174,28 @@ pub fn slowed(speed: F64, lost_share: F64) -> F64 { speed * max(1.0 - lost_share
 
 // Each turbine's MWh a year, after wakes.
 pub fn Model.yields(self, turbines: [Point]) -> List<F64> {
+  claim result.size == turbines.size
+  claim every index, point in turbines {
+    identical(result[index], yearly_yield(self, @rose.directions, turbines, point))
+  }
+
   var totals = List.filled(turbines.size, 0.0)
-  for direction in @rose.directions {
-    for index, energy in @yields_from(direction, turbines) { totals[index] += energy }
+  for done, direction in @rose.directions {
+    invariant totals.size == turbines.size
+    invariant every index, point in turbines {
+      identical(totals[index], yearly_yield(self, @rose.directions[..done], turbines, point))
+    }
+
+    spec before = totals
+    energies = @yields_from(direction, turbines)
+    for index, energy in energies {
+      invariant totals.size == turbines.size
+      invariant every at in 0..turbines.size {
+        identical(totals[at], if at < index { before[at] + energies[at] } else { before[at] })
+      }
+
+      totals[index] += energy
+    }
   }
 
   totals
