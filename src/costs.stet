@@ -28,6 +28,12 @@ pub fn Costs.per_year(self) -> F64 {
 pub data Verdict { income: F64, cost: F64, earns_its_cost: Bool, break_even_price: F64? }
 
 pub fn Costs.verdict(self, added_mwh: F64) -> Verdict {
+  claim identical(result.income, added_mwh * @price_per_mwh) and identical(result.cost, @per_year())
+  claim result.earns_its_cost == (result.income >= result.cost)
+
+  // A turbine that adds nothing never pays for anything.
+  claim if added_mwh <= 0.0 and result.cost > 0.0 { not result.earns_its_cost }
+
   (income, cost) = (added_mwh * @price_per_mwh, @per_year())
   Verdict {
     income,

@@ -20,6 +20,8 @@ spec fn is_spaced(site: Site, a: Point, b: Point) -> Bool {
 
 pub spec fn is_on(layout: Layout, site: Site) -> Bool { identical(layout.site, site) }
 
+pub spec fn all_turbines(layout: Layout) -> [Point] { layout.site.existing + layout.added }
+
 pub fn Layout.new(take site: Site) -> Layout { Layout { site: Frozen.of(site), added: [] } }
 
 // The existing turbines, and then the new ones.
@@ -59,6 +61,7 @@ pub fn Layout.move(edit self, index: Size, point: Point) -> Bool {
 
 pub fn Layout.without(take self, index: Size) -> Layout {
   require index < @added.size
+  claim result.added == (old @added).without(index) and is_on(result, old @site)
 
   _ = @added.remove(index)
   self

@@ -5,7 +5,7 @@ import system
 import ./bad_input { BadInput }
 import ./curves
 import ./layout { is_on }
-import ./plan { NoLayout }
+import ./plan { NoLayout, is_fair_rival }
 import ./report
 import ./site_file
 import ./tuning { Effort, Tuning }
@@ -66,6 +66,16 @@ fn run(options: Options) {
       path == options.site.path() and any site_file.read(parsed) returned file {
         parsed == text and is_on(reported.layout, file.site) and identical(costs, file.costs)
       }
+    }
+  }
+
+  // If a turbine is new, the last is judged against a fair layout with one fewer, on that site.
+  claim before report.report(reported, model, _) {
+    match reported.one_fewer {
+      some(fewer) => fewer.size() == options.turbines - 1
+        and is_on(fewer, reported.layout.site)
+        and is_fair_rival(fewer, reported.layout, model)
+      none => reported.layout.added.is_empty()
     }
   }
 

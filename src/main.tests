@@ -76,7 +76,11 @@ test "the second turbine on the strip earns its cost, and the third doesn't" wit
         Its cost                   300000  a year
         Price at which it pays      38.53  per MWh
       """)
-    expect wakes("-n 3").stdout.contains("The last turbine does not earn its cost.")
+    expect wakes("-n 3").stdout.contains("""
+      The last turbine does not earn its cost.
+        Best found with 2 turbines  16546.7  MWh
+        Added by the last turbine    4933.8  MWh
+      """)
   })
 }
 

@@ -1,12 +1,12 @@
 // Works out the answer that the command prints.
 import parallel
 import ./fit
-import ./layout { Layout, is_on }
+import ./layout { Layout, all_turbines, is_on }
 import ./search
 import ./site { Site }
 import ./survey { Survey }
 import ./tuning { Tuning }
-import ./wakes { Model }
+import ./wakes { Model, farm_yield }
 
 // `one_fewer` is what the last turbine is judged against. It's none if no turbine is new.
 pub data Plan { layout: Layout, one_fewer: Layout? }
@@ -15,12 +15,29 @@ pub type NoLayout =
   | fewer_than_existing
   | no_room(most: Int)  // `most` is the most that were fitted, with the existing ones.
 
+// What the whole farm makes beyond its rival, so after all that the extra wake takes.
+pub spec fn credit(layout: Layout, rival: Layout, model: Model) -> F64 {
+  farm_yield(model, all_turbines(layout)) - farm_yield(model, all_turbines(rival))
+}
+
+// The last turbine isn't flattered by a poor rival: no new turbine could just be taken out of the
+// layout and leave a farm that makes more.
+pub spec fn is_fair_rival(rival: Layout, layout: Layout, model: Model) -> Bool {
+  every index in 0..layout.added.size {
+    not (yield_without(layout, index, model) > farm_yield(model, all_turbines(rival)))
+  }
+}
+
+spec fn yield_without(layout: Layout, index: Int, model: Model) -> F64 {
+  farm_yield(model, layout.site.existing + layout.added.without(index))
+}
+
 // `count` includes the existing turbines.
 pub fn plan(site: Site, model: Model, count: Int, tuning: Tuning) -> Plan {
   claim if succeeds { result.layout.size() == count and is_on(result.layout, site) }
   claim if succeeds { (result.one_fewer is none) == (count == site.existing.size) }
   claim if succeeds and result.one_fewer is some(fewer) {
-    fewer.size() == count - 1 and is_on(fewer, site)
+    fewer.size() == count - 1 and is_on(fewer, site) and is_fair_rival(fewer, result.layout, model)
   }
 
   if count < site.existing.size { fail NoLayout.fewer_than_existing }
@@ -50,10 +67,15 @@ fn best_layout(empty: Layout, land: Survey, model: Model, count: Int, tuning: Tu
 fn without_weakest(layout: Layout, model: Model) -> Layout {
   require not layout.added.is_empty()
   claim result.size() == layout.size() - 1 and is_on(result, layout.site)
+  claim every index in 0..layout.added.size {
+    total = yield_without(layout, index, model)
+    total.is_nan() or total <= farm_yield(model, all_turbines(result))
+  }
 
   totals = parallel.filled_by(
     layout.added.size,
     index => model.total_yield(layout.without(index).turbines()),
   )
+  prove every index, total in totals { identical(total, yield_without(layout, index, model)) }
   layout.without(totals.find_min_by(total => -total) else panic("there's a new turbine"))
 }

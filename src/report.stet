@@ -2,13 +2,19 @@
 import unicode
 import ./costs { Costs }
 import ./geometry { Coordinate, Point, are_apart }
-import ./plan { Plan }
+import ./plan { Plan, credit }
 import ./site { Site }
 import ./wakes { Model }
 
 type Meters = Decimal(3)
 
 pub fn report(plan: Plan, model: Model, costs: Costs) -> Text {
+  claim before Costs.verdict(prices, added) {
+    identical(prices, costs)
+      and plan.one_fewer is some(fewer)
+      and identical(added, credit(plan.layout, fewer, model))
+  }
+
   site = plan.layout.site
   [
     turbine_table(site, model, plan.layout.turbines()),
@@ -53,6 +59,18 @@ fn turbine_table(site: Site, model: Model, turbines: [Point]) -> Text {
 }
 
 fn last_turbine(plan: Plan, model: Model, costs: Costs) -> Text {
+  claim if plan.one_fewer is not none {
+    any Costs.verdict(_, _) returned verdict {
+      result.starts_with(
+        if verdict.earns_its_cost {
+          "The last turbine earns its cost."
+        } else {
+          "The last turbine does not earn its cost."
+        }
+      )
+    }
+  }
+
   fewer = plan.one_fewer else return "No turbine is new, so there's no last one to judge.\n"
   before = model.total_yield(fewer.turbines())
   added = model.total_yield(plan.layout.turbines()) - before

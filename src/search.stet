@@ -3,10 +3,10 @@ import parallel
 import random { Rng }
 import ./estimate { Estimate }
 import ./geometry { Point }
-import ./layout { Layout, is_on }
+import ./layout { Layout, all_turbines, is_on }
 import ./survey { Survey }
 import ./tuning { Tuning, cooled }
-import ./wakes { Model }
+import ./wakes { Model, farm_yield }
 
 const runs = 4
 const rounds_per_effort = 40
@@ -38,6 +38,9 @@ pub fn improve(start: Layout, land: Survey, model: Model, tuning: Tuning) -> Lay
 
 pub fn better(take a: Layout, take b: Layout, model: Model) -> Layout {
   claim identical(result, old a) or identical(result, old b)
+  claim every other in [old a, old b] {
+    not (farm_yield(model, all_turbines(other)) > farm_yield(model, all_turbines(result)))
+  }
 
   if model.total_yield(b.turbines()) > model.total_yield(a.turbines()) { b } else { a }
 }

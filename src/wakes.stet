@@ -201,7 +201,16 @@ pub fn Model.yields(self, turbines: [Point]) -> List<F64> {
   totals
 }
 
-pub fn Model.total_yield(self, turbines: [Point]) -> F64 { @yields(turbines).sum() }
+pub fn Model.total_yield(self, turbines: [Point]) -> F64 {
+  claim identical(result, farm_yield(self, turbines))
+
+  yields = @yields(turbines)
+  prove identical(
+    yields,
+    turbines.map(point => yearly_yield(self, @rose.directions, turbines, point)),
+  )
+  yields.sum()
+}
 
 // The MWh a year of a turbine that stands alone.
 pub fn Model.free_yield(self) -> F64 { @total_yield([Point { x: 0, y: 0 }]) }

@@ -57,6 +57,11 @@ spec fn yearly_yield(
     + yield_from(model, direction, turbines, point)
 }
 
+// The MWh a year of all the turbines, each in the wakes of the rest.
+pub spec fn farm_yield(model: Model, turbines: [Point]) -> F64 {
+  turbines.map(point => yearly_yield(model, model.rose.directions, turbines, point)).sum()
+}
+
 // Adding a turbine doesn't change another's yield at all, unless some wind blows from it toward
 // that one. Nor does taking it away, or therefore moving it.
 pub proof fn only_upwind_turbines_matter(
