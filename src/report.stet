@@ -2,6 +2,7 @@
 import unicode
 import ./costs { Costs }
 import ./geometry { Coordinate, Point, are_apart }
+import ./layout { all_turbines }
 import ./plan { Plan, credit }
 import ./site { Site }
 import ./wakes { Model }
@@ -9,6 +10,10 @@ import ./wakes { Model }
 type Meters = Decimal(3)
 
 pub fn report(plan: Plan, model: Model, costs: Costs) -> Text {
+  claim any turbine_table(_, _, listed) returned text {
+    listed == all_turbines(plan.layout) and result.starts_with(text)
+  }
+
   claim before Costs.verdict(prices, added) {
     identical(prices, costs)
       and plan.one_fewer is some(fewer)
@@ -24,7 +29,17 @@ pub fn report(plan: Plan, model: Model, costs: Costs) -> Text {
 }
 
 // Every millimeter is printed, so the position on paper is the one that kept the rules.
-fn meters(millimeters: Coordinate) -> Text { Meters.units(millimeters).text() }
+fn meters(millimeters: Coordinate) -> Text {
+  claim reads_as(result, millimeters)
+
+  Meters.units(millimeters).text()
+}
+
+spec fn reads_as(cell: Str, millimeters: Int) -> Bool { Meters.read(cell)?.units == millimeters }
+
+spec fn shows(row: [Text], point: Point) -> Bool {
+  row.size >= 3 and reads_as(row[1], point.x) and reads_as(row[2], point.y)
+}
 
 fn fixed(number: F64, places: u8) -> Text {
   // Adding 0 turns the -0 that a tiny negative number rounds to into 0.
@@ -42,6 +57,13 @@ fn energy_cells(gross: F64, net: F64) -> List<Text> {
 }
 
 fn turbine_table(site: Site, model: Model, turbines: [Point]) -> Text {
+  // Between the headings and the totals, each turbine has a row with its exact coordinates.
+  claim any unicode.format_table(cells, _) returned text {
+    result == text
+      and cells.size == turbines.size + 2
+      and every index, point in turbines { shows(cells[index + 1], point) }
+  }
+
   var rows: List<List<Text>> = [
     ["Turbine", "East m", "North m", "Gross MWh", "Wake loss MWh", "Loss %", "Net MWh"],
   ]
@@ -49,6 +71,9 @@ fn turbine_table(site: Site, model: Model, turbines: [Point]) -> Text {
   gross = model.free_yield()
   yields = model.yields(turbines)
   for index, point in turbines {
+    invariant rows.size == index + 1
+    invariant every at in 0..index { shows(rows[at + 1], turbines[at]) }
+
     place: List<Text> = [turbine_name(site, index), meters(point.x), meters(point.y)]
     rows.push(place + energy_cells(gross, yields[index]))
   }
