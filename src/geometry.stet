@@ -1,6 +1,6 @@
 // Points and polygons on a flat map, in whole millimeters. All the arithmetic is exact, so rounding
 // never decides whether a turbine keeps its distance.
-part geometry_proofs, inside_proofs, shape_check
+part geometry_proofs, inside_proofs, shape_check, shape_proofs
 
 // 100,000 km covers every map grid, including those with a zone number in front of the easting.
 pub const max_coordinate = 100_000_000_000
@@ -100,6 +100,7 @@ fn Bounds.is_far_from(self, point: Point, distance: Distance) -> Bool {
 const stretch_size = 32
 
 pub type Polygon { pub readonly edges: List<Edge>, stretches: List<Bounds> }
+  claim goes_round_alike(@edges)
   claim @stretches.size == (@edges.size + stretch_size - 1) / stretch_size
   claim every index, edge in @edges {
     holds(@stretches[index / stretch_size], edge.from)
