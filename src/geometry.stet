@@ -184,18 +184,13 @@ pub fn Polygon.contains(self, point: Point) -> Bool {
     invariant every edge in done { not passes_through(edge, point) }
 
     edges = stretch_of(@edges, stretch)
-    prove @edges[..min((stretch + 1) * stretch_size, @edges.size)] == done + edges
 
     // Only the edges that a line due east from the point meets are counted.
     if point.y < bounds.south or point.y > bounds.north or point.x > bounds.east {
       prove every edge in edges {
         winding(edge, point) == 0 and not passes_through(edge, point)
-      } by {
-        prove holds(bounds, edge.from) and holds(bounds, edge.to)
-        misses_bounds(bounds, edge, point)
       }
 
-      prove edges.sum(edge => winding(edge, point)) == 0
       continue
     }
 

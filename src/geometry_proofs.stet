@@ -124,13 +124,6 @@ proof fn square(a: Int, b: Int) {
   claim a * a >= b * b
 }
 
-// Why `Polygon.contains` may pass over a stretch.
-proof fn misses_bounds(bounds: Bounds, edge: Edge, point: Point) {
-  require holds(bounds, edge.from), holds(bounds, edge.to)
-  require point.y < bounds.south or point.y > bounds.north or point.x > bounds.east
-  claim winding(edge, point) == 0 and not passes_through(edge, point)
-}
-
 // Why its two products tell it all about an edge.
 proof fn read_from_products(edge: Edge, point: Point) {
   claim passes_through(edge, point)
@@ -139,18 +132,4 @@ proof fn read_from_products(edge: Edge, point: Point) {
     == (edge.from.y <= point.y < edge.to.y and edge.cross(point) > 0)
   claim passes_east_of(edge.to, edge.from, point)
     == (edge.to.y <= point.y < edge.from.y and edge.cross(point) < 0)
-
-  opposite_ways(
-    edge.from.x - point.x,
-    edge.from.y - point.y,
-    edge.to.x - point.x,
-    edge.to.y - point.y,
-  )
-}
-
-// Two arrows that are in line point opposite ways if they do so on each axis.
-proof fn opposite_ways(ax: Int, ay: Int, bx: Int, by: Int) {
-  claim if ax * by == bx * ay {
-    (ax * bx + ay * by <= 0) == (is_between(0, ax, bx) and is_between(0, ay, by))
-  }
 }

@@ -20,11 +20,6 @@ pub proof fn far_ground_is_outside(corners: [Point], point: Point) {
     }
 
     cancels_round(corners, corner => Int(corner.y > point.y))
-    sum_same(
-      border,
-      edge => winding(edge, point),
-      edge => Int(edge.to.y > point.y) - Int(edge.from.y > point.y),
-    )
   } else {
     prove every edge in border { winding(edge, point) == 0 }
   }
@@ -67,20 +62,8 @@ pub proof fn rectangle_is_filled(low: Point, high: Point, point: Point) {
   (north, west) = (Edge { from: high, to: d }, Edge { from: d, to: low })
   prove range_list(0, 4) == [0, 1, 2, 3]
   prove border_through([low, b, high, d]) == [south, east, north, west]
-  along_axis(south, point)
-  along_axis(east, point)
-  along_axis(north, point)
-  along_axis(west, point)
   prove [south, east, north, west].sum(edge => winding(edge, point))
     == winding(east, point) + winding(west, point)
-}
-
-proof fn along_axis(edge: Edge, point: Point) {
-  require edge.from.x == edge.to.x or edge.from.y == edge.to.y
-  claim passes_through(edge, point)
-    == (is_between(point.x, edge.from.x, edge.to.x) and is_between(point.y, edge.from.y, edge.to.y))
-  claim winding(edge, point)
-    == if point.x < edge.from.x { Int(edge.to.y > point.y) - Int(edge.from.y > point.y) } else { 0 }
 }
 
 // Whether two edges have any place in common.
@@ -118,11 +101,12 @@ proof fn change_along(edge: Edge, walk: Edge) {
   side_tells(edge, q)
   side_tells(walk, a)
   side_tells(walk, b)
+
+  // Each of these is an identity in the four points, and limits how the signs can combine.
   balance(sp, q.y - a.y, sq, a.y - p.y, sa, b.y - a.y)
   balance(sp, q.y - b.y, sq, b.y - p.y, sb, b.y - a.y)
   balance(sa, b.y - p.y, sb, p.y - a.y, sp, q.y - p.y)
   balance(sa, b.y - q.y, sb, q.y - a.y, sq, q.y - p.y)
-  prove sp - sq == sb - sa
 }
 
 proof fn side_tells(edge: Edge, point: Point) {
@@ -155,10 +139,6 @@ spec fn balanced(a: Int, b: Int, c: Int, d: Int, e: Int, f: Int) -> Bool {
 proof fn balance(a: Int, b: Int, c: Int, d: Int, e: Int, f: Int) {
   require a * b + c * d + e * f == 0
   claim balanced(a, b, c, d, e, f)
-
-  product_sign(a, b)
-  product_sign(c, d)
-  product_sign(e, f)
 }
 
 proof fn product_sign(a: Int, b: Int) {

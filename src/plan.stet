@@ -76,6 +76,5 @@ fn without_weakest(layout: Layout, model: Model) -> Layout {
     layout.added.size,
     index => model.total_yield(layout.without(index).turbines()),
   )
-  prove every index, total in totals { identical(total, yield_without(layout, index, model)) }
   layout.without(totals.find_min_by(total => -total) else panic("there's a new turbine"))
 }

@@ -99,7 +99,6 @@ fn cross_section(edges: [Edge], y: Coordinate) -> List<Int> {
   claim lists_all(result, edges, y)
 
   var meetings = edges.filter_map(edge => edge.meeting(y))
-  prove meetings == meetings_at(edges, y)
   proof is_an_order(meetings)
   meetings.sort_with((a, b) => b.is_west_of(a))
 
@@ -114,10 +113,7 @@ fn cross_section(edges: [Edge], y: Coordinate) -> List<Int> {
     windings += meeting.turn
 
     // There's no ground between edges that lie on each other.
-    if meetings.get(index + 1) is some(next) and not next.is_west_of(meeting) {
-      proof stays_in_group(meetings, index)
-      continue
-    }
+    if meetings.get(index + 1) is some(next) and not next.is_west_of(meeting) { continue }
 
     proof sums_up_group(meetings, index)
     laps.push(windings)

@@ -1,6 +1,7 @@
 part of geometry
 
-// Why a few cross sections tell how often a border goes round every point.
+// Why a few cross sections tell how often a border goes round every point. Slide a point
+// south to the nearest section. No edges cross, so the same ones are east of a place on that.
 
 spec fn none_cross(edges: [Edge]) -> Bool {
   every i in 0..edges.size {
@@ -42,40 +43,13 @@ spec fn lists_all(laps: [Int], edges: [Edge], y: Coordinate) -> Bool {
 
 proof fn in_order(a: Meeting, b: Meeting, c: Meeting) {
   claim if lies_west(a, c) { lies_west(a, b) or lies_west(b, c) }
-
-  if not lies_west(a, b) and not lies_west(b, c) {
-    multiply(c.denominator, a.numerator * b.denominator, b.numerator * a.denominator)
-    multiply(a.denominator, b.numerator * c.denominator, c.numerator * b.denominator)
-    product_sign(b.denominator, a.numerator * c.denominator - c.numerator * a.denominator)
-  }
 }
 
 proof fn is_an_order(meetings: [Meeting]) {
   claim is_strict_weak_order(meetings, (a, b) => lies_west(b, a))
-
-  prove every a in meetings {
-    every b in meetings {
-      every c in meetings {
-        if lies_west(c, a) { lies_west(b, a) or lies_west(c, b) }
-      }
-    }
-  } by {
-    in_order(c, b, a)
-  }
 }
 
-// A group is the meetings that are in one place.
-proof fn stays_in_group(meetings: [Meeting], last: Int) {
-  require 0 <= last < meetings.size - 1, not lies_west(meetings[last + 1], meetings[last])
-  claim every at in 0..last {
-    if not lies_west(meetings[last], meetings[at]) {
-      not lies_west(meetings[last + 1], meetings[at])
-    }
-  } by {
-    in_order(meetings[last + 1], meetings[last], meetings[at])
-  }
-}
-
+// A group is the meetings that are in one place. Past its last, the running total is right for all.
 proof fn sums_up_group(meetings: [Meeting], last: Int) {
   require 0 <= last < meetings.size, meetings.sorted((a, b) => lies_west(b, a))
   require last + 1 == meetings.size or lies_west(meetings[last + 1], meetings[last])
@@ -94,19 +68,10 @@ proof fn ends_a_group(meetings: [Meeting], at: Int, last: Int) {
   require last + 1 == meetings.size or lies_west(meetings[last + 1], meetings[last])
   claim laps_west_of(meetings[at], meetings) == meetings[..last + 1].sum(each => each.turn)
 
-  prove every i in 0..=last { not lies_west(meetings[i], meetings[at]) } by {
-    in_order(meetings[i], meetings[last], meetings[at])
-  }
-
-  prove every i in last + 1..meetings.size { lies_west(meetings[i], meetings[at]) } by {
-    in_order(meetings[last + 1], meetings[i], meetings[last])
-    in_order(meetings[i], meetings[at], meetings[last])
-  }
+  prove every i in 0..=last { not lies_west(meetings[i], meetings[at]) }
+  prove every i in last + 1..meetings.size { lies_west(meetings[i], meetings[at]) }
 
   prove meetings == meetings[..last + 1] + meetings[last + 1..]
-  prove laps_west_of(meetings[at], meetings[last + 1..]) == 0
-  prove laps_west_of(meetings[at], meetings[..last + 1])
-    == meetings[..last + 1].sum(each => each.turn)
 }
 
 spec fn meetings_at(edges: [Edge], y: Coordinate) -> [Meeting] {
@@ -127,12 +92,6 @@ proof fn lists_every_edge(laps: [Int], meetings: [Meeting], edges: [Edge], y: Co
   } by {
     spec met = meeting_of(edge, y)
     prove meetings_at(edges, y).has(met)
-    prove meetings.has(met)
-    permutation_sum(meetings, meetings_at(edges, y), other => if lies_west(other, met) {
-      0
-    } else {
-      other.turn
-    })
 
     sums_meetings(edges, edge, y)
   }
@@ -147,7 +106,6 @@ proof fn is_in_a_section(edges: [Edge], laps: [Int], point: Point) {
   claim laps.has(laps_round(edges, point))
 
   y = last_corner_below(edges, point)
-  prove lists_all(laps, edges, y)
   if nearest_east(edges, point, y) is some(nearest) {
     prove every other in edges { share(other, nearest, y) == winding(other, point) } by {
       prove not other.crosses(nearest)
@@ -155,8 +113,6 @@ proof fn is_in_a_section(edges: [Edge], laps: [Int], point: Point) {
     }
 
     sum_same(edges, other => share(other, nearest, y), other => winding(other, point))
-  } else {
-    prove laps_round(edges, point) == 0
   }
 }
 
@@ -213,7 +169,6 @@ proof fn shares_winding(other: Edge, nearest: Edge, point: Point, y: Coordinate)
   claim share(other, nearest, y) == winding(other, point)
 
   if spans(other, y) and winding(other, point) == 0 {
-    prove not northward(other).crosses(northward(nearest))
     stays_west(northward(other), northward(nearest), point, y)
     prove meeting_of(northward(other), y).numerator == meeting_of(other, y).numerator
     prove meeting_of(northward(nearest), y).numerator == meeting_of(nearest, y).numerator
@@ -242,13 +197,10 @@ proof fn stays_west(a: Edge, b: Edge, point: Point, y: Coordinate) {
   (rise_a, rise_b) = (a.to.y - a.from.y, b.to.y - b.from.y)
   (here, there) = (2 * point.y, 2 * y + 1)
   prove gap_at(a, b, here) == 2 * (rise_a * side(b, point) - rise_b * side(a, point))
-  product_sign(rise_a, side(b, point))
-  product_sign(rise_b, side(a, point))
   prove meeting_of(a, y).numerator == east_at(a, there)
     and meeting_of(a, y).denominator == 2 * rise_a
   prove meeting_of(b, y).numerator == east_at(b, there)
     and meeting_of(b, y).denominator == 2 * rise_b
-  prove lies_west(meeting_of(a, y), meeting_of(b, y)) == (gap_at(a, b, there) > 0)
   if gap_at(a, b, there) <= 0 {
     changes_sign(a, b, here, there, 2 * a.from.y, 2 * a.to.y)
     changes_sign(a, b, here, there, 2 * b.from.y, 2 * b.to.y)
@@ -265,11 +217,7 @@ proof fn gap_at_ends(a: Edge, b: Edge) {
   claim gap_at(b, a, 2 * a.from.y) == -gap_at(a, b, 2 * a.from.y)
   claim gap_at(b, a, 2 * a.to.y) == -gap_at(a, b, 2 * a.to.y)
 
-  prove gap_at(a, b, 2 * a.from.y) == 2 * (a.to.y - a.from.y) * side(b, a.from)
   prove gap_at(a, b, 2 * a.to.y) == 2 * (a.to.y - a.from.y) * side(b, a.to)
-
-  product_sign(2 * (a.to.y - a.from.y), side(b, a.from))
-  product_sign(2 * (a.to.y - a.from.y), side(b, a.to))
 }
 
 // The gap changes steadily, so if it closes between two heights, it has opposite signs beyond them.
@@ -282,8 +230,4 @@ proof fn changes_sign(a: Edge, b: Edge, here: Int, there: Int, low: Int, high: I
   prove gap_at(a, b, low) == gap_at(a, b, there) + slope * (low - there)
   prove gap_at(a, b, high) == gap_at(a, b, there) + slope * (high - there)
   product_sign(slope, here - there)
-  product_sign(slope, low - there)
-  product_sign(slope, high - there)
-  product_sign(slope, low - here)
-  product_sign(slope, high - here)
 }

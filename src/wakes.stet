@@ -63,8 +63,6 @@ fn Model.wakes_on(self, target: Spot, spots: [Spot]) -> List<Wake> {
 
   var wakes = List<Wake>()
   for source, spot in spots {
-    invariant identical(wakes, wakes_among(self, spots[..source], target))
-
     if spot.along < target.along {
       exposure = @exposure(target.along - spot.along, target.across - spot.across)
       if exposure > 0.0 { wakes.push(Wake { source, exposure }) }
@@ -85,28 +83,11 @@ fn Model.yields_from(self, direction: Direction, turbines: [Point]) -> List<F64>
   wakes = spots.map(spot => @wakes_on(spot, spots))
   order = upwind_first(spots)
   var yields = List.filled(spots.size, 0.0)
-  for done, spell in direction.spells {
+  for spell in direction.spells {
     invariant yields.size == spots.size
-    invariant every index, spot in spots {
-      identical(
-        yields[index],
-        yield_behind(self, direction.spells[..done], upwind_of(spot, spots), spot),
-      )
-    }
 
-    spec before = yields
     powers = @kilowatts(spell.speed, spots, wakes, order)
-    for index, kilowatts in powers {
-      invariant yields.size == spots.size
-      invariant every at in 0..spots.size {
-        identical(
-          yields[at],
-          if at < index { before[at] + powers[at] * spell.hours / 1000.0 } else { before[at] },
-        )
-      }
-
-      yields[index] += kilowatts * spell.hours / 1000.0
-    }
+    for index, kilowatts in powers { yields[index] += kilowatts * spell.hours / 1000.0 }
   }
 
   yields
@@ -139,19 +120,10 @@ fn Model.kilowatts(
 
   var kilowatts = List.filled(spots.size, 0.0), strengths = List.filled(spots.size, 0.0)
   for done, index in order {
-    invariant kilowatts.size == spots.size and strengths.size == spots.size
     invariant every at in 0..done {
       expected = response_among(self, free_speed, spots, spots[order[at]])
       identical(kilowatts[order[at]], expected.kilowatts)
         and identical(strengths[order[at]], strength(expected.thrust))
-    }
-
-    prove every source, spot in spots {
-      if spot.along < spots[index].along {
-        identical(strengths[source], strength(response_among(self, free_speed, spots, spot).thrust))
-      }
-    } by {
-      prove order.has(source)
     }
 
     proof losses_agree(self, free_speed, spots, spots.size, spots[index], strengths)
@@ -180,22 +152,8 @@ pub fn Model.yields(self, turbines: [Point]) -> List<F64> {
   }
 
   var totals = List.filled(turbines.size, 0.0)
-  for done, direction in @rose.directions {
-    invariant totals.size == turbines.size
-    invariant every index, point in turbines {
-      identical(totals[index], yearly_yield(self, @rose.directions[..done], turbines, point))
-    }
-
-    spec before = totals
-    energies = @yields_from(direction, turbines)
-    for index, energy in energies {
-      invariant totals.size == turbines.size
-      invariant every at in 0..turbines.size {
-        identical(totals[at], if at < index { before[at] + energies[at] } else { before[at] })
-      }
-
-      totals[index] += energy
-    }
+  for direction in @rose.directions {
+    for index, energy in @yields_from(direction, turbines) { totals[index] += energy }
   }
 
   totals
@@ -204,12 +162,7 @@ pub fn Model.yields(self, turbines: [Point]) -> List<F64> {
 pub fn Model.total_yield(self, turbines: [Point]) -> F64 {
   claim identical(result, farm_yield(self, turbines))
 
-  yields = @yields(turbines)
-  prove identical(
-    yields,
-    turbines.map(point => yearly_yield(self, @rose.directions, turbines, point)),
-  )
-  yields.sum()
+  @yields(turbines).sum()
 }
 
 // The MWh a year of a turbine that stands alone.

@@ -62,20 +62,7 @@ proof fn losses_agree(
   if count > 0 {
     losses_agree(model, free_speed, spots, count - 1, target, strengths)
     source = spots[count - 1]
-    earlier = upwind_of(target, spots[..count - 1])
-    prove identical(spots[..count][..count - 1], spots[..count - 1])
-    prove identical(spots, spots[..count] + spots[count..])
-    prove identical(
-      upwind_of(target, spots),
-      upwind_of(target, spots[..count]) + upwind_of(target, spots[count..]),
-    )
-    if source.along < target.along {
-      prove identical(upwind_of(target, spots[..count]), earlier + [source])
-      prove identical(upwind_of(target, spots)[earlier.size], source)
-      upwind_of_upwind(spots, source, target)
-    } else {
-      prove identical(upwind_of(target, spots[..count]), earlier)
-    }
+    if source.along < target.along { upwind_of_upwind(spots, source, target) }
   }
 }
 
