@@ -40,6 +40,14 @@ pub fn plan(site: Site, model: Model, count: Int, tuning: Tuning) -> Plan {
     fewer.size() == count - 1 and is_on(fewer, site) and is_fair_rival(fewer, result.layout, model)
   }
 
+  // The rival is also no worse than what a search of its own finds.
+  claim if succeeds and result.one_fewer is some(fewer) {
+    any best_layout(count: asked) returned searched {
+      asked == count - 1
+        and not (farm_yield(model, all_turbines(searched)) > farm_yield(model, all_turbines(fewer)))
+    }
+  }
+
   if count < site.existing.size { fail NoLayout.fewer_than_existing }
 
   empty = Layout(site)

@@ -1,4 +1,11 @@
-import ./samples { at, farm, model }
+import ./curves
+import ./layout { Layout }
+import ./samples { at, farm, model, open_land, plain_costs, rectangle }
+
+// A steady west wind of 8 m/s, which is 7 m/s at 500 m behind a turbine with a thrust of 0.75.
+fn west_wind_on(rows: Str) -> Model {
+  Model { ..model("270,8,100"), curves: curves.read("speed,power_kw,thrust_coefficient\n{rows}") }
+}
 
 test "the table has each turbine's place and losses, and their totals" {
   expect turbine_table(farm(), model("270,8,100"), [at(1500, 500), at(1000, 500)]) == """
@@ -25,6 +32,26 @@ test "existing turbines that break today's rules are pointed out" {
     Energy is per year. Each wind direction was spread over 0 degrees.
     E2 is too near a house, but it exists, so it stays.
     E3 is too near E1, but it exists, so it stays.
+
+    """
+}
+
+test "a wake is a gain where the power falls in high wind" {
+  falling = west_wind_on("4,2000,0.75\n12,0,0.75\n")
+  rows = turbine_table(farm(), falling, [at(1500, 500), at(1000, 500)]).lines()
+  expect rows[1] == "E1       1500.000  500.000     8760.0        -2190.0  -25.00  10950.0"
+}
+
+test "a turbine that stops two others is charged for them" {
+  site = Site { ..open_land(rectangle(0, 0, 900, 900), 100), existing: [at(500, 0), at(500, 100)] }
+  layout = Layout(site).with_added([at(0, 50)]) else panic("there's room")
+  plan = Plan { layout, one_fewer: Layout(site) }
+  expect last_turbine(plan, west_wind_on("7,0,0.75\n8,1000,0.75\n"), plain_costs) == """
+    The last turbine does not earn its cost.
+      Best found with 2 turbines  17520.0  MWh
+      Added by the last turbine   -8760.0  MWh
+      Its income                  -438000  a year
+      Its cost                     300000  a year
 
     """
 }

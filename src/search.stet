@@ -25,6 +25,7 @@ const last_short_step = 0.002
 // it.
 pub fn improve(start: Layout, land: Survey, model: Model, tuning: Tuning) -> Layout {
   claim is_on(result, start.site) and result.size() == start.size()
+  claim not (farm_yield(model, all_turbines(start)) > farm_yield(model, all_turbines(result)))
 
   annealed = parallel.filled_by(runs, run => {
     var rng = random.stream(tuning.seed, run)
