@@ -32,3 +32,8 @@ test "impossible curves are refused" {
   expect complaint("4,3000000,1\n5,200,1\n").contains("must be from 0 to 100000 kW")
   expect complaint("NaN,100,1\n5,200,1\n").contains("line 2")
 }
+
+test "a thrust coefficient may be up to 2" {
+  expect complaint("4,100,2\n5,200,1\n") == "accepted"
+  expect complaint("4,100,2.001\n5,200,1\n").contains("must be a coefficient from 0 to 2")
+}

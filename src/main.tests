@@ -103,3 +103,46 @@ test "a bad input is refused, with its file's name" with scenarios {
     expect wakes("-n 1") == refusal("site.json: spacing: must be at least the rotor's diameter")
   })
 }
+
+test "an existing turbine that's off the property stays, and is pointed out" with scenarios {
+  with_tool(() => {
+    write_file("site.json", strip.replace("[1000, 0]", "[2000, 0]"))
+    report = wakes("-n 2").stdout
+    expect report.lines()[1].words().list()[..3] == ["E1", "2000.000", "0.000"]
+    expect report.ends_with("E1 is outside the property, but it exists, so it stays.\n")
+  })
+}
+
+test "the seed and the effort each change the search" with scenarios {
+  with_tool(() => {
+    write_file("site.json", strip.replace("1050", "3050").replace(`"outline": 50`, `"outline": 9`))
+    first = wakes("-n 4")
+    expect first.exit_code == 0 and wakes("-n 4 --seed 1") == first
+    other = wakes("-n 4 {each("--seed 2", "--effort 2")}")
+    expect other.exit_code == 0 and other.stdout != first.stdout
+  })
+}
+
+fn write_outline(corners: Str) {
+  write_file(
+    "site.json",
+    strip.replace("[[-50, -50], [1050, -50], [1050, 50], [-50, 50]]", corners),
+  )
+}
+
+test "a neighbor's parcel gets no turbine, or the outline is refused" with scenarios {
+  with_tool(() => {
+    outside = "[0,0],[3000,0],[3000,3000],[0,3000],[0,0]"
+    write_outline("[{outside},[500,700],[2500,700],[2500,2500],[500,2500],[500,700]]")
+    expect wakes("-n 15") == refusal("site.json: outline: crosses itself")
+
+    write_outline("[{outside},[500,700],[500,2500],[2500,2500],[2500,700],[500,700]]")
+    rows = wakes("-n 15").stdout.lines().filter(line => line.starts_with("N"))
+    expect rows.size == 14
+    for row in rows {
+      [_, some(x), some(y), ..] =
+        row.words().map(word => word.to_float()) else panic("it has a place")
+      expect not (500.0 < x < 2500.0 and 700.0 < y < 2500.0)
+    }
+  })
+}

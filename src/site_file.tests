@@ -49,6 +49,8 @@ test "the largest coordinate and distance are taken, and nothing beyond them" {
 test "nothing that protects a neighbor can be dropped by a slip" {
   expect complaint(`"wetlands": [`, `"wetland": [`)
     == "line 4: wetland isn't allowed here. Did you mean wetlands?"
+  expect complaint(`"outline": 100, `, "") == `"setbacks.outline": is needed`
+  expect complaint(`, "wetlands": 50`, "") == `"setbacks.wetlands": is needed`
   expect complaint(`"houses": 300, `, "") == `"setbacks.houses": is needed`
   expect complaint(`"spacing"`, `"houses": [], "spacing"`) == `"houses": appears twice`
 }
@@ -64,6 +66,11 @@ test "impossible values are refused by name" {
     == "existing[1]: its blades would hit those of existing[0]"
   expect complaint("[0, 0], [2000, 0]", "[2000, 0], [0, 0]") == "outline: crosses itself"
   expect complaint(", [1600, 1600], [1200, 1600]", "") == "wetlands[0]: encloses no area"
+}
+
+test "the spacing and the existing turbines only have to clear the rotor" {
+  expect complaint(": 400", ": 100") == "accepted"
+  expect complaint("[1500, 500]", "[1500, 500], [1500, 600]") == "accepted"
 }
 
 test "two parcels may be linked by a line, if a setback keeps the turbines off it" {

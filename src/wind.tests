@@ -44,3 +44,13 @@ test "a table that isn't a year of wind is refused" {
   expect complaint("361,8,100\n").contains("must be from 0 to 360 degrees")
   expect complaint("0,-8,100\n").contains("must be from 0 to 200 m/s")
 }
+
+test "the percentages may be a whole point off, and no more" {
+  expect complaint("0,8,{each(49.0, 51.0)}\n90,8,50\n") == "accepted"
+  expect complaint("0,8,{each(48.999, 51.001)}\n90,8,50\n").contains("should make 100")
+}
+
+test "rows with the same direction and speed add up" {
+  rose = read(header + "0,8,25\n90,8,25\n0,8,25\n360,8,25\n", 0.0)
+  expect rose.directions.map(each => each.spells.sum(spell => spell.hours)) == [6570.0, 2190.0]
+}

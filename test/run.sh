@@ -7,3 +7,11 @@ example=$(dirname "$0")/../example
 grep -q '^E1  *450.000  *550.000 ' out
 grep -q '^E2  *950.000  *450.000 ' out
 grep -q '^N10 ' out
+
+# A report that's lost mustn't look like a success.
+if [ -w /dev/full ]; then
+  code=0
+  "$PROGRAM" "$example/site.json" -n 2 --wind "$example/wind.csv" --curves "$example/turbine.csv" \
+    > /dev/full 2> err || code=$?
+  [ "$code" = 3 ] || { echo "lost output gave the exit code $code"; cat err; exit 1; }
+fi
