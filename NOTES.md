@@ -5,6 +5,7 @@
 - **Which turbine is "the last added"?** All the new ones move together, so no one of them is last. We compare the layout with the best that's found with one turbine fewer.
 - **Are existing turbines the same model as the new ones, and are they hers?** The spec has one turbine's curves, so we take them to be. Their output counts toward the total, and so does what new wakes take from them.
 - **What if an existing turbine breaks a setback or the spacing?** It can't move, so it stays and the report points it out. New turbines keep every rule, including their spacing from it.
+- **May an outline touch itself?** We allow it, so that one can leave out a parcel or link two. So a part with no width may even pass through the border at a corner, since that doesn't change which ground is inside.
 
 ## Rules that must always hold
 1. I get exactly the number of turbines that I asked for, or I'm told that they couldn't be fitted and get no layout.
@@ -18,7 +19,7 @@
 - A distance that equals its setback or the spacing is allowed. With a setback of 0, a turbine may stand on the property line, but not on a wetland's border.
 - Coordinates are rounded to the nearest millimeter as they're read, and setbacks and the spacing are rounded up to one.
 - Coordinates must be within 100,000 km of 0, and setbacks and the spacing at most 20 km, so that the geometry is exact.
-- An outline may go either way round, and is refused if it crosses itself or has no area. It crosses itself if two edges pass through each other, or if it goes round some ground the other way, or more often, than the rest.
+- An outline may go either way round, and is refused if it crosses itself or has no area. That goes for a wetland's too. It crosses itself if two edges pass through each other, or if it goes round some ground the other way, or more often, than the rest.
 - An outline may touch itself or run back along itself. So it can leave out a parcel, by going in to it, round it the other way and back.
 - If part of the property line has the property on neither side, as a link between two parcels does, the outline's setback must be above 0.
 - Houses, wetlands and existing turbines may be off the property.

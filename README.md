@@ -38,7 +38,7 @@ example/ has one of each, with made-up numbers.
 
 | Field | Meaning |
 |-|-|
-| `outline` | The property's corners, in order |
+| `outline` | The property's corners, in order. To leave out a parcel inside it, go in to the parcel, round it the other way, and back along the same line |
 | `houses`, `existing` | Lists of points. Optional |
 | `wetlands` | A list of outlines. Optional |
 | `setbacks` | The least distance from a tower's center to the `outline`, `houses` and `wetlands`. Allow for the blades yourself |
@@ -59,18 +59,36 @@ The turbines are packed in (src/fit.stet), and then moved by simulated annealing
 The last turbine is credited with the whole farm's output, less that of the best layout found with one fewer. Its cost is its upkeep and the level yearly payment that repays it over its life.
 
 ## What's proved
-These hold for any layout that's reported, on the site as it was read, to the millimeter.
-- It has exactly the requested number of turbines.
+These hold for any layout that's reported, to the millimeter.
+
+**The layout**
+- It has exactly the requested number of turbines. The report is all that a run prints on standard output, and there's none without a layout.
+- It's on the site in the file that you named. Every corner, house, wetland and existing turbine is there, at the nearest millimeter, and the setbacks and the spacing are rounded up. This starts from the numbers that the JSON library read.
 - Each new turbine is at least the spacing from every other turbine, new or existing.
 - Each new turbine is at least its setback from every house, and from every part of the property line and of each wetland's border.
-- Each new turbine has passed the test for being inside the property and outside every wetland. That test's own answers are only tested.
+- Each new turbine is inside the property or on its line, and is neither inside a wetland nor on its border. A point is inside if the border goes round it. You can't walk to such a point from far away without meeting the border.
+- An outline that's accepted, of the property or a wetland, goes round all of its ground the same way and equally often. So going round a parcel the wrong way can't make it part of the property.
 - The existing turbines are in it, unmoved.
-- The layout that the last turbine is judged against has one turbine fewer, and keeps the same rules.
-- The list of wakes that reach a turbine has only turbines that are strictly upwind of it. Working out positions along the wind, and speeds from that list, is only tested.
+- The table has a row for each turbine, whose coordinates read back as exactly those that kept the rules. This stops at the cells that the table library is given.
+
+**The wakes**
+- Each turbine's yield in each wind is exactly what comes of the turbines that are strictly upwind of it, each with the thrust of the wind that reaches it (src/wakes_spec.stet). That covers the order of solving and the speeds.
+- Adding or removing a turbine that's never upwind of another doesn't change that one's yield at all.
+- Both take the positions along the wind, the curves and the formulas for a wake as the code has them. Those are only tested.
+
+**The last turbine**
+- It's credited with the whole farm's yield, existing turbines included, less that of a rival layout. The rival has one turbine fewer, on the same site and under the same rules.
+- The rival makes at least as much as this layout would with any one new turbine taken out, and as a separate search for one fewer found. A better rival may exist.
+- It's said to earn its cost exactly if that credit, at the file's price, covers its yearly cost. Working out that cost is only tested.
 
 ## What's only tested
-- Reading the files and printing the report. A script checks the printed coordinates against the input files on random sites, in exact fractions.
+- Reading the two CSV files, and printing the energy and money figures and the notes. A script also checks the printed coordinates against the input files on random sites, in exact fractions.
+- That an outline is refused in just the cases that NOTES.md gives. It's compared with a sum of angles on every shape of five corners on a small grid, and on random longer ones. The refusal of a setback of 0 where the property is only a line has a few examples.
+- That the ground inside a border counts as inside. The count is proved to be right for an upright rectangle, and not to change except at the border. Other shapes are compared with those angles.
 - The energy, against cases worked by hand and two separately written versions of the model. It hasn't been compared with a real farm or another tool.
-- The costs and the verdict.
-- That room is found when there is some. It fits the best possible packings of six counts from 5 to 13 in a square, given 2% of slack.
-- That the search finds good layouts.
+- The yearly cost, and the price at which the last turbine pays.
+- That good input is accepted, and that room is found when there is some. It fits the best possible packings of six counts from 5 to 13 in a square, given 2% of slack.
+- That the search finds good layouts. It's only proved never to end with less energy than it started with.
+
+## What's checked at run time
+It isn't proved that the program never panics. An overflow, an index out of range or a broken `require` would stop it with the exit code 101.

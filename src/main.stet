@@ -84,7 +84,7 @@ fn run(options: Options) {
     any report.report(_, _, _) returned text { io.printed() == text.bytes }
   }
 
-  claim before io.with_stdout(_) { report.report returned _ }
+  claim report.report called or io.printed() == "".bytes
 
   file = load(options.site, text => site_file.read(text))
   site = file.site
