@@ -84,7 +84,7 @@ These hold for any layout that's reported, to the millimeter.
 ## What's only tested
 - Reading the two CSV files, and printing the energy and money figures and the notes. A script also checks the printed coordinates against the input files on random sites, in exact fractions.
 - That an outline is refused in just the cases that NOTES.md gives. It's compared with a sum of angles on every shape of five corners on a small grid, and on random longer ones. The refusal of a setback of 0 where the property is only a line has a few examples.
-- That the ground inside a border counts as inside. The count is proved to be right for an upright rectangle, and not to change except at the border. Other shapes are compared with those angles.
+- That the ground inside a border counts as inside. That's proved for an upright rectangle. Other shapes are compared with those angles.
 - The energy, against cases worked by hand and two separately written versions of the model. It hasn't been compared with a real farm or another tool.
 - The yearly cost, and the price at which the last turbine pays.
 - That good input is accepted, and that room is found when there is some. It fits the best possible packings of six counts from 5 to 13 in a square, given 2% of slack.

@@ -14,6 +14,10 @@ pub fn report(plan: Plan, model: Model, costs: Costs) -> Text {
     listed == all_turbines(plan.layout) and result.starts_with(text)
   }
 
+  claim any last_turbine(judged, _, _) returned text {
+    identical(judged, plan) and result.contains(text)
+  }
+
   claim before Costs.verdict(prices, added) {
     identical(prices, costs)
       and plan.one_fewer is some(fewer)
