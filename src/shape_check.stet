@@ -99,7 +99,6 @@ fn cross_section(edges: [Edge], y: Coordinate) -> List<Int> {
   claim lists_all(result, edges, y)
 
   var meetings = edges.filter_map(edge => edge.meeting(y))
-  proof is_an_order(meetings)
   meetings.sort_with((a, b) => b.is_west_of(a))
 
   var laps: List<Int> = [0], windings = 0

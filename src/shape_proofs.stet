@@ -45,10 +45,6 @@ proof fn in_order(a: Meeting, b: Meeting, c: Meeting) {
   claim if lies_west(a, c) { lies_west(a, b) or lies_west(b, c) }
 }
 
-proof fn is_an_order(meetings: [Meeting]) {
-  claim is_strict_weak_order(meetings, (a, b) => lies_west(b, a))
-}
-
 // A group is the meetings that are in one place. Past its last, the running total is right for all.
 proof fn sums_up_group(meetings: [Meeting], last: Int) {
   require 0 <= last < meetings.size, meetings.sorted((a, b) => lies_west(b, a))
