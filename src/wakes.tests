@@ -110,3 +110,16 @@ test "the yields don't depend on the map's origin, and wakes only cost" (cells: 
     expect 0.0 <= energy <= winds.free_yield()
   }
 }
+
+// Twelve sectors of 30 degrees, of which two meet due west, and then this row.
+fn loss_across_sectors(last_row: Str) -> F64 {
+  rows = List.filled_by(12, sector => "{sector * 30 + 15},8,8.25\n").join("")
+  winds = model(rows + last_row, none)
+  winds.free_yield() - winds.yields([at(0, 0), at(1500, 0)])[1]
+}
+
+test "a row for the calms, or a stray one, opens no gap for a turbine to hide in" {
+  expected = loss_across_sectors("15,0,1")
+  expect expected > 20.0
+  expect loss_across_sectors(each("0,0,1", "16,2,1")).is_near(expected, 1e-6)
+}
