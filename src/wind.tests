@@ -54,3 +54,46 @@ test "rows with the same direction and speed add up" {
   rose = read(header + "0,8,25\n90,8,25\n0,8,25\n360,8,25\n", 0.0)
   expect rose.directions.map(each => each.spells.sum(spell => spell.hours)) == [6570.0, 2190.0]
 }
+
+type Compass = Int where 0 <= it < 360
+type Gap = Int where 1 <= it <= 45
+
+// Directions that go clockwise from `first` by these gaps, for up to one turn. Some may pass 360.
+fn spaced_by(first: Compass, gaps: [Gap]) -> List<Int> {
+  var listed: List<Int> = [first]
+  for gap in gaps {
+    next = listed[listed.size - 1] + gap
+    if next < first + 360 { listed.push(next) }
+  }
+
+  listed
+}
+
+// The wind blows equally from each, for 99.5% of the year.
+fn rows_from(listed: [Int]) -> Text {
+  listed.map(degrees => "{degrees % 360},8,{99.5 / F64(listed.size)}\n").join("")
+}
+
+fn Rose.comes_near(self, degrees: Int) -> Bool {
+  @directions.any(
+    each => ((each.degrees - F64(degrees) + 180.0).floor_mod(360.0) - 180.0).abs() <= 1.501
+  )
+}
+
+test "however the directions are spaced, there's wind all the way from each to the next" (
+  first: Compass,
+  gaps: List<Gap>,
+) {
+  listed = spaced_by(first, gaps)
+  rose = read(header + rows_from(listed))
+  for degrees in first..=listed[listed.size - 1] { expect rose.comes_near(degrees) }
+}
+
+test "it makes no difference which direction a calm is listed under" (
+  first: Compass,
+  gaps: List<Gap>,
+  calm: Compass,
+) {
+  table_text = header + rows_from(spaced_by(first, gaps))
+  expect read("{table_text}{calm},0,0.5\n") == read("{table_text}{first},0,0.5\n")
+}
