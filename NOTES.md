@@ -28,6 +28,7 @@
 - Asking for fewer turbines than already exist is bad input.
 - If it says that it fitted at most some number, asking for that number with the same seed and effort succeeds.
 - The wind's percentages must add up to between 99 and 101, and are scaled to 8760 hours. Rows with the same direction and speed add up.
+- A direction that's listed with 0% still counts as a neighbor, unless its speed is 0 too. Leaving it out widens the sectors beside it.
 - The curves run straight between rows, and fade to nothing over the 0.5 m/s below the first. Above the last, the turbine is stopped and has no wake.
 - A thrust coefficient from 1 to 2 counts as 1, and a higher one is refused.
 - A wake loss can be negative, if the power curve falls in high wind.

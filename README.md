@@ -47,7 +47,9 @@ example/ has one of each, with made-up numbers.
 | `wake_decay` | Meters that a wake's radius grows for each meter downwind. Optional, and 0.075 by default, as is usual on land |
 | `costs` | `price_per_mwh`, one turbine's `turbine_cost` and `yearly_upkeep`, `life_years` and `discount_percent`. Money is in whole units of any one currency, not thousands |
 
-**The wind** is CSV with the columns `direction` (where it blows from, in degrees clockwise from the grid's north), `speed` (m/s at hub height) and `percent` (of the year, adding up to 100 with calms). Each direction's hours are spread over a sector as wide as the smallest gap between the listed directions, up to 45 degrees, so that turbines can't hide between them. `--sector-width` sets another width, and 0 takes the directions exactly.
+**The wind** is CSV with the columns `direction` (where it blows from, in degrees clockwise from the grid's north), `speed` (m/s at hub height) and `percent` (of the year, adding up to 100 with calms). A calm is a row with a speed of 0, under any direction.
+
+Each direction's hours are spread over a sector around it, so that turbines can't hide between the listed directions. The sector is as wide as the gap to the farther of its two neighbors. A neighbor that's over 45 degrees away doesn't count, and a direction with no nearer one gets 45. `--sector-width` sets one width for all, and 0 takes the directions exactly. Set it if your table has fewer than eight sectors to the circle, or the losses will be too low.
 
 **The curves** are CSV with the columns `speed`, `power_kw` and `thrust_coefficient`, from the cut-in speed to the cut-out.
 

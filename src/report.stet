@@ -121,8 +121,10 @@ fn last_turbine(plan: Plan, model: Model, costs: Costs) -> Text {
 
 // What the reader should know about how the inputs were taken.
 fn notes(site: Site, model: Model) -> Text {
-  sector = model.rose.sector_degrees.round_to(3)
-  var text = "Energy is per year. Each wind direction was spread over {sector} degrees.\n"
+  widths = model.rose.sector_widths.map(width => width.round_to(3)).sorted()
+  (least, most) = (widths[0], widths[widths.size - 1])
+  spread = if least == most { "{least}" } else { "{least} to {most}" }
+  var text = "Energy is per year. Each wind direction was spread over {spread} degrees.\n"
   for index, point in site.existing {
     name = turbine_name(site, index)
     if site.breach(point) is some(breach) {

@@ -36,6 +36,11 @@ test "existing turbines that break today's rules are pointed out" {
     """
 }
 
+test "sectors of different widths are pointed out" {
+  expect notes(farm(), model("0,8,50\n10,8,25\n40,8,25", none))
+    == "Energy is per year. Each wind direction was spread over 10 to 30 degrees.\n"
+}
+
 test "a wake is a gain where the power falls in high wind" {
   falling = west_wind_on("4,2000,0.75\n12,0,0.75\n")
   rows = turbine_table(farm(), falling, [at(1500, 500), at(1000, 500)]).lines()

@@ -29,18 +29,19 @@ pub fn Direction.new(degrees: F64, take spells: List<Spell>) -> Direction {
   Direction { degrees: degrees.floor_mod(360.0), east: -angle.sin(), north: -angle.cos(), spells }
 }
 
-// The directions are in order of their degrees.
-pub type Rose { pub readonly directions: List<Direction>, pub readonly sector_degrees: F64 }
+// The directions are in order of their degrees. `sector_widths` has one for each in the table.
+pub type Rose { pub readonly directions: List<Direction>, pub readonly sector_widths: List<F64> }
 
 // Each direction in the table stands for a sector around it, and its hours are spread over that.
 // Otherwise a search would hide turbines between the listed directions, and report almost no loss.
 pub fn read(text: Str, sector_degrees: Degrees? = none) -> Rose {
   sectors = sectors_of(tables.read_rows<Row>(text))
-  width = sector_degrees else smallest_gap(sectors)
-  steps = max((width / widest_step).ceil().to_int() else panic("a sector is finite"), 1)
+  widths = List.filled_by(sectors.size, index => sector_degrees else guessed_width(sectors, index))
 
   var directions = List<Direction>()
-  for sector in sectors {
+  for index, sector in sectors {
+    width = widths[index]
+    steps = max((width / widest_step).ceil().to_int() else panic("a sector is finite"), 1)
     spells = sector.spells
       .filter(spell => spell.hours > 0.0)
       .map(spell => Spell { ..spell, hours: spell.hours / F64(steps) })
@@ -53,7 +54,7 @@ pub fn read(text: Str, sector_degrees: Degrees? = none) -> Rose {
   }
 
   directions.sort_by(direction => direction.degrees)
-  Rose { directions, sector_degrees: width }
+  Rose { directions, sector_widths: widths }
 }
 
 // Returns the table's own directions, in order, with their hours scaled to exactly a year.
@@ -64,8 +65,12 @@ fn sectors_of(rows: [Row]) -> List<Direction> {
     fail bad_input("the percentages add up to {total.round_to(6)}, but should make 100 with calms")
   }
 
+  // A calm has no direction, whichever its row names, so it mustn't get a sector of its own.
+  windy = rows.first_where(row => row.speed > 0.0)?.direction else 0.0
+  placed = rows.map(row => if row.speed > 0.0 { row } else { Row { ..row, direction: windy } })
+
   var sectors = List<Direction>()
-  for row in rows.sorted_by(row => row.direction.floor_mod(360.0)) {
+  for row in placed.sorted_by(row => row.direction.floor_mod(360.0)) {
     degrees = row.direction.floor_mod(360.0)
     if sectors.last()?.degrees != degrees { sectors.push(Direction(degrees, [])) }
     hours = row.percent / total * hours_per_year
@@ -75,12 +80,15 @@ fn sectors_of(rows: [Row]) -> List<Direction> {
   sectors
 }
 
-fn smallest_gap(sectors: [Direction]) -> F64 {
-  var gap =
-    min(widest_guessed_sector, sectors[0].degrees + 360.0 - sectors[sectors.size - 1].degrees)
-  for index in 1..sectors.size {
-    gap = min(gap, sectors[index].degrees - sectors[index - 1].degrees)
-  }
+// A sector meets both of its neighbors, so it's as wide as the gap to the farther one. Past a very
+// wide gap, the table has just left out directions that have no wind.
+fn guessed_width(sectors: [Direction], index: Size) -> F64 {
+  gaps = [gap_after(sectors, index - 1), gap_after(sectors, index)]
+  gaps.filter(gap => 0.0 < gap <= widest_guessed_sector).max() else widest_guessed_sector
+}
 
-  gap
+// It's rounded so that a gap such as 67.4 - 22.4 isn't taken for a hair over 45.
+fn gap_after(sectors: [Direction], index: Int) -> F64 {
+  (from, to) = (sectors[index.floor_mod(sectors.size)], sectors[(index + 1) % sectors.size])
+  (to.degrees - from.degrees).floor_mod(360.0).round_to(6)
 }

@@ -26,10 +26,15 @@ test "a sector's hours are spread evenly around its direction" {
   expect rose.directions.all(each => each.spells == [Spell { speed: 8.0, hours: 2190.0 }])
 }
 
-test "a sector is as wide as the smallest gap in the table, up to 45 degrees" {
-  expect read(header + "90,8,50\n120,8,0\n270,8,50\n").sector_degrees == 30.0
-  expect read(header + "355,8,50\n5,8,50\n").sector_degrees == 10.0
-  expect read(header + "0,8,50\n360,9,50\n").sector_degrees == 45.0
+test "a sector is as wide as the gap to its farther neighbor within 45 degrees" {
+  expect read(header + "90,8,50\n120,8,0\n270,8,50\n").sector_widths == [30.0, 30.0, 45.0]
+  expect read(header + "355,8,50\n5,8,50\n").sector_widths == [10.0, 10.0]
+  expect read(header + "0,8,50\n360,9,50\n").sector_widths == [45.0]
+  expect read(header + "22.4,8,50\n67.4,8,25\n77.4,8,25\n").sector_widths == [45.0, 45.0, 10.0]
+}
+
+test "a year of calms is a year" {
+  expect read(header + "90,0,100\n").hours().is_near(8760.0, 1e-6)
 }
 
 test "the hours make a year, despite rounded percentages" {
