@@ -1,4 +1,7 @@
-import ./samples { farm, mixed_winds }
+import ./costs { Costs }
+import ./geometry { Point }
+import ./report
+import ./samples { farm, mixed_winds, model, open_land, plain_costs, rectangle }
 
 const quick = Tuning { effort: 1 }
 
@@ -18,4 +21,17 @@ test "the rival has one turbine fewer, and beats every plain removal" {
 test "too few and too many are told apart" {
   expect plan(farm(), mixed_winds(), 0, quick) fails :fewer_than_existing
   expect plan(farm(), mixed_winds(), Int.max_value(), quick) fails :no_room(21..=30)
+}
+
+// With this seed, the search for 13 is unlucky, and the search for 12 isn't.
+test "the last turbine earns its cost if it would by just being added to the rival" {
+  (west, costs) = (model("270,8,100", none), Costs { ..plain_costs, price_per_mwh: 40.0 })
+  site = open_land(rectangle(0, 0, 1500, 1500), 400)
+  searched = best_layout(Layout(site), Survey(site), west, 12, quick)
+  var by_hand = copy searched
+  expect by_hand.add(Point { x: 1_500_000, y: 1_099_000 })
+  gain = west.total_yield(by_hand.turbines()) - west.total_yield(searched.turbines())
+  expect costs.verdict(gain).earns_its_cost
+
+  expect report.report(plan(site, west, 13, quick), west, costs).contains("earns its cost")
 }
