@@ -1,7 +1,7 @@
 import ./costs { Costs }
 import ./geometry { Point }
 import ./report
-import ./samples { farm, mixed_winds, model, open_land, plain_costs, rectangle }
+import ./samples { at, farm, mixed_winds, model, open_land, plain_costs, rectangle }
 
 const quick = Tuning { effort: 1 }
 
@@ -34,4 +34,26 @@ test "the last turbine earns its cost if it would by just being added to the riv
   expect costs.verdict(gain).earns_its_cost
 
   expect report.report(plan(site, west, 13, quick), west, costs).contains("earns its cost")
+}
+
+type Count = Int where 8 <= it <= 16
+type Compass = Int where 0 <= it < 360
+
+// One prevailing wind on a crowded site is where searches differ most.
+test "no gap in the rival would hold a turbine that adds much more than the last is credited with" (
+  count: Count,
+  degrees: Compass,
+  seed: Int,
+) {
+  winds = model("{degrees},8,100", 15.0)
+  site = open_land(rectangle(0, 0, 1500, 1500), 400)
+  found = plan(site, winds, count, Tuning { effort: 1, seed })
+  fewer = found.one_fewer else panic("a turbine is new")
+  limit = winds.total_yield(found.layout.turbines()) + 0.01 * winds.free_yield()
+  for cell in 0..31 * 31 {
+    point = at(cell % 31 * 50, cell / 31 * 50)
+    if fewer.has_room(point) {
+      expect winds.total_yield(fewer.turbines() + [point]) <= limit
+    }
+  }
 }
