@@ -2,7 +2,7 @@
 
 ## Open questions
 - **Does the requested number include the existing turbines?** The spec says that the layout has exactly that number, and they're part of the layout, so it does.
-- **Which turbine is "the last added"?** All the new ones move together, so no one of them is last. We compare the layout with the best that's found with one turbine fewer.
+- **Which turbine is "the last added"?** All the new ones move together, so no one of them is last. We compare the layout with the best that's found with one turbine fewer. A run that asks for one fewer may find a better or a worse one.
 - **Are existing turbines the same model as the new ones, and are they hers?** The spec has one turbine's curves, so we take them to be. Their output counts toward the total, and so does what new wakes take from them.
 - **What if an existing turbine breaks a setback or the spacing?** It can't move, so it stays and the report points it out. New turbines keep every rule, including their spacing from it.
 - **May an outline touch itself?** We allow it, so that one can leave out a parcel or link two. So a part with no width may even pass through the border at a corner, since that doesn't change which ground is inside.

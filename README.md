@@ -58,7 +58,7 @@ Wakes follow the Jensen model, on flat ground. For each direction and speed, the
 
 The turbines are packed in (src/fit.stet), and then moved by simulated annealing (src/search.stet). A quick estimate steers that, and the full solver (src/wakes.stet) picks the winner and gives every printed figure.
 
-The last turbine is credited with the whole farm's output, less that of the best layout found with one fewer. Its cost is its upkeep and the level yearly payment that repays it over its life.
+The last turbine is credited with the whole farm's output, less that of the best layout found with one fewer. Each of the two gets its own search, and is then replaced if the other beats it by simply losing or gaining a turbine. Its cost is its upkeep and the level yearly payment that repays it over its life.
 
 ## What's proved
 These hold for any layout that's reported, to the millimeter.
@@ -81,6 +81,7 @@ These hold for any layout that's reported, to the millimeter.
 **The last turbine**
 - It's credited with the whole farm's yield, existing turbines included, less that of a rival layout. The rival has one turbine fewer, on the same site and under the same rules.
 - The rival makes at least as much as this layout would with any one new turbine taken out, and as a separate search for one fewer found. A better rival may exist.
+- The layout makes at least as much as the rival would with a turbine put in the best gap that's found, to within 0.1% of one turbine's yield. Finding that gap is only tested.
 - It's said to earn its cost exactly if that credit, at the file's price, covers its yearly cost. Working out that cost is only tested.
 
 ## What's only tested

@@ -8,6 +8,9 @@ import ./survey { Survey }
 import ./tuning { Tuning }
 import ./wakes { Model, farm_yield }
 
+// A gain under this share of one turbine's yield isn't worth another round of comparing layouts.
+const least_gain = 0.001
+
 // `one_fewer` is what the last turbine is judged against. It's none if no turbine is new.
 pub data Plan { layout: Layout, one_fewer: Layout? }
 
@@ -48,18 +51,43 @@ pub fn plan(site: Site, model: Model, count: Int, tuning: Tuning) -> Plan {
     }
   }
 
+  // Nor is the layout clearly worse than the rival with a turbine put in the best gap that's found.
+  claim if succeeds and result.one_fewer is some(fewer) {
+    any search.with_one_more(grown, _, _, _) returned fuller {
+      identical(grown, fewer)
+        and not (fuller is some(other)
+          and credit(other, result.layout, model) > 0.001 * model.free_yield())
+    }
+  }
+
   if count < site.existing.size { fail NoLayout.fewer_than_existing }
 
   empty = Layout(site)
   if count == site.existing.size { return Plan { layout: empty, one_fewer: none } }
 
   land = Survey(site)
-  layout = best_layout(empty, land, model, count, tuning)
+  var layout = best_layout(empty, land, model, count, tuning)
 
-  // With one fewer, the rest can spread out, so it gets a search of its own. That search may be
-  // unlucky, and a poor rival would flatter the last turbine, so the plain removal competes too.
-  spread_out = best_layout(empty, land, model, count - 1, tuning)
-  Plan { layout, one_fewer: search.better(spread_out, without_weakest(layout, model), model) }
+  // With one fewer, the rest can spread out, so it gets a search of its own.
+  var rival = best_layout(empty, land, model, count - 1, tuning)
+
+  // Either search may be unlucky. A poor rival would flatter the last turbine, and a poor layout
+  // would condemn it. So each has to beat what the other becomes by losing or gaining a turbine.
+  loop {
+    rival = search.better(rival, without_weakest(layout, model), model)
+    fuller = search.with_one_more(rival, land, model, tuning) else break
+    if not clearly_beats(fuller, layout, model) { break }
+    layout = fuller
+  }
+
+  Plan { layout, one_fewer: rival }
+}
+
+fn clearly_beats(a: Layout, b: Layout, model: Model) -> Bool {
+  claim result == (credit(a, b, model) > least_gain * model.free_yield())
+
+  model.total_yield(a.turbines()) - model.total_yield(b.turbines())
+    > least_gain * model.free_yield()
 }
 
 fn best_layout(empty: Layout, land: Survey, model: Model, count: Int, tuning: Tuning) -> Layout {

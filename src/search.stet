@@ -13,6 +13,9 @@ const rounds_per_effort = 40
 const tries_per_turn = 16
 const jump_chance = 0.25
 
+// A turbine that moves alone needs more rounds to come across a small gap, and they cost little.
+const lone_rounds_per_effort = 400
+
 // The loss that a move may well be allowed, as a share of one turbine's yield.
 const first_temperature = 0.003
 const last_temperature = 0.00002
@@ -21,15 +24,46 @@ const last_temperature = 0.00002
 const first_short_step = 0.1
 const last_short_step = 0.002
 
-// The estimate steers several runs, and the full solver picks the best, or `start` if none beats
-// it.
 pub fn improve(start: Layout, land: Survey, model: Model, tuning: Tuning) -> Layout {
   claim is_on(result, start.site) and result.size() == start.size()
   claim not (farm_yield(model, all_turbines(start)) > farm_yield(model, all_turbines(result)))
 
+  best_run(
+    start,
+    land,
+    model,
+    Scope { held: 0, rounds: rounds_per_effort * tuning.effort },
+    tuning.seed,
+  )
+}
+
+// Adds a turbine in the best gap that's found, and moves no other. It's none if there's no gap.
+pub fn with_one_more(layout: Layout, land: Survey, model: Model, tuning: Tuning) -> Layout? {
+  claim if result is some(fuller) {
+    is_on(fuller, layout.site) and fuller.size() == layout.size() + 1
+  }
+
+  estimate = Estimate(model, layout.turbines())
+  nook = try land.nooks_left_by(layout).max_by(nook => estimate.worth(nook))
+  var fuller = layout
+  if not fuller.add(nook) { panic("there's room at every nook") }
+
+  scope = Scope { held: layout.added.size, rounds: lone_rounds_per_effort * tuning.effort }
+  best_run(fuller, land, model, scope, tuning.seed)
+}
+
+// The first `held` of the new turbines stay where they are. Each other gets a turn in every round.
+data Scope { held: Size, rounds: Int }
+
+// The estimate steers several runs, and the full solver picks the best, or `start` if none beats
+// it.
+fn best_run(start: Layout, land: Survey, model: Model, scope: Scope, seed: Int) -> Layout {
+  claim is_on(result, start.site) and result.size() == start.size()
+  claim not (farm_yield(model, all_turbines(start)) > farm_yield(model, all_turbines(result)))
+
   annealed = parallel.filled_by(runs, run => {
-    var rng = random.stream(tuning.seed, run)
-    anneal(start, land, model, rounds_per_effort * tuning.effort, edit rng)
+    var rng = random.stream(seed, run)
+    anneal(start, land, model, scope, edit rng)
   })
 
   var best = start
@@ -46,15 +80,16 @@ pub fn better(take a: Layout, take b: Layout, model: Model) -> Layout {
   if model.total_yield(b.turbines()) > model.total_yield(a.turbines()) { b } else { a }
 }
 
-fn anneal(start: Layout, land: Survey, model: Model, rounds: Int, edit rng: Rng) -> Layout {
+fn anneal(start: Layout, land: Survey, model: Model, scope: Scope, edit rng: Rng) -> Layout {
   claim is_on(result, start.site) and result.size() == start.size()
 
+  Scope { held, rounds } = scope
   var layout = start, estimate = Estimate(model, start.turbines())
   free_yield = model.free_yield()
   for round in 0..rounds {
     temperature = free_yield * cooled(first_temperature, last_temperature, round, rounds)
     short_step = cooled(first_short_step, last_short_step, round, rounds)
-    for index in 0..layout.added.size {
+    for index in held..layout.added.size {
       slot = layout.site.existing.size + index
       estimate.lift(slot)
       var worth = estimate.worth(layout.added[index])

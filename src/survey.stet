@@ -161,6 +161,18 @@ pub fn Survey.new(site: Site) -> Survey {
   Survey { fences, nooks: nooks.keys(), southwest, northeast }
 }
 
+// The nooks of the land that's still free around the layout's new turbines.
+pub fn Survey.nooks_left_by(self, layout: Layout) -> List<Point> {
+  var fences = @fences, nooks = Set.of(@nooks.filter(nook => layout.has_room(nook)))
+  for turbine in layout.added {
+    around = circle(turbine, layout.site.spacing)
+    add_crossings(edit nooks, around, fences, nook => layout.has_room(nook))
+    fences.push(around)
+  }
+
+  nooks.keys()
+}
+
 // Suggests a point anywhere on the site, which may not be usable. Nooks and fences get a large
 // share, since good layouts are pressed against them, and they reach the smallest patches.
 pub fn Survey.anywhere(self, edit rng: Rng) -> Point? {
