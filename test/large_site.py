@@ -1,5 +1,5 @@
 #!/usr/bin/env python3
-"""Runs the built program on a large farm, whose borders have 10,000 surveyed corners."""
+"""Runs the built program on large farms, whose borders have many surveyed corners."""
 import json, math, os, random, re, subprocess
 
 EXAMPLE = os.path.join(os.path.dirname(os.path.abspath(__file__)), "..", "example")
@@ -18,16 +18,23 @@ def blob(center, radius, corners):
     return [corner(math.tau * index / corners) for index in range(corners)]
 
 
-with open(f"{EXAMPLE}/site.json") as file:
-    site = json.load(file) | {
-        "outline": blob([0, 0], 5000, 2500),
-        "houses": [place() for _ in range(25)],
-        "wetlands": [blob(place(), 300, 250) for _ in range(30)],
-    }
-with open("site.json", "w") as file:
-    json.dump(site, file)
+def run(count, wetlands, outline_corners):
+    with open(f"{EXAMPLE}/site.json") as file:
+        site = json.load(file) | {
+            "outline": blob([0, 0], 5000, outline_corners),
+            "houses": [place() for _ in range(25)],
+            "wetlands": [blob(place(), radius, 250) for radius in wetlands],
+        }
+    with open("site.json", "w") as file:
+        json.dump(site, file)
 
-command = [os.environ["PROGRAM"], "site.json", "-n", "100", "--effort", "1"]
-command += ["--wind", f"{EXAMPLE}/wind.csv", "--curves", f"{EXAMPLE}/turbine.csv"]
-report = subprocess.run(command, stdout=subprocess.PIPE, text=True, check=True).stdout
-assert len(re.findall(r"^[EN]\d+  ", report, re.M)) == 100
+    command = [os.environ["PROGRAM"], "site.json", "-n", str(count), "--effort", "1"]
+    command += ["--wind", f"{EXAMPLE}/wind.csv", "--curves", f"{EXAMPLE}/turbine.csv"]
+    report = subprocess.run(command, stdout=subprocess.PIPE, text=True, check=True, timeout=120).stdout
+    assert len(re.findall(r"^[EN]\d+  ", report, re.M)) == count
+
+
+run(100, [300] * 30, 2500)
+
+# Pothole country has hundreds of small wetlands. These have 80,000 corners in all.
+run(10, [100] * 320, 200)
