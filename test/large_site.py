@@ -38,3 +38,14 @@ run(100, [300] * 30, 2500)
 
 # Pothole country has hundreds of small wetlands. These have 80,000 corners in all.
 run(10, [100] * 320, 200)
+
+
+def processor_seconds(ponds):
+    before = os.times().children_user
+    run(3, [100] * ponds, 200)
+    return os.times().children_user - before
+
+
+# Whatever part of the program compared every corner with every other would take 64 times as long.
+few, many = processor_seconds(20), processor_seconds(160)
+assert many < 24 * few, f"8 times the wetlands took {many / few:.0f} times as long"
