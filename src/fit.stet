@@ -52,9 +52,7 @@ fn sweep(empty: Layout, land: Survey, heading: Vector, count: Int) -> Layout {
 
     spacing = layout.site.spacing
     nooks.retain(nook => are_apart(nook, point, spacing))
-    around = survey.circle(point, spacing)
-    survey.add_crossings(edit nooks, around, fences, nook => layout.has_room(nook))
-    fences.push(around)
+    fences.add(survey.circle(point, spacing), edit nooks, nook => layout.has_room(nook))
   }
 
   layout

@@ -78,6 +78,65 @@ fn Fence.moved_out(self, margin: F64) -> Fence {
   }
 }
 
+// An upright rectangle.
+data Extent { southwest: Vector, northeast: Vector }
+
+fn Extent.around(center: Vector, reach: F64) -> Extent {
+  corner = Vector { x: reach, y: reach }
+  Extent { southwest: center - corner, northeast: center + corner }
+}
+
+fn Extent.joined(self, other: Extent) -> Extent {
+  (low, high) = (other.southwest, other.northeast)
+  Extent {
+    southwest: Vector { x: min(@southwest.x, low.x), y: min(@southwest.y, low.y) },
+    northeast: Vector { x: max(@northeast.x, high.x), y: max(@northeast.y, high.y) },
+  }
+}
+
+fn Extent.overlaps(self, other: Extent) -> Bool {
+  (low, high) = (other.southwest, other.northeast)
+  low.x <= @northeast.x
+    and @southwest.x <= high.x
+    and low.y <= @northeast.y
+    and @southwest.y <= high.y
+}
+
+// Holds all that the fence spans, with room to spare for `end_slack` and for being moved out.
+fn Fence.extent(self) -> Extent {
+  spare = 10.0
+  match self {
+    :line(line) => Extent.around(line.start, spare)
+      .joined(Extent.around(line.start + line.along * line.length, spare))
+    :arc(arc) => Extent.around(arc.center, arc.radius + spare)
+  }
+}
+
+// Surveyed borders have many thousands of fences. Each stretch of this many has an extent, so that
+// those far from a fence can be passed over.
+const stretch_size = 64
+
+pub type Fences { all: List<Fence> = [], stretches: List<Extent> = [] }
+
+// Adds a fence, and adds to `points` the usable ones where it crosses those that were there before.
+pub fn Fences.add(edit self, fence: Fence, edit points: Set<Point>, is_usable: fn(Point) -> Bool) {
+  extent = fence.extent()
+  var nearby = List<Fence>()
+  for index, stretch in @stretches {
+    if not stretch.overlaps(extent) { continue }
+    for other in @all[index * stretch_size..].first_items(stretch_size) {
+      if other.extent().overlaps(extent) { nearby.push(other) }
+    }
+  }
+
+  add_crossings(edit points, fence, nearby, is_usable)
+
+  if @all.size % stretch_size == 0 { @stretches.push(extent) }
+  edit last = @stretches[@stretches.size - 1]
+  last = last.joined(extent)
+  @all.push(fence)
+}
+
 // Where two fences would meet, if they were endless lines and whole circles.
 fn meetings(a: Fence, b: Fence) -> [Vector; 2]? {
   match (a, b) {
@@ -108,7 +167,7 @@ fn chord(arc: Arc, toward: Vector, distance: F64) -> [Vector; 2]? {
 }
 
 // Adds the usable points where `fence` crosses one of `others`.
-pub fn add_crossings(
+fn add_crossings(
   edit points: Set<Point>,
   fence: Fence,
   others: [Fence],
@@ -132,42 +191,36 @@ pub fn add_crossings(
 
 // A nook is a usable point where two fences cross. Every patch of usable land has some, however
 // small it is, and a grid of samples would miss the small ones.
-pub type Survey {
-  pub readonly fences: List<Fence>,
-  pub readonly nooks: List<Point>,
-  southwest: Vector,  // These are the corners of a box around the property.
-  northeast: Vector,
-}
+pub type Survey { pub readonly fences: Fences, pub readonly nooks: List<Point>, property: Extent }
 
 pub fn Survey.new(site: Site) -> Survey {
+  empty = Layout(site)
+  var fences = Fences {}, nooks = Set<Point>()
+  for fence in fences_on(site) {
+    fences.add(fence, edit nooks, point => empty.has_room(point))
+  }
+
+  var property = Extent.around(Vector.of(site.outline.edges[0].from), 0.0)
+  for edge in site.outline.edges {
+    property = property.joined(Extent.around(Vector.of(edge.from), 0.0))
+  }
+
+  Survey { fences, nooks: nooks.keys(), property }
+}
+
+fn fences_on(site: Site) -> List<Fence> {
   var fences = fences_around(site.outline, site.setbacks.outline)
   for wetland in site.wetlands { fences += fences_around(wetland, site.setbacks.wetlands) }
   for house in site.houses { fences.push(circle(house, site.setbacks.houses)) }
   for turbine in site.existing { fences.push(circle(turbine, site.spacing)) }
-
-  empty = Layout(site)
-  var nooks = Set<Point>()
-  for index, fence in fences {
-    add_crossings(edit nooks, fence, fences[..index], point => empty.has_room(point))
-  }
-
-  var southwest = Vector.of(site.outline.edges[0].from), northeast = southwest
-  for edge in site.outline.edges {
-    corner = Vector.of(edge.from)
-    southwest = Vector { x: min(southwest.x, corner.x), y: min(southwest.y, corner.y) }
-    northeast = Vector { x: max(northeast.x, corner.x), y: max(northeast.y, corner.y) }
-  }
-
-  Survey { fences, nooks: nooks.keys(), southwest, northeast }
+  fences
 }
 
 // The nooks of the land that's still free around the layout's new turbines.
 pub fn Survey.nooks_left_by(self, layout: Layout) -> List<Point> {
   var fences = @fences, nooks = Set.of(@nooks.filter(nook => layout.has_room(nook)))
   for turbine in layout.added {
-    around = circle(turbine, layout.site.spacing)
-    add_crossings(edit nooks, around, fences, nook => layout.has_room(nook))
-    fences.push(around)
+    fences.add(circle(turbine, layout.site.spacing), edit nooks, nook => layout.has_room(nook))
   }
 
   nooks.keys()
@@ -178,13 +231,13 @@ pub fn Survey.nooks_left_by(self, layout: Layout) -> List<Point> {
 pub fn Survey.anywhere(self, edit rng: Rng) -> Point? {
   match rng.below(4) {
     0 => rng.choice(@nooks)
-    1 => match (try rng.choice(@fences)).moved_out(1.0) {
+    1 => match (try rng.choice(@fences.all)).moved_out(1.0) {
       :line(line) => (line.start + line.along * (line.length * rng.float())).point()
       :arc(arc) => (arc.center + Vector.toward(tau * rng.float()) * arc.radius).point()
     }
     else => {
-      size = @northeast - @southwest
-      (@southwest + Vector { x: size.x * rng.float(), y: size.y * rng.float() }).point()
+      size = @property.northeast - @property.southwest
+      (@property.southwest + Vector { x: size.x * rng.float(), y: size.y * rng.float() }).point()
     }
   }
 }

@@ -29,3 +29,27 @@ test "a narrow slanting strip has nooks, even far from the origin" {
 test "a site with no usable land has no nooks" {
   expect Survey(Site { ..farm(), wetlands: [rectangle(0, 0, 2000, 2000)] }).nooks.is_empty()
 }
+
+type Place = Int where 0 <= it <= 2000
+type Setback = Int where 0 <= it <= 200_000
+
+test "passing over distant fences loses no nook" (
+  ponds: [(Place, Place); 12],
+  houses: [(Place, Place); 4],
+  setback: Setback,
+) {
+  site = Site {
+    ..farm(),
+    wetlands: ponds.map(((x, y)) => shape([at(x, y), at(x + 150, y), at(x + 40, y + 90)])),
+    houses: houses.map(((x, y)) => at(x, y)),
+    setbacks: Setbacks { outline: setback, houses: setback, wetlands: setback },
+  }
+
+  (empty, fences) = (Layout(site), fences_on(site))
+  var nooks = Set<Point>()
+  for index, fence in fences {
+    add_crossings(edit nooks, fence, fences[..index], point => empty.has_room(point))
+  }
+
+  expect Survey(site).nooks == nooks.keys()
+}
