@@ -1,9 +1,11 @@
 # Notes
 
 ## Open questions
+- **Is the line that leads in to a left-out parcel a property line?** We take it to be, since it could be a real one between two parcels. So its setback takes a strip of her own land, which can cost a turbine, and an existing turbine beside it is called too near the line. The site file could list left-out parcels instead.
+- **Does a wind table with only four or six directions cover the whole compass?** We spread each over just 45 degrees, since they may be the only winds. If they're meant as quarters, turbines hide between them: on the example's site, 12 are said to lose 3.7%, and lose 10%.
 - **Does the requested number include the existing turbines?** The spec says that the layout has exactly that number, and they're part of the layout, so it does.
 - **Which turbine is "the last added"?** All the new ones move together, so no one of them is last. We compare the layout with the best that's found with one turbine fewer. A run that asks for one fewer may find a better or a worse one.
-- **Are existing turbines the same model as the new ones, and are they hers?** The spec has one turbine's curves, so we take them to be. Their output counts toward the total, and so does what new wakes take from them.
+- **Are existing turbines the same model as the new ones, and are they hers?** The spec has one turbine's curves, so we take them to be. Their output counts toward the total, and so does what new wakes take from them. That goes for those off the property too, so the last turbine is charged for what it takes from a neighbor's.
 - **What if an existing turbine breaks a setback or the spacing?** It can't move, so it stays and the report points it out. New turbines keep every rule, including their spacing from it.
 - **May an outline touch itself?** We allow it, so that one can leave out a parcel or link two. So a part with no width may even pass through the border at a corner, since that doesn't change which ground is inside.
 

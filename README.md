@@ -29,7 +29,7 @@ E is an existing turbine and N is a new one. **`--turbines` counts both.** Ask f
 
 The exit code is 0 with a layout, 1 if it couldn't fit the turbines, 2 for bad input and 3 if the output was lost. With 1, it says how many it did fit.
 
-The same inputs give the same layout. It's a search, so a better layout or a tighter fit may exist: try another `--seed`, or a higher `--effort` than 10, above all when the verdict is close. On four cores, 20 turbines take about a second and 100 take 40 seconds. 400 take a minute with `--effort 1`.
+The same inputs give the same layout. It's a search, so a better layout or a tighter fit may exist: try another `--seed`, or a higher `--effort` than 10, above all when the verdict is close or the site is nearly full. On a nearly full site with one prevailing wind, the last turbine's credit can differ by half from one seed to another. On four cores, 20 turbines take about a second and 100 take 40 seconds. 400 take a minute with `--effort 1`.
 
 ## The inputs
 example/ has one of each, with made-up numbers.
@@ -38,7 +38,7 @@ example/ has one of each, with made-up numbers.
 
 | Field | Meaning |
 |-|-|
-| `outline` | The property's corners, in order. To leave out a parcel inside it, go in to the parcel, round it the other way, and back along the same line |
+| `outline` | The property's corners, in order. To leave out a parcel inside it, go in to the parcel, round it the other way, and back along the same line. The setback applies along that line too, so draw it where no turbine is wanted |
 | `houses`, `existing` | Lists of points. Optional |
 | `wetlands` | A list of outlines. Optional |
 | `setbacks` | The least distance from a tower's center to the `outline`, `houses` and `wetlands`. Allow for the blades yourself |
@@ -85,10 +85,10 @@ These hold for any layout that's reported, to the millimeter.
 - It's said to earn its cost exactly if that credit, at the file's price, covers its yearly cost. Working out that cost is only tested.
 
 ## What's only tested
-- Reading the two CSV files, and printing the energy and money figures and the notes. A script also checks the printed coordinates against the input files on random sites, in exact fractions.
+- Reading the two CSV files, spreading the wind over its sectors, and printing the energy and money figures and the notes. A script also checks the printed coordinates against the input files on random sites, in exact fractions.
 - That an outline is refused in just the cases that NOTES.md gives. It's compared with a sum of angles on every shape of five corners on a small grid, and on random longer ones. The refusal of a setback of 0 where the property is only a line has a few examples.
 - That the ground inside a border counts as inside. That's proved for an upright rectangle. Other shapes are compared with those angles.
-- The energy, against cases worked by hand and two separately written versions of the model. It hasn't been compared with a real farm or another tool.
+- The energy, against cases worked by hand and two separately written versions of the model. It hasn't been compared with a real farm or another tool. The wind is sampled every 3 degrees or less, so the losses come out a little low: by up to 4% of them in trials with a `wake_decay` of 0.04 or more, and 13% with 0.01.
 - The yearly cost, and the price at which the last turbine pays.
 - That good input is accepted, and that room is found when there is some. It fits the best possible packings of six counts from 5 to 13 in a square, given 2% of slack.
 - That the search finds good layouts. It's only proved never to end with less energy than it started with.
