@@ -3,11 +3,6 @@
 ## Open questions
 - **Is the line that leads in to a left-out parcel a property line?** We take it to be, since it could be a real one between two parcels. So its setback takes a strip of her own land, which can cost a turbine, and an existing turbine beside it is called too near the line. The site file could list left-out parcels instead.
 - **Does a wind table with only four or six directions cover the whole compass?** We spread each over just 45 degrees, since they may be the only winds. If they're meant as quarters, turbines hide between them: on the example's site, 12 are said to lose 3.7%, and lose 10%.
-- **Does the requested number include the existing turbines?** The spec says that the layout has exactly that number, and they're part of the layout, so it does.
-- **Which turbine is "the last added"?** All the new ones move together, so no one of them is last. We compare the layout with the best that's found with one turbine fewer. A run that asks for one fewer may find a better or a worse one.
-- **Are existing turbines the same model as the new ones, and are they hers?** The spec has one turbine's curves, so we take them to be. Their output counts toward the total, and so does what new wakes take from them. That goes for those off the property too, so the last turbine is charged for what it takes from a neighbor's.
-- **What if an existing turbine breaks a setback or the spacing?** It can't move, so it stays and the report points it out. New turbines keep every rule, including their spacing from it.
-- **May an outline touch itself?** We allow it, so that one can leave out a parcel or link two. So a part with no width may even pass through the border at a corner, since that doesn't change which ground is inside.
 
 ## Rules that must always hold
 1. I get exactly the number of turbines that I asked for, or I'm told that they couldn't be fitted and get no layout.
@@ -22,12 +17,15 @@
 - Coordinates are rounded to the nearest millimeter as they're read, and setbacks and the spacing are rounded up to one.
 - Coordinates must be within 100,000 km of 0, and setbacks and the spacing at most 20 km, so that the geometry is exact.
 - An outline may go either way round, and is refused if it crosses itself or has no area. That goes for a wetland's too. It crosses itself if two edges pass through each other, or if it goes round some ground the other way, or more often, than the rest.
-- An outline may touch itself or run back along itself. So it can leave out a parcel, by going in to it, round it the other way and back.
+- An outline may touch itself or run back along itself. So it can link two parcels, or leave one out by going in to it, round it the other way and back. A part with no width may even pass through the border at a corner, since that doesn't change which ground is inside.
 - If part of the property line has the property on neither side, as a link between two parcels does, the outline's setback must be above 0.
 - Houses, wetlands and existing turbines may be off the property.
 - An unknown or repeated field in the site file is refused, and so is a missing setback.
 - A spacing under the rotor's diameter is refused, and so are existing turbines closer together than that.
-- Asking for fewer turbines than already exist is bad input.
+- The requested number includes the existing turbines, and asking for fewer than exist is bad input.
+- Existing turbines are mine and of the same model as the new ones, even off the property. Their output counts toward the total, and so does what new wakes take from them.
+- An existing turbine that breaks a setback or the spacing stays, and the report points it out. New turbines keep every rule, including their spacing from it.
+- The last turbine is judged against the best layout that's found with one fewer. A run that asks for one fewer may find a better or a worse one.
 - If it says that it fitted at most some number, asking for that number with the same seed and effort succeeds.
 - The wind's percentages must add up to between 99 and 101, and are scaled to 8760 hours. Rows with the same direction and speed add up.
 - A direction that's listed with 0% still counts as a neighbor, unless its speed is 0 too. Leaving it out widens the sectors beside it.
