@@ -146,3 +146,86 @@ test "a neighbor's parcel gets no turbine, or the outline is refused" with scena
     }
   })
 }
+
+// A 1000 m square, with a setback of 100 and a spacing of 400. The turbine is like the example's.
+const square = """
+  \{
+    "outline": [[0, 0], [1000, 0], [1000, 1000], [0, 1000]],
+    "setbacks": \{"outline": 100, "houses": 0, "wetlands": 0},
+    "spacing": 400,
+    "rotor_diameter": 130,
+    "costs": \{
+      "price_per_mwh": 48, "turbine_cost": 4600000, "yearly_upkeep": 130000,
+      "life_years": 25, "discount_percent": 7
+    }
+  }
+  """
+
+const square_curves = "3,40,0.84\n8,1880,0.79\n12,3400,0.33\n25,3400,0.04\n"
+const quarters = "0,8,20\n90,8,10\n180,8,30\n270,8,40\n"
+
+fn square_with(fields: Str) -> Text { square.replace(`"spacing"`, fields + `, "spacing"`) }
+
+fn run_on(site: Str, count: Int, wind_rows: Str = quarters) -> CommandResult {
+  write_file("site.json", site)
+  write_file("wind.csv", "direction,speed,percent\n{wind_rows}")
+  write_file("curves.csv", "speed,power_kw,thrust_coefficient\n{square_curves}")
+  run_command("site.json --wind wind.csv --curves curves.csv --effort 1 --turbines {count}")
+}
+
+const diagonal = `"existing": [[200, 200], [700, 700]]`
+
+test "turbines can't hide between the quarters of the compass" with scenarios {
+  with_tool(() => {
+    expect run_on(square_with(diagonal), 2) == CommandResult {
+      stdout: """
+        Turbine   East m  North m  Gross MWh  Wake loss MWh  Loss %  Net MWh
+        E1       200.000  200.000    16468.8          130.8    0.79  16338.0
+        E2       700.000  700.000    16468.8          305.2    1.85  16163.6
+        Total                        32937.6          436.1    1.32  32501.5
+
+        No turbine is new, so there's no last one to judge.
+
+        Energy is per year. Each wind direction was spread over 90 degrees.
+
+        """,
+    }
+  })
+}
+
+test "turbines can't hide between six directions, with a stray row and a calm" with scenarios {
+  with_tool(() => {
+    sixths = "15,8,10\n75,8,10\n135,8,10\n195,8,20\n255,8,30\n315,8,10\n316,8,5\n0,0,5\n"
+    expect run_on(square_with(diagonal), 2, sixths) == CommandResult {
+      stdout: """
+        Turbine   East m  North m  Gross MWh  Wake loss MWh  Loss %  Net MWh
+        E1       200.000  200.000    15645.4          130.8    0.84  15514.5
+        E2       700.000  700.000    15645.4          327.0    2.09  15318.3
+        Total                        31290.7          457.9    1.46  30832.9
+
+        No turbine is new, so there's no last one to judge.
+
+        Energy is per year. Each wind direction was spread over 59 to 60 degrees.
+
+        """,
+    }
+  })
+}
+
+test "a table with a gap of 91 degrees lists the only winds" with scenarios {
+  with_tool(() => {
+    expect run_on(square_with(diagonal), 2, quarters.replace("270", "269")) == CommandResult {
+      stdout: """
+        Turbine   East m  North m  Gross MWh  Wake loss MWh  Loss %  Net MWh
+        E1       200.000  200.000    16468.8            0.0    0.00  16468.8
+        E2       700.000  700.000    16468.8            0.0    0.00  16468.8
+        Total                        32937.6            0.0    0.00  32937.6
+
+        No turbine is new, so there's no last one to judge.
+
+        Energy is per year. Each wind direction was spread over 45 degrees.
+
+        """,
+    }
+  })
+}
