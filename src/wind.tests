@@ -62,9 +62,11 @@ test "rows with the same direction and speed add up" {
 
 type Compass = Int where 0 <= it < 360
 type Gap = Int where 1 <= it <= 45
+type WideGap = Int where 1 <= it <= 90
+type Tenths = Int where 0 <= it <= 9
 
 // Directions that go clockwise from `first` by these gaps, for up to one turn. Some may pass 360.
-fn spaced_by(first: Compass, gaps: [Gap]) -> List<Int> {
+fn spaced_by(first: Compass, gaps: [Int]) -> List<Int> {
   var listed: List<Int> = [first]
   for gap in gaps {
     next = listed[listed.size - 1] + gap
@@ -75,8 +77,8 @@ fn spaced_by(first: Compass, gaps: [Gap]) -> List<Int> {
 }
 
 // The wind blows equally from each, for 99.5% of the year.
-fn rows_from(listed: [Int]) -> Text {
-  listed.map(degrees => "{degrees % 360},8,{99.5 / F64(listed.size)}\n").join("")
+fn rows_from(listed: [Int], tenths: Tenths = 0) -> Text {
+  listed.map(degrees => "{degrees % 360}.{tenths},8,{99.5 / F64(listed.size)}\n").join("")
 }
 
 fn Rose.comes_near(self, degrees: Int) -> Bool {
@@ -92,6 +94,28 @@ test "however the directions are spaced, there's wind all the way from each to t
   listed = spaced_by(first, gaps)
   rose = read(header + rows_from(listed))
   for degrees in first..=listed[listed.size - 1] { expect rose.comes_near(degrees) }
+}
+
+test "if a table covers the whole compass, there's wind all the way round" (
+  first: Compass,
+  gaps: List<WideGap>,
+  tenths: Tenths,
+) {
+  // Four quarters take it the rest of the way, wherever the gaps stop.
+  rose = read(header + rows_from(spaced_by(first, gaps + [90, 90, 90, 90]), tenths))
+  for degrees in 0..360 { expect rose.comes_near(degrees) }
+  expect rose.hours().is_near(8760.0, 1e-6)
+}
+
+test "a gap of over 90 degrees has no wind in its middle, even if a calm is listed there" (
+  first: Compass,
+  gaps: List<WideGap>,
+) {
+  listed = spaced_by(first, gaps + [90, 90, 90]).filter(degrees => degrees < first + 270)
+  rose = read(header + rows_from(listed) + "{(first + 315) % 360},0,0.5\n")
+  for degrees in listed[listed.size - 1] + 25..=first + 360 - 25 {
+    expect not rose.comes_near(degrees)
+  }
 }
 
 test "it makes no difference which direction a calm is listed under" (
