@@ -2,7 +2,6 @@
 
 ## Open questions
 - **Is the line that leads in to a left-out parcel a property line?** We take it to be, since it could be a real one between two parcels. So its setback takes a strip of her own land, which can cost a turbine, and an existing turbine beside it is called too near the line. The site file could list left-out parcels instead.
-- **Does a wind table with only four or six directions cover the whole compass?** We spread each over just 45 degrees, since they may be the only winds. If they're meant as quarters, turbines hide between them: on the example's site, 12 are said to lose 3.7%, and lose 10%.
 
 ## Rules that must always hold
 1. I get exactly the number of turbines that I asked for, or I'm told that they couldn't be fitted and get no layout.
@@ -11,6 +10,7 @@
 4. My existing turbines stay where they are.
 5. A turbine is only slowed by those upwind of it.
 6. The last turbine is only credited with what it adds to the whole farm, after what its wake takes from the others.
+7. If my table covers the whole compass and I set no width, there's wind all the way round. A sector that I list with 0% gets just that, and no hours.
 
 ## Other rules
 - A distance that equals its setback or the spacing is allowed. With a setback of 0, a turbine may stand on the property line, but not on a wetland's border.
@@ -28,7 +28,7 @@
 - The last turbine is judged against the best layout that's found with one fewer. A run that asks for one fewer may find a better or a worse one.
 - If it says that it fitted at most some number, asking for that number with the same seed and effort succeeds.
 - The wind's percentages must add up to between 99 and 101, and are scaled to 8760 hours. Rows with the same direction and speed add up.
-- A direction that's listed with 0% still counts as a neighbor, unless its speed is 0 too. Leaving it out widens the sectors beside it.
+- A direction that's listed with 0% still counts as a neighbor, unless its speed is 0 too. Leaving it out widens the sectors beside it, or narrows them if that leaves a gap too wide to count.
 - The curves run straight between rows, and fade to nothing over the 0.5 m/s below the first. Above the last, the turbine is stopped and has no wake.
 - A thrust coefficient from 1 to 2 counts as 1, and a higher one is refused.
 - A wake loss can be negative, if the power curve falls in high wind.

@@ -49,7 +49,7 @@ example/ has one of each, with made-up numbers.
 
 **The wind** is CSV with the columns `direction` (where it blows from, in degrees clockwise from the grid's north), `speed` (m/s at hub height) and `percent` (of the year, adding up to 100 with calms). A calm is a row with a speed of 0, under any direction.
 
-Each direction's hours are spread over a sector around it, so that turbines can't hide between the listed directions. The sector is as wide as the gap to the farther of its two neighbors. A neighbor that's over 45 degrees away doesn't count, and a direction with no nearer one gets 45. `--sector-width` sets one width for all, and 0 takes the directions exactly. Set it if your table has fewer than eight sectors to the circle, or the losses will be too low.
+Each direction's hours are spread over a sector around it, so that turbines can't hide between the listed directions. The sector is as wide as the gap to the farther of its two neighbors. If no gap between neighboring directions is over 90 degrees, all the way round, the table covers the whole compass and every neighbor counts. In any other table, a neighbor that's over 45 degrees away doesn't count, and a direction with no nearer one gets 45. So list a quarter that has no wind too, with a speed above 0 and 0%, or the others are narrowed and the losses will be too low. `--sector-width` sets one width for all, and 0 takes the directions exactly.
 
 **The curves** are CSV with the columns `speed`, `power_kw` and `thrust_coefficient`, from the cut-in speed to the cut-out.
 

@@ -5,7 +5,10 @@ import ./tables { Speed }
 
 const hours_per_year = 8760.0
 
-// A table with few directions doesn't mean that the wind covers a half or all of the compass.
+// A table with no gap wider than this, all the way round, covers the whole compass.
+const widest_covered_gap = 90.0
+
+// Any other table lists the only winds, and each mustn't be spread over a half or all of it.
 const widest_guessed_sector = 45.0
 
 // A wake is wider than this at any distance that matters, so none can hide between two directions.
@@ -36,7 +39,7 @@ pub type Rose { pub readonly directions: List<Direction>, pub readonly sector_wi
 // Otherwise a search would hide turbines between the listed directions, and report almost no loss.
 pub fn read(text: Str, sector_degrees: Degrees? = none) -> Rose {
   sectors = sectors_of(tables.read_rows<Row>(text))
-  widths = List.filled_by(sectors.size, index => sector_degrees else guessed_width(sectors, index))
+  widths = guessed_widths(sectors).map(guess => sector_degrees else guess)
 
   var directions = List<Direction>()
   for index, sector in sectors {
@@ -80,15 +83,20 @@ fn sectors_of(rows: [Row]) -> List<Direction> {
   sectors
 }
 
-// A sector meets both of its neighbors, so it's as wide as the gap to the farther one. Past a very
-// wide gap, the table has just left out directions that have no wind.
-fn guessed_width(sectors: [Direction], index: Size) -> F64 {
-  gaps = [gap_after(sectors, index - 1), gap_after(sectors, index)]
-  gaps.filter(gap => 0.0 < gap <= widest_guessed_sector).max() else widest_guessed_sector
+// A sector meets both of its neighbors, so it's as wide as the gap to the farther one. But past a
+// wide gap, a table that doesn't cover the compass has just left out directions that have no wind.
+fn guessed_widths(sectors: [Direction]) -> List<F64> {
+  gaps = List.filled_by(sectors.size, index => gap_after(sectors, index))
+  covers_compass = gaps.all(gap => gap <= widest_covered_gap)
+  List.filled_by(gaps.size, index => {
+    beside = [gaps[(index - 1).floor_mod(gaps.size)], gaps[index]]
+    counted = beside.filter(gap => covers_compass or 0.0 < gap <= widest_guessed_sector)
+    counted.max() else widest_guessed_sector
+  })
 }
 
 // It's rounded so that a gap such as 67.4 - 22.4 isn't taken for a hair over 45.
-fn gap_after(sectors: [Direction], index: Int) -> F64 {
-  (from, to) = (sectors[index.floor_mod(sectors.size)], sectors[(index + 1) % sectors.size])
-  (to.degrees - from.degrees).floor_mod(360.0).round_to(6)
+fn gap_after(sectors: [Direction], index: Size) -> F64 {
+  next = sectors.get(index + 1)?.degrees else (sectors[0].degrees + 360.0)
+  (next - sectors[index].degrees).round_to(6)
 }
