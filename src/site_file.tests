@@ -1,5 +1,6 @@
 import ./bad_input { BadInput }
 import ./samples { farm }
+import ./site { Breach }
 
 const sample = """
   \{
@@ -86,4 +87,59 @@ test "two parcels may be linked by a line, if a setback keeps the turbines off i
   }
 
   expect complaint(`"outline": 100`, `"outline": 0`) == "accepted"
+}
+
+// On a 50 m grid, so that borders often touch, and distances often equal the setback.
+type Cell = Int where -2 <= it <= 12
+type Span = Int where 1 <= it <= 6
+type Margin = Int where 0 <= it <= 3
+
+data Plot { west: Cell, south: Cell, width: Span, height: Span, is_clockwise: Bool }
+
+fn Plot.outline(self) -> Text {
+  (east, north) = (@west + @width, @south + @height)
+  var corners = [(@west, @south), (east, @south), (east, north), (@west, north)]
+  if @is_clockwise { corners.reverse() }
+  "[{corners.map(((x, y)) => "[{x * 50}, {y * 50}]").join(", ")}]"
+}
+
+// It's 0 inside the plot and on its border.
+fn Plot.squared_gap(self, x: Int, y: Int) -> Int {
+  max(max(@west - x, x - @west - @width), 0).pow(2)
+    + max(max(@south - y, y - @south - @height), 0).pow(2)
+}
+
+test "left-out parcels take their own ground and the outline's setback, and nothing else" (
+  parcels: List<Plot>,
+  wetland: Plot,
+  setback: Margin,
+) {
+  text = """
+    \{
+      "outline": [[0, 0], [500, 0], [500, 500], [0, 500]],
+      "left_out": [{parcels.map(parcel => parcel.outline()).join(", ")}],
+      "houses": [[100, 100]],
+      "wetlands": [{wetland.outline()}],
+      "setbacks": \{"outline": {setback * 50}, "houses": 1, "wetlands": 0},
+    """
+  site = read(text + sample[sample.find_bytes(`"spacing"`) else panic("it has one")..]).site
+  for x in -1..=11 {
+    for y in -1..=11 {
+      to_outline = min(min(x, 10 - x), min(y, 10 - y))
+      gaps = parcels.map(parcel => parcel.squared_gap(x, y))
+      expected: Breach? = if to_outline < 0 or gaps.has(0) {
+        :off_property
+      } else if to_outline < setback or gaps.any(gap => gap < setback * setback) {
+        :near_outline
+      } else if (x, y) == (2, 2) {
+        :near_house
+      } else if wetland.squared_gap(x, y) == 0 {
+        :in_wetland
+      } else {
+        none
+      }
+
+      expect site.breach(samples.at(x * 50, y * 50)) == expected
+    }
+  }
 }

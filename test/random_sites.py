@@ -44,6 +44,7 @@ def random_site(rng):
             "wetlands": [star(place(900), 400, 6) for _ in range(rng.randrange(3))],
             "existing": [place(1200) for _ in range(rng.randrange(2))],
             "setbacks": {"outline": rng.choice([0, 65.5]), "houses": 350, "wetlands": rng.choice([0, 80])},
+            "left_out": [star(place(1100), 350, 5) for _ in range(rng.randrange(4))],
         }
 
 
@@ -80,6 +81,9 @@ def check_rules(site, turbines):
         assert all(squared_gap(point, house) >= setbacks["houses"] ** 2 for house in site["houses"])
         assert is_inside(point, site["outline"])
         assert squared_gap_to_border(point, site["outline"]) >= setbacks["outline"] ** 2
+        for parcel in site["left_out"]:
+            assert not is_inside(point, parcel)
+            assert squared_gap_to_border(point, parcel) >= setbacks["outline"] ** 2
         for wetland in site["wetlands"]:
             assert not is_inside(point, wetland)
             assert squared_gap_to_border(point, wetland) >= setbacks["wetlands"] ** 2
