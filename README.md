@@ -38,7 +38,8 @@ example/ has one of each, with made-up numbers.
 
 | Field | Meaning |
 |-|-|
-| `outline` | The property's corners, in order. To leave out a parcel inside it, go in to the parcel, round it the other way, and back along the same line. The setback applies along that line too, so draw it where no turbine is wanted |
+| `outline` | The property's corners, in order |
+| `left_out` | A list of outlines of land that isn't yours, such as a neighbor's parcel. Their borders are property lines, with the `outline`'s setback. They may touch or overlap anything, or lie off the property. Optional |
 | `houses`, `existing` | Lists of points. Optional |
 | `wetlands` | A list of outlines. Optional |
 | `setbacks` | The least distance from a tower's center to the `outline`, `houses` and `wetlands`. Allow for the blades yourself |
@@ -46,6 +47,8 @@ example/ has one of each, with made-up numbers.
 | `rotor_diameter` | The turbine's |
 | `wake_decay` | Meters that a wake's radius grows for each meter downwind. Optional, and 0.075 by default, as is usual on land |
 | `costs` | `price_per_mwh`, one turbine's `turbine_cost` and `yearly_upkeep`, `life_years` and `discount_percent`. Money is in whole units of any one currency, not thousands |
+
+Use `left_out` to leave out a parcel. The `outline` can also go in to one, round it the other way and back, but the line that leads in then gets a setback too, which can cost a turbine.
 
 **The wind** is CSV with the columns `direction` (where it blows from, in degrees clockwise from the grid's north), `speed` (m/s at hub height) and `percent` (of the year, adding up to 100 with calms). A calm is a row with a speed of 0, under any direction.
 
@@ -65,11 +68,11 @@ These hold for any layout that's reported, to the millimeter.
 
 **The layout**
 - It has exactly the requested number of turbines. The report is all that a run prints on standard output, and there's none without a layout.
-- It's on the site in the file that you named. Every corner, house, wetland and existing turbine is there, at the nearest millimeter, and the setbacks and the spacing are rounded up. This starts from the numbers that the JSON library read.
+- It's on the site in the file that you named. Every corner, left-out parcel, house, wetland and existing turbine is there, at the nearest millimeter, and the setbacks and the spacing are rounded up. This starts from the numbers that the JSON library read.
 - Each new turbine is at least the spacing from every other turbine, new or existing.
-- Each new turbine is at least its setback from every house, and from every part of the property line and of each wetland's border.
-- Each new turbine is inside the property or on its line, and is neither inside a wetland nor on its border. A point is inside if the border goes round it. You can't walk to such a point from far away without meeting the border.
-- An outline that's accepted, of the property or a wetland, goes round all of its ground the same way and equally often. So going round a parcel the wrong way can't make it part of the property.
+- Each new turbine is at least its setback from every house, and from every part of the property line and of each wetland's border. It's at least the outline's setback from every part of each left-out parcel's border.
+- Each new turbine is inside the outline or on it, and is neither inside a left-out parcel or a wetland nor on its border. A point is inside if the border goes round it. You can't walk to such a point from far away without meeting the border.
+- An outline that's accepted, of the property, a left-out parcel or a wetland, goes round all of its ground the same way and equally often. So going round a parcel the wrong way can't make it part of the property.
 - The existing turbines are in it, unmoved.
 - The table has a row for each turbine, whose coordinates read back as exactly those that kept the rules. This stops at the cells that the table library is given.
 
@@ -89,6 +92,7 @@ These hold for any layout that's reported, to the millimeter.
 - That an outline is refused in just the cases that NOTES.md gives. It's compared with a sum of angles on every shape of five corners on a small grid, and on random longer ones. The refusal of a setback of 0 where the property is only a line has a few examples.
 - That the ground inside a border counts as inside. That's proved for an upright rectangle. Other shapes are compared with those angles.
 - The energy, against cases worked by hand and two separately written versions of the model. It hasn't been compared with a real farm or another tool. The wind is sampled every 3 degrees or less, so the losses come out a little low: by up to 4% of them in trials with a `wake_decay` of 0.04 or more, and 13% with 0.01.
+- Which reason is given for an existing turbine that breaks a rule, and that a left-out parcel takes no more than its ground and its setback.
 - The yearly cost, and the price at which the last turbine pays.
 - That good input is accepted, and that room is found when there is some. It fits the best possible packings of six counts from 5 to 13 in a square, given 2% of slack.
 - That the search finds good layouts. It's only proved never to end with less energy than it started with.

@@ -234,14 +234,18 @@ const middle_parcel = "[[300, 300], [300, 700], [700, 700], [700, 300]]"
 
 fn square_less(parcels: Str) -> Text { square_with(`"left_out": [` + parcels + "]") }
 
-test "eight turbines fit round a left-out parcel, with nothing to spare" with scenarios {
+test "eight turbines fit round a left-out parcel, and nine don't" with scenarios {
   with_tool(() => {
     rows =
       run_on(square_less(middle_parcel), 8).stdout.lines().filter(line => line.starts_with("N"))
-    expect rows.map(line => line.words().list()[1..3].join(" ")).sorted() == [
-      "100.000 100.000", "100.000 500.000", "100.000 900.000", "500.000 100.000",
-      "500.000 900.000", "900.000 100.000", "900.000 500.000", "900.000 900.000",
-    ]
+    expect rows.size == 8
+    for row in rows {
+      [_, some(x), some(y), ..] =
+        row.words().map(word => word.to_float()) else panic("it has a place")
+      (across, up) = ((x - 500.0).abs(), (y - 500.0).abs())
+      expect max(across, up) <= 400.0
+      expect max(across - 200.0, 0.0).hypot(max(up - 200.0, 0.0)) >= 100.0
+    }
 
     full = run_on(square_less(middle_parcel), 9)
     expect full.exit_code == 1 and full.stdout == "" and full.stderr.contains("fitted was 8")

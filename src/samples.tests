@@ -19,13 +19,22 @@ pub fn rectangle(west: Int, south: Int, east: Int, north: Int) -> Polygon {
 // A site with nothing on it and no setbacks.
 pub fn open_land(take outline: Polygon, spacing: Int) -> Site {
   setbacks = Setbacks { outline: 0, houses: 0, wetlands: 0 }
-  Site { outline, houses: [], wetlands: [], setbacks, spacing: spacing * 1000, existing: [] }
+  Site {
+    outline,
+    left_out: [],
+    houses: [],
+    wetlands: [],
+    setbacks,
+    spacing: spacing * 1000,
+    existing: [],
+  }
 }
 
 // A 2 km square with a house, a wetland and an existing turbine.
 pub fn farm() -> Site {
   Site {
     outline: rectangle(0, 0, 2000, 2000),
+    left_out: [],
     houses: [at(500, 500)],
     wetlands: [rectangle(1200, 1200, 1600, 1600)],
     setbacks: Setbacks { outline: 100_000, houses: 300_000, wetlands: 50_000 },

@@ -5,6 +5,7 @@ pub data Setbacks { outline: Distance, houses: Distance, wetlands: Distance }
 
 pub data Site {
   outline: Polygon,
+  left_out: List<Polygon>,  // other people's land, whose borders are property lines too
   houses: List<Point>,
   wetlands: List<Polygon>,
   setbacks: Setbacks,
@@ -23,7 +24,12 @@ pub table Breach | message: Str {
 // Returns the first reason that a turbine can't stand here, apart from the other turbines.
 pub fn Site.breach(self, point: Point) -> Breach? {
   if not @outline.contains(point) { return :off_property }
+  if @left_out.any(parcel => parcel.contains(point)) { return :off_property }
   if not @outline.border_is_clear_of(point, @setbacks.outline) { return :near_outline }
+  if not @left_out.all(parcel => parcel.border_is_clear_of(point, @setbacks.outline)) {
+    return :near_outline
+  }
+
   if not @houses.all(house => are_apart(point, house, @setbacks.houses)) { return :near_house }
 
   for wetland in @wetlands {
@@ -44,11 +50,14 @@ pub spec fn keeps_setbacks(site: Site, point: Point) -> Bool {
   setbacks = site.setbacks
   encloses(site.outline.edges, point)
     and every edge in site.outline.edges { is_clear_all_along(edge, point, setbacks.outline) }
+    and every parcel in site.left_out { keeps_off(parcel, point, setbacks.outline) }
     and every house in site.houses {
       squared_gap(point, house) >= setbacks.houses * setbacks.houses
     }
-    and every wetland in site.wetlands {
-      not encloses(wetland.edges, point)
-        and every edge in wetland.edges { is_clear_all_along(edge, point, setbacks.wetlands) }
-    }
+    and every wetland in site.wetlands { keeps_off(wetland, point, setbacks.wetlands) }
+}
+
+spec fn keeps_off(ground: Polygon, point: Point, setback: Distance) -> Bool {
+  not encloses(ground.edges, point)
+    and every edge in ground.edges { is_clear_all_along(edge, point, setback) }
 }

@@ -19,6 +19,7 @@ data RawSetbacks { outline: F64, houses: F64, wetlands: F64 }
 
 data RawSite {
   outline: List<RawPoint>,
+  left_out: List<List<RawPoint>> = [],
   houses: List<RawPoint> = [],
   wetlands: List<List<RawPoint>> = [],
   existing: List<RawPoint> = [],
@@ -34,16 +35,20 @@ RawSite is Json
 // Nothing that the file has is dropped, swapped or moved by more than its rounding.
 spec fn is_as_written(site: Site, raw: RawSite) -> Bool {
   site.outline.edges == border_through(nearest_points(raw.outline))
-    and site.wetlands.size == raw.wetlands.size
-    and every index, wetland in site.wetlands {
-      wetland.edges == border_through(nearest_points(raw.wetlands[index]))
-    }
+    and are_as_drawn(site.left_out, raw.left_out)
+    and are_as_drawn(site.wetlands, raw.wetlands)
     and site.houses == nearest_points(raw.houses)
     and site.existing == nearest_points(raw.existing)
     and is_rounded_up(site.setbacks.outline, raw.setbacks.outline)
     and is_rounded_up(site.setbacks.houses, raw.setbacks.houses)
     and is_rounded_up(site.setbacks.wetlands, raw.setbacks.wetlands)
     and is_rounded_up(site.spacing, raw.spacing)
+}
+
+spec fn are_as_drawn(shapes: [Polygon], outlines: [List<RawPoint>]) -> Bool {
+  shapes.size == outlines.size and every index, shape in shapes {
+    shape.edges == border_through(nearest_points(outlines[index]))
+  }
 }
 
 spec fn nearest_points(pairs: [RawPoint]) -> [Point] {
@@ -76,18 +81,10 @@ pub fn read(text: Str) -> SiteFile {
     fail bad_input("{e}")
   }
 
-  var wetlands = List<Polygon>()
-  for index, corners in raw.wetlands {
-    invariant wetlands.size == index
-    invariant every at, wetland in wetlands {
-      wetland.edges == border_through(nearest_points(raw.wetlands[at]))
-    }
-
-    wetlands.push(polygon("wetlands[{index}]", corners))
-  }
-
+  wetlands = polygons("wetlands", raw.wetlands)
   site = Site {
     outline: polygon("outline", raw.outline),
+    left_out: polygons("left_out", raw.left_out),
     houses: points("houses", raw.houses),
     wetlands,
     setbacks: Setbacks {
@@ -152,4 +149,17 @@ fn polygon(name: Str, pairs: [RawPoint]) -> Polygon {
 
   corners = points(name, pairs)
   Polygon(corners) catch problem { fail bad_input("{name}: {problem.message}") }
+}
+
+fn polygons(name: Str, outlines: [List<RawPoint>]) -> List<Polygon> {
+  claim if succeeds { are_as_drawn(result, outlines) }
+
+  var shapes = List<Polygon>()
+  for index, corners in outlines {
+    invariant are_as_drawn(shapes, outlines[..index])
+
+    shapes.push(polygon("{name}[{index}]", corners))
+  }
+
+  shapes
 }

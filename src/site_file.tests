@@ -69,6 +69,24 @@ test "impossible values are refused by name" {
   expect complaint(", [1600, 1600], [1200, 1600]", "") == "wetlands[0]: encloses no area"
 }
 
+test "a left-out parcel is rounded and checked as a wetland is" {
+  outlines = each(
+    "[[0.0004, -0.0016], [900.0006, 0], [0, 900], [0, 900]]",
+    "[[0, 0], [900, 0], [0, 900]], [[0, 0], [900, 0.0004], [1800, 0]]",
+    "[[0, 0], [1e300, 0], [0, 900]]",
+    "[]",
+  )
+  marsh = "[[1200, 1200], [1600, 1200], [1600, 1600], [1200, 1600]]"
+  as_wetland = sample.replace(marsh, outlines)
+  as_parcel = as_wetland.replace(`"wetlands": [`, `"left_out": [`)
+  wetlands = read(as_wetland).site.wetlands catch BadInput(bad) {
+    expect complaint(sample, as_parcel) == bad.message.replace("wetlands", "left_out")
+    return
+  }
+
+  expect read(as_parcel).site.left_out == wetlands
+}
+
 test "the spacing and the existing turbines only have to clear the rotor" {
   expect complaint(": 400", ": 100") == "accepted"
   expect complaint("[1500, 500]", "[1500, 500], [1500, 600]") == "accepted"

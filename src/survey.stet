@@ -210,6 +210,7 @@ pub fn Survey.new(site: Site) -> Survey {
 
 fn fences_on(site: Site) -> List<Fence> {
   var fences = fences_around(site.outline, site.setbacks.outline)
+  for parcel in site.left_out { fences += fences_around(parcel, site.setbacks.outline) }
   for wetland in site.wetlands { fences += fences_around(wetland, site.setbacks.wetlands) }
   for house in site.houses { fences.push(circle(house, site.setbacks.houses)) }
   for turbine in site.existing { fences.push(circle(turbine, site.spacing)) }

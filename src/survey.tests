@@ -1,9 +1,15 @@
+import ./geometry { Polygon }
 import ./samples { at, farm, open_land, rectangle, shape }
 import ./site { Setbacks }
 
 test "the corners of the usable land are nooks" {
   nooks = Survey(farm()).nooks
   expect [at(100, 100), at(1900, 100), at(1900, 1900), at(100, 1900)].all(point => nooks.has(point))
+}
+
+test "the corners of land that only left-out parcels bound are nooks" {
+  parcels: List<Polygon> = [rectangle(-50, -50, 700, 2050), rectangle(0, 1300, 2000, 2000)]
+  expect Survey(Site { ..farm(), left_out: parcels }).nooks.has(at(800, 1200))
 }
 
 test "a patch of a few millimeters is found between four houses" {
