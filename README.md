@@ -7,18 +7,18 @@ Places wind turbines on a property to capture the most energy in a year. It prin
 
 ```
 Turbine    East m   North m  Gross MWh  Wake loss MWh  Loss %  Net MWh
-E1        450.000   550.000    13443.8          209.5    1.56  13234.2
-E2        950.000   450.000    13443.8          465.9    3.47  12977.8
-N1       3019.187   359.407    13443.8          134.8    1.00  13308.9
-N2       3047.115  2609.736    13443.8          172.5    1.28  13271.3
-N3        850.136  2186.165    13443.8          131.8    0.98  13311.9
-N4       3095.718  1364.263    13443.8          215.5    1.60  13228.3
-Total                          80662.5         1330.1    1.65  79332.4
+E1        450.000   550.000    13443.8          209.6    1.56  13234.2
+E2        950.000   450.000    13443.8          466.0    3.47  12977.7
+N1        850.010  2185.247    13443.8          132.0    0.98  13311.8
+N2       3016.501   360.345    13443.8          135.7    1.01  13308.0
+N3       3047.424  2611.014    13443.8          171.2    1.27  13272.5
+N4       3093.545  1349.699    13443.8          216.0    1.61  13227.7
+Total                          80662.5         1330.5    1.65  79332.0
 
 The last turbine earns its cost.
-  Best found with 5 turbines  66221.1  MWh
-  Added by the last turbine   13111.4  MWh
-  Its income                   629346  a year
+  Best found with 5 turbines  66220.8  MWh
+  Added by the last turbine   13111.2  MWh
+  Its income                   629336  a year
   Its cost                     524728  a year
   Price at which it pays        40.02  per MWh
 
@@ -29,7 +29,9 @@ E is an existing turbine and N is a new one. **`--turbines` counts both.** Ask f
 
 The exit code is 0 with a layout, 1 if it couldn't fit the turbines, 2 for bad input and 3 if the output was lost. With 1, it says how many it did fit.
 
-The same inputs give the same layout. It's a search, so a better layout or a tighter fit may exist: try another `--seed`, or a higher `--effort` than 10, above all when the verdict is close or the site is nearly full. On a nearly full site with one prevailing wind, the last turbine's credit can differ by half from one seed to another. On four cores, 20 turbines take about a second and 100 take 40 seconds. 400 take a minute with `--effort 1`.
+The same inputs give the same layout. It's a search, so a better layout or a tighter fit may exist: try another `--seed`, or a higher `--effort` than 10, above all when the verdict is close or the site is nearly full. In trials with one prevailing wind and up to 90% of the turbines that fit, the seed changed the farm's energy by under 1%. But all of that falls on the last turbine's credit, so a close verdict can turn on it. On a fuller site the energy can differ by 4%, and the credit by more than its own size. A low `--effort` or `--sector-width 0` adds to the scatter.
+
+On four cores, 20 turbines take about 3 seconds and 100 take 45. 400 take a minute and a half with `--effort 1`.
 
 ## The inputs
 example/ has one of each, with made-up numbers.
@@ -59,7 +61,7 @@ Each direction's hours are spread over a sector around it, so that turbines can'
 ## How it works
 Wakes follow the Jensen model, on flat ground. For each direction and speed, the turbines are solved from upwind to downwind, each with the thrust of the wind that reaches it. Overlapping wakes add as the root of the sum of their squares. No other losses, such as downtime, are counted, so lower the price to allow for them.
 
-The turbines are packed in (src/fit.stet), and then moved by simulated annealing (src/search.stet). A quick estimate steers that, and the full solver (src/wakes.stet) picks the winner and gives every printed figure.
+The turbines are packed in (src/fit.stet), and then moved by simulated annealing (src/search.stet). At first they may come too close, so that they can pass each other on a crowded site (src/rearrange.stet), but only a layout that keeps every rule is taken from that. A quick estimate steers that, and the full solver (src/wakes.stet) picks the winner and gives every printed figure.
 
 The last turbine is credited with the whole farm's output, less that of the best layout found with one fewer. Each of the two gets its own search, and is then replaced if the other beats it by simply losing or gaining a turbine. Its cost is its upkeep and the level yearly payment that repays it over its life.
 
@@ -88,14 +90,14 @@ These hold for any layout that's reported, to the millimeter.
 - It's said to earn its cost exactly if that credit, at the file's price, covers its yearly cost. Working out that cost is only tested.
 
 ## What's only tested
-- Reading the two CSV files, spreading the wind over its sectors, and printing the energy and money figures and the notes. A script also checks the printed coordinates against the input files on random sites, in exact fractions.
+- Reading the two CSV files, spreading the wind over its sectors, and printing the energy and money figures and the notes. That a table of the whole compass has wind all the way round is tested on random tables. A script also checks the printed coordinates against the input files on random sites, in exact fractions.
 - That an outline is refused in just the cases that NOTES.md gives. It's compared with a sum of angles on every shape of five corners on a small grid, and on random longer ones. The refusal of a setback of 0 where the property is only a line has a few examples.
 - That the ground inside a border counts as inside. That's proved for an upright rectangle. Other shapes are compared with those angles.
 - The energy, against cases worked by hand and two separately written versions of the model. It hasn't been compared with a real farm or another tool. The wind is sampled every 3 degrees or less, so the losses come out a little low: by up to 4% of them in trials with a `wake_decay` of 0.04 or more, and 13% with 0.01.
 - Which reason is given for an existing turbine that breaks a rule, and that a left-out parcel takes no more than its ground and its setback.
 - The yearly cost, and the price at which the last turbine pays.
 - That good input is accepted, and that room is found when there is some. It fits the best possible packings of six counts from 5 to 13 in a square, given 2% of slack.
-- That the search finds good layouts. It's only proved never to end with less energy than it started with.
+- That the search finds good layouts. A script compares seeds on crowded sites. The search is only proved never to end with less energy than it started with.
 
 ## What's checked at run time
 It isn't proved that the program never panics. An overflow, an index out of range or a broken `require` would stop it with the exit code 101.

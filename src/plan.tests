@@ -27,13 +27,18 @@ test "too few and too many are told apart" {
 test "the last turbine earns its cost if it would by just being added to the rival" {
   (west, costs) = (model("270,8,100", none), Costs { ..plain_costs, price_per_mwh: 40.0 })
   site = open_land(rectangle(0, 0, 1500, 1500), 400)
-  searched = best_layout(Layout(site), Survey(site), west, 12, quick)
+  unlucky = Tuning { ..quick, seed: 15 }
+  searched = best_layout(Layout(site), Survey(site), west, 12, unlucky)
   var by_hand = copy searched
-  expect by_hand.add(Point { x: 1_500_000, y: 1_099_000 })
+  expect by_hand.add(Point { x: 330_587, y: 1_274_805 })
   gain = west.total_yield(by_hand.turbines()) - west.total_yield(searched.turbines())
   expect costs.verdict(gain).earns_its_cost
 
-  expect report.report(plan(site, west, 13, quick), west, costs).contains("earns its cost")
+  poor = best_layout(Layout(site), Survey(site), west, 13, unlucky)
+  poor_gain = west.total_yield(poor.turbines()) - west.total_yield(searched.turbines())
+  expect not costs.verdict(poor_gain).earns_its_cost
+
+  expect report.report(plan(site, west, 13, unlucky), west, costs).contains("earns its cost")
 }
 
 type Count = Int where 8 <= it <= 16

@@ -2,16 +2,19 @@
 import parallel
 import random { Rng }
 import ./estimate { Estimate }
-import ./geometry { Point }
 import ./layout { Layout, all_turbines, is_on }
+import ./rearrange { rearrange }
 import ./survey { Survey }
 import ./tuning { Tuning, cooled }
 import ./wakes { Model, farm_yield }
 
-const runs = 4
-const rounds_per_effort = 40
+// Each run rearranges the turbines with one of these. Soft runs find the best arrangements, but on
+// a nearly full site only the stiff ones may get the turbines apart again.
+const first_stiffnesses = [1.0, 3.0, 9.0, 27.0]
+
+// A run has this many to rearrange the turbines, and as many again to polish the layout.
+const rounds_per_effort = 20
 const tries_per_turn = 16
-const jump_chance = 0.25
 
 // A turbine that moves alone needs more rounds to come across a small gap, and they cost little.
 const lone_rounds_per_effort = 400
@@ -28,13 +31,8 @@ pub fn improve(start: Layout, land: Survey, model: Model, tuning: Tuning) -> Lay
   claim is_on(result, start.site) and result.size() == start.size()
   claim not (farm_yield(model, all_turbines(start)) > farm_yield(model, all_turbines(result)))
 
-  best_run(
-    start,
-    land,
-    model,
-    Scope { held: 0, rounds: rounds_per_effort * tuning.effort },
-    tuning.seed,
-  )
+  rounds = rounds_per_effort * tuning.effort
+  best_run(start, land, model, Scope { rearranges: true, held: 0, rounds }, tuning.seed)
 }
 
 // Adds a turbine in the best gap that's found, and moves no other. It's none if there's no gap.
@@ -48,12 +46,14 @@ pub fn with_one_more(layout: Layout, land: Survey, model: Model, tuning: Tuning)
   var fuller = layout
   if not fuller.add(nook) { panic("there's room at every nook") }
 
-  scope = Scope { held: layout.added.size, rounds: lone_rounds_per_effort * tuning.effort }
+  rounds = lone_rounds_per_effort * tuning.effort
+  scope = Scope { rearranges: false, held: layout.added.size, rounds }
   best_run(fuller, land, model, scope, tuning.seed)
 }
 
-// The first `held` of the new turbines stay where they are. Each other gets a turn in every round.
-data Scope { held: Size, rounds: Int }
+// After any rearranging, the first `held` of the new turbines stay where they are. Each other gets
+// a turn in every round.
+data Scope { rearranges: Bool, held: Size, rounds: Int }
 
 // The estimate steers several runs, and the full solver picks the best, or `start` if none beats
 // it.
@@ -61,9 +61,15 @@ fn best_run(start: Layout, land: Survey, model: Model, scope: Scope, seed: Int) 
   claim is_on(result, start.site) and result.size() == start.size()
   claim not (farm_yield(model, all_turbines(start)) > farm_yield(model, all_turbines(result)))
 
-  annealed = parallel.filled_by(runs, run => {
+  annealed = parallel.filled_by(first_stiffnesses.size, run => {
     var rng = random.stream(seed, run)
-    anneal(start, land, model, scope, edit rng)
+    rearranged = if scope.rearranges {
+      rearrange(start, land, model, first_stiffnesses[run], scope.rounds, edit rng)
+    } else {
+      none
+    }
+
+    anneal(rearranged else start, land, model, scope, edit rng)
   })
 
   var best = start
@@ -83,7 +89,7 @@ pub fn better(take a: Layout, take b: Layout, model: Model) -> Layout {
 fn anneal(start: Layout, land: Survey, model: Model, scope: Scope, edit rng: Rng) -> Layout {
   claim is_on(result, start.site) and result.size() == start.size()
 
-  Scope { held, rounds } = scope
+  Scope { held, rounds, .. } = scope
   var layout = start, estimate = Estimate(model, start.turbines())
   free_yield = model.free_yield()
   for round in 0..rounds {
@@ -94,7 +100,9 @@ fn anneal(start: Layout, land: Survey, model: Model, scope: Scope, edit rng: Rng
       estimate.lift(slot)
       var worth = estimate.worth(layout.added[index])
       for _ in 0..tries_per_turn {
-        target = suggest(layout, index, land, short_step, edit rng) else continue
+        target = land.jump_or_step(layout.added[index], layout.site.spacing, short_step, edit rng)
+          else continue
+        if not layout.has_room(target, index) { continue }
         new_worth = estimate.worth(target)
         if new_worth - worth > temperature * rng.float().ln() and layout.move(index, target) {
           worth = new_worth
@@ -106,16 +114,4 @@ fn anneal(start: Layout, land: Survey, model: Model, scope: Scope, edit rng: Rng
   }
 
   layout
-}
-
-// Another place where the turbine could stand, if this try finds one.
-fn suggest(layout: Layout, index: Size, land: Survey, short_step: F64, edit rng: Rng) -> Point? {
-  target = if rng.chance(jump_chance) {
-    try land.anywhere(edit rng)
-  } else {
-    reach = F64(layout.site.spacing) * short_step.pow(rng.float())
-    try survey.near(layout.added[index], reach, edit rng)
-  }
-
-  if layout.has_room(target, index) { target } else { none }
 }

@@ -1,5 +1,6 @@
 import ./samples { at, farm, mixed_winds, model, open_land, rectangle }
 import ./site { Site }
+import ./geometry { Point }
 
 fn improved(site: Site, points: [Point], winds: Model, seed: Int = 1) -> Layout {
   start = Layout(site).with_added(points) else panic("the start keeps the rules")

@@ -247,3 +247,17 @@ pub fn Survey.anywhere(self, edit rng: Rng) -> Point? {
 pub fn near(point: Point, reach: F64, edit rng: Rng) -> Point? {
   (Vector.of(point) + Vector { x: rng.normal(), y: rng.normal() } * reach).point()
 }
+
+const jump_chance = 0.25
+
+// Suggests another place for a turbine. A step is from `short_step` of the spacing to all of it.
+pub fn Survey.jump_or_step(
+  self,
+  from: Point,
+  spacing: Int,
+  short_step: F64,
+  edit rng: Rng,
+) -> Point? {
+  if rng.chance(jump_chance) { return @anywhere(edit rng) }
+  near(from, F64(spacing) * short_step.pow(rng.float()), edit rng)
+}

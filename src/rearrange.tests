@@ -1,0 +1,18 @@
+import ./samples { at, farm, model, open_land, rectangle }
+
+// Only the ends of a diagonal are far enough apart, so neither can leave it while the other stays.
+test "two turbines that block each other are taken out of line with the wind" (seed: Int) {
+  (southwest, site) = (model("225,8,100"), open_land(rectangle(0, 0, 300, 300), 400))
+  start = Layout(site).with_added([at(0, 0), at(300, 300)]) else panic("it keeps the rules")
+  var rng = random.new(seed)
+  found = rearrange(start, Survey(site), southwest, 1.0, 100, edit rng) else panic("there's room")
+  expect southwest.total_yield(found.turbines()) == 2.0 * southwest.free_yield()
+}
+
+test "turbines are pushed off each other and an existing one, and the rest stay put" (seed: Int) {
+  var points = [at(100, 1000), at(100, 1000), at(1500, 890), at(1900, 1900)]
+  var rng = random.new(seed)
+  push_apart(edit points, farm(), 400, edit rng)
+  expect Layout(farm()).with_added(points) is not none
+  expect points[3] == at(1900, 1900)
+}
