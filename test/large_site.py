@@ -18,12 +18,12 @@ def blob(center, radius, corners):
     return [corner(math.tau * index / corners) for index in range(corners)]
 
 
-def run(count, wetlands, outline_corners):
+def run(count, radii, outline_corners, field="wetlands"):
     with open(f"{EXAMPLE}/site.json") as file:
         site = json.load(file) | {
             "outline": blob([0, 0], 5000, outline_corners),
             "houses": [place() for _ in range(25)],
-            "wetlands": [blob(place(), radius, 250) for radius in wetlands],
+            field: [blob(place(), radius, 250) for radius in radii],
         }
     with open("site.json", "w") as file:
         json.dump(site, file)
@@ -38,6 +38,7 @@ run(100, [300] * 30, 2500)
 
 # Pothole country has hundreds of small wetlands. These have 80,000 corners in all.
 run(10, [100] * 320, 200)
+run(10, [100] * 320, 200, "left_out")
 
 
 def processor_seconds(ponds):
