@@ -155,11 +155,7 @@ fn polygons(name: Str, outlines: [List<RawPoint>]) -> List<Polygon> {
   claim if succeeds { are_as_drawn(result, outlines) }
 
   var shapes = List<Polygon>()
-  for index, corners in outlines {
-    invariant are_as_drawn(shapes, outlines[..index])
-
-    shapes.push(polygon("{name}[{index}]", corners))
-  }
+  for index, corners in outlines { shapes.push(polygon("{name}[{index}]", corners)) }
 
   shapes
 }
