@@ -5,6 +5,7 @@
 // then depends on one number, its shade, which is the sum of its squared exposures. So a move only
 // touches the pairs that the moved turbine is in, and no wind speed has to be gone through.
 import ./geometry { Point }
+import ./turbine { Design, Turbine }
 import ./wakes { Model }
 import ./wind { Direction }
 
@@ -20,7 +21,7 @@ pub type Estimate {
   shades: List<List<F64>>,  // by turbine, and then by direction
 }
 
-pub fn Estimate.new(model: Model, turbines: [Point]) -> Estimate {
+pub fn Estimate.new(model: Model, turbines: [Turbine]) -> Estimate {
   directions = model.rose.directions
   var estimate = Estimate {
     model,
@@ -29,7 +30,7 @@ pub fn Estimate.new(model: Model, turbines: [Point]) -> Estimate {
     shades: List.filled(turbines.size, List.filled(directions.size, 0.0)),
   }
 
-  for index, point in turbines { estimate.place(index, point) }
+  for index, turbine in turbines { estimate.place(index, turbine.point) }
   estimate
 }
 
@@ -63,7 +64,7 @@ fn each_shade(model: Model, source: Point, target: Point, visit: fn(Size, F64)) 
   reach = (model.wake_decay + min(model.rotor_meters / distance, 1.0).asin()).to_degrees()
   first_degrees = ((-east).atan2(-north).to_degrees() - reach).floor_mod(360.0)
 
-  directions = model.rose.directions
+  (directions, rotor) = (model.rose.directions, model.rotor(Design {}))
   var index = directions.partition_point(direction => direction.degrees < first_degrees)
   var last_degrees = first_degrees + 2.0 * reach
   loop {
@@ -72,7 +73,7 @@ fn each_shade(model: Model, source: Point, target: Point, visit: fn(Size, F64)) 
     if direction.degrees > last_degrees { break }
 
     behind = east * direction.east + north * direction.north
-    exposure = model.exposure(behind, east * direction.north - north * direction.east)
+    exposure = model.exposure(rotor, rotor, behind, east * direction.north - north * direction.east)
     if exposure > 0.0 { visit(index, exposure * exposure) }
     index += 1
   }

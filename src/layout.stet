@@ -2,11 +2,12 @@
 // rule for energy, or move an existing turbine.
 import ./geometry { Point, are_apart, squared_gap }
 import ./site { Site, keeps_setbacks }
+import ./turbine { Turbine, of_new_model }
 
 pub type Layout { pub readonly site: Frozen<Site>, pub readonly added: List<Point> }
   claim every point in @added { keeps_setbacks(@site, point) }
   claim every point in @added {
-    every other in @site.existing { is_spaced(@site, point, other) }
+    every other in @site.existing { is_spaced(@site, point, other.point) }
   }
   claim every i in 0..@added.size {
     every j in 0..@added.size {
@@ -20,16 +21,19 @@ spec fn is_spaced(site: Site, a: Point, b: Point) -> Bool {
 
 pub spec fn is_on(layout: Layout, site: Site) -> Bool { identical(layout.site, site) }
 
-pub spec fn all_turbines(layout: Layout) -> [Point] { layout.site.existing + layout.added }
+pub spec fn all_turbines(layout: Layout) -> [Turbine] {
+  layout.site.existing + of_new_model(layout.added)
+}
 
 pub fn Layout.new(take site: Site) -> Layout { Layout { site: Frozen.of(site), added: [] } }
 
 // The existing turbines, and then the new ones.
-pub fn Layout.turbines(self) -> List<Point> {
+pub fn Layout.turbines(self) -> List<Turbine> {
   claim result.size == @size()
-  claim result[..@site.existing.size] == @site.existing and result[@site.existing.size..] == @added
+  claim identical(result[..@site.existing.size], @site.existing)
+  claim turbine.places(result[@site.existing.size..]) == @added
 
-  @site.existing + @added
+  @site.existing + of_new_model(@added)
 }
 
 pub fn Layout.size(self) -> Int { @site.existing.size + @added.size }
@@ -40,7 +44,7 @@ pub fn Layout.has_room(self, point: Point, moving: Size? = none) -> Bool {
     if index != moving and not are_apart(point, other, @site.spacing) { return false }
   }
 
-  @site.existing.all(other => are_apart(point, other, @site.spacing)) and @site.allows(point)
+  @site.existing.all(other => are_apart(point, other.point, @site.spacing)) and @site.allows(point)
 }
 
 // Returns false, and changes nothing, if there's no room.

@@ -36,7 +36,7 @@ test "a layout takes just the changes that keep the rules" (steps: List<Step>) {
       }
     }
 
-    expect layout.turbines() == expected and layout.size() == expected.size
+    expect layout.turbines() == of_new_model(expected) and layout.size() == expected.size
   }
 }
 

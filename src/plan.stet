@@ -6,6 +6,7 @@ import ./search
 import ./site { Site }
 import ./survey { Survey }
 import ./tuning { Tuning }
+import ./turbine { of_new_model }
 import ./wakes { Model, farm_yield }
 
 // A gain under this share of one turbine's yield isn't worth another round of comparing layouts.
@@ -32,7 +33,7 @@ pub spec fn is_fair_rival(rival: Layout, layout: Layout, model: Model) -> Bool {
 }
 
 spec fn yield_without(layout: Layout, index: Int, model: Model) -> F64 {
-  farm_yield(model, layout.site.existing + layout.added.without(index))
+  farm_yield(model, layout.site.existing + of_new_model(layout.added.without(index)))
 }
 
 // `count` includes the existing turbines.

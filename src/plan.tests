@@ -58,7 +58,7 @@ test "no gap in the rival would hold a turbine that adds much more than the last
   for cell in 0..31 * 31 {
     point = at(cell % 31 * 50, cell / 31 * 50)
     if fewer.has_room(point) {
-      expect winds.total_yield(fewer.turbines() + [point]) <= limit
+      expect winds.total_yield(fewer.turbines() + of_new_model([point])) <= limit
     }
   }
 }

@@ -42,7 +42,8 @@ pub fn rearrange(
 
   site = start.site
   var points = copy start.added
-  var estimate = Estimate(model, start.turbines()), crowd = Crowd(site.spacing, start.turbines())
+  var estimate = Estimate(model, start.turbines())
+  var crowd = Crowd(site.spacing, site.standing() + points)
   free_yield = model.free_yield()
   for round in 0..rounds {
     temperature = free_yield * cooled(first_temperature, last_temperature, round, rounds)
@@ -75,7 +76,7 @@ pub fn rearrange(
 
 // Moves only the turbines that are pressed, and by about as much, so the arrangement is kept.
 fn push_apart(edit points: [Point], site: Site, rounds: Int, edit rng: Rng) {
-  var crowd = Crowd(site.spacing, site.existing + points)
+  var crowd = Crowd(site.spacing, site.standing() + points)
   for _ in 0..rounds {
     if not points.any(point => crowd.is_cramped(point)) { return }
     for edit point in points {

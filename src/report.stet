@@ -5,13 +5,14 @@ import ./geometry { Coordinate, Point, are_apart }
 import ./layout { all_turbines }
 import ./plan { Plan, credit }
 import ./site { Site }
+import ./turbine { Turbine }
 import ./wakes { Model }
 
 type Meters = Decimal(3)
 
 pub fn report(plan: Plan, model: Model, costs: Costs) -> Text {
   claim any turbine_table(_, _, listed) returned text {
-    listed == all_turbines(plan.layout) and result.starts_with(text)
+    identical(listed, all_turbines(plan.layout)) and result.starts_with(text)
   }
 
   claim any last_turbine(judged, _, _) returned text {
@@ -60,30 +61,32 @@ fn energy_cells(gross: F64, net: F64) -> List<Text> {
   [fixed(gross, 1), fixed(gross - net, 1), percent, fixed(net, 1)]
 }
 
-fn turbine_table(site: Site, model: Model, turbines: [Point]) -> Text {
+fn turbine_table(site: Site, model: Model, turbines: [Turbine]) -> Text {
   // Between the headings and the totals, each turbine has a row with its exact coordinates.
   claim any unicode.format_table(cells, _) returned text {
     result == text
       and cells.size == turbines.size + 2
-      and every index, point in turbines { shows(cells[index + 1], point) }
+      and every index, turbine in turbines { shows(cells[index + 1], turbine.point) }
   }
 
   var rows: List<List<Text>> = [
     ["Turbine", "East m", "North m", "Gross MWh", "Wake loss MWh", "Loss %", "Net MWh"],
   ]
 
-  gross = model.free_yield()
   yields = model.yields(turbines)
-  for index, point in turbines {
+  for index, turbine in turbines {
     invariant rows.size == index + 1
-    invariant every at in 0..index { shows(rows[at + 1], turbines[at]) }
+    invariant every at in 0..index { shows(rows[at + 1], turbines[at].point) }
 
+    point = turbine.point
     place: List<Text> = [turbine_name(site, index), meters(point.x), meters(point.y)]
-    rows.push(place + energy_cells(gross, yields[index]))
+    rows.push(place + energy_cells(model.free_yield(turbine.design), yields[index]))
   }
 
   total: List<Text> = ["Total", "", ""]
-  rows.push(total + energy_cells(gross * F64(turbines.size), yields.sum()))
+  alike = turbines.chunks_by(turbine => turbine.design)
+  gross = alike.map(group => model.free_yield(group[0].design) * F64(group.size)).sum()
+  rows.push(total + energy_cells(gross, yields.sum()))
   unicode.format_table(rows, [:left, :right, :right, :right, :right, :right, :right])
 }
 
@@ -125,14 +128,14 @@ fn notes(site: Site, model: Model) -> Text {
   (least, most) = (widths[0], widths[widths.size - 1])
   spread = if least == most { "{least}" } else { "{least} to {most}" }
   var text = "Energy is per year. Each wind direction was spread over {spread} degrees.\n"
-  for index, point in site.existing {
+  for index, turbine in site.existing {
     name = turbine_name(site, index)
-    if site.breach(point) is some(breach) {
+    if site.breach(turbine.point) is some(breach) {
       text.add("{name} {breach.message}, but it exists, so it stays.\n")
     }
 
     for earlier, other in site.existing[..index] {
-      if not are_apart(point, other, site.spacing) {
+      if not are_apart(turbine.point, other.point, site.spacing) {
         text.add("{name} is too near {turbine_name(site, earlier)}, but it exists, so it stays.\n")
       }
     }

@@ -1,6 +1,7 @@
 import ./curves
 import ./layout { Layout }
-import ./samples { at, farm, model, open_land, plain_costs, rectangle }
+import ./samples { at, farm, machine, model, open_land, plain_costs, rectangle, turbine_at }
+import ./turbine { Design }
 
 // A steady west wind of 8 m/s, which is 7 m/s at 500 m behind a turbine with a thrust of 0.75.
 fn west_wind_on(rows: Str) -> Model {
@@ -8,11 +9,24 @@ fn west_wind_on(rows: Str) -> Model {
 }
 
 test "the table has each turbine's place and losses, and their totals" {
-  expect turbine_table(farm(), model("270,8,100"), [at(1500, 500), at(1000, 500)]) == """
+  expect turbine_table(farm(), model("270,8,100"), [turbine_at(1500, 500), turbine_at(1000, 500)])
+    == """
+      Turbine    East m  North m  Gross MWh  Wake loss MWh  Loss %  Net MWh
+      E1       1500.000  500.000     8760.0         2190.0   25.00   6570.0
+      N1       1000.000  500.000     8760.0            0.0    0.00   8760.0
+      Total                         17520.0         2190.0   12.50  15330.0
+
+      """
+}
+
+test "each turbine's gross is what it would make alone" {
+  small = Design { machine: machine(50.0, "0,0,0\n20,2000,0"), wind_ratio: 0.5 }
+  turbines = [turbine_at(1500, 500, small), turbine_at(1000, 500)]
+  expect turbine_table(farm(), model("270,8,100"), turbines) == """
     Turbine    East m  North m  Gross MWh  Wake loss MWh  Loss %  Net MWh
-    E1       1500.000  500.000     8760.0         2190.0   25.00   6570.0
+    E1       1500.000  500.000     3504.0          438.0   12.50   3066.0
     N1       1000.000  500.000     8760.0            0.0    0.00   8760.0
-    Total                         17520.0         2190.0   12.50  15330.0
+    Total                         12264.0          438.0    3.57  11826.0
 
     """
 }
@@ -27,7 +41,11 @@ test "there's no minus zero, and no percentage of nothing" {
 }
 
 test "existing turbines that break today's rules are pointed out" {
-  site = Site { ..farm(), existing: [at(1500, 500), at(500, 700), at(1500, 800)] }
+  site = Site {
+    ..farm(),
+    existing: [turbine_at(1500, 500), turbine_at(500, 700), turbine_at(1500, 800)],
+  }
+
   expect notes(site, model("270,8,100")) == """
     Energy is per year. Each wind direction was spread over 0 degrees.
     E2 is too near a house, but it exists, so it stays.
@@ -43,12 +61,16 @@ test "sectors of different widths are pointed out" {
 
 test "a wake is a gain where the power falls in high wind" {
   falling = west_wind_on("4,2000,0.75\n12,0,0.75\n")
-  rows = turbine_table(farm(), falling, [at(1500, 500), at(1000, 500)]).lines()
+  rows = turbine_table(farm(), falling, [turbine_at(1500, 500), turbine_at(1000, 500)]).lines()
   expect rows[1] == "E1       1500.000  500.000     8760.0        -2190.0  -25.00  10950.0"
 }
 
 test "a turbine that stops two others is charged for them" {
-  site = Site { ..open_land(rectangle(0, 0, 900, 900), 100), existing: [at(500, 0), at(500, 100)] }
+  site = Site {
+    ..open_land(rectangle(0, 0, 900, 900), 100),
+    existing: [turbine_at(500, 0), turbine_at(500, 100)],
+  }
+
   layout = Layout(site).with_added([at(0, 50)]) else panic("there's room")
   plan = Plan { layout, one_fewer: Layout(site) }
   expect last_turbine(plan, west_wind_on("7,0,0.75\n8,1000,0.75\n"), plain_costs) == """

@@ -3,10 +3,15 @@ import ./costs { Costs }
 import ./curves
 import ./geometry { Point, Polygon }
 import ./site { Setbacks, Site }
+import ./turbine { Design, Machine, Turbine }
 import ./wakes { Model }
 import ./wind
 
 pub fn at(x: Int, y: Int) -> Point { Point { x: x * 1000, y: y * 1000 } }
+
+pub fn turbine_at(x: Int, y: Int, design: Design = Design {}) -> Turbine {
+  Turbine { point: at(x, y), design }
+}
 
 pub fn shape(corners: [Point]) -> Polygon {
   Polygon(corners) catch _ { panic("a bad sample") }
@@ -39,12 +44,18 @@ pub fn farm() -> Site {
     wetlands: [rectangle(1200, 1200, 1600, 1600)],
     setbacks: Setbacks { outline: 100_000, houses: 300_000, wetlands: 50_000 },
     spacing: 400_000,
-    existing: [at(1500, 500)],
+    existing: [turbine_at(1500, 500)],
   }
 }
 
 // From 4 to 12 m/s, the power rises by 250 kW and the thrust falls by 0.05 for each m/s.
 pub const curves_csv = "speed,power_kw,thrust_coefficient\n4,0,0.95\n12,2000,0.55\n25,2000,0.1\n"
+
+// Another model, whose curves have these rows.
+pub fn machine(rotor_meters: F64, rows: Str) -> Frozen<Machine> {
+  read = curves.read("speed,power_kw,thrust_coefficient\n{rows}") catch _ { panic("a bad sample") }
+  Frozen.of(Machine { curves: read, rotor_meters })
+}
 
 // A 100 m rotor in these rows of wind, which have a direction, a speed and a percentage.
 pub fn model(rows: Str, sector_degrees: wind.Degrees? = 0.0) -> Model {

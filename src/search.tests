@@ -1,4 +1,4 @@
-import ./samples { at, farm, mixed_winds, model, open_land, rectangle }
+import ./samples { at, farm, mixed_winds, model, open_land, rectangle, turbine_at }
 import ./site { Site }
 import ./geometry { Point }
 
@@ -22,9 +22,9 @@ test "where wakes can't be dodged, the turbines go to the far ends" {
 
 test "a new turbine keeps its wake off an existing one" {
   west = model("270,8,100")
-  site = Site { ..open_land(rectangle(0, 0, 500, 400), 400), existing: [at(900, 100)] }
+  site = Site { ..open_land(rectangle(0, 0, 500, 400), 400), existing: [turbine_at(900, 100)] }
   layout = improved(site, [at(500, 100)], west)
-  expect layout.turbines()[0] == at(900, 100)
+  expect layout.turbines()[0] == turbine_at(900, 100)
   expect west.yields(layout.turbines())[0].is_near(west.free_yield(), 1.0)
 }
 

@@ -1,5 +1,6 @@
 // The land, and the rules about where a turbine may stand on it.
 import ./geometry { Distance, Point, Polygon, are_apart, encloses, is_clear_all_along, squared_gap }
+import ./turbine { Turbine }
 
 pub data Setbacks { outline: Distance, houses: Distance, wetlands: Distance }
 
@@ -10,8 +11,11 @@ pub data Site {
   wetlands: List<Polygon>,
   setbacks: Setbacks,
   spacing: Distance,
-  existing: List<Point>,
+  existing: List<Turbine>,
 }
+
+// The places of the turbines that stand today, which new ones keep the spacing from.
+pub fn Site.standing(self) -> List<Point> { turbine.places(@existing) }
 
 pub table Breach | message: Str {
   off_property   | "is outside the property"

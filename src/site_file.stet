@@ -6,6 +6,7 @@ import ./geometry {
   Coordinate, Distance, Point, Polygon, are_apart, border_through, max_coordinate, max_distance,
 }
 import ./site { Setbacks, Site }
+import ./turbine { of_new_model }
 
 // The file is where the rotor is described too, since the turbine's table has only its curves.
 pub data SiteFile { site: Site, rotor_meters: F64, wake_decay: F64, costs: Costs }
@@ -38,7 +39,7 @@ spec fn is_as_written(site: Site, raw: RawSite) -> Bool {
     and are_as_drawn(site.left_out, raw.left_out)
     and are_as_drawn(site.wetlands, raw.wetlands)
     and site.houses == nearest_points(raw.houses)
-    and site.existing == nearest_points(raw.existing)
+    and turbine.places(site.existing) == nearest_points(raw.existing)
     and is_rounded_up(site.setbacks.outline, raw.setbacks.outline)
     and is_rounded_up(site.setbacks.houses, raw.setbacks.houses)
     and is_rounded_up(site.setbacks.wetlands, raw.setbacks.wetlands)
@@ -93,7 +94,7 @@ pub fn read(text: Str) -> SiteFile {
       wetlands: distance("setbacks.wetlands", raw.setbacks.wetlands),
     },
     spacing: distance("spacing", raw.spacing),
-    existing: points("existing", raw.existing),
+    existing: of_new_model(points("existing", raw.existing)),
   }
 
   // With no setback, a turbine could stand on such a line, with a neighbor's land all round it.
@@ -110,9 +111,9 @@ fn check_rotors_clear(site: Site, rotor: Distance) {
     fail bad_input("spacing: must be at least the rotor's diameter")
   }
 
-  for index, point in site.existing {
-    if site.existing[..index].find_where(other => not are_apart(point, other, rotor))
-        is some(near) {
+  standing = site.standing()
+  for index, point in standing {
+    if standing[..index].find_where(other => not are_apart(point, other, rotor)) is some(near) {
       fail bad_input("existing[{index}]: its blades would hit those of existing[{near}]")
     }
   }

@@ -34,7 +34,7 @@ fn jostle(layout: Layout, land: Survey, first_step: F64, rounds: Int, edit rng: 
 
   site = layout.site
   var points = layout.added + [try rng.choice(land.nooks)]
-  var crowd = Crowd(site.spacing, site.existing + points)
+  var crowd = Crowd(site.spacing, site.standing() + points)
   for round in 0..rounds {
     step = cooled(first_step, last_step, round, rounds)
     temperature = 0.1 * step * step

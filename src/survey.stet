@@ -213,7 +213,7 @@ fn fences_on(site: Site) -> List<Fence> {
   for parcel in site.left_out { fences += fences_around(parcel, site.setbacks.outline) }
   for wetland in site.wetlands { fences += fences_around(wetland, site.setbacks.wetlands) }
   for house in site.houses { fences.push(circle(house, site.setbacks.houses)) }
-  for turbine in site.existing { fences.push(circle(turbine, site.spacing)) }
+  for turbine in site.existing { fences.push(circle(turbine.point, site.spacing)) }
   fences
 }
 

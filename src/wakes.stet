@@ -1,25 +1,44 @@
 // Solves the wakes of a whole farm with Jensen's model, as Katic extended it to many turbines.
 //
-// A wake is a cone that starts as wide as the rotor. It slows a turbine by the share of the rotor
-// that it covers, and several wakes add as the root of the sum of their squares.
+// A wake is a cone that starts as wide as its source's rotor. It slows a turbine by the share of
+// that one's rotor that it covers, and several wakes add as the root of the sum of their squares.
 part wakes_spec, wakes_proofs
 
 import math { pi }
 import ./curves { Curves, Response }
 import ./geometry { Point }
+import ./turbine { Design, Turbine }
 import ./wind { Direction, Rose, Spell }
 
-// A wake's radius grows by `wake_decay` meters for each meter that it travels.
+// The curves and the rotor are the new model's. A wake's radius grows by `wake_decay` meters for
+// each meter that it travels.
 pub data Model { curves: Curves, rose: Rose, rotor_meters: F64, wake_decay: F64 }
 
-// A position in meters, along the wind and across it.
-data Spot { along: F64, across: F64 }
+// In meters. `rise` is how far its center is above the site's hub height.
+pub data Rotor { radius: F64, rise: F64 }
 
-fn spot_of(point: Point, direction: Direction) -> Spot {
-  (x, y) = (F64(point.x) / 1000.0, F64(point.y) / 1000.0)
+pub fn Model.rotor(self, design: Design) -> Rotor {
+  Rotor {
+    radius: (design.machine?.rotor_meters else @rotor_meters) / 2.0,
+    rise: design.rise_meters,
+  }
+}
+
+// What a turbine does when the table's wind has this speed, and wakes take this share of its own.
+pub fn Model.response(self, design: Design, table_speed: F64, lost_share: F64) -> Response {
+  speed = slowed(table_speed * design.wind_ratio, lost_share)
+  if design.machine is some(machine) { machine.curves.at(speed) } else { @curves.at(speed) }
+}
+
+// A turbine with its position in meters, along the wind and across it.
+data Spot { along: F64, across: F64, design: Design }
+
+fn spot_of(turbine: Turbine, direction: Direction) -> Spot {
+  (x, y) = (F64(turbine.point.x) / 1000.0, F64(turbine.point.y) / 1000.0)
   Spot {
     along: x * direction.east + y * direction.north,
     across: x * direction.north - y * direction.east,
+    design: turbine.design,
   }
 }
 
@@ -28,18 +47,26 @@ pub fn strength(thrust: F64) -> F64 { 1.0 - (1.0 - min(thrust, 1.0)).sqrt() }
 
 // How much of a wake's strength is felt by a rotor that's this many meters behind its source, and
 // this many to either side.
-pub fn Model.exposure(self, behind: F64, aside: F64) -> F64 {
+pub fn Model.exposure(self, source: Rotor, target: Rotor, behind: F64, aside: F64) -> F64 {
   claim if behind <= 0.0 { result == 0.0 }
 
-  rotor = @rotor_meters / 2.0
-  wake = rotor + @wake_decay * behind
-  if behind <= 0.0 or aside.abs() >= wake + rotor { return 0.0 }
-  covered_share(rotor, wake, aside.abs()) * (rotor * rotor) / (wake * wake)
+  wake = source.radius + @wake_decay * behind
+  if behind <= 0.0 or aside.abs() >= wake + target.radius { return 0.0 }
+  above = target.rise - source.rise
+  gap = if above == 0.0 { aside.abs() } else { (aside * aside + above * above).sqrt() }
+  covered_share(target.radius, wake, gap) * (source.radius * source.radius) / (wake * wake)
 }
 
-// The share of a rotor's disk that lies in a wider disk, whose center is `gap` away.
+fn Model.exposure_between(self, source: Spot, target: Spot) -> F64 {
+  (behind, aside) = (target.along - source.along, target.across - source.across)
+  @exposure(@rotor(source.design), @rotor(target.design), behind, aside)
+}
+
+// The share of a rotor's disk that lies in a wake's, whose center is `gap` away.
 fn covered_share(rotor: F64, wake: F64, gap: F64) -> F64 {
+  if gap >= wake + rotor { return 0.0 }
   if gap <= wake - rotor { return 1.0 }
+  if gap <= rotor - wake { return (wake * wake) / (rotor * rotor) }
 
   // The overlap is a segment of each disk, on the two sides of the chord that they share.
   to_chord = (gap * gap + rotor * rotor - wake * wake) / (2.0 * gap)
@@ -64,7 +91,7 @@ fn Model.wakes_on(self, target: Spot, spots: [Spot]) -> List<Wake> {
   var wakes = List<Wake>()
   for source, spot in spots {
     if spot.along < target.along {
-      exposure = @exposure(target.along - spot.along, target.across - spot.across)
+      exposure = @exposure_between(spot, target)
       if exposure > 0.0 { wakes.push(Wake { source, exposure }) }
     }
   }
@@ -73,13 +100,13 @@ fn Model.wakes_on(self, target: Spot, spots: [Spot]) -> List<Wake> {
 }
 
 // Each turbine's MWh in the hours of the year when the wind is from this direction.
-fn Model.yields_from(self, direction: Direction, turbines: [Point]) -> List<F64> {
+fn Model.yields_from(self, direction: Direction, turbines: [Turbine]) -> List<F64> {
   claim result.size == turbines.size
-  claim every index, point in turbines {
-    identical(result[index], yield_from(self, direction, turbines, point))
+  claim every index, turbine in turbines {
+    identical(result[index], yield_from(self, direction, turbines, turbine))
   }
 
-  spots = turbines.map(point => spot_of(point, direction))
+  spots = turbines.map(turbine => spot_of(turbine, direction))
   wakes = spots.map(spot => @wakes_on(spot, spots))
   order = upwind_first(spots)
   var yields = List.filled(spots.size, 0.0)
@@ -103,7 +130,7 @@ fn upwind_first(spots: [Spot]) -> List<Int> {
 // before those behind it.
 fn Model.kilowatts(
   self,
-  free_speed: F64,
+  table_speed: F64,
   spots: [Spot],
   wakes: [List<Wake>],
   order: [Int],
@@ -115,19 +142,20 @@ fn Model.kilowatts(
 
   claim result.size == spots.size
   claim every index, spot in spots {
-    identical(result[index], response_among(self, free_speed, spots, spot).kilowatts)
+    identical(result[index], response_among(self, table_speed, spots, spot).kilowatts)
   }
 
   var kilowatts = List.filled(spots.size, 0.0), strengths = List.filled(spots.size, 0.0)
   for done, index in order {
     invariant every at in 0..done {
-      expected = response_among(self, free_speed, spots, spots[order[at]])
+      expected = response_among(self, table_speed, spots, spots[order[at]])
       identical(kilowatts[order[at]], expected.kilowatts)
         and identical(strengths[order[at]], strength(expected.thrust))
     }
 
-    proof losses_agree(self, free_speed, spots, spots.size, spots[index], strengths)
-    response = @curves.at(slowed(free_speed, sum_of_squares(wakes[index], strengths).sqrt()))
+    proof losses_agree(self, table_speed, spots, spots.size, spots[index], strengths)
+    lost_share = sum_of_squares(wakes[index], strengths).sqrt()
+    response = @response(spots[index].design, table_speed, lost_share)
     strengths[index] = strength(response.thrust)
     kilowatts[index] = response.kilowatts
   }
@@ -145,10 +173,10 @@ fn sum_of_squares(wakes: [Wake], strengths: [F64]) -> F64 {
 pub fn slowed(speed: F64, lost_share: F64) -> F64 { speed * max(1.0 - lost_share, 0.0) }
 
 // Each turbine's MWh a year, after wakes.
-pub fn Model.yields(self, turbines: [Point]) -> List<F64> {
+pub fn Model.yields(self, turbines: [Turbine]) -> List<F64> {
   claim result.size == turbines.size
-  claim every index, point in turbines {
-    identical(result[index], yearly_yield(self, @rose.directions, turbines, point))
+  claim every index, turbine in turbines {
+    identical(result[index], yearly_yield(self, @rose.directions, turbines, turbine))
   }
 
   var totals = List.filled(turbines.size, 0.0)
@@ -159,11 +187,13 @@ pub fn Model.yields(self, turbines: [Point]) -> List<F64> {
   totals
 }
 
-pub fn Model.total_yield(self, turbines: [Point]) -> F64 {
+pub fn Model.total_yield(self, turbines: [Turbine]) -> F64 {
   claim identical(result, farm_yield(self, turbines))
 
   @yields(turbines).sum()
 }
 
 // The MWh a year of a turbine that stands alone.
-pub fn Model.free_yield(self) -> F64 { @total_yield([Point { x: 0, y: 0 }]) }
+pub fn Model.free_yield(self, design: Design = Design {}) -> F64 {
+  @total_yield([Turbine { point: Point { x: 0, y: 0 }, design }])
+}

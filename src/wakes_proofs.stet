@@ -13,7 +13,7 @@ spec fn is_upwind_first(order: [Int], spots: [Spot]) -> Bool {
 spec fn wakes_among(model: Model, spots: [Spot], target: Spot) -> [Wake] {
   spot = spots.last() else return []
   others = wakes_among(model, spots[..spots.size - 1], target)
-  exposure = model.exposure(target.along - spot.along, target.across - spot.across)
+  exposure = model.exposure_between(spot, target)
   if spot.along < target.along and exposure > 0.0 {
     others + [Wake { source: Size.of(spots.size - 1) else 0, exposure }]
   } else {
@@ -27,14 +27,14 @@ spec fn squares_of(wakes: [Wake], strengths: [F64]) -> F64 {
     + ((strengths.get(wake.source) else 0.0) * wake.exposure).powi(2)
 }
 
-spec fn response_among(model: Model, free_speed: F64, spots: [Spot], target: Spot) -> Response {
-  model.curves.at(speed_behind(model, free_speed, upwind_of(target, spots), target))
+spec fn response_among(model: Model, table_speed: F64, spots: [Spot], target: Spot) -> Response {
+  response_behind(model, table_speed, upwind_of(target, spots), target)
 }
 
 // Once all that's upwind of a turbine is solved, its list of wakes gives the right speed.
 proof fn losses_agree(
   model: Model,
-  free_speed: F64,
+  table_speed: F64,
   spots: [Spot],
   count: Int,
   target: Spot,
@@ -43,7 +43,7 @@ proof fn losses_agree(
   require 0 <= count <= spots.size <= 1 << 48, strengths.size == spots.size
   require every source, spot in spots {
     if spot.along < target.along {
-      identical(strengths[source], strength(response_among(model, free_speed, spots, spot).thrust))
+      identical(strengths[source], strength(response_among(model, table_speed, spots, spot).thrust))
     }
   }
 
@@ -51,7 +51,7 @@ proof fn losses_agree(
     squares_of(wakes_among(model, spots[..count], target), strengths),
     squared_losses(
       model,
-      free_speed,
+      table_speed,
       upwind_of(target, spots),
       upwind_of(target, spots[..count]).size,
       target,
@@ -60,7 +60,7 @@ proof fn losses_agree(
   decreases count
 
   if count > 0 {
-    losses_agree(model, free_speed, spots, count - 1, target, strengths)
+    losses_agree(model, table_speed, spots, count - 1, target, strengths)
     source = spots[count - 1]
     if source.along < target.along { upwind_of_upwind(spots, source, target) }
   }
@@ -74,23 +74,23 @@ proof fn upwind_of_upwind(spots: [Spot], source: Spot, target: Spot) {
 proof fn ignores_extra(
   model: Model,
   directions: [Direction],
-  first: [Point],
-  extra: Point,
-  last: [Point],
-  point: Point,
+  first: [Turbine],
+  extra: Turbine,
+  last: [Turbine],
+  turbine: Turbine,
 ) {
   require every direction in directions {
-    not (spot_of(extra, direction).along < spot_of(point, direction).along)
+    not (spot_of(extra, direction).along < spot_of(turbine, direction).along)
   }
 
   claim identical(
-    yearly_yield(model, directions, first + [extra] + last, point),
-    yearly_yield(model, directions, first + last, point),
+    yearly_yield(model, directions, first + [extra] + last, turbine),
+    yearly_yield(model, directions, first + last, turbine),
   )
 
   if directions.last() is some(direction) {
-    ignores_extra(model, directions[..directions.size - 1], first, extra, last, point)
-    target = spot_of(point, direction)
+    ignores_extra(model, directions[..directions.size - 1], first, extra, last, turbine)
+    target = spot_of(turbine, direction)
     prove identical(
       upwind_of(target, (first + [extra] + last).map(other => spot_of(other, direction))),
       upwind_of(target, (first + last).map(other => spot_of(other, direction))),

@@ -6,17 +6,18 @@ spec fn upwind_of(target: Spot, spots: [Spot]) -> [Spot] {
   spots.filter(spot => spot.along < target.along)
 }
 
-// The speed that reaches a turbine, worked out from nothing but the turbines that it's given.
-spec fn speed_behind(model: Model, free_speed: F64, upwind: [Spot], target: Spot) -> F64 {
+// A turbine's power and thrust, worked out from nothing but the turbines that it's given.
+spec fn response_behind(model: Model, table_speed: F64, upwind: [Spot], target: Spot) -> Response {
   decreases (upwind.size, upwind.size + 1)
 
-  slowed(free_speed, squared_losses(model, free_speed, upwind, upwind.size, target).sqrt())
+  lost_share = squared_losses(model, table_speed, upwind, upwind.size, target).sqrt()
+  model.response(target.design, table_speed, lost_share)
 }
 
 // Adds up the wakes of the first `count` of them. Each has the thrust of the wind that reaches it.
 spec fn squared_losses(
   model: Model,
-  free_speed: F64,
+  table_speed: F64,
   upwind: [Spot],
   count: Int,
   target: Spot,
@@ -24,24 +25,29 @@ spec fn squared_losses(
   decreases (upwind.size, count)
 
   source = upwind.get(count - 1) else return 0.0
-  others = squared_losses(model, free_speed, upwind, count - 1, target)
-  exposure = model.exposure(target.along - source.along, target.across - source.across)
+  others = squared_losses(model, table_speed, upwind, count - 1, target)
+  exposure = model.exposure_between(source, target)
   if not (exposure > 0.0) { return others }
 
-  speed = speed_behind(model, free_speed, upwind_of(source, upwind), source)
-  others + (strength(model.curves.at(speed).thrust) * exposure).powi(2)
+  response = response_behind(model, table_speed, upwind_of(source, upwind), source)
+  others + (strength(response.thrust) * exposure).powi(2)
 }
 
 // A turbine's MWh in these spells of wind.
 spec fn yield_behind(model: Model, spells: [Spell], upwind: [Spot], target: Spot) -> F64 {
   spell = spells.last() else return 0.0
-  kilowatts = model.curves.at(speed_behind(model, spell.speed, upwind, target)).kilowatts
+  kilowatts = response_behind(model, spell.speed, upwind, target).kilowatts
   yield_behind(model, spells[..spells.size - 1], upwind, target) + kilowatts * spell.hours / 1000.0
 }
 
-// The MWh from one direction of the turbine at `point`. Only those upwind of it are passed on.
-spec fn yield_from(model: Model, direction: Direction, turbines: [Point], point: Point) -> F64 {
-  target = spot_of(point, direction)
+// A turbine's MWh from one direction. Only those upwind of it are passed on.
+spec fn yield_from(
+  model: Model,
+  direction: Direction,
+  turbines: [Turbine],
+  turbine: Turbine,
+) -> F64 {
+  target = spot_of(turbine, direction)
   upwind = upwind_of(target, turbines.map(other => spot_of(other, direction)))
   yield_behind(model, direction.spells, upwind, target)
 }
@@ -49,36 +55,36 @@ spec fn yield_from(model: Model, direction: Direction, turbines: [Point], point:
 spec fn yearly_yield(
   model: Model,
   directions: [Direction],
-  turbines: [Point],
-  point: Point,
+  turbines: [Turbine],
+  turbine: Turbine,
 ) -> F64 {
   direction = directions.last() else return 0.0
-  yearly_yield(model, directions[..directions.size - 1], turbines, point)
-    + yield_from(model, direction, turbines, point)
+  yearly_yield(model, directions[..directions.size - 1], turbines, turbine)
+    + yield_from(model, direction, turbines, turbine)
 }
 
 // The MWh a year of all the turbines, each in the wakes of the rest.
-pub spec fn farm_yield(model: Model, turbines: [Point]) -> F64 {
-  turbines.map(point => yearly_yield(model, model.rose.directions, turbines, point)).sum()
+pub spec fn farm_yield(model: Model, turbines: [Turbine]) -> F64 {
+  turbines.map(turbine => yearly_yield(model, model.rose.directions, turbines, turbine)).sum()
 }
 
 // Adding a turbine doesn't change another's yield at all, unless some wind blows from it toward
 // that one. Nor does taking it away, or therefore moving it.
 pub proof fn only_upwind_turbines_matter(
   model: Model,
-  first: [Point],
-  extra: Point,
-  last: [Point],
-  point: Point,
+  first: [Turbine],
+  extra: Turbine,
+  last: [Turbine],
+  turbine: Turbine,
 ) {
   require every direction in model.rose.directions {
-    not (spot_of(extra, direction).along < spot_of(point, direction).along)
+    not (spot_of(extra, direction).along < spot_of(turbine, direction).along)
   }
 
   claim identical(
-    yearly_yield(model, model.rose.directions, first + [extra] + last, point),
-    yearly_yield(model, model.rose.directions, first + last, point),
+    yearly_yield(model, model.rose.directions, first + [extra] + last, turbine),
+    yearly_yield(model, model.rose.directions, first + last, turbine),
   )
 
-  ignores_extra(model, model.rose.directions, first, extra, last, point)
+  ignores_extra(model, model.rose.directions, first, extra, last, turbine)
 }
