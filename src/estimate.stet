@@ -1,70 +1,155 @@
 // A quick estimate of what one turbine is worth to the farm at any spot, for the search to steer
 // by. Nothing that's reported comes from here.
 //
-// It takes every rotor's thrust to be that of the free wind. A turbine's yield from a direction
+// It takes every rotor's thrust to be that of its free wind. A turbine's yield from a direction
 // then depends on one number, its shade, which is the sum of its squared exposures. So a move only
 // touches the pairs that the moved turbine is in, and no wind speed has to be gone through.
+//
+// Designs differ in thrust too. So a shade is measured in wakes of the strongest design at each
+// speed, and the exposure to a weaker wake is weighted down.
 import ./geometry { Point }
 import ./turbine { Design, Turbine }
-import ./wakes { Model }
-import ./wind { Direction }
+import ./wakes { Model, Rotor }
+import ./wind { Direction, Spell }
 
 const table_steps = 256
 
 // The MWh from one direction, where the root of the shade goes from 0 to 1 in equal steps.
 type YieldTable = [F64; table_steps + 1]
 
-pub type Estimate {
+// The turbines of one design are a kind, and kinds are numbered from the new turbines'.
+const new_kind = 0
+
+data Placed { point: Point, kind: Size }
+
+data Shading {
   model: Model,
-  tables: List<YieldTable>,
-  turbines: List<Point?>,   // A turbine is none while it's lifted out.
-  shades: List<List<F64>>,  // by turbine, and then by direction
+  rotors: List<Rotor>,             // by kind
+  weights: List<List<List<F64>>>,  // by the kind that's shaded, the source's kind and direction
+}
+
+pub type Estimate {
+  shading: Shading,
+  tables: List<List<YieldTable>>,  // by kind, and then by direction
+  turbines: List<Placed?>,         // A turbine is none while it's lifted out.
+  shades: List<List<F64>>,         // by turbine, and then by direction
 }
 
 pub fn Estimate.new(model: Model, turbines: [Turbine]) -> Estimate {
-  directions = model.rose.directions
+  var designs: List<Design> = [Design {}]
+  placed = sort_into_kinds(turbines, edit designs)
+
+  winds = model.rose.directions.map(direction => Thrusts(model, designs, direction))
   var estimate = Estimate {
-    model,
-    tables: directions.map(direction => yield_table(model, direction)),
+    shading: Shading {
+      model,
+      rotors: designs.map(design => model.rotor(design)),
+      weights: designs.map(design => weights_on(model, design, winds, designs.size)),
+    },
+    tables: designs.map(design => winds.map(thrusts => thrusts.yield_table(model, design))),
     turbines: List.filled(turbines.size, none),
-    shades: List.filled(turbines.size, List.filled(directions.size, 0.0)),
+    shades: List.filled(turbines.size, List.filled(winds.size, 0.0)),
   }
 
-  for index, turbine in turbines { estimate.place(index, turbine.point) }
+  for index, turbine in placed { estimate.place(index, turbine.point, turbine.kind) }
   estimate
 }
 
-fn yield_table(model: Model, direction: Direction) -> YieldTable {
+// Adds any design that isn't in `designs` yet.
+fn sort_into_kinds(turbines: [Turbine], edit designs: List<Design>) -> List<Placed> {
+  turbines.map(turbine => {
+    designs.push_unique(turbine.design)
+    Placed { point: turbine.point, kind: designs.find(turbine.design) else panic("it was added") }
+  })
+}
+
+// The strengths of the wakes in each of one direction's spells.
+data Thrusts { spells: List<Spell>, by_kind: List<List<F64>>, strongest: List<F64> }
+
+fn Thrusts.new(model: Model, designs: [Design], direction: Direction) -> Thrusts {
+  spells = direction.spells
+  by_kind = designs.map(design => {
+    spells.map(spell => wakes.strength(model.response(design, spell.speed, 0.0).thrust))
+  })
+
+  strongest = List.filled_by(spells.size, index => {
+    by_kind.map(strengths => strengths[index]).max() else panic("there's the new kind")
+  })
+
+  Thrusts { spells, by_kind, strongest }
+}
+
+fn Thrusts.yield_table(self, model: Model, design: Design) -> YieldTable {
   var yields = [0.0; table_steps + 1]
-  for spell in direction.spells {
-    strength = wakes.strength(model.curves.at(spell.speed).thrust)
+  for index, spell in @spells {
     for step in 0..=table_steps {
-      speed = wakes.slowed(spell.speed, strength * F64(step) / F64(table_steps))
-      yields[step] += model.curves.at(speed).kilowatts * spell.hours / 1000.0
+      lost_share = @strongest[index] * F64(step) / F64(table_steps)
+      yields[step] += model.response(design, spell.speed, lost_share).kilowatts * spell.hours
+        / 1000.0
     }
   }
 
   yields
 }
 
+// A far wake, a near one and the most that one can be.
+const sample_exposures = [0.05, 0.2, 1.0]
+
+// How much wakes matter to a turbine in each spell. They don't where it has wind to spare.
+fn Thrusts.stakes(self, model: Model, design: Design) -> List<F64> {
+  List.filled_by(@spells.size, index => {
+    spell = @spells[index]
+    free = model.response(design, spell.speed, 0.0).kilowatts
+    sample_exposures.sum(exposure => {
+      shaded = model.response(design, spell.speed, @strongest[index] * exposure).kilowatts
+      (free - shaded).abs() / exposure * spell.hours
+    })
+  })
+}
+
+// The strength of a kind's wake as a share of the strongest, averaged over the spells that matter.
+fn Thrusts.weight(self, kind: Size, stakes: [F64]) -> F64 {
+  var weighted = 0.0, total = 0.0
+  for index, stake in stakes {
+    if stake > 0.0 {
+      weighted += stake * (@by_kind[kind][index] / @strongest[index])
+      total += stake
+    }
+  }
+
+  if total > 0.0 { weighted / total } else { 1.0 }
+}
+
+// The weights of the wakes on a turbine of this design, by the source's kind and then by direction.
+fn weights_on(model: Model, design: Design, winds: [Thrusts], kinds: Size) -> List<List<F64>> {
+  stakes = winds.map(thrusts => thrusts.stakes(model, design))
+  List.filled_by(kinds, kind => {
+    List.filled_by(winds.size, direction => winds[direction].weight(kind, stakes[direction]))
+  })
+}
+
 // Taking a wake away can leave a shade just under 0, and one over 1 is as good as the table's end.
-fn Estimate.yield_in(self, direction: Size, shade: F64) -> F64 {
+fn yield_in(table: YieldTable, shade: F64) -> F64 {
   position = shade.clamp(0.0, 1.0).sqrt() * F64(table_steps)
   step = position.to_int_clamped(0, table_steps - 1)
-  (below, above) = (@tables[direction][step], @tables[direction][step + 1])
+  (below, above) = (table[step], table[step + 1])
   below + (above - below) * (position - F64(step))
 }
 
 // Calls `visit` with each direction in which `source` shades `target`, and the shade that it adds.
-fn each_shade(model: Model, source: Point, target: Point, visit: fn(Size, F64)) {
-  (east, north) = (F64(target.x - source.x) / 1000.0, F64(target.y - source.y) / 1000.0)
+fn Shading.each_shade(self, source: Placed, target: Placed, visit: fn(Size, F64)) {
+  (from, to) = (source.point, target.point)
+  (east, north) = (F64(to.x - from.x) / 1000.0, F64(to.y - from.y) / 1000.0)
+  (casting, shaded) = (@rotors[source.kind], @rotors[target.kind])
 
   // Only winds within `reach` degrees of the line between the two can matter.
   distance = (east * east + north * north).sqrt()
-  reach = (model.wake_decay + min(model.rotor_meters / distance, 1.0).asin()).to_degrees()
+  radii = casting.radius + shaded.radius
+  reach = (@model.wake_decay + min(radii / distance, 1.0).asin()).to_degrees()
   first_degrees = ((-east).atan2(-north).to_degrees() - reach).floor_mod(360.0)
 
-  (directions, rotor) = (model.rose.directions, model.rotor(Design {}))
+  directions = @model.rose.directions
+  weights = @weights[target.kind][source.kind]
   var index = directions.partition_point(direction => direction.degrees < first_degrees)
   var last_degrees = first_degrees + 2.0 * reach
   loop {
@@ -73,51 +158,50 @@ fn each_shade(model: Model, source: Point, target: Point, visit: fn(Size, F64)) 
     if direction.degrees > last_degrees { break }
 
     behind = east * direction.east + north * direction.north
-    exposure = model.exposure(rotor, rotor, behind, east * direction.north - north * direction.east)
-    if exposure > 0.0 { visit(index, exposure * exposure) }
+    aside = east * direction.north - north * direction.east
+    exposure = @model.exposure(casting, shaded, behind, aside)
+    if exposure > 0.0 { visit(index, (exposure * weights[index]).powi(2)) }
     index += 1
   }
 }
 
 // Takes a turbine out, along with its wakes.
 pub fn Estimate.lift(edit self, index: Size) {
-  point = @turbines[index].take() else panic("a turbine is placed before it's lifted")
+  lifted = @turbines[index].take() else panic("a turbine is placed before it's lifted")
   @shades[index].fill(0.0)
   for other, placed in @turbines {
-    edit shades = @shades[other]
-    each_shade(
-      @model,
-      point,
-      placed else continue,
-      (direction, shade) => shades[direction] -= shade,
-    )
+    there = placed else continue
+    @shading.each_shade(lifted, there, (direction, shade) => @shades[other][direction] -= shade)
   }
 }
 
-pub fn Estimate.place(edit self, index: Size, point: Point) {
+pub fn Estimate.place(edit self, index: Size, point: Point, kind: Size = new_kind) {
   require index < @turbines.size and @turbines[index] is none
 
+  here = Placed { point, kind }
   for other, placed in @turbines {
     there = placed else continue
-    each_shade(@model, point, there, (direction, shade) => @shades[other][direction] += shade)
-    each_shade(@model, there, point, (direction, shade) => @shades[index][direction] += shade)
+    @shading.each_shade(here, there, (direction, shade) => @shades[other][direction] += shade)
+    @shading.each_shade(there, here, (direction, shade) => @shades[index][direction] += shade)
   }
 
-  @turbines[index] = point
+  @turbines[index] = here
 }
 
-// The MWh a year that one more turbine at this point would add, after what it takes from the rest.
+// The MWh a year that a new turbine at this point would add, after what it takes from the rest.
 pub fn Estimate.worth(self, point: Point) -> F64 {
-  var total = 0.0, own_shades = List.filled(@tables.size, 0.0)
+  here = Placed { point, kind: new_kind }
+  var total = 0.0, own_shades = List.filled(@tables[new_kind].size, 0.0)
   for other, placed in @turbines {
     there = placed else continue
-    each_shade(@model, there, point, (direction, shade) => own_shades[direction] += shade)
-    each_shade(@model, point, there, (direction, shade) => {
-      before = @shades[other][direction]
-      total += @yield_in(direction, before + shade) - @yield_in(direction, before)
+    (tables, shades) = (@tables[there.kind], @shades[other])
+    @shading.each_shade(there, here, (direction, shade) => own_shades[direction] += shade)
+    @shading.each_shade(here, there, (direction, shade) => {
+      before = shades[direction]
+      total += yield_in(tables[direction], before + shade) - yield_in(tables[direction], before)
     })
   }
 
-  for direction, shade in own_shades { total += @yield_in(direction, shade) }
+  for direction, shade in own_shades { total += yield_in(@tables[new_kind][direction], shade) }
   total
 }

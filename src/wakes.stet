@@ -170,7 +170,7 @@ fn sum_of_squares(wakes: [Wake], strengths: [F64]) -> F64 {
 }
 
 // Many close wakes can add up to more than all of the wind, which then stops but doesn't reverse.
-pub fn slowed(speed: F64, lost_share: F64) -> F64 { speed * max(1.0 - lost_share, 0.0) }
+fn slowed(speed: F64, lost_share: F64) -> F64 { speed * max(1.0 - lost_share, 0.0) }
 
 // Each turbine's MWh a year, after wakes.
 pub fn Model.yields(self, turbines: [Turbine]) -> List<F64> {
