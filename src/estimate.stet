@@ -17,7 +17,8 @@ const table_steps = 256
 // The MWh from one direction, where the root of the shade goes from 0 to 1 in equal steps.
 type YieldTable = [F64; table_steps + 1]
 
-// The turbines of one design are a kind, and kinds are numbered from the new turbines'.
+// The turbines of one design are a kind, and kinds are numbered from the new turbines'. Only my own
+// kinds are ever shaded, since what a neighbor makes or loses doesn't steer the search.
 const new_kind = 0
 
 data Placed { point: Point, kind: Size }
@@ -33,22 +34,26 @@ pub type Estimate {
   tables: List<List<YieldTable>>,  // by kind, and then by direction
   turbines: List<Placed?>,         // A turbine is none while it's lifted out.
   shades: List<List<F64>>,         // by turbine, and then by direction
+  neighbors: List<Placed>,
 }
 
-pub fn Estimate.new(model: Model, turbines: [Turbine]) -> Estimate {
+pub fn Estimate.new(model: Model, turbines: [Turbine], neighbors_turbines: [Turbine]) -> Estimate {
   var designs: List<Design> = [Design {}]
   placed = sort_into_kinds(turbines, edit designs)
+  my_designs = copy designs
+  neighbors = sort_into_kinds(neighbors_turbines, edit designs)
 
   winds = model.rose.directions.map(direction => Thrusts(model, designs, direction))
   var estimate = Estimate {
     shading: Shading {
       model,
       rotors: designs.map(design => model.rotor(design)),
-      weights: designs.map(design => weights_on(model, design, winds, designs.size)),
+      weights: my_designs.map(design => weights_on(model, design, winds, designs.size)),
     },
-    tables: designs.map(design => winds.map(thrusts => thrusts.yield_table(model, design))),
+    tables: my_designs.map(design => winds.map(thrusts => thrusts.yield_table(model, design))),
     turbines: List.filled(turbines.size, none),
     shades: List.filled(turbines.size, List.filled(winds.size, 0.0)),
+    neighbors,
   }
 
   for index, turbine in placed { estimate.place(index, turbine.point, turbine.kind) }
@@ -185,6 +190,10 @@ pub fn Estimate.place(edit self, index: Size, point: Point, kind: Size = new_kin
     @shading.each_shade(there, here, (direction, shade) => @shades[index][direction] += shade)
   }
 
+  for there in @neighbors {
+    @shading.each_shade(there, here, (direction, shade) => @shades[index][direction] += shade)
+  }
+
   @turbines[index] = here
 }
 
@@ -200,6 +209,10 @@ pub fn Estimate.worth(self, point: Point) -> F64 {
       before = shades[direction]
       total += yield_in(tables[direction], before + shade) - yield_in(tables[direction], before)
     })
+  }
+
+  for there in @neighbors {
+    @shading.each_shade(there, here, (direction, shade) => own_shades[direction] += shade)
   }
 
   for direction, shade in own_shades { total += yield_in(@tables[new_kind][direction], shade) }

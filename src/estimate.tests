@@ -8,7 +8,7 @@ test "no direction that matters is skipped" (x: Offset, y: Offset) {
   var visited = List.filled(winds.rose.directions.size, 0.0)
   rows = samples.curves_csv.cut('\n').1 else panic("it has rows")
   design = each(Design {}, Design { machine: machine(300.0, rows), rise_meters: 60.0 })
-  estimate = Estimate(winds, [turbine_at(0, 0, design), turbine_at(x, y)])
+  estimate = Estimate(winds, [turbine_at(0, 0, design), turbine_at(x, y)], [])
   [some(source), some(target)] = estimate.turbines else panic("both are placed")
   estimate.shading.each_shade(source, target, (direction, shade) => visited[direction] += shade)
   for index, direction in winds.rose.directions {
@@ -24,24 +24,24 @@ test "with two turbines, the thrust is the free wind's and the estimate is right
   y: Offset,
 ) {
   winds = mixed_winds()
-  added = winds.total_yield([turbine_at(0, 0), turbine_at(x, y)]) - winds.free_yield()
-  expect Estimate(winds, [turbine_at(0, 0)]).worth(at(x, y)).is_near(added, 1.0)
+  added = winds.total_yield([turbine_at(0, 0), turbine_at(x, y)], []) - winds.free_yield()
+  expect Estimate(winds, [turbine_at(0, 0)], []).worth(at(x, y)).is_near(added, 1.0)
 }
 
 test "in a crowd, it's within 2% of the solver" {
   winds = mixed_winds()
   crowd = List.filled_by(9, index => turbine_at(index % 3 * 500, index / 3 * 500))
   point = each(at(-500, 500), at(250, 250), at(1500, 500))
-  added = winds.total_yield(crowd + [Turbine { point }]) - winds.total_yield(crowd)
-  expect Estimate(winds, crowd).worth(point).is_near(added, 0.02 * winds.free_yield())
+  added = winds.total_yield(crowd + [Turbine { point }], []) - winds.total_yield(crowd, [])
+  expect Estimate(winds, crowd, []).worth(point).is_near(added, 0.02 * winds.free_yield())
 }
 
 test "moving a turbine leaves no trace of where it was" (x: Offset, y: Offset) {
   winds = mixed_winds()
-  var moved = Estimate(winds, [turbine_at(0, 0), turbine_at(x, y), turbine_at(800, 100)])
+  var moved = Estimate(winds, [turbine_at(0, 0), turbine_at(x, y), turbine_at(800, 100)], [])
   moved.lift(1)
   moved.place(1, at(400, 0))
-  fresh = Estimate(winds, [turbine_at(0, 0), turbine_at(400, 0), turbine_at(800, 100)])
+  fresh = Estimate(winds, [turbine_at(0, 0), turbine_at(400, 0), turbine_at(800, 100)], [])
   expect moved.worth(at(-400, 50)).is_near(fresh.worth(at(-400, 50)), 1e-3)
 }
 
@@ -66,8 +66,24 @@ test "with one speed from each direction, it's right beside a turbine of any des
   other: Other,
 ) {
   (winds, standing) = (model("270,8,60\n90,11,40\n", 180.0), turbine_at(0, 0, other.design()))
-  added = winds.total_yield([standing, turbine_at(x, y)]) - winds.total_yield([standing])
-  expect Estimate(winds, [standing]).worth(at(x, y)).is_near(added, 1.0)
+  added = winds.total_yield([standing, turbine_at(x, y)], []) - winds.total_yield([standing], [])
+  expect Estimate(winds, [standing], []).worth(at(x, y)).is_near(added, 1.0)
+}
+
+test "a neighbor's wakes count, on new and existing turbines, but not what it loses" (
+  x: Offset,
+  y: Offset,
+  other: Other,
+) {
+  (winds, theirs) = (model("270,8,60\n90,11,40\n", 180.0), [turbine_at(0, 0, other.design())])
+  alone = winds.total_yield([turbine_at(x, y)], theirs)
+  expect Estimate(winds, [], theirs).worth(at(x, y)).is_near(alone, 1.0)
+
+  // It's abreast of the neighbor's, with their blades clear, so neither changes the other's thrust.
+  north = 151 + y.abs() / 10
+  (west, mine) = (model("270,8,100"), [turbine_at(600, 80)])
+  added = west.total_yield(mine + [turbine_at(0, north)], theirs) - west.total_yield(mine, theirs)
+  expect Estimate(west, mine, theirs).worth(at(0, north)).is_near(added, 1.0)
 }
 
 fn speeds_up_to(top: Int) -> List<(Int, Int)> { [(5, 20), (8, 30), (11, 20), (15, 20), (top, 10)] }
@@ -86,10 +102,10 @@ const beside_rows = [at(-500, 700), at(350, 350), at(1900, 700)]
 fn averaging_error(others: [Other; 3], top: Int, point: Point) -> F64 {
   (winds, crowd) = (west_winds(top), rows_of(arrays.map(others, other => other.design())))
   alone = speeds_up_to(top).sum(((speed, percent)) => {
-    Estimate(model("270,{speed},100", 90.0), crowd).worth(point) * F64(percent) / 100.0
+    Estimate(model("270,{speed},100", 90.0), crowd, []).worth(point) * F64(percent) / 100.0
   })
 
-  (Estimate(winds, crowd).worth(point) - alone).abs() / winds.free_yield()
+  (Estimate(winds, crowd, []).worth(point) - alone).abs() / winds.free_yield()
 }
 
 test "below the cut-outs, averaging the thrusts is off by under 2%" (others: [Other; 3]) {
@@ -121,6 +137,6 @@ test "among old and tall turbines, it's within 2% of the solver" {
   ])
 
   (winds, point) = (west_winds(23), each(beside_rows))
-  added = winds.total_yield(crowd + [Turbine { point }]) - winds.total_yield(crowd)
-  expect Estimate(winds, crowd).worth(point).is_near(added, 0.02 * winds.free_yield())
+  added = winds.total_yield(crowd + [Turbine { point }], []) - winds.total_yield(crowd, [])
+  expect Estimate(winds, crowd, []).worth(point).is_near(added, 0.02 * winds.free_yield())
 }

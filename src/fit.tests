@@ -1,5 +1,5 @@
-import ./samples { at, farm, open_land, rectangle, shape }
-import ./site { Site }
+import ./samples { at, farm, open_land, rectangle, shape, turbine_at }
+import ./site { Neighbor, Site }
 
 fn fitted(site: Site, count: Int) -> Int {
   fit(Layout(site), Survey(site), count, Tuning { effort: 1 }).size()
@@ -26,6 +26,11 @@ test "land on both sides of a wetland is used" {
   }
 
   expect fitted(site, 99) == 2
+}
+
+test "the gap between two of a neighbor's turbines is used" {
+  ridge = Neighbor { name: "Ridge", turbines: [turbine_at(-100, 0), turbine_at(1401, 0)] }
+  expect fitted(Site { ..open_land(rectangle(0, 0, 1300, 1), 500), neighbors: [ridge] }, 99) == 2
 }
 
 test "no turbine fits where there's no land" {

@@ -1,13 +1,19 @@
 // A set of new turbines on a site. Its fields can only be changed here, so no search can trade a
 // rule for energy, or move an existing turbine.
-import ./geometry { Point, are_apart, squared_gap }
+import ./geometry { Distance, Point, are_apart, squared_gap }
 import ./site { Site, keeps_setbacks }
 import ./turbine { Turbine, of_new_model }
+import ./wakes { Model, farm_yield }
 
 pub type Layout { pub readonly site: Frozen<Site>, pub readonly added: List<Point> }
   claim every point in @added { keeps_setbacks(@site, point) }
   claim every point in @added {
     every other in @site.existing { is_spaced(@site, point, other.point) }
+  }
+  claim every point in @added {
+    every neighbor in @site.neighbors {
+      every other in neighbor.turbines { is_spaced(@site, point, other.point) }
+    }
   }
   claim every i in 0..@added.size {
     every j in 0..@added.size {
@@ -21,13 +27,18 @@ spec fn is_spaced(site: Site, a: Point, b: Point) -> Bool {
 
 pub spec fn is_on(layout: Layout, site: Site) -> Bool { identical(layout.site, site) }
 
-pub spec fn all_turbines(layout: Layout) -> [Turbine] {
+pub spec fn my_turbines(layout: Layout) -> [Turbine] {
   layout.site.existing + of_new_model(layout.added)
+}
+
+// What my turbines make in everyone's wakes. No neighbor's own output is in it.
+pub spec fn my_yield(model: Model, layout: Layout) -> F64 {
+  farm_yield(model, my_turbines(layout), layout.site.neighbors_turbines())
 }
 
 pub fn Layout.new(take site: Site) -> Layout { Layout { site: Frozen.of(site), added: [] } }
 
-// The existing turbines, and then the new ones.
+// My existing turbines, and then the new ones.
 pub fn Layout.turbines(self) -> List<Turbine> {
   claim result.size == @size()
   claim identical(result[..@site.existing.size], @site.existing)
@@ -38,13 +49,25 @@ pub fn Layout.turbines(self) -> List<Turbine> {
 
 pub fn Layout.size(self) -> Int { @site.existing.size + @added.size }
 
+pub fn Layout.total_yield(self, model: Model) -> F64 {
+  claim identical(result, my_yield(model, self))
+
+  model.total_yield(@turbines(), @site.neighbors_turbines())
+}
+
 // Whether a turbine could stand here. If it's one of `added`, `moving` is its index.
 pub fn Layout.has_room(self, point: Point, moving: Size? = none) -> Bool {
   for index, other in @added {
     if index != moving and not are_apart(point, other, @site.spacing) { return false }
   }
 
-  @site.existing.all(other => are_apart(point, other.point, @site.spacing)) and @site.allows(point)
+  is_apart_from(point, @site.existing, @site.spacing)
+    and @site.neighbors.all(neighbor => is_apart_from(point, neighbor.turbines, @site.spacing))
+    and @site.allows(point)
+}
+
+fn is_apart_from(point: Point, turbines: [Turbine], spacing: Distance) -> Bool {
+  turbines.all(other => are_apart(point, other.point, spacing))
 }
 
 // Returns false, and changes nothing, if there's no room.

@@ -1,4 +1,5 @@
-import ./samples { at, farm }
+import ./samples { at, farm, turbine_at }
+import ./site { Neighbor }
 
 type Cell = Int where -1 <= it <= 21
 type Step = add(Cell, Cell) | move(u8, Cell, Cell) | remove(u8)
@@ -44,4 +45,16 @@ test "a whole set of turbines is taken or refused together" {
   empty = Layout(farm())
   expect empty.with_added([at(100, 1000), at(500, 1000)])?.size() == 3
   expect empty.with_added([at(100, 1000), at(499, 1000)]) is none
+}
+
+test "a new turbine keeps the spacing from every neighbor's, which the layout doesn't count" {
+  neighbors = [
+    Neighbor { name: "East", turbines: [turbine_at(2200, 1000)] },
+    Neighbor { name: "West", turbines: [turbine_at(-900, 0), turbine_at(-200, 1000)] },
+  ]
+  var layout = Layout(Site { ..farm(), neighbors })
+  expect not layout.add(Point { x: each(199_999, 1_800_001), y: 1_000_000 })
+  expect layout.add(at(200, 1000)) and layout.add(at(1800, 1000))
+  expect not layout.move(0, at(100, 1000))
+  expect layout.size() == 3 and layout.turbines().size == 3
 }

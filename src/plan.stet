@@ -1,7 +1,7 @@
 // Works out the answer that the command prints.
 import parallel
 import ./fit
-import ./layout { Layout, all_turbines, is_on }
+import ./layout { Layout, is_on, my_yield }
 import ./search
 import ./site { Site }
 import ./survey { Survey }
@@ -19,21 +19,22 @@ pub type NoLayout =
   | fewer_than_existing
   | no_room(most: Int)  // `most` is the most that were fitted, with the existing ones.
 
-// What the whole farm makes beyond its rival, so after all that the extra wake takes.
+// What all my turbines make beyond the rival's, so after all that the extra wake takes from them.
 pub spec fn credit(layout: Layout, rival: Layout, model: Model) -> F64 {
-  farm_yield(model, all_turbines(layout)) - farm_yield(model, all_turbines(rival))
+  my_yield(model, layout) - my_yield(model, rival)
 }
 
 // The last turbine isn't flattered by a poor rival: no new turbine could just be taken out of the
 // layout and leave a farm that makes more.
 pub spec fn is_fair_rival(rival: Layout, layout: Layout, model: Model) -> Bool {
   every index in 0..layout.added.size {
-    not (yield_without(layout, index, model) > farm_yield(model, all_turbines(rival)))
+    not (yield_without(layout, index, model) > my_yield(model, rival))
   }
 }
 
 spec fn yield_without(layout: Layout, index: Int, model: Model) -> F64 {
-  farm_yield(model, layout.site.existing + of_new_model(layout.added.without(index)))
+  mine = layout.site.existing + of_new_model(layout.added.without(index))
+  farm_yield(model, mine, layout.site.neighbors_turbines())
 }
 
 // `count` includes the existing turbines.
@@ -47,8 +48,7 @@ pub fn plan(site: Site, model: Model, count: Int, tuning: Tuning) -> Plan {
   // The rival is also no worse than what a search of its own finds.
   claim if succeeds and result.one_fewer is some(fewer) {
     any best_layout(count: asked) returned searched {
-      asked == count - 1
-        and not (farm_yield(model, all_turbines(searched)) > farm_yield(model, all_turbines(fewer)))
+      asked == count - 1 and not (my_yield(model, searched) > my_yield(model, fewer))
     }
   }
 
@@ -87,8 +87,7 @@ pub fn plan(site: Site, model: Model, count: Int, tuning: Tuning) -> Plan {
 fn clearly_beats(a: Layout, b: Layout, model: Model) -> Bool {
   claim result == (credit(a, b, model) > least_gain * model.free_yield())
 
-  model.total_yield(a.turbines()) - model.total_yield(b.turbines())
-    > least_gain * model.free_yield()
+  a.total_yield(model) - b.total_yield(model) > least_gain * model.free_yield()
 }
 
 fn best_layout(empty: Layout, land: Survey, model: Model, count: Int, tuning: Tuning) -> Layout {
@@ -106,12 +105,9 @@ fn without_weakest(layout: Layout, model: Model) -> Layout {
   claim result.size() == layout.size() - 1 and is_on(result, layout.site)
   claim every index in 0..layout.added.size {
     total = yield_without(layout, index, model)
-    total.is_nan() or total <= farm_yield(model, all_turbines(result))
+    total.is_nan() or total <= my_yield(model, result)
   }
 
-  totals = parallel.filled_by(
-    layout.added.size,
-    index => model.total_yield(layout.without(index).turbines()),
-  )
+  totals = parallel.filled_by(layout.added.size, index => layout.without(index).total_yield(model))
   layout.without(totals.find_min_by(total => -total) else panic("there's a new turbine"))
 }

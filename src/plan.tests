@@ -1,7 +1,11 @@
 import ./costs { Costs }
 import ./geometry { Point }
 import ./report
-import ./samples { at, farm, mixed_winds, model, open_land, plain_costs, rectangle }
+import ./samples {
+  at, farm, machine, mixed_winds, model, open_land, plain_costs, rectangle, turbine_at,
+}
+import ./site { Neighbor }
+import ./turbine { Design }
 
 const quick = Tuning { effort: 1 }
 
@@ -11,10 +15,10 @@ test "the rival has one turbine fewer, and beats every plain removal" {
   fewer = found.one_fewer else panic("a turbine is new")
   expect found.layout.size() == count and fewer.size() == count - 1
 
-  rival = winds.total_yield(fewer.turbines())
-  expect rival >= winds.total_yield(plan(farm(), winds, count - 1, quick).layout.turbines())
+  rival = fewer.total_yield(winds)
+  expect rival >= plan(farm(), winds, count - 1, quick).layout.total_yield(winds)
   for index in 0..found.layout.added.size {
-    expect rival >= winds.total_yield(found.layout.without(index).turbines())
+    expect rival >= found.layout.without(index).total_yield(winds)
   }
 }
 
@@ -31,11 +35,11 @@ test "the last turbine earns its cost if it would by just being added to the riv
   searched = best_layout(Layout(site), Survey(site), west, 12, unlucky)
   var by_hand = copy searched
   expect by_hand.add(Point { x: 330_587, y: 1_274_805 })
-  gain = west.total_yield(by_hand.turbines()) - west.total_yield(searched.turbines())
+  gain = by_hand.total_yield(west) - searched.total_yield(west)
   expect costs.verdict(gain).earns_its_cost
 
   poor = best_layout(Layout(site), Survey(site), west, 13, unlucky)
-  poor_gain = west.total_yield(poor.turbines()) - west.total_yield(searched.turbines())
+  poor_gain = poor.total_yield(west) - searched.total_yield(west)
   expect not costs.verdict(poor_gain).earns_its_cost
 
   expect report.report(plan(site, west, 13, unlucky), west, costs).contains("earns its cost")
@@ -54,11 +58,27 @@ test "no gap in the rival would hold a turbine that adds much more than the last
   site = open_land(rectangle(0, 0, 1500, 1500), 400)
   found = plan(site, winds, count, Tuning { effort: 1, seed })
   fewer = found.one_fewer else panic("a turbine is new")
-  limit = winds.total_yield(found.layout.turbines()) + 0.01 * winds.free_yield()
+  limit = found.layout.total_yield(winds) + 0.01 * winds.free_yield()
   for cell in 0..31 * 31 {
     point = at(cell % 31 * 50, cell / 31 * 50)
     if fewer.has_room(point) {
-      expect winds.total_yield(fewer.turbines() + of_new_model([point])) <= limit
+      expect winds.total_yield(fewer.turbines() + of_new_model([point]), []) <= limit
     }
   }
+}
+
+// The sample farm, with a neighbor on both sides whose turbines make this much at most.
+fn farm_beside(kilowatts: Int) -> Site {
+  design = Design { machine: machine(80.0, "3,0,0.8\n12,{kilowatts},0.7\n25,{kilowatts},0.1") }
+  turbines = List.filled_by(6, index => turbine_at(index % 2 * 2400 - 200, index * 350, design))
+  Site { ..farm(), neighbors: [Neighbor { name: "Ridge", turbines }] }
+}
+
+test "what a neighbor makes or loses changes neither the layout nor the credit" (seed: Int) {
+  (winds, tuning) = (model("270,8,60\n90,10,40\n", 15.0), Tuning { effort: 1, seed })
+  (idle, rich) =
+    (plan(farm_beside(0), winds, 4, tuning), plan(farm_beside(90_000), winds, 4, tuning))
+  expect idle.layout.size() == 4 and idle.layout.added == rich.layout.added
+  expect idle.layout.total_yield(winds) == rich.layout.total_yield(winds)
+  expect idle.one_fewer?.total_yield(winds) == rich.one_fewer?.total_yield(winds)
 }

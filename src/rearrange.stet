@@ -42,7 +42,7 @@ pub fn rearrange(
 
   site = start.site
   var points = copy start.added
-  var estimate = Estimate(model, start.turbines())
+  var estimate = Estimate(model, start.turbines(), site.neighbors_turbines())
   var crowd = Crowd(site.spacing, site.standing() + points)
   free_yield = model.free_yield()
   for round in 0..rounds {

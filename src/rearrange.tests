@@ -1,4 +1,5 @@
-import ./samples { at, farm, model, open_land, rectangle }
+import ./samples { at, farm, model, open_land, rectangle, turbine_at }
+import ./site { Neighbor }
 
 // Only the ends of a diagonal are far enough apart, so neither can leave it while the other stays.
 test "two turbines that block each other are taken out of line with the wind" (seed: Int) {
@@ -6,7 +7,7 @@ test "two turbines that block each other are taken out of line with the wind" (s
   start = Layout(site).with_added([at(0, 0), at(300, 300)]) else panic("it keeps the rules")
   var rng = random.new(seed)
   found = rearrange(start, Survey(site), southwest, 1.0, 100, edit rng) else panic("there's room")
-  expect southwest.total_yield(found.turbines()) == 2.0 * southwest.free_yield()
+  expect found.total_yield(southwest) == 2.0 * southwest.free_yield()
 }
 
 test "turbines are pushed off each other and an existing one, and the rest stay put" (seed: Int) {
@@ -15,4 +16,11 @@ test "turbines are pushed off each other and an existing one, and the rest stay 
   push_apart(edit points, farm(), 400, edit rng)
   expect Layout(farm()).with_added(points) is not none
   expect points[3] == at(1900, 1900)
+}
+
+test "a turbine is pushed off a neighbor's too" (seed: Int) {
+  site = Site { ..farm(), neighbors: [Neighbor { name: "Ridge", turbines: [turbine_at(0, 1500)] }] }
+  var points = [at(390, 1500)], rng = random.new(seed)
+  push_apart(edit points, site, 400, edit rng)
+  expect Layout(site).with_added(points) is not none
 }

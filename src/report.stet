@@ -2,7 +2,7 @@
 import unicode
 import ./costs { Costs }
 import ./geometry { Coordinate, Point, are_apart }
-import ./layout { all_turbines }
+import ./layout { my_turbines }
 import ./plan { Plan, credit }
 import ./site { Site }
 import ./turbine { Turbine }
@@ -12,7 +12,7 @@ type Meters = Decimal(3)
 
 pub fn report(plan: Plan, model: Model, costs: Costs) -> Text {
   claim any turbine_table(_, _, listed) returned text {
-    identical(listed, all_turbines(plan.layout)) and result.starts_with(text)
+    identical(listed, my_turbines(plan.layout)) and result.starts_with(text)
   }
 
   claim any last_turbine(judged, _, _) returned text {
@@ -73,7 +73,7 @@ fn turbine_table(site: Site, model: Model, turbines: [Turbine]) -> Text {
     ["Turbine", "East m", "North m", "Gross MWh", "Wake loss MWh", "Loss %", "Net MWh"],
   ]
 
-  yields = model.yields(turbines)
+  yields = model.yields_beside(turbines, site.neighbors_turbines())
   for index, turbine in turbines {
     invariant rows.size == index + 1
     invariant every at in 0..index { shows(rows[at + 1], turbines[at].point) }
@@ -104,8 +104,8 @@ fn last_turbine(plan: Plan, model: Model, costs: Costs) -> Text {
   }
 
   fewer = plan.one_fewer else return "No turbine is new, so there's no last one to judge.\n"
-  before = model.total_yield(fewer.turbines())
-  added = model.total_yield(plan.layout.turbines()) - before
+  before = fewer.total_yield(model)
+  added = plan.layout.total_yield(model) - before
   verdict = costs.verdict(added)
 
   var rows: List<List<Text>> = [

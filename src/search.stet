@@ -2,11 +2,11 @@
 import parallel
 import random { Rng }
 import ./estimate { Estimate }
-import ./layout { Layout, all_turbines, is_on }
+import ./layout { Layout, is_on, my_yield }
 import ./rearrange { rearrange }
 import ./survey { Survey }
 import ./tuning { Tuning, cooled }
-import ./wakes { Model, farm_yield }
+import ./wakes { Model }
 
 // Each run rearranges the turbines with one of these. Soft runs find the best arrangements, but on
 // a nearly full site only the stiff ones may get the turbines apart again.
@@ -29,7 +29,7 @@ const last_short_step = 0.002
 
 pub fn improve(start: Layout, land: Survey, model: Model, tuning: Tuning) -> Layout {
   claim is_on(result, start.site) and result.size() == start.size()
-  claim not (farm_yield(model, all_turbines(start)) > farm_yield(model, all_turbines(result)))
+  claim not (my_yield(model, start) > my_yield(model, result))
 
   rounds = rounds_per_effort * tuning.effort
   best_run(start, land, model, Scope { rearranges: true, held: 0, rounds }, tuning.seed)
@@ -41,7 +41,7 @@ pub fn with_one_more(layout: Layout, land: Survey, model: Model, tuning: Tuning)
     is_on(fuller, layout.site) and fuller.size() == layout.size() + 1
   }
 
-  estimate = Estimate(model, layout.turbines())
+  estimate = Estimate(model, layout.turbines(), layout.site.neighbors_turbines())
   nook = try land.nooks_left_by(layout).max_by(nook => estimate.worth(nook))
   var fuller = layout
   if not fuller.add(nook) { panic("there's room at every nook") }
@@ -59,7 +59,7 @@ data Scope { rearranges: Bool, held: Size, rounds: Int }
 // it.
 fn best_run(start: Layout, land: Survey, model: Model, scope: Scope, seed: Int) -> Layout {
   claim is_on(result, start.site) and result.size() == start.size()
-  claim not (farm_yield(model, all_turbines(start)) > farm_yield(model, all_turbines(result)))
+  claim not (my_yield(model, start) > my_yield(model, result))
 
   annealed = parallel.filled_by(first_stiffnesses.size, run => {
     var rng = random.stream(seed, run)
@@ -79,18 +79,16 @@ fn best_run(start: Layout, land: Survey, model: Model, scope: Scope, seed: Int) 
 
 pub fn better(take a: Layout, take b: Layout, model: Model) -> Layout {
   claim identical(result, old a) or identical(result, old b)
-  claim every other in [old a, old b] {
-    not (farm_yield(model, all_turbines(other)) > farm_yield(model, all_turbines(result)))
-  }
+  claim every other in [old a, old b] { not (my_yield(model, other) > my_yield(model, result)) }
 
-  if model.total_yield(b.turbines()) > model.total_yield(a.turbines()) { b } else { a }
+  if b.total_yield(model) > a.total_yield(model) { b } else { a }
 }
 
 fn anneal(start: Layout, land: Survey, model: Model, scope: Scope, edit rng: Rng) -> Layout {
   claim is_on(result, start.site) and result.size() == start.size()
 
   Scope { held, rounds, .. } = scope
-  var layout = start, estimate = Estimate(model, start.turbines())
+  var layout = start, estimate = Estimate(model, start.turbines(), start.site.neighbors_turbines())
   free_yield = model.free_yield()
   for round in 0..rounds {
     temperature = free_yield * cooled(first_temperature, last_temperature, round, rounds)

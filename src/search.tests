@@ -1,6 +1,7 @@
-import ./samples { at, farm, mixed_winds, model, open_land, rectangle, turbine_at }
-import ./site { Site }
+import ./samples { at, farm, machine, mixed_winds, model, open_land, rectangle, turbine_at }
+import ./site { Neighbor, Site }
 import ./geometry { Point }
+import ./turbine { Design }
 
 fn improved(site: Site, points: [Point], winds: Model, seed: Int = 1) -> Layout {
   start = Layout(site).with_added(points) else panic("the start keeps the rules")
@@ -11,7 +12,7 @@ test "a row along the wind is moved until nothing is lost" {
   west = model("270,8,100")
   row = List.filled_by(5, index => at(index * 400, 500))
   layout = improved(open_land(rectangle(0, 0, 1600, 1000), 400), row, west)
-  expect west.total_yield(layout.turbines()).is_near(5.0 * west.free_yield(), 5.0)
+  expect layout.total_yield(west).is_near(5.0 * west.free_yield(), 5.0)
 }
 
 test "where wakes can't be dodged, the turbines go to the far ends" {
@@ -28,15 +29,33 @@ test "a new turbine keeps its wake off an existing one" {
   expect west.yields(layout.turbines())[0].is_near(west.free_yield(), 1.0)
 }
 
+// Of three wakes that cross the site, one is wide and one passes overhead. That leaves one lane.
+test "a new turbine finds the lane that a neighbor's real wakes leave clear" {
+  (west, rows) = (model("270,8,100"), "3,0,0.8\n25,2000,0.8")
+  turbines = [
+    turbine_at(-500, 200, Design { machine: machine(300.0, rows) }),
+    turbine_at(-500, 520, Design { rise_meters: 200.0 }),
+    turbine_at(-500, 660, Design { machine: machine(40.0, rows) }),
+  ]
+  site = Site {
+    ..open_land(rectangle(0, 0, 10, 700), 400),
+    neighbors: [Neighbor { name: "Ridge", turbines }],
+  }
+
+  layout = improved(site, [at(0, 0)], west)
+  expect layout.total_yield(west).is_near(west.free_yield(), 1.0)
+  expect 440_000 < layout.added[0].y < 550_000
+}
+
 test "no spot on a 50 m grid is much better for any one turbine" {
   winds = model("270,8,60\n0,10,40\n", 15.0)
   layout = improved(farm(), List.filled_by(5, index => at(100 + index * 400, 1000)), winds)
-  found = winds.total_yield(layout.turbines())
+  found = layout.total_yield(winds)
   for index in 0..5 {
     for cell in 0..1600 {
       var moved = copy layout
       if moved.move(index, at(cell % 40 * 50, cell / 40 * 50)) {
-        expect winds.total_yield(moved.turbines()) < found * 1.001
+        expect moved.total_yield(winds) < found * 1.001
       }
     }
   }

@@ -4,6 +4,9 @@ import ./turbine { Turbine }
 
 pub data Setbacks { outline: Distance, houses: Distance, wetlands: Distance }
 
+// Someone else's farm. Its turbines cast wakes and need room, but their output isn't mine.
+pub data Neighbor { name: Text, turbines: List<Turbine> }
+
 pub data Site {
   outline: Polygon,
   left_out: List<Polygon>,  // other people's land, whose borders are property lines too
@@ -11,11 +14,16 @@ pub data Site {
   wetlands: List<Polygon>,
   setbacks: Setbacks,
   spacing: Distance,
-  existing: List<Turbine>,
+  existing: List<Turbine>,  // all that are mine, including those of my farms
+  neighbors: List<Neighbor> = [],
+}
+
+pub fn Site.neighbors_turbines(self) -> List<Turbine> {
+  @neighbors.flat_map(neighbor => neighbor.turbines)
 }
 
 // The places of the turbines that stand today, which new ones keep the spacing from.
-pub fn Site.standing(self) -> List<Point> { turbine.places(@existing) }
+pub fn Site.standing(self) -> List<Point> { turbine.places(@existing + @neighbors_turbines()) }
 
 pub table Breach | message: Str {
   off_property   | "is outside the property"

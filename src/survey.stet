@@ -200,12 +200,16 @@ pub fn Survey.new(site: Site) -> Survey {
     fences.add(fence, edit nooks, point => empty.has_room(point))
   }
 
-  var property = Extent.around(Vector.of(site.outline.edges[0].from), 0.0)
-  for edge in site.outline.edges {
-    property = property.joined(Extent.around(Vector.of(edge.from), 0.0))
+  Survey { fences, nooks: nooks.keys(), property: extent_of(site.outline) }
+}
+
+fn extent_of(polygon: Polygon) -> Extent {
+  var extent = Extent.around(Vector.of(polygon.edges[0].from), 0.0)
+  for edge in polygon.edges {
+    extent = extent.joined(Extent.around(Vector.of(edge.from), 0.0))
   }
 
-  Survey { fences, nooks: nooks.keys(), property }
+  extent
 }
 
 fn fences_on(site: Site) -> List<Fence> {
@@ -214,7 +218,11 @@ fn fences_on(site: Site) -> List<Fence> {
   for wetland in site.wetlands { fences += fences_around(wetland, site.setbacks.wetlands) }
   for house in site.houses { fences.push(circle(house, site.setbacks.houses)) }
   for turbine in site.existing { fences.push(circle(turbine.point, site.spacing)) }
-  fences
+
+  // Most of a neighbor's are far from the property, and the search would waste its jumps on them.
+  property = extent_of(site.outline)
+  circles = site.neighbors_turbines().map(turbine => circle(turbine.point, site.spacing))
+  fences + circles.filter(fence => fence.extent().overlaps(property))
 }
 
 // The nooks of the land that's still free around the layout's new turbines.

@@ -187,13 +187,22 @@ pub fn Model.yields(self, turbines: [Turbine]) -> List<F64> {
   totals
 }
 
-pub fn Model.total_yield(self, turbines: [Turbine]) -> F64 {
-  claim identical(result, farm_yield(self, turbines))
+// The yields of a farm's own turbines. The `others` only cast their wakes.
+pub fn Model.yields_beside(self, turbines: [Turbine], others: [Turbine]) -> List<F64> {
+  claim identical(result, own_yields(self, turbines, others))
 
-  @yields(turbines).sum()
+  var yields = @yields(turbines + others)
+  yields.truncate(turbines.size)
+  yields
+}
+
+pub fn Model.total_yield(self, turbines: [Turbine], others: [Turbine]) -> F64 {
+  claim identical(result, farm_yield(self, turbines, others))
+
+  @yields_beside(turbines, others).sum()
 }
 
 // The MWh a year of a turbine that stands alone.
 pub fn Model.free_yield(self, design: Design = Design {}) -> F64 {
-  @total_yield([Turbine { point: Point { x: 0, y: 0 }, design }])
+  @total_yield([Turbine { point: Point { x: 0, y: 0 }, design }], [])
 }

@@ -63,9 +63,14 @@ spec fn yearly_yield(
     + yield_from(model, direction, turbines, turbine)
 }
 
-// The MWh a year of all the turbines, each in the wakes of the rest.
-pub spec fn farm_yield(model: Model, turbines: [Turbine]) -> F64 {
-  turbines.map(turbine => yearly_yield(model, model.rose.directions, turbines, turbine)).sum()
+// The MWh a year of each of a farm's turbines, in the wakes of the rest and of other farms'
+// turbines.
+spec fn own_yields(model: Model, turbines: [Turbine], others: [Turbine]) -> [F64] {
+  turbines.map(turbine => yearly_yield(model, model.rose.directions, turbines + others, turbine))
+}
+
+pub spec fn farm_yield(model: Model, turbines: [Turbine], others: [Turbine]) -> F64 {
+  own_yields(model, turbines, others).sum()
 }
 
 // Adding a turbine doesn't change another's yield at all, unless some wind blows from it toward
