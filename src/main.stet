@@ -7,7 +7,7 @@ import ./curves
 import ./layout { is_on }
 import ./plan { NoLayout, is_fair_rival }
 import ./report
-import ./site_file
+import ./site_file { Models }
 import ./tuning { Effort, Tuning }
 import ./wakes { Model }
 import ./wind
@@ -20,12 +20,15 @@ data Options {
   turbines: Count,  // how many the layout has, counting the existing ones
   wind: cli.File,  // CSV of direction, speed and percent
   curves: cli.File,  // CSV of speed, power_kw and thrust_coefficient
+  models: List<cli.File>,  // such curves for a farm's model, named by the file, as v80 for v80.csv
   sector_width: wind.Degrees?,  // degrees that each wind direction stands for, if not their spacing
   effort: Effort = tuning.default_effort,  // how long to search; the time grows in step with it
   seed: Int = 1,  // another seed gives another search
 }
 
-Options is cli.Cli { site as "SITE.json", turbines as "-n --turbines" }
+Options is cli.Cli {
+  site as "SITE.json", turbines as "-n --turbines", models as "--model"
+}
 
 data Failure { exit_code: u8, message: Text }
 
@@ -42,6 +45,28 @@ fn load<T: Owned>(file: cli.File, parse: fn(Str) -> T fails BadInput) -> T {
   parse(text) catch bad {
     fail Failure { exit_code: bad_input_code, message: "{path}: {bad.message}" }
   }
+}
+
+// The file's name, without its folder and its extension.
+fn model_name(path: Str) -> Str {
+  name = path.cut_last('/').1 else path
+  stem = name.cut_last('.').0
+  if stem.is_empty() { name } else { stem }
+}
+
+fn load_models(files: [cli.File]) -> Models {
+  var models: Models = Map()
+  for file in files {
+    name = model_name(file.text())
+    if models.has(name) {
+      message = "{file.path()}: another --model is named \"{name}\" too"
+      fail Failure { exit_code: bad_input_code, message }
+    }
+
+    models[name] = load(file, text => curves.read(text))
+  }
+
+  models
 }
 
 fn explain(problem: NoLayout, count: Count, existing: Int) -> Failure {
@@ -63,7 +88,7 @@ fn run(options: Options) {
   // The layout is on the site in the file that was named, and is priced by that file's costs.
   claim before report.report(reported, _, costs) {
     any io.read_text(path, _) returned text {
-      path == options.site.path() and any site_file.read(parsed) returned file {
+      path == options.site.path() and any site_file.read(parsed, _) returned file {
         parsed == text and is_on(reported.layout, file.site) and identical(costs, file.costs)
       }
     }
@@ -86,7 +111,8 @@ fn run(options: Options) {
 
   claim report.report called or io.printed() == "".bytes
 
-  file = load(options.site, text => site_file.read(text))
+  models = load_models(options.models)
+  file = load(options.site, text => site_file.read(text, models))
   site = file.site
   model = Model {
     curves: load(options.curves, text => curves.read(text)),

@@ -293,3 +293,114 @@ test "a bad left-out parcel is refused by its place" with scenarios {
     expect run_on(site, 1) == refusal("site.json: left_out[1]: crosses itself")
   })
 }
+
+const curves_header = "speed,power_kw,thrust_coefficient\n"
+const new_rows = "3,40,0.84\n5,440,0.81\n6,790,0.8\n7,1260,0.8\n8,1880,0.79\n10,3170,0.62\n12,3400,0.33\n25,3400,0.04\n"
+
+const v80_rows =
+  "4,66,0.82\n6,282,0.8\n8,696,0.81\n10,1341,0.79\n12,1866,0.71\n15,2000,0.25\n22,2000,0.07\n"
+
+const big_rows = "3,60,0.86\n6,1250,0.82\n8,2950,0.8\n11,5600,0.5\n24,5600,0.04\n"
+const west_mostly = "0,7,10\n90,8,20\n180,7,15\n270,9,55\n"
+const both_models = "--model models/v80.csv --model models/big.csv"
+const v80 = `"model": "v80", "rotor_diameter": 80`
+const big = `"model": "big", "rotor_diameter": 162`
+
+// Twice as wide as the square.
+fn field_with(fields: Str) -> Text {
+  square_with(fields).replace("[1000, 0], [1000, 1000]", "[2000, 0], [2000, 1000]")
+}
+
+// The only place for a turbine is [100, 100].
+fn plot_with(fields: Str) -> Text {
+  square_with(fields)
+    .replace("[1000, 0], [1000, 1000], [0, 1000]", "[200, 0], [200, 200], [0, 200]")
+}
+
+fn farm(name: Str, is_mine: Bool, points: Str, fields: Str = "") -> Text {
+  rest = if fields.is_empty() { "" } else { ", {fields}" }
+  "\{\"name\": \"{name}\", \"mine\": {is_mine}, \"turbines\": [{points}]{rest}}"
+}
+
+fn farms(listed: [Text]) -> Text { "\"farms\": [{listed.join(", ")}]" }
+
+fn run_farms(site: Str, wind_rows: Str, options: Str) -> CommandResult {
+  write_file("site.json", site)
+  write_file("wind.csv", "direction,speed,percent\n{wind_rows}")
+  write_file("curves.csv", curves_header + new_rows)
+  write_file("models/v80.csv", curves_header + v80_rows)
+  write_file("models/big.csv", curves_header + big_rows)
+  run_command("site.json --wind wind.csv --curves curves.csv {options}")
+}
+
+test "my farms' turbines are existing ones in every way" with scenarios {
+  with_tool(() => {
+    mine = [
+      farm("Old Hill", true, "[800, 500], [1950, 500]", v80),
+      farm("Phase 2", true, "[1400, 700]"),
+    ]
+    site = field_with(`"existing": [[500, 500]], ` + farms(mine))
+    expect run_farms(site, west_mostly, "-n 4 {both_models}") == CommandResult {
+      stdout: """
+        Turbine    East m  North m  Gross MWh  Wake loss MWh  Loss %  Net MWh
+        E1        500.000  500.000    18218.6          525.3    2.88  17693.3
+        E2        800.000  500.000     7197.4         1217.8   16.92   5979.7
+        E3       1950.000  500.000     7197.4          651.7    9.06   6545.7
+        E4       1400.000  700.000    18218.6         1026.5    5.63  17192.1
+        Total                         50832.1         3421.3    6.73  47410.8
+
+        No turbine is new, so there's no last one to judge.
+
+        Energy is per year. Each wind direction was spread over 90 degrees.
+        E2 is too near E1, but it exists, so it stays.
+        E3 is too near the property line, but it exists, so it stays.
+
+        """,
+    }
+
+    expect run_farms(site, west_mostly, "-n 3 {both_models}")
+      == refusal("--turbines counts the 4 existing turbines, so it can't be 3")
+  })
+}
+
+test "a neighbor's turbine that's a millimeter too near leaves no room" with scenarios {
+  with_tool(() => {
+    site = plot_with(farms([farm("Ridge", false, "[499.999, 100], [1000, 100]")]))
+    expect run_farms(site, "270,8,100\n", "-n 1 --sector-width 0") == CommandResult {
+      exit_code: 1,
+      stderr: "wakes: couldn't fit 1 turbine within the spacing and setbacks; the most that it fitted was 0, including 0 existing\n",
+    }
+  })
+}
+
+test "a farm's model has to be given, and its height needs a shear" with scenarios {
+  with_tool(() => {
+    listed = [farm("Ridge", false, "[-200, 500]", v80), farm("Tall", false, "[-900, 500]", big)]
+    site = field_with(`"existing": [[500, 500]], ` + farms(listed))
+    expect run_farms(site, west_mostly, "-n 1 --model models/v80.csv")
+      == refusal(`site.json: farms[1].model: no --model is named "big"`)
+
+    low = farm("Ridge", false, "[-200, 500]", v80 + `, "hub_height": 70`)
+    no_shear = field_with(`"hub_height": 110, "existing": [[500, 500]], ` + farms([low]))
+    expect run_farms(no_shear, west_mostly, "-n 1 --model models/v80.csv")
+      == refusal("site.json: farms[0]: has a hub_height, so the site needs a wind_shear")
+  })
+}
+
+test "a model is named by its file, without the folder and the extension" {
+  expect model_name(each("v80", "v80.csv", "models/v80.csv", "../a.b/v80", "/a/b/v80.txt")) == "v80"
+  expect model_name("v80.2019.csv") == "v80.2019" and model_name("a/.v80") == ".v80"
+}
+
+test "unused models are checked too, and can't share a name" with scenarios {
+  with_tool(() => {
+    write_file("v80.txt", curves_header + v80_rows)
+    write_file("short.csv", curves_header + "4,66,0.82\n")
+    expect wakes("-n 1 --model v80.txt") == wakes("-n 1")
+    expect wakes("-n 1 --model short.csv")
+      == refusal("short.csv: the curves need at least two speeds")
+    expect wakes("-n 1 --model gone.csv") == refusal("gone.csv: no such file or folder")
+    expect run_farms(square, quarters, "-n 1 --model models/v80.csv --model v80.txt")
+      == refusal(`v80.txt: another --model is named "v80" too`)
+  })
+}

@@ -1,12 +1,16 @@
 // Reads the site file, which is JSON with lengths in meters.
+part site_farms
+
 import json { Json }
+import unicode
 import ./bad_input { bad_input }
 import ./costs { Costs }
+import ./curves { Curves }
 import ./geometry {
   Coordinate, Distance, Point, Polygon, are_apart, border_through, max_coordinate, max_distance,
 }
-import ./site { Setbacks, Site }
-import ./turbine { of_new_model }
+import ./site { Neighbor, Setbacks, Site }
+import ./turbine { Design, Machine, Turbine, of_new_model, places }
 
 // The file is where the rotor is described too, since the turbine's table has only its curves.
 pub data SiteFile { site: Site, rotor_meters: F64, wake_decay: F64, costs: Costs }
@@ -14,6 +18,7 @@ pub data SiteFile { site: Site, rotor_meters: F64, wake_decay: F64, costs: Costs
 type RawPoint = [F64; 2]
 type RotorMeters = F64 where 1.0 <= it <= 1000.0, "must be from 1 to 1000 meters"
 type WakeDecay = F64 where 0.0 < it <= 1.0, "must be above 0 and at most 1"
+type WindShear = F64 where 0.0 <= it <= 1.0, "must be from 0 to 1"
 
 // No setback has a default, so one that's forgotten can't become 0.
 data RawSetbacks { outline: F64, houses: F64, wetlands: F64 }
@@ -24,14 +29,17 @@ data RawSite {
   houses: List<RawPoint> = [],
   wetlands: List<List<RawPoint>> = [],
   existing: List<RawPoint> = [],
+  farms: List<RawFarm> = [],
   setbacks: RawSetbacks,
   spacing: F64,
   rotor_diameter: RotorMeters,
+  hub_height: F64?,
+  wind_shear: WindShear?,
   wake_decay: WakeDecay = 0.075,
   costs: Costs,
 }
 
-RawSite is Json
+RawSite is Json { null_is_none = false }
 
 // Nothing that the file has is dropped, swapped or moved by more than its rounding.
 spec fn is_as_written(site: Site, raw: RawSite) -> Bool {
@@ -39,7 +47,8 @@ spec fn is_as_written(site: Site, raw: RawSite) -> Bool {
     and are_as_drawn(site.left_out, raw.left_out)
     and are_as_drawn(site.wetlands, raw.wetlands)
     and site.houses == nearest_points(raw.houses)
-    and turbine.places(site.existing) == nearest_points(raw.existing)
+    and places(site.existing) == nearest_points(raw.existing) + my_points(raw.farms)
+    and are_as_listed(site.neighbors, raw.farms)
     and is_rounded_up(site.setbacks.outline, raw.setbacks.outline)
     and is_rounded_up(site.setbacks.houses, raw.setbacks.houses)
     and is_rounded_up(site.setbacks.wetlands, raw.setbacks.wetlands)
@@ -64,7 +73,7 @@ spec fn is_rounded_up(millimeters: Distance, meters: F64) -> Bool {
   meters <= F64(millimeters) / 1000.0 <= meters + 0.001_001
 }
 
-pub fn read(text: Str) -> SiteFile {
+pub fn read(text: Str, models: Models = Map()) -> SiteFile {
   claim if succeeds {
     any json.decode_strict<RawSite>(source, _, _) returned raw {
       source == text.bytes
@@ -83,6 +92,7 @@ pub fn read(text: Str) -> SiteFile {
   }
 
   wetlands = polygons("wetlands", raw.wetlands)
+  farms = read_farms(raw, models)
   site = Site {
     outline: polygon("outline", raw.outline),
     left_out: polygons("left_out", raw.left_out),
@@ -94,7 +104,8 @@ pub fn read(text: Str) -> SiteFile {
       wetlands: distance("setbacks.wetlands", raw.setbacks.wetlands),
     },
     spacing: distance("spacing", raw.spacing),
-    existing: of_new_model(points("existing", raw.existing)),
+    existing: of_new_model(points("existing", raw.existing)) + farms.mine,
+    neighbors: farms.neighbors,
   }
 
   // With no setback, a turbine could stand on such a line, with a neighbor's land all round it.
@@ -102,19 +113,42 @@ pub fn read(text: Str) -> SiteFile {
     fail bad_input("outline: has a part with no width, so setbacks.outline must be above 0")
   }
 
-  check_rotors_clear(site, distance("rotor_diameter", raw.rotor_diameter))
+  check_rotors_clear(raw, site.spacing)
   SiteFile { site, rotor_meters: raw.rotor_diameter, wake_decay: raw.wake_decay, costs: raw.costs }
 }
 
-fn check_rotors_clear(site: Site, rotor: Distance) {
-  if site.spacing < rotor {
+// A standing turbine, named by its place in the file.
+data Tower { name: Text, point: Point, rotor: Distance }
+
+fn towers_of(name: Str, pairs: [RawPoint], rotor: Distance) -> List<Tower> {
+  bases = points(name, pairs)
+  List.filled_by(bases.size, index => Tower { name: "{name}[{index}]", point: bases[index], rotor })
+}
+
+fn Tower.would_hit(self, other: Tower) -> Bool {
+  not are_apart(@point, other.point, (@rotor + other.rotor).ceil_div(2))
+}
+
+fn check_rotors_clear(raw: RawSite, spacing: Distance) {
+  new_rotor = distance("rotor_diameter", raw.rotor_diameter)
+  if spacing < new_rotor {
     fail bad_input("spacing: must be at least the rotor's diameter")
   }
 
-  standing = site.standing()
-  for index, point in standing {
-    if standing[..index].find_where(other => not are_apart(point, other, rotor)) is some(near) {
-      fail bad_input("existing[{index}]: its blades would hit those of existing[{near}]")
+  var towers = towers_of("existing", raw.existing, new_rotor)
+  for index, farm in raw.farms {
+    place = "farms[{index}]"
+    rotor = distance(place, farm.rotor_diameter else raw.rotor_diameter)
+    if spacing < rotor {
+      fail bad_input("{place}: the spacing must be at least its rotor's diameter")
+    }
+
+    towers += towers_of("{place}.turbines", farm.turbines, rotor)
+  }
+
+  for index, tower in towers {
+    if towers[..index].first_where(other => tower.would_hit(other)) is some(near) {
+      fail bad_input("{tower.name}: its blades would hit those of {near.name}")
     }
   }
 }

@@ -1,5 +1,5 @@
 import ./bad_input { BadInput }
-import ./samples { farm }
+import ./samples { farm, machine, turbine_at }
 import ./site { Breach }
 
 const sample = """
@@ -160,4 +160,114 @@ test "left-out parcels take their own ground and the outline's setback, and noth
       expect site.breach(samples.at(x * 50, y * 50)) == expected
     }
   }
+}
+
+const small_rows = "4,66,0.82\n22,2000,0.07\n"
+
+// The sample with these farms and other fields, and one other model.
+fn read_with(farms: Str, fields: Str = "") -> Site {
+  models: Models = Map.of_pairs([("v80", machine(80.0, small_rows).curves)])
+  read(sample.replace(`"spacing"`, fields + `"farms": [` + farms + `], "spacing"`), models).site
+}
+
+test "my farms follow the existing turbines, and neighbors' are kept apart" {
+  site = read_with(
+    """
+      \{"name": "A", "mine": true, "turbines": [[0.0004, 0], [0, 900]], "hub_height": 400},
+      \{"name": "B", "mine": false, "turbines": [[-900, 0]], "model": "v80", "rotor_diameter": 80},
+      \{"name": "C", "mine": true, "turbines": [[900, 0]]}
+      """,
+    `"hub_height": 100, "wind_shear": 0.5, `,
+  )
+
+  tall = Design { rise_meters: 300.0, wind_ratio: 2.0 }
+  small = Design { machine: machine(80.0, small_rows) }
+  expect site.existing
+    == [turbine_at(1500, 500), turbine_at(0, 0, tall), turbine_at(0, 900, tall), turbine_at(900, 0)]
+  expect site.neighbors == [Neighbor { name: "B", turbines: [turbine_at(-900, 0, small)] }]
+}
+
+const heights = `"hub_height": 100, "wind_shear": 0.2, `
+
+// Returns the complaint about a site whose second farm has one part replaced.
+fn farm_complaint(part: Str, replacement: Str, fields: Str = heights) -> Text {
+  first = `{"name": "Ridge", "mine": false, "turbines": [[-900, 0]]}`
+  second = """
+    \{"name": "Hill", "mine": false, "turbines": [[0, 0]],
+      "model": "v80", "rotor_diameter": 80, "hub_height": 70}
+    """
+  _ = read_with("{first}, {second.replace(part, replacement)}", fields) catch BadInput(bad) {
+    return bad.message
+  }
+
+  "accepted"
+}
+
+test "a farm's name is one line, and isn't blank or repeated" {
+  expect farm_complaint("Hill", each("", " ", `\u00a0\t`)) == "farms[1].name: can't be blank"
+  expect farm_complaint("Hill", each(`a\nb`, `a\r`, `a\u2028b`))
+    == "farms[1].name: must be one line"
+  expect farm_complaint("Hill", each("Ridge", "Ridge "))
+    == "farms[1].name: is also the name of farms[0]"
+  expect farm_complaint("Hill", each("ridge", "Süd 風")) == "accepted"
+}
+
+test "a bad farm is refused by its place" {
+  expect farm_complaint(`"mine": false, `, "") == `"farms[1].mine": is needed`
+  expect farm_complaint("[[0, 0]]", "[]") == "farms[1].turbines: needs at least one point"
+  expect farm_complaint("[0, 0]", "[1e9, 0]")
+    == "farms[1].turbines: a coordinate must be within 100000000 meters of 0"
+  expect farm_complaint(each(`"model": "v80", `, `"rotor_diameter": 80, `), "")
+    == "farms[1]: needs both model and rotor_diameter, or neither"
+  expect farm_complaint("v80", "v90") == `farms[1].model: no --model is named "v90"`
+  expect farm_complaint(": 80", ": 0") == `"farms[1].rotor_diameter": must be from 1 to 1000 meters`
+}
+
+test "a slip in a farm's fields is refused by its place too" {
+  (part, slip) = each(
+    ("hub_height", "height"),
+    ("false", `"no"`),
+    ("false", `false, "mine": true`),
+    ("70", "null"),
+    ("[0, 0]", "[0]"),
+  )
+  expect farm_complaint(part, slip).contains("farms[1]")
+}
+
+test "a hub is from half its own rotor's diameter to 1000 m high" {
+  limits = "hub_height: must be from half the rotor's diameter to 1000 meters"
+  expect farm_complaint("70", each("40", "1000")) == "accepted"
+  expect farm_complaint("70", each("39.999", "1000.001")) == "farms[1].{limits}"
+  expect farm_complaint(
+    `"model": "v80", "rotor_diameter": 80, "hub_height": 70`,
+    `"hub_height": 49`,
+  ) == "farms[1].{limits}"
+  expect complaint(`"spacing"`, `"hub_height": 49.999, "spacing"`) == limits
+  expect complaint(`"spacing"`, `"hub_height": 50, "spacing"`) == "accepted"
+}
+
+test "a farm's height needs the site's, and a shear from 0 to 1" {
+  expect farm_complaint("70", "70", `"wind_shear": 0.2, `)
+    == "farms[1]: has a hub_height, so the site needs its own hub_height"
+  expect farm_complaint("70", "70", `"hub_height": 100, `)
+    == "farms[1]: has a hub_height, so the site needs a wind_shear"
+  expect farm_complaint("70", "70", heights.replace("0.2", each("0", "1"))) == "accepted"
+  expect farm_complaint("70", "70", heights.replace("0.2", each("-0.01", "1.01")))
+    == `"wind_shear": must be from 0 to 1`
+}
+
+test "the spacing has to clear every rotor" {
+  expect farm_complaint(`80, "hub_height": 70`, "400") == "accepted"
+  expect farm_complaint(`80, "hub_height": 70`, "400.001")
+    == "farms[1]: the spacing must be at least its rotor's diameter"
+}
+
+test "standing turbines have to be the mean of their diameters apart, whatever their heights" {
+  hit = "its blades would hit those of"
+  expect farm_complaint("[0, 0]", "[1410, 500], [-810, 0], [-730, 0]") == "accepted"
+  expect farm_complaint("[0, 0]", "[1410.001, 500]") == "farms[1].turbines[0]: {hit} existing[0]"
+  expect farm_complaint("[0, 0]", "[-810.001, 0]")
+    == "farms[1].turbines[0]: {hit} farms[0].turbines[0]"
+  expect farm_complaint("[0, 0]", "[0, 0], [79.999, 0]")
+    == "farms[1].turbines[1]: {hit} farms[1].turbines[0]"
 }
