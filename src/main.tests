@@ -404,3 +404,115 @@ test "unused models are checked too, and can't share a name" with scenarios {
       == refusal(`v80.txt: another --model is named "v80" too`)
   })
 }
+
+test "a neighbor's wake slows my turbine, and its output isn't mine" with scenarios {
+  with_tool(() => {
+    site =
+      field_with(`"existing": [[100, 500]], ` + farms([farm("Ridge", false, "[-200, 500]", v80)]))
+    options = "-n 1 --sector-width 0 --model models/v80.csv"
+    expect run_farms(site, "270,8,100\n", options) == CommandResult {
+      stdout: """
+        Turbine   East m  North m  Gross MWh  Wake loss MWh  Loss %  Net MWh
+        E1       100.000  500.000    16468.8         8350.4   50.70   8118.4
+        Total                        16468.8         8350.4   50.70   8118.4
+
+        No turbine is new, so there's no last one to judge.
+
+        Neighbor  Turbines  Before MWh  After MWh  Loss MWh
+        Ridge            1      6097.0     6097.0       0.0
+        The neighbors' wakes cost this farm 8350.4 MWh.
+
+        Energy is per year. Each wind direction was spread over 0 degrees.
+
+        """,
+    }
+  })
+}
+
+test "turbines of three heights are solved together" with scenarios {
+  with_tool(() => {
+    tall = farm("Tall", false, "[-100, 540]", big + `, "hub_height": 166`)
+    low = farm("Old Hill", true, "[400, 470]", v80 + `, "hub_height": 70`)
+    own = `"hub_height": 110, "wind_shear": 0.2, "existing": [[900, 500]], `
+    (site, winds) = (field_with(own + farms([tall, low])), "270,8,60\n90,9,30\n270,23,10\n")
+    expect run_farms(site, winds, "-n 2 --sector-width 0 {both_models}") == CommandResult {
+      stdout: """
+        Turbine   East m  North m  Gross MWh  Wake loss MWh  Loss %  Net MWh
+        E1       900.000  500.000    19495.4         4013.5   20.59  15481.9
+        E2       400.000  470.000     6675.2         1711.0   25.63   4964.2
+        Total                        26170.6         5724.5   21.87  20446.1
+
+        No turbine is new, so there's no last one to judge.
+
+        Neighbor  Turbines  Before MWh  After MWh  Loss MWh
+        Tall             1     28354.5    28354.5       0.0
+        The neighbors' wakes cost this farm 2239.3 MWh.
+
+        Energy is per year. Each wind direction was spread over 0 degrees.
+
+        """,
+    }
+  })
+}
+
+test "what a neighbor loses is reported, but isn't charged to the last turbine" with scenarios {
+  with_tool(() => {
+    site = plot_with(farms([farm("Ridge", false, "[500, 100], [1000, 100]")]))
+    expect run_farms(site, "270,8,100\n", "-n 1 --sector-width 0") == CommandResult {
+      stdout: """
+        Turbine   East m  North m  Gross MWh  Wake loss MWh  Loss %  Net MWh
+        N1       100.000  100.000    16468.8            0.0    0.00  16468.8
+        Total                        16468.8            0.0    0.00  16468.8
+
+        The last turbine earns its cost.
+          Best found with 0 turbines      0.0  MWh
+          Added by the last turbine   16468.8  MWh
+          Its income                   790502  a year
+          Its cost                     524728  a year
+          Price at which it pays        31.86  per MWh
+
+        Neighbor  Turbines  Before MWh  After MWh  Loss MWh
+        Ridge            2     24447.9    13560.3   10887.6
+        The neighbors' wakes cost this farm 0.0 MWh.
+
+        Energy is per year. Each wind direction was spread over 0 degrees.
+
+        """,
+    }
+  })
+}
+
+test "each neighbor has a row, in the file's order" with scenarios {
+  with_tool(() => {
+    listed = [
+      farm("West Moor Wind", false, "[-400, 100], [-400, 600], [-900, 300]", big),
+      farm("Old Hill", true, "[520, 100]", v80),
+      farm("Co-op", false, "[100, 550]", v80),
+    ]
+    site = plot_with(farms(listed)).replace(`mwh": 48`, `mwh": 31`)
+    expect run_farms(site, west_mostly, "-n 2 {both_models}") == CommandResult {
+      stdout: """
+        Turbine   East m  North m  Gross MWh  Wake loss MWh  Loss %  Net MWh
+        E1       520.000  100.000     7197.4         1348.7   18.74   5848.7
+        N1       100.000  100.000    18218.6         3027.2   16.62  15191.4
+        Total                        25416.0         4376.0   17.22  21040.1
+
+        The last turbine does not earn its cost.
+          Best found with 1 turbine   6306.1  MWh
+          Added by the last turbine  14734.0  MWh
+          Its income                  456752  a year
+          Its cost                    524728  a year
+          Price at which it pays       35.61  per MWh
+
+        Neighbor        Turbines  Before MWh  After MWh  Loss MWh
+        West Moor Wind         3     77716.4    76811.4     904.9
+        Co-op                  1      5775.1     5668.7     106.4
+        The neighbors' wakes cost this farm 3365.1 MWh.
+
+        Energy is per year. Each wind direction was spread over 90 degrees.
+        E1 is outside the property, but it exists, so it stays.
+
+        """,
+    }
+  })
+}

@@ -2,7 +2,7 @@
 import unicode
 import ./costs { Costs }
 import ./geometry { Coordinate, Point, are_apart }
-import ./layout { my_turbines }
+import ./layout { Layout, my_turbines }
 import ./plan { Plan, credit }
 import ./site { Site }
 import ./turbine { Turbine }
@@ -26,11 +26,13 @@ pub fn report(plan: Plan, model: Model, costs: Costs) -> Text {
   }
 
   site = plan.layout.site
-  [
+  var parts: List<Text> = [
     turbine_table(site, model, plan.layout.turbines()),
     last_turbine(plan, model, costs),
-    notes(site, model),
-  ].join("\n")
+  ]
+  if not site.neighbors.is_empty() { parts.push(neighbor_table(plan.layout, model)) }
+  parts.push(notes(site, model))
+  parts.join("\n")
 }
 
 // Every millimeter is printed, so the position on paper is the one that kept the rules.
@@ -120,6 +122,33 @@ fn last_turbine(plan: Plan, model: Model, costs: Costs) -> Text {
 
   earns = if verdict.earns_its_cost { "earns" } else { "does not earn" }
   "The last turbine {earns} its cost.\n{unicode.format_table(rows, [:left, :right, :left])}"
+}
+
+// What my new turbines cost each neighbor, and what all the neighbors cost me.
+fn neighbor_table(layout: Layout, model: Model) -> Text {
+  site = layout.site
+  theirs = site.neighbors_turbines()
+  today = model.yields_beside(theirs, site.existing)
+  planned = model.yields_beside(theirs, layout.turbines())
+
+  var rows: List<List<Text>> = [["Neighbor", "Turbines", "Before MWh", "After MWh", "Loss MWh"]]
+  var first = 0
+  for neighbor in site.neighbors {
+    count = neighbor.turbines.size
+    (before, after) = (today[first..first + count].sum(), planned[first..first + count].sum())
+    rows.push([
+      neighbor.name,
+      "{count}",
+      fixed(before, 1),
+      fixed(after, 1),
+      fixed(before - after, 1),
+    ])
+    first += count
+  }
+
+  cost = model.total_yield(layout.turbines(), []) - layout.total_yield(model)
+  unicode.format_table(rows, [:left, :right, :right, :right, :right])
+    + "The neighbors' wakes cost this farm {fixed(cost, 1)} MWh.\n"
 }
 
 // What the reader should know about how the inputs were taken.

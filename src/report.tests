@@ -1,6 +1,7 @@
 import ./curves
 import ./layout { Layout }
 import ./samples { at, farm, machine, model, open_land, plain_costs, rectangle, turbine_at }
+import ./site { Neighbor }
 import ./turbine { Design }
 
 // A steady west wind of 8 m/s, which is 7 m/s at 500 m behind a turbine with a thrust of 0.75.
@@ -79,6 +80,18 @@ test "a turbine that stops two others is charged for them" {
       Added by the last turbine   -8760.0  MWh
       Its income                  -438000  a year
       Its cost                     300000  a year
+
+    """
+}
+
+test "where a wake is a gain, a neighbor's loss and mine are negative" {
+  ridge = Neighbor { name: "Ridge", turbines: [turbine_at(500, 0), turbine_at(-500, 900)] }
+  site = Site { ..open_land(rectangle(0, 0, 900, 900), 400), neighbors: [ridge] }
+  layout = Layout(site).with_added([at(0, 0), at(0, 900)]) else panic("there's room")
+  expect neighbor_table(layout, west_wind_on("4,2000,0.75\n12,0,0.75\n")) == """
+    Neighbor  Turbines  Before MWh  After MWh  Loss MWh
+    Ridge            2     17520.0    19710.0   -2190.0
+    The neighbors' wakes cost this farm -2190.0 MWh.
 
     """
 }
