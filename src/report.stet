@@ -2,17 +2,19 @@
 import unicode
 import ./costs { Costs }
 import ./geometry { Coordinate, Point, are_apart }
-import ./layout { Layout, my_turbines }
+import ./layout { Layout, is_on, my_turbines }
 import ./plan { Plan, credit }
 import ./site { Site }
 import ./turbine { Turbine }
-import ./wakes { Model }
+import ./wakes { Model, farm_yield }
 
 type Meters = Decimal(3)
 
 pub fn report(plan: Plan, model: Model, costs: Costs) -> Text {
-  claim any turbine_table(_, _, listed) returned text {
-    identical(listed, my_turbines(plan.layout)) and result.starts_with(text)
+  claim any turbine_table(site, solver, listed) returned text {
+    is_on(plan.layout, site)
+      and identical((solver, listed), (model, my_turbines(plan.layout)))
+      and result.starts_with(text)
   }
 
   claim any last_turbine(judged, _, _) returned text {
@@ -48,6 +50,8 @@ spec fn shows(row: [Text], point: Point) -> Bool {
   row.size >= 3 and reads_as(row[1], point.x) and reads_as(row[2], point.y)
 }
 
+spec fn shows_net(row: [Text], mwh: F64) -> Bool { row.size == 7 and row[6] == fixed(mwh, 1) }
+
 fn fixed(number: F64, places: u8) -> Text {
   // Adding 0 turns the -0 that a tiny negative number rounds to into 0.
   (number.round_to(places) + 0.0).to_fixed(places)
@@ -59,6 +63,8 @@ fn turbine_name(site: Site, index: Int) -> Text {
 }
 
 fn energy_cells(gross: F64, net: F64) -> List<Text> {
+  claim result.size == 4 and result[3] == fixed(net, 1)
+
   percent = if gross > 0.0 { fixed((gross - net) / gross * 100.0, 2) } else { "-" }
   [fixed(gross, 1), fixed(gross - net, 1), percent, fixed(net, 1)]
 }
@@ -69,6 +75,13 @@ fn turbine_table(site: Site, model: Model, turbines: [Turbine]) -> Text {
     result == text
       and cells.size == turbines.size + 2
       and every index, turbine in turbines { shows(cells[index + 1], turbine.point) }
+  }
+
+  // The total is what those turbines make in the neighbors' wakes, and has none of theirs.
+  claim any unicode.format_table(cells, _) returned text {
+    result == text
+      and cells.size > 0
+      and shows_net(cells[cells.size - 1], farm_yield(model, turbines, site.neighbors_turbines()))
   }
 
   var rows: List<List<Text>> = [
@@ -88,6 +101,7 @@ fn turbine_table(site: Site, model: Model, turbines: [Turbine]) -> Text {
   total: List<Text> = ["Total", "", ""]
   alike = turbines.chunks_by(turbine => turbine.design)
   gross = alike.map(group => model.free_yield(group[0].design) * F64(group.size)).sum()
+  prove identical(yields.sum(), farm_yield(model, turbines, site.neighbors_turbines()))
   rows.push(total + energy_cells(gross, yields.sum()))
   unicode.format_table(rows, [:left, :right, :right, :right, :right, :right, :right])
 }

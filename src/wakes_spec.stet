@@ -93,3 +93,32 @@ pub proof fn only_upwind_turbines_matter(
 
   ignores_extra(model, model.rose.directions, first, extra, last, turbine)
 }
+
+// However much a neighbor's turbine makes, it adds nothing to a farm that it's never upwind of.
+pub proof fn only_a_neighbors_wake_matters(
+  model: Model,
+  mine: [Turbine],
+  first: [Turbine],
+  theirs: Turbine,
+  last: [Turbine],
+) {
+  require every turbine in mine {
+    every direction in model.rose.directions {
+      not (spot_of(theirs, direction).along < spot_of(turbine, direction).along)
+    }
+  }
+
+  claim identical(
+    farm_yield(model, mine, first + [theirs] + last),
+    farm_yield(model, mine, first + last),
+  )
+
+  prove every turbine in mine {
+    identical(
+      yearly_yield(model, model.rose.directions, mine + (first + [theirs] + last), turbine),
+      yearly_yield(model, model.rose.directions, mine + (first + last), turbine),
+    )
+  } by {
+    only_upwind_turbines_matter(model, mine + first, theirs, last, turbine)
+  }
+}
