@@ -42,11 +42,14 @@ example/ has one of each, with made-up numbers.
 |-|-|
 | `outline` | The property's corners, in order |
 | `left_out` | A list of outlines of land that isn't yours, such as a neighbor's parcel. Their borders are property lines, with the `outline`'s setback. They may touch or overlap anything, or lie off the property. Optional |
-| `houses`, `existing` | Lists of points. Optional |
+| `houses`, `existing` | Lists of points. The existing turbines are yours, and like the new ones. Optional |
 | `wetlands` | A list of outlines. Optional |
+| `farms` | A list of other standing turbines, yours or a neighbor's. See below. Optional |
 | `setbacks` | The least distance from a tower's center to the `outline`, `houses` and `wetlands`. Allow for the blades yourself |
 | `spacing` | The least distance between two towers |
-| `rotor_diameter` | The turbine's |
+| `rotor_diameter` | The new turbines' |
+| `hub_height` | The height of the wind table, and of every turbine whose farm gives none. From half the rotor's diameter to 1000. Needed if any farm has one |
+| `wind_shear` | From 0 to 1. A turbine's free wind is the table's times (its height / the site's) to this power. Needed if any farm has a `hub_height` |
 | `wake_decay` | Meters that a wake's radius grows for each meter downwind. Optional, and 0.075 by default, as is usual on land |
 | `costs` | `price_per_mwh`, one turbine's `turbine_cost` and `yearly_upkeep`, `life_years` and `discount_percent`. Money is in whole units of any one currency, not thousands |
 
@@ -58,43 +61,91 @@ Each direction's hours are spread over a sector around it, so that turbines can'
 
 **The curves** are CSV with the columns `speed`, `power_kw` and `thrust_coefficient`, from the cut-in speed to the cut-out.
 
+## Neighbors and other models
+List a neighbor's turbines, or yours of another model or height, in the site's `farms`.
+
+    tmp/wakes example/farms.json --wind example/wind.csv --curves example/turbine.csv \
+      --model example/models/v80.csv --turbines 7
+
+```
+Turbine    East m   North m  Gross MWh  Wake loss MWh  Loss %  Net MWh
+E1        450.000   550.000    13443.8          724.4    5.39  12719.4
+E2        950.000   450.000    13443.8          636.6    4.74  12807.1
+E3       2700.000   700.000     5109.5          199.9    3.91   4909.5
+E4       2900.000  1050.000     5109.5          333.9    6.53   4775.6
+N1       2966.898   352.088    13443.8          245.5    1.83  13198.2
+N2       2770.275  1831.636    13443.8          366.8    2.73  13077.0
+N3       1965.079  2861.827    13443.8          259.2    1.93  13184.5
+Total                          77437.7         2766.3    3.57  74671.4
+
+The last turbine earns its cost.
+  Best found with 6 turbines  61694.6  MWh
+  Added by the last turbine   12976.9  MWh
+  Its income                   622889  a year
+  Its cost                     524728  a year
+  Price at which it pays        40.44  per MWh
+
+Neighbor  Turbines  Before MWh  After MWh  Loss MWh
+Ridge            5     66232.1    66144.0      88.1
+Co-op            2      9915.9     9677.9     238.0
+The neighbors' wakes cost this farm 1104.7 MWh.
+
+Energy is per year. Each wind direction was spread over 30 degrees.
+```
+
+| A farm's field | Meaning |
+|-|-|
+| `name` | One line, not blank or repeated |
+| `mine` | `true` or `false` |
+| `turbines` | One or more points |
+| `model`, `rotor_diameter` | Both, or neither for the new model. `--model`, which may be repeated, gives a model's curves in the form of `--curves`, and `models/v80.csv` is named `v80` |
+| `hub_height` | From half its rotor's diameter to 1000. Optional |
+
+Your farms' turbines are existing ones, numbered after `existing`, so `--turbines` counts them. A neighbor's aren't counted or listed. New turbines keep the spacing from all of them, and the spacing must be at least every rotor's diameter.
+
+Before is a neighbor's output with all that stands today, and After adds your new turbines. The search raises only your total, so it makes no effort to spare a neighbor. The last line is what this same layout would make with no neighbors, less what it makes.
+
+Sixty neighboring turbines make the first example with 20 take about two and a half times as long, and 1000 make it take about 35 seconds.
+
 ## How it works
-Wakes follow the Jensen model, on flat ground. For each direction and speed, the turbines are solved from upwind to downwind, each with the thrust of the wind that reaches it. Overlapping wakes add as the root of the sum of their squares. No other losses, such as downtime, are counted, so lower the price to allow for them.
+Wakes follow the Jensen model, on flat ground. For each direction and speed, the turbines are solved from upwind to downwind, whoever owns them, each by its own curves and the wind that reaches it. A wake starts as wide as its source's rotor, and is felt by the share of a rotor that it covers, allowing for their heights. Overlapping wakes add as the root of the sum of their squares. No other losses, such as downtime, are counted, so lower the price to allow for them.
 
-The turbines are packed in (src/fit.stet), and then moved by simulated annealing (src/search.stet). At first they may come too close, so that they can pass each other on a crowded site (src/rearrange.stet), but only a layout that keeps every rule is taken from that. A quick estimate steers that, and the full solver (src/wakes.stet) picks the winner and gives every printed figure.
+The turbines are packed in (src/fit.stet), and then moved by simulated annealing (src/search.stet). At first they may come too close, so that they can pass each other on a crowded site (src/rearrange.stet), but only a layout that keeps every rule is taken from that. A quick estimate steers that, with each wake's real size and height, but with differences in thrust averaged over the speeds. Then the full solver (src/wakes.stet) picks the winner and gives every printed figure.
 
-The last turbine is credited with the whole farm's output, less that of the best layout found with one fewer. Each of the two gets its own search, and is then replaced if the other beats it by simply losing or gaining a turbine. Its cost is its upkeep and the level yearly payment that repays it over its life.
+The last turbine is credited with all of your turbines' output, less that of the best layout found with one fewer. Each of the two gets its own search, and is then replaced if the other beats it by simply losing or gaining a turbine. Its cost is its upkeep and the level yearly payment that repays it over its life.
 
 ## What's proved
 These hold for any layout that's reported, to the millimeter.
 
 **The layout**
 - It has exactly the requested number of turbines. The report is all that a run prints on standard output, and there's none without a layout.
-- It's on the site in the file that you named. Every corner, left-out parcel, house, wetland and existing turbine is there, at the nearest millimeter, and the setbacks and the spacing are rounded up. This starts from the numbers that the JSON library read.
-- Each new turbine is at least the spacing from every other turbine, new or existing.
+- It's on the site in the file that you named. Every corner, left-out parcel, house, wetland and standing turbine is there, at the nearest millimeter, and the setbacks and the spacing are rounded up. A farm's turbines are yours just if it says `mine`. This starts from the numbers that the JSON library read.
+- Each new turbine is at least the spacing from every other turbine, whether new, existing or a neighbor's.
 - Each new turbine is at least its setback from every house, and from every part of the property line and of each wetland's border. It's at least the outline's setback from every part of each left-out parcel's border.
 - Each new turbine is inside the outline or on it, and is neither inside a left-out parcel or a wetland nor on its border. A point is inside if the border goes round it. You can't walk to such a point from far away without meeting the border.
 - An outline that's accepted, of the property, a left-out parcel or a wetland, goes round all of its ground the same way and equally often. So going round a parcel the wrong way can't make it part of the property.
 - The existing turbines are in it, unmoved.
-- The table has a row for each turbine, whose coordinates read back as exactly those that kept the rules. This stops at the cells that the table library is given.
+- The table has a row for each of your turbines and no other, whose coordinates read back as exactly those that kept the rules. This stops at the cells that the table library is given.
 
 **The wakes**
-- Each turbine's yield in each wind is exactly what comes of the turbines that are strictly upwind of it, each with the thrust of the wind that reaches it (src/wakes_spec.stet). That covers the order of solving and the speeds.
+- Each turbine's yield in each wind is exactly what comes of the turbines that are strictly upwind of it, whatever their owner, model or height, each with the thrust of the wind that reaches it (src/wakes_spec.stet). That covers the order of solving and the speeds.
 - Adding or removing a turbine that's never upwind of another doesn't change that one's yield at all.
-- Both take the positions along the wind, the curves and the formulas for a wake as the code has them. Those are only tested.
+- The table's total net yield is the sum of your turbines' alone, in everyone's wakes. A neighbor's turbine that's never upwind of yours doesn't change it at all.
+- These take the positions along the wind, each turbine's curves, rotor and height, and the formulas for a wake as the code has them. Those are only tested.
 
 **The last turbine**
-- It's credited with the whole farm's yield, existing turbines included, less that of a rival layout. The rival has one turbine fewer, on the same site and under the same rules.
+- It's credited with the yield of all your turbines, existing ones included and no neighbor's, less that of a rival layout. The rival has one turbine fewer, on the same site and under the same rules.
 - The rival makes at least as much as this layout would with any one new turbine taken out, and as a separate search for one fewer found. A better rival may exist.
 - The layout makes at least as much as the rival would with a turbine put in the best gap that's found, to within 0.1% of one turbine's yield. Finding that gap is only tested.
 - It's said to earn its cost exactly if that credit, at the file's price, covers its yearly cost. Working out that cost is only tested.
 
 ## What's only tested
-- Reading the two CSV files, spreading the wind over its sectors, and printing the energy and money figures and the notes. That a table of the whole compass has wind all the way round is tested on random tables. A script also checks the printed coordinates against the input files on random sites, in exact fractions.
+- Reading the CSV files, spreading the wind over its sectors, and printing the other energy figures, the money and the notes. That a table of the whole compass has wind all the way round is tested on random tables. A script also checks the printed coordinates against the input files on random sites, in exact fractions.
 - That an outline is refused in just the cases that NOTES.md gives. It's compared with a sum of angles on every shape of five corners on a small grid, and on random longer ones. The refusal of a setback of 0 where the property is only a line has a few examples.
 - That the ground inside a border counts as inside. That's proved for an upright rectangle. Other shapes are compared with those angles.
 - The energy, against cases worked by hand and two separately written versions of the model. It hasn't been compared with a real farm or another tool. The wind is sampled every 3 degrees or less, so the losses come out a little low: by up to 4% of them in trials with a `wake_decay` of 0.04 or more, and 13% with 0.01.
 - Which reason is given for an existing turbine that breaks a rule, and that a left-out parcel takes no more than its ground and its setback.
+- Which curves, rotor and height a farm's turbines get, the refusal of a bad farm, and the neighbors' table. A script checks every energy figure among random farms against a separately written model. That a neighbor's power curve changes neither the layout nor the credit is tested on one site, with many seeds.
 - The yearly cost, and the price at which the last turbine pays.
 - That good input is accepted, and that room is found when there is some. It fits the best possible packings of six counts from 5 to 13 in a square, given 2% of slack.
 - That the search finds good layouts. A script compares seeds on crowded sites. The search is only proved never to end with less energy than it started with.
