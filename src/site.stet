@@ -19,6 +19,14 @@ pub data Site {
 }
 
 pub fn Site.neighbors_turbines(self) -> List<Turbine> {
+  // The claims about my yield rest on this, so it mustn't leave a wake out.
+  claim result.size == @neighbors.sum(neighbor => neighbor.turbines.size)
+  claim every neighbor in @neighbors {
+    every theirs in neighbor.turbines {
+      any listed in result { identical(listed, theirs) }
+    }
+  }
+
   @neighbors.flat_map(neighbor => neighbor.turbines)
 }
 
