@@ -109,5 +109,10 @@ fn without_weakest(layout: Layout, model: Model) -> Layout {
   }
 
   totals = parallel.filled_by(layout.added.size, index => layout.without(index).total_yield(model))
-  layout.without(totals.find_min_by(total => -total) else panic("there's a new turbine"))
+  weakest = totals.find_min_by(total => -total) else panic("there's a new turbine")
+
+  // Without these steps, the proof needs a long search.
+  prove every index, total in totals { identical(total, yield_without(layout, index, model)) }
+  prove every total in totals { total.is_nan() or total <= totals[weakest] }
+  layout.without(weakest)
 }
