@@ -1,4 +1,3 @@
-import arrays
 import ./samples { at, machine, mixed_winds, model, turbine_at }
 
 type Offset = Int where -1500 <= it <= 1500
@@ -92,7 +91,7 @@ fn west_winds(top: Int) -> Model {
   model(speeds_up_to(top).map(((speed, percent)) => "270,{speed},{percent}\n").join(""), 90.0)
 }
 
-fn rows_of(designs: [Design; 3]) -> List<Turbine> {
+fn rows_of(designs: [Design]) -> List<Turbine> {
   List.filled_by(9, index => turbine_at(index % 3 * 700, index / 3 * 700, designs[index % 3]))
 }
 
@@ -100,7 +99,7 @@ const beside_rows = [at(-500, 700), at(350, 350), at(1900, 700)]
 
 // How far it is from estimating each speed alone, as a share of a new turbine's yield.
 fn averaging_error(others: [Other; 3], top: Int, point: Point) -> F64 {
-  (winds, crowd) = (west_winds(top), rows_of(arrays.map(others, other => other.design())))
+  (winds, crowd) = (west_winds(top), rows_of(others.map(other => other.design())))
   alone = speeds_up_to(top).sum(((speed, percent)) => {
     Estimate(model("270,{speed},100", 90.0), crowd, []).worth(point) * F64(percent) / 100.0
   })
