@@ -1,7 +1,7 @@
 # Notes
 
 ## Open questions
-- Should a farm with no `hub_height` be refused if its rotor is too large for the site's height? It's accepted, since the ticket only limits a height that's given, by its own rotor.
+None.
 
 ## Rules that must always hold
 1. I get exactly the number of turbines that I asked for, or I'm told that they couldn't be fitted and get no layout.
@@ -13,6 +13,8 @@
 7. If my table covers the whole compass and I set no width, there's wind all the way round. A sector that I list with 0% gets just that, and no hours.
 8. No new turbine is on a left-out parcel, or nearer to one than the outline's setback, at the coordinates that are printed.
 9. A neighbor's output is never counted as mine: not in my total, nor in the last turbine's credit.
+10. With `--round-to`, both coordinates of every new turbine are multiples of it, in the layout with one fewer too.
+11. The energy that's printed is for the coordinates that are printed.
 
 ## Other rules
 - A distance that equals its setback or the spacing is allowed. With a setback of 0, a turbine may stand on the outline, but not on the border of a left-out parcel or a wetland.
@@ -26,6 +28,7 @@
 - A spacing under any rotor's diameter is refused. So are two standing turbines, whoever owns them, that are closer on the ground than the mean of their diameters. Each diameter, and the mean, is rounded up to a millimeter.
 - A farm's name is one line, and isn't blank or repeated. Names that differ only by spaces at their ends are the same, but those that differ in case aren't.
 - A farm's rotor is from 1 to 1000 m, as the site's is. A bad farm is named by its place, as `farms[1]`.
+- A farm with no `hub_height` is refused if the site's is under half the farm's rotor's diameter. If the site has none either, it's accepted.
 - The site's `hub_height` and `wind_shear` are checked even if no farm needs them. An optional field may be left out, but can't be null.
 - A model's name loses only its last extension, so `v80.2019.csv` is `v80.2019`. Naming one file twice is refused, as two models with one name are.
 - The requested number includes the existing turbines, and asking for fewer than exist is bad input.
@@ -35,6 +38,7 @@
 - An existing turbine that breaks a setback or the spacing stays, and the report points it out. Of the site's rules, it's given just the first that it breaks: outside the property, which includes on a left-out parcel or its border; too near a property line; too near a house; and in or too near a wetland. New turbines keep every rule, including their spacing from it.
 - The last turbine is judged against the best layout that's found with one fewer. A run that asks for one fewer may find a better or a worse one.
 - If it says that it fitted at most some number, asking for that number with the same seed and effort succeeds.
+- Rounding never bends a setback or the spacing. Where the nearest multiples would, a turbine takes others, and if no such places are found for them all, the turbines couldn't be fitted.
 - The wind's percentages must add up to between 99 and 101, and are scaled to 8760 hours. Rows with the same direction and speed add up.
 - A direction that's listed with 0% still counts as a neighbor, unless its speed is 0 too. Leaving it out widens the sectors beside it, or narrows them if that leaves a gap too wide to count.
 - The curves run straight between rows, and fade to nothing over the 0.5 m/s below the first. Above the last, the turbine is stopped and has no wake.
