@@ -99,7 +99,7 @@ Energy is per year. Each wind direction was spread over 30 degrees.
 | `mine` | `true` or `false` |
 | `turbines` | One or more points |
 | `model`, `rotor_diameter` | Both, or neither for the new model. `--model`, which may be repeated, gives a model's curves in the form of `--curves`, and `models/v80.csv` is named `v80` |
-| `hub_height` | From half its rotor's diameter to 1000. Optional |
+| `hub_height` | From half its rotor's diameter to 1000. Optional, unless the site's is under half that diameter |
 
 Your farms' turbines are existing ones, numbered after `existing`, so `--turbines` counts them. A neighbor's aren't counted or listed. New turbines keep the spacing from all of them, and the spacing must be at least every rotor's diameter.
 

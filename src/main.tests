@@ -516,3 +516,21 @@ test "each neighbor has a row, in the file's order" with scenarios {
     }
   })
 }
+
+// Two turbines of mine, among these farms, on a site whose height is 80 m.
+fn low_site(listed: [Text]) -> Text {
+  square_with(`"existing": [[200, 500], [800, 520]], "hub_height": 80, ` + farms(listed))
+}
+
+test "a farm whose rotor would reach the ground at the site's height is refused" with scenarios {
+  with_tool(() => {
+    site = low_site([
+      farm("Co-op", false, "[1500, 500]"),
+      farm("Ridge", false, "[-400, 500]", v80.replace(": 80", ": 160.5")),
+    ])
+    expect run_farms(site, "270,8,100\n", "-n 2 --sector-width 0 --model models/v80.csv")
+      == refusal(
+        "site.json: farms[1]: needs a hub_height, as the site's is under half its rotor's diameter"
+      )
+  })
+}

@@ -82,8 +82,18 @@ fn turbines_of(place: Str, farm: RawFarm, raw: RawSite, models: Models) -> List<
 
 fn design_of(place: Str, farm: RawFarm, raw: RawSite, models: Models) -> Design {
   machine = machine_of(place, farm, models)
-  height = farm.hub_height else return Design { machine }
-  check_height("{place}.hub_height", height, farm.rotor_diameter else raw.rotor_diameter)
+  rotor_meters = farm.rotor_diameter else raw.rotor_diameter
+  height = farm.hub_height else {
+    if raw.hub_height is some(shared_height) and shared_height < rotor_meters / 2.0 {
+      fail bad_input(
+        "{place}: needs a hub_height, as the site's is under half its rotor's diameter"
+      )
+    }
+
+    return Design { machine }
+  }
+
+  check_height("{place}.hub_height", height, rotor_meters)
 
   site_height = raw.hub_height
     else fail bad_input("{place}: has a hub_height, so the site needs its own hub_height")

@@ -256,9 +256,18 @@ test "a farm's height needs the site's, and a shear from 0 to 1" {
     == `"wind_shear": must be from 0 to 1`
 }
 
+test "a farm with no height needs the site's to be half its rotor's diameter, if there is one" {
+  own = `80, "hub_height": 70`
+  expect farm_complaint(own, "200") == "accepted"
+  expect farm_complaint(own, "200.001", each(heights, `"hub_height": 100, `))
+    == "farms[1]: needs a hub_height, as the site's is under half its rotor's diameter"
+  expect farm_complaint(own, `300, "hub_height": 150`) == "accepted"
+  expect farm_complaint(own, "300", "") == "accepted"
+}
+
 test "the spacing has to clear every rotor" {
-  expect farm_complaint(`80, "hub_height": 70`, "400") == "accepted"
-  expect farm_complaint(`80, "hub_height": 70`, "400.001")
+  expect farm_complaint(`80, "hub_height": 70`, "400", "") == "accepted"
+  expect farm_complaint(`80, "hub_height": 70`, "400.001", "")
     == "farms[1]: the spacing must be at least its rotor's diameter"
 }
 
