@@ -49,3 +49,19 @@ test "it comes within 2% of the best possible packing" {
   expect fitted(open_land(rectangle(0, 0, 1000, 1000), widest * 98 / 100), count) == count
   expect fitted(open_land(rectangle(0, 0, 1000, 1000), widest + 1), count) < count
 }
+
+test "on a grid, a row is only as tight as the grid allows" {
+  row = open_land(rectangle(-790, 0, 790, 1), 395)
+  expect fitted(Site { ..row, grid: each(1000, 5000) }, 99) == 5
+  expect fitted(Site { ..row, grid: 10_000 }, 99) == 4
+}
+
+test "no turbine fits on land that lies between the grid's lines" {
+  expect fitted(Site { ..open_land(rectangle(1, 1, 9, 2000), 400), grid: 10_000 }, 1) == 0
+}
+
+test "on a grid, it comes within 4% of the best possible packing" {
+  (count, widest) = each((5, 707), (6, 600), (7, 535), (10, 421), (11, 398), (13, 366))
+  site = open_land(rectangle(0, 0, 1000, 1000), widest * 96 / 100)
+  expect fitted(Site { ..site, grid: each(1000, 10_000) }, count) == count
+}

@@ -14,6 +14,13 @@ pub type Distance = Int where 0 <= it <= max_distance
 // x runs east and y runs north.
 pub data Point { x: Coordinate, y: Coordinate }
 
+// The points whose coordinates are both multiples of this many millimeters. It's at most 10 m.
+pub type Grid = Int where 1 <= it <= 10_000
+
+pub const every_point: Grid = 1
+
+pub fn Point.is_on(self, grid: Grid) -> Bool { @x % grid == 0 and @y % grid == 0 }
+
 pub spec fn squared_gap(a: Point, b: Point) -> Int {
   (a.x - b.x) * (a.x - b.x) + (a.y - b.y) * (a.y - b.y)
 }

@@ -7,6 +7,7 @@ import ./wakes { Model, farm_yield }
 
 pub type Layout { pub readonly site: Frozen<Site>, pub readonly added: List<Point> }
   claim every point in @added { keeps_setbacks(@site, point) }
+  claim every point in @added { point.x % @site.grid == 0 and point.y % @site.grid == 0 }
   claim every point in @added {
     every other in @site.existing { is_spaced(@site, point, other.point) }
   }
@@ -55,7 +56,8 @@ pub fn Layout.total_yield(self, model: Model) -> F64 {
   model.total_yield(@turbines(), @site.neighbors_turbines())
 }
 
-// Whether a turbine could stand here. If it's one of `added`, `moving` is its index.
+// Whether a turbine here would keep its distances, even if it's off the grid. If it's one of
+// `added`, `moving` is its index.
 pub fn Layout.has_room(self, point: Point, moving: Size? = none) -> Bool {
   for index, other in @added {
     if index != moving and not are_apart(point, other, @site.spacing) { return false }
@@ -70,18 +72,18 @@ fn is_apart_from(point: Point, turbines: [Turbine], spacing: Distance) -> Bool {
   turbines.all(other => are_apart(point, other.point, spacing))
 }
 
-// Returns false, and changes nothing, if there's no room.
+// Returns false, and changes nothing, if there's no room or the point is off the grid.
 pub fn Layout.add(edit self, point: Point) -> Bool {
-  if not @has_room(point) { return false }
+  if not point.is_on(@site.grid) or not @has_room(point) { return false }
   @added.push(point)
   true
 }
 
-// Returns false, and changes nothing, if there's no room.
+// Returns false, and changes nothing, if there's no room or the point is off the grid.
 pub fn Layout.move(edit self, index: Size, point: Point) -> Bool {
   require index < @added.size
 
-  if not @has_room(point, index) { return false }
+  if not point.is_on(@site.grid) or not @has_room(point, index) { return false }
   @added[index] = point
   true
 }

@@ -58,3 +58,11 @@ test "a new turbine keeps the spacing from every neighbor's, which the layout do
   expect not layout.move(0, at(100, 1000))
   expect layout.size() == 3 and layout.turbines().size == 3
 }
+
+test "a new turbine has to be on the grid, and an existing one doesn't" {
+  var layout = Layout(Site { ..farm(), grid: 7000 })
+  off = each(at(105, 1000), at(106, 1001), Point { x: 105_001, y: 1_001_000 })
+  expect not layout.add(off) and layout.add(at(112, 1001))
+  expect not layout.move(0, off) and layout.move(0, at(105, 1001))
+  expect layout.turbines() == [turbine_at(1500, 500), turbine_at(105, 1001)]
+}

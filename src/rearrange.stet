@@ -83,8 +83,12 @@ fn push_apart(edit points: [Point], site: Site, rounds: Int, edit rng: Rng) {
       crowd.remove(point)
       pressure = crowd.pressure(point)
       if pressure > 0.0
-          and survey.near(point, F64(site.spacing) * pressure.sqrt() * rng.float(), edit rng)
-            is some(target)
+          and survey.near(
+            point,
+            F64(site.spacing) * pressure.sqrt() * rng.float(),
+            site.grid,
+            edit rng,
+          ) is some(target)
           and crowd.pressure(target) < pressure
           and site.allows(target) {
         point = target

@@ -24,3 +24,10 @@ test "a turbine is pushed off a neighbor's too" (seed: Int) {
   push_apart(edit points, site, 400, edit rng)
   expect Layout(site).with_added(points) is not none
 }
+
+test "a turbine that's a meter too close is pushed a whole step of the grid" (seed: Int) {
+  site = Site { ..farm(), spacing: 401_000, grid: 10_000 }
+  var points = [at(1500, 900)], rng = random.new(seed)
+  push_apart(edit points, site, 400, edit rng)
+  expect Layout(site).with_added(points) is not none
+}

@@ -67,3 +67,10 @@ test "a seed repeats its layout" {
   expect improved(farm(), start, mixed_winds(), 7).added == first.added
   expect improved(farm(), start, mixed_winds(), 8).added != first.added
 }
+
+test "on a grid too, a row along the wind is moved until nothing is lost" {
+  (west, site) = (model("270,8,100"), open_land(rectangle(0, 0, 1600, 1000), 400))
+  row = List.filled_by(5, index => at(index * 400, 500))
+  layout = improved(Site { ..site, grid: 10_000 }, row, west)
+  expect layout.total_yield(west).is_near(5.0 * west.free_yield(), 5.0)
+}

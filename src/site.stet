@@ -1,5 +1,7 @@
 // The land, and the rules about where a turbine may stand on it.
-import ./geometry { Distance, Point, Polygon, are_apart, encloses, is_clear_all_along, squared_gap }
+import ./geometry {
+  Distance, Grid, Point, Polygon, are_apart, encloses, every_point, is_clear_all_along, squared_gap,
+}
 import ./turbine { Turbine }
 
 pub data Setbacks { outline: Distance, houses: Distance, wetlands: Distance }
@@ -16,6 +18,7 @@ pub data Site {
   spacing: Distance,
   existing: List<Turbine>,  // all that are mine, including those of my farms
   neighbors: List<Neighbor> = [],
+  grid: Grid = every_point,  // where new turbines can be staked
 }
 
 pub fn Site.neighbors_turbines(self) -> List<Turbine> {

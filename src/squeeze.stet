@@ -42,7 +42,8 @@ fn jostle(layout: Layout, land: Survey, first_step: F64, rounds: Int, edit rng: 
       target = if rng.chance(jump_chance) {
         land.anywhere(edit rng) else continue
       } else {
-        survey.near(point, step * F64(site.spacing) * rng.float(), edit rng) else continue
+        survey.near(point, step * F64(site.spacing) * rng.float(), site.grid, edit rng)
+          else continue
       }
 
       crowd.remove(point)

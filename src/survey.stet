@@ -2,7 +2,7 @@
 // suggests points, which the site's exact rules then judge.
 import math { tau }
 import random { Rng }
-import ./geometry { Coordinate, Point, Polygon, max_coordinate }
+import ./geometry { Coordinate, Grid, Point, Polygon, every_point, max_coordinate }
 import ./layout { Layout }
 import ./site { Site }
 
@@ -21,11 +21,25 @@ pub fn Vector.length(self) -> F64 { @dot(self).sqrt() }
 
 fn Vector.turned_left(self) -> Vector { Vector { x: -@y, y: @x } }
 
-// The nearest point, or none if it's off the map.
-pub fn Vector.point(self) -> Point? {
-  x: Coordinate = try @x.round().to_int(-max_coordinate, max_coordinate)
-  y: Coordinate = try @y.round().to_int(-max_coordinate, max_coordinate)
+// The grid's nearest point, or none if it's off the map.
+pub fn Vector.point(self, grid: Grid) -> Point? {
+  step = F64(grid)
+  x: Coordinate = try ((@x / step).round() * step).to_int(-max_coordinate, max_coordinate)
+  y: Coordinate = try ((@y / step).round() * step).to_int(-max_coordinate, max_coordinate)
   Point { x, y }
+}
+
+// The grid's nearest point, and those up to `steps` from it each way.
+pub fn Vector.points_around(self, grid: Grid, steps: Int) -> List<Point> {
+  var points = List<Point>()
+  for east in -steps..=steps {
+    for north in -steps..=steps {
+      offset = Vector { x: F64(east), y: F64(north) } * F64(grid)
+      points.push((self + offset).point(grid) else continue)
+    }
+  }
+
+  points
 }
 
 // A fence is where a setback or the spacing is just met.
@@ -69,6 +83,21 @@ fn Fence.spans(self, spot: Vector) -> Bool {
     :line(line) => -end_slack <= (spot - line.start).dot(line.along) <= line.length + end_slack
     :arc(arc) => arc.edges.all(edge => (spot - arc.center).dot(edge) <= end_slack)
   }
+}
+
+// Where a walk along the fence from `spot` ends, or none if that's off its end or over halfway
+// round. A negative distance goes the other way.
+fn Fence.walk(self, spot: Vector, distance: F64) -> Vector? {
+  end = match self {
+    :line(line) => spot + line.along * distance
+    :arc(arc) => {
+      if distance.abs() >= arc.radius * tau / 2.0 { return none }
+      (arm, turn) = (spot - arc.center, Vector.toward(distance / arc.radius))
+      arc.center + arm * turn.x + arm.turned_left() * turn.y
+    }
+  }
+
+  if @spans(end) { end } else { none }
 }
 
 fn Fence.moved_out(self, margin: F64) -> Fence {
@@ -116,7 +145,7 @@ fn Fence.extent(self) -> Extent {
 // those far from a fence can be passed over.
 const stretch_size = 64
 
-pub type Fences { all: List<Fence> = [], stretches: List<Extent> = [] }
+pub type Fences { grid: Grid, all: List<Fence> = [], stretches: List<Extent> = [] }
 
 // Adds a fence, and adds to `points` the usable ones where it crosses those that were there before.
 pub fn Fences.add(edit self, fence: Fence, edit points: Set<Point>, is_usable: fn(Point) -> Bool) {
@@ -129,7 +158,7 @@ pub fn Fences.add(edit self, fence: Fence, edit points: Set<Point>, is_usable: f
     }
   }
 
-  add_crossings(edit points, fence, nearby, is_usable)
+  add_crossings(edit points, fence, nearby, @grid, is_usable)
 
   if @all.size % stretch_size == 0 { @stretches.push(extent) }
   edit last = @stretches[@stretches.size - 1]
@@ -166,11 +195,12 @@ fn chord(arc: Arc, toward: Vector, distance: F64) -> [Vector; 2]? {
   [middle - half, middle + half]
 }
 
-// Adds the usable points where `fence` crosses one of `others`.
+// Adds the usable points where `fence` crosses one of `others`, or the grid's next to those.
 fn add_crossings(
   edit points: Set<Point>,
   fence: Fence,
   others: [Fence],
+  grid: Grid,
   is_usable: fn(Point) -> Bool,
 ) {
   // A crossing may round to the wrong side of a fence, but not one that's a millimeter further out.
@@ -180,22 +210,46 @@ fn add_crossings(
       for spot in meetings(moved, other.moved_out(margin)) else continue {
         if fence.spans(spot)
             and other.spans(spot)
-            and spot.point() is some(point)
+            and spot.point(every_point) is some(point)
             and is_usable(point) {
-          _ = points.add(point)
+          if point.is_on(grid) {
+            _ = points.add(point)
+          } else {
+            points.extend(grid_points_by(spot, [fence, other], grid, is_usable))
+          }
         }
       }
     }
   }
 }
 
+// The first usable points of the grid that are passed on walking along the fences from where they
+// cross. In a sharp corner or a thin strip, those can be a long way off.
+fn grid_points_by(
+  crossing: Vector,
+  fences: [Fence],
+  grid: Grid,
+  is_usable: fn(Point) -> Bool,
+) -> List<Point> {
+  var spots: List<Vector> = [crossing], distance = 0.0
+  loop {
+    found = spots.flat_map(spot => spot.points_around(grid, 1)).filter(is_usable)
+    if not found.is_empty() or spots.is_empty() { return found }
+
+    distance += F64(grid)
+    spots =
+      fences.flat_map(fence => [-distance, distance].filter_map(way => fence.walk(crossing, way)))
+  }
+}
+
 // A nook is a usable point where two fences cross. Every patch of usable land has some, however
-// small it is, and a grid of samples would miss the small ones.
+// small it is, and a grid of samples would miss the small ones. If the crossing is off the site's
+// grid, the usable points of the grid next to it take its place.
 pub type Survey { pub readonly fences: Fences, pub readonly nooks: List<Point>, property: Extent }
 
 pub fn Survey.new(site: Site) -> Survey {
   empty = Layout(site)
-  var fences = Fences {}, nooks = Set<Point>()
+  var fences = Fences { grid: site.grid }, nooks = Set<Point>()
   for fence in fences_on(site) {
     fences.add(fence, edit nooks, point => empty.has_room(point))
   }
@@ -238,22 +292,27 @@ pub fn Survey.nooks_left_by(self, layout: Layout) -> List<Point> {
 // Suggests a point anywhere on the site, which may not be usable. Nooks and fences get a large
 // share, since good layouts are pressed against them, and they reach the smallest patches.
 pub fn Survey.anywhere(self, edit rng: Rng) -> Point? {
+  grid = @fences.grid
   match rng.below(4) {
     0 => rng.choice(@nooks)
     1 => match (try rng.choice(@fences.all)).moved_out(1.0) {
-      :line(line) => (line.start + line.along * (line.length * rng.float())).point()
-      :arc(arc) => (arc.center + Vector.toward(tau * rng.float()) * arc.radius).point()
+      :line(line) => (line.start + line.along * (line.length * rng.float())).point(grid)
+      :arc(arc) => (arc.center + Vector.toward(tau * rng.float()) * arc.radius).point(grid)
     }
     else => {
       size = @property.northeast - @property.southwest
-      (@property.southwest + Vector { x: size.x * rng.float(), y: size.y * rng.float() }).point()
+      (@property.southwest + Vector { x: size.x * rng.float(), y: size.y * rng.float() }).point(
+        grid
+      )
     }
   }
 }
 
-// Suggests a point that's about `reach` millimeters from this one.
-pub fn near(point: Point, reach: F64, edit rng: Rng) -> Point? {
-  (Vector.of(point) + Vector { x: rng.normal(), y: rng.normal() } * reach).point()
+// Suggests a point of the grid that's about `reach` millimeters from this one.
+pub fn near(point: Point, reach: F64, grid: Grid, edit rng: Rng) -> Point? {
+  // On a coarse grid, a short step would only ever come back to the same point.
+  step = if grid == every_point { reach } else { max(reach, F64(grid) / 2.0) }
+  (Vector.of(point) + Vector { x: rng.normal(), y: rng.normal() } * step).point(grid)
 }
 
 const jump_chance = 0.25
@@ -267,5 +326,5 @@ pub fn Survey.jump_or_step(
   edit rng: Rng,
 ) -> Point? {
   if rng.chance(jump_chance) { return @anywhere(edit rng) }
-  near(from, F64(spacing) * short_step.pow(rng.float()), edit rng)
+  near(from, F64(spacing) * short_step.pow(rng.float()), @fences.grid, edit rng)
 }

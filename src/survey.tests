@@ -54,8 +54,47 @@ test "passing over distant fences loses no nook" (
   (empty, fences) = (Layout(site), fences_on(site))
   var nooks = Set<Point>()
   for index, fence in fences {
-    add_crossings(edit nooks, fence, fences[..index], point => empty.has_room(point))
+    add_crossings(edit nooks, fence, fences[..index], site.grid, point => empty.has_room(point))
   }
 
   expect Survey(site).nooks == nooks.keys()
+}
+
+test "the grid is counted from 0, on both sides of it" {
+  expect Vector { x: -10_600.0, y: 10_400.0 }.point(7000) == at(-14, 7)
+  expect Vector { x: -10_400.0, y: -3400.0 }.point(7000) == at(-7, 0)
+  expect Vector.of(at(100_000_000, 0)).point(6000) is none
+}
+
+type Offset = Int where -150_000 <= it <= 150_000
+type Width = Int where 0 <= it <= 3000
+type Meters = Int where 1 <= it <= 10
+
+// A sliver has few points of the grid or none, and they're seldom at its corners.
+test "a sliver of land has nooks just if a point of the grid is usable" (
+  corners: [(Offset, Offset); 2],
+  width: Width,
+  house: (Offset, Offset),
+  meters: Meters,
+) {
+  [(x, y), (far_x, far_y)] = corners
+  outline = Polygon([
+    Point { x, y },
+    Point { x: far_x, y: far_y },
+    Point { x: x + width, y: y - width },
+  ]) catch _ {
+    return
+  }
+
+  site = Site {
+    ..open_land(outline, 400),
+    houses: [Point { x: house.0, y: house.1 }],
+    setbacks: Setbacks { outline: 0, houses: 60_000, wetlands: 0 },
+    grid: meters * 1000,
+  }
+
+  usable =
+    Vector.of(at(0, 0)).points_around(site.grid, 153 / meters).filter(point => site.allows(point))
+  nooks = Survey(site).nooks
+  expect nooks.is_empty() == usable.is_empty() and nooks.all(nook => usable.has(nook))
 }
