@@ -4,15 +4,18 @@ import io
 import system
 import ./bad_input { BadInput }
 import ./curves
+import ./geometry { Grid, Point, every_point }
 import ./layout { is_on }
 import ./plan { NoLayout, is_fair_rival }
 import ./report
+import ./site { Site }
 import ./site_file { Models }
 import ./tuning { Effort, Tuning }
 import ./wakes { Model }
 import ./wind
 
 type Count = Int where it >= 1, "must be at least 1"
+type RoundingMeters = Int where 1 <= it <= 10, "must be a whole number from 1 to 10"
 
 // Places wind turbines on a property to capture the most energy in a year.
 data Options {
@@ -22,12 +25,16 @@ data Options {
   curves: cli.File,  // CSV of speed, power_kw and thrust_coefficient
   models: List<cli.File>,  // such curves for a farm's model, named by the file, as v80 for v80.csv
   sector_width: wind.Degrees?,  // degrees that each wind direction stands for, if not their spacing
+  round_to: RoundingMeters?,  // rounds the new turbines' coordinates to multiples of 1 to 10 meters
   effort: Effort = tuning.default_effort,  // how long to search; the time grows in step with it
   seed: Int = 1,  // another seed gives another search
 }
 
 Options is cli.Cli {
-  site as "SITE.json", turbines as "-n --turbines", models as "--model"
+  site as "SITE.json",
+  turbines as "-n --turbines",
+  models as "--model",
+  round_to as "--round-to METERS"
 }
 
 data Failure { exit_code: u8, message: Text }
@@ -82,6 +89,16 @@ fn explain(problem: NoLayout, count: Count, existing: Int) -> Failure {
   }
 }
 
+fn grid_for(round_to: RoundingMeters?) -> Grid {
+  if round_to is some(meters) { meters * 1000 } else { every_point }
+}
+
+spec fn are_multiples(points: [Point], meters: RoundingMeters) -> Bool {
+  every point in points {
+    point.x % (meters * 1000) == 0 and point.y % (meters * 1000) == 0
+  }
+}
+
 fn run(options: Options) {
   claim before report.report(reported, _, _) { reported.layout.size() == options.turbines }
 
@@ -89,7 +106,9 @@ fn run(options: Options) {
   claim before report.report(reported, _, costs) {
     any io.read_text(path, _) returned text {
       path == options.site.path() and any site_file.read(parsed, _) returned file {
-        parsed == text and is_on(reported.layout, file.site) and identical(costs, file.costs)
+        parsed == text
+          and is_on(reported.layout, Site { ..file.site, grid: grid_for(options.round_to) })
+          and identical(costs, file.costs)
       }
     }
   }
@@ -104,6 +123,14 @@ fn run(options: Options) {
     }
   }
 
+  // Both layouts are rounded as was asked.
+  claim before report.report(reported, _, _) {
+    if options.round_to is some(meters) {
+      are_multiples(reported.layout.added, meters)
+        and if reported.one_fewer is some(fewer) { are_multiples(fewer.added, meters) }
+    }
+  }
+
   // All that's printed is that report. So nothing is, if the turbines don't fit.
   claim if succeeds {
     any report.report(_, _, _) returned text { io.printed() == text.bytes }
@@ -113,7 +140,7 @@ fn run(options: Options) {
 
   models = load_models(options.models)
   file = load(options.site, text => site_file.read(text, models))
-  site = file.site
+  site = Site { ..file.site, grid: grid_for(options.round_to) }
   model = Model {
     curves: load(options.curves, text => curves.read(text)),
     rose: load(options.wind, text => wind.read(text, options.sector_width)),
