@@ -1,7 +1,9 @@
 // Works out the answer that the command prints.
 import parallel
 import ./fit
+import ./geometry { every_point }
 import ./layout { Layout, is_on, my_yield }
+import ./rounding
 import ./search
 import ./site { Site }
 import ./survey { Survey }
@@ -91,12 +93,30 @@ fn clearly_beats(a: Layout, b: Layout, model: Model) -> Bool {
 }
 
 fn best_layout(empty: Layout, land: Survey, model: Model, count: Int, tuning: Tuning) -> Layout {
-  require empty.size() <= count
+  require empty.added.is_empty() and empty.size() <= count
   claim if succeeds { result.size() == count and is_on(result, empty.site) }
 
   layout = fit.fit(empty, land, count, tuning)
   if layout.size() < count { fail NoLayout.no_room(layout.size()) }
+
+  // On a crowded site, rounding may leave a turbine no room. The search then stays on the grid.
+  if empty.site.grid != every_point and rounded_layout(empty, model, count, tuning) is some(found) {
+    return found
+  }
+
   search.improve(layout, land, model, tuning)
+}
+
+// Searches as if there were no grid, so that a layout that was seen without one is recognized.
+fn rounded_layout(empty: Layout, model: Model, count: Int, tuning: Tuning) -> Layout? {
+  require empty.added.is_empty() and empty.size() <= count
+  claim if result is some(found) { found.size() == count and is_on(found, empty.site) }
+
+  site = Site { ..empty.site, grid: every_point }
+  land = Survey(site)
+  layout = fit.fit(Layout(site), land, count, tuning)
+  if layout.size() < count { return none }
+  rounding.round(search.improve(layout, land, model, tuning).added, empty)
 }
 
 // Removes the new turbine that the farm would miss least.

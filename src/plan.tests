@@ -82,3 +82,32 @@ test "what a neighbor makes or loses changes neither the layout nor the credit" 
   expect idle.layout.total_yield(winds) == rich.layout.total_yield(winds)
   expect idle.one_fewer?.total_yield(winds) == rich.one_fewer?.total_yield(winds)
 }
+
+type Meters = Int where 1 <= it <= 10
+
+test "with room to spare, a layout on a grid is the one without it, rounded" {
+  (site, winds) = (Site { ..farm(), grid: each(1000, 7000) }, mixed_winds())
+  exact = best_layout(Layout(farm()), Survey(farm()), winds, 6, quick)
+  rounded = best_layout(Layout(site), Survey(site), winds, 6, quick)
+  for index, point in rounded.added {
+    other = exact.added[index]
+    expect max((point.x - other.x).abs(), (point.y - other.y).abs()) <= site.grid
+  }
+}
+
+test "as many as were fitted on a grid can be planned, and both layouts are on it" (
+  meters: Meters,
+  seed: Int,
+) {
+  site = Site { ..open_land(rectangle(-503, -401, 498, 407), 397), grid: meters * 1000 }
+  tuning = Tuning { effort: 1, seed }
+  most = fit.fit(Layout(site), Survey(site), 99, tuning).size()
+  expect plan(site, mixed_winds(), most + 1, tuning) fails NoLayout.no_room(_)
+
+  found = plan(site, mixed_winds(), most, tuning)
+  fewer = found.one_fewer else panic("a turbine is new")
+  expect found.layout.size() == most and fewer.size() == most - 1
+  for point in found.layout.added + fewer.added {
+    expect point.x % (meters * 1000) == 0 and point.y % (meters * 1000) == 0
+  }
+}

@@ -1,0 +1,50 @@
+// Rounds a layout to the site's grid. Good layouts are pressed against the setbacks and each other,
+// so a turbine's nearest point of the grid often breaks a rule, and it has to take another.
+import ./geometry { Point }
+import ./layout { Layout, is_on }
+import ./survey { Vector }
+
+// How many steps of the grid a turbine may go each way, to make room.
+const reach = 5
+
+const attempts = 100
+
+// Each turbine takes the nearest point that has room, and keeps its number. It's none if no way was
+// found to give them all one.
+pub fn round(points: [Point], empty: Layout) -> Layout? {
+  claim if result is some(rounded) {
+    is_on(rounded, empty.site) and rounded.added.size == points.size
+  }
+
+  choices = points.map(point => nearest_first(point, empty))
+  var order = List.filled_by(points.size, index => index), chosen = copy points
+  for _ in 0..attempts {
+    stuck = choose(edit chosen, choices, order, empty) else return empty.with_added(chosen)
+
+    // A turbine that was left with no room gets the first choice next time.
+    index = order.remove(stuck)
+    order.insert(0, index)
+  }
+
+  none
+}
+
+// The grid's points around this one that would have room, but for the other new turbines.
+fn nearest_first(point: Point, empty: Layout) -> List<Point> {
+  spot = Vector.of(point)
+  spot.points_around(empty.site.grid, reach)
+    .filter(other => empty.has_room(other))
+    .sorted_by(other => (Vector.of(other) - spot).length())
+}
+
+// The turbines choose in `order`. If one is left with no room, this returns its place in that.
+fn choose(edit chosen: [Point], choices: [List<Point>], order: [Int], empty: Layout) -> Int? {
+  var layout = empty
+  for turn, index in order {
+    point = choices[index].first_where(choice => layout.has_room(choice)) else return turn
+    if not layout.add(point) { panic("it's on the grid, and there's room") }
+    chosen[index] = point
+  }
+
+  none
+}
