@@ -6,7 +6,7 @@ import ./layout { Layout, is_on, my_turbines }
 import ./plan { Plan, credit }
 import ./site { Site }
 import ./turbine { Turbine }
-import ./wakes { Model, farm_yield }
+import ./wakes { Model, farm_yield, own_yields }
 
 type Meters = Decimal(3)
 
@@ -77,6 +77,13 @@ fn turbine_table(site: Site, model: Model, turbines: [Turbine]) -> Text {
       and every index, turbine in turbines { shows(cells[index + 1], turbine.point) }
   }
 
+  // Each row's net is what a turbine makes at those very coordinates, among the others at theirs.
+  claim any unicode.format_table(cells, _) returned text {
+    result == text and cells.size == turbines.size + 2 and every index in 0..turbines.size {
+      shows_net(cells[index + 1], own_yields(model, turbines, site.neighbors_turbines())[index])
+    }
+  }
+
   // The total is what those turbines make in the neighbors' wakes, and has none of theirs.
   claim any unicode.format_table(cells, _) returned text {
     result == text
@@ -92,6 +99,7 @@ fn turbine_table(site: Site, model: Model, turbines: [Turbine]) -> Text {
   for index, turbine in turbines {
     invariant rows.size == index + 1
     invariant every at in 0..index { shows(rows[at + 1], turbines[at].point) }
+    invariant every at in 0..index { shows_net(rows[at + 1], yields[at]) }
 
     point = turbine.point
     place: List<Text> = [turbine_name(site, index), meters(point.x), meters(point.y)]

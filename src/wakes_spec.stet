@@ -65,7 +65,7 @@ spec fn yearly_yield(
 
 // The MWh a year of each of a farm's turbines, in the wakes of the rest and of other farms'
 // turbines.
-spec fn own_yields(model: Model, turbines: [Turbine], others: [Turbine]) -> [F64] {
+pub spec fn own_yields(model: Model, turbines: [Turbine], others: [Turbine]) -> [F64] {
   turbines.map(turbine => yearly_yield(model, model.rose.directions, turbines + others, turbine))
 }
 
