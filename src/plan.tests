@@ -2,7 +2,7 @@ import ./costs { Costs }
 import ./geometry { Point }
 import ./report
 import ./samples {
-  at, farm, machine, mixed_winds, model, open_land, plain_costs, rectangle, turbine_at,
+  at, farm, machine, mixed_winds, model, open_land, plain_costs, rectangle, shape, turbine_at,
 }
 import ./site { Neighbor }
 import ./turbine { Design }
@@ -110,4 +110,13 @@ test "as many as were fitted on a grid can be planned, and both layouts are on i
   for point in found.layout.added + fewer.added {
     expect point.x % (meters * 1000) == 0 and point.y % (meters * 1000) == 0
   }
+}
+
+// The best place is the wedge's tip, and the grid's last point in it is 1340 m short of that.
+test "a layout that can't be rounded is searched for on the grid" {
+  wedge = shape([at(0, -5), at(3000, 4), at(0, 5)])
+  (site, west) = (Site { ..open_land(wedge, 400), grid: 10_000 }, model("270,8,100"))
+  expect rounded_layout(Layout(site), west, 2, quick) is none
+  expect plan(site, west, 2, quick).layout.added.sorted_by(point => point.x)
+    == [at(0, 0), at(1660, 0)]
 }

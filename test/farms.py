@@ -99,11 +99,11 @@ def assert_printed(cells, expected):
     assert all(abs(float(cell) - value) < 0.051 for cell, value in zip(cells, expected, strict=True)), (cells, expected)
 
 
-def check(site, new_count):
+def check(site, new_count, *options):
     my_farms = [{"turbines": site["existing"]}] + [farm for farm in site["farms"] if farm["mine"]]
     neighbors = [farm for farm in site["farms"] if not farm["mine"]]
     old, theirs = ([one for farm in farms for one in turbines_of(site, farm)] for farms in (my_farms, neighbors))
-    report = run(site, len(old) + new_count, "--wind", "wind.csv", "--sector-width", "0", "--effort", "1")
+    report = run(site, len(old) + new_count, "--wind", "wind.csv", "--sector-width", "0", "--effort", "1", *options)
 
     rows = [line.split() for line in re.findall(r"^[EN]\d+  .*", report, re.M)]
     listed = turbines_of(site, {"turbines": [[float(row[1]), float(row[2])] for row in rows]})
@@ -136,6 +136,7 @@ def check(site, new_count):
 for seed in range(20):
     print("site", seed)
     check(random_site(random.Random(seed)), new_count=1 + seed % 10)
+    check(random_site(random.Random(seed)), 1 + seed % 7, "--round-to", str(1 + seed % 10))
 
 
 def processor_seconds(site):

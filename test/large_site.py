@@ -18,7 +18,7 @@ def blob(center, radius, corners):
     return [corner(math.tau * index / corners) for index in range(corners)]
 
 
-def run(count, radii, outline_corners, field="wetlands"):
+def run(count, radii, outline_corners, field="wetlands", options=()):
     with open(f"{EXAMPLE}/site.json") as file:
         site = json.load(file) | {
             "outline": blob([0, 0], 5000, outline_corners),
@@ -28,7 +28,7 @@ def run(count, radii, outline_corners, field="wetlands"):
     with open("site.json", "w") as file:
         json.dump(site, file)
 
-    command = [os.environ["PROGRAM"], "site.json", "-n", str(count), "--effort", "1"]
+    command = [os.environ["PROGRAM"], "site.json", "-n", str(count), "--effort", "1", *options]
     command += ["--wind", f"{EXAMPLE}/wind.csv", "--curves", f"{EXAMPLE}/turbine.csv"]
     report = subprocess.run(command, stdout=subprocess.PIPE, text=True, check=True, timeout=120).stdout
     assert len(re.findall(r"^[EN]\d+  ", report, re.M)) == count
@@ -39,6 +39,7 @@ run(100, [300] * 30, 2500)
 # Pothole country has hundreds of small wetlands. These have 80,000 corners in all.
 run(10, [100] * 320, 200)
 run(10, [100] * 320, 200, "left_out")
+run(30, [300] * 30, 2500, options=["--round-to", "10"])
 
 
 def processor_seconds(ponds):

@@ -18,8 +18,9 @@ def read_table(name):
 WIND, CURVES = read_table("wind.csv"), [[2.5, 0, 0]] + read_table("turbine.csv")
 
 
-def run(count):
+def run(count, round_to):
     command = [os.environ["PROGRAM"], "site.json", "-n", str(count), "--effort", "1"]
+    command += ["--round-to", str(round_to)] if round_to else []
     command += ["--wind", f"{EXAMPLE}/wind.csv", "--curves", f"{EXAMPLE}/turbine.csv"]
     return subprocess.run(command, capture_output=True, text=True)
 
@@ -124,13 +125,15 @@ def yields(turbines):
     return energy
 
 
-def check_layout(site, count):
-    result = run(count)
+def check_layout(site, count, round_to):
+    result = run(count, round_to)
     assert result.returncode == 0, result.stderr
     rows = [line.split() for line in re.findall(r"^[EN]\d+  .*", result.stdout, re.M)]
     assert len(rows) == count
     turbines = [[Fraction(row[1]), Fraction(row[2])] for row in rows]
     check_rules(site, turbines)
+    if round_to:
+        assert all(x % round_to == y % round_to == 0 for x, y in turbines[len(site["existing"]) :])
 
     gross, nets = yields([(0, 0)])[0], yields(turbines)
     for row, net in zip(rows, nets):
@@ -150,9 +153,10 @@ for seed in range(12):
         file.write(text)
     site = json.loads(text, parse_float=Fraction, parse_int=Fraction)
 
-    refused = run(500)
-    assert refused.returncode == 1 and refused.stdout == ""
-    most = int(re.search(r"fitted was (\d+)", refused.stderr)[1])
-    assert run(most + 1).returncode == 1
-    for count in [len(site["existing"]) + 1, most // 2, most]:
-        check_layout(site, count)
+    for round_to in [None, 10 - seed % 10]:
+        refused = run(500, round_to)
+        assert refused.returncode == 1 and refused.stdout == ""
+        most = int(re.search(r"fitted was (\d+)", refused.stderr)[1])
+        assert run(most + 1, round_to).returncode == 1
+        for count in [len(site["existing"]) + 1, most // 2, most]:
+            check_layout(site, count, round_to)
