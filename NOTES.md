@@ -37,8 +37,8 @@ None.
 - Each turbine is solved by its own curves, rotor and height, and its gross is what it would make alone.
 - An existing turbine that breaks a setback or the spacing stays, and the report points it out. Of the site's rules, it's given just the first that it breaks: outside the property, which includes on a left-out parcel or its border; too near a property line; too near a house; and in or too near a wetland. New turbines keep every rule, including their spacing from it.
 - The last turbine is judged against the best layout that's found with one fewer. A run that asks for one fewer may find a better or a worse one.
-- If it says that it fitted at most some number, asking for that number with the same seed and effort succeeds.
-- Rounding never bends a setback or the spacing. Where the nearest multiples would, a turbine takes others, and if no such places are found for them all, the turbines couldn't be fitted.
+- If it says that it fitted at most some number, asking for that number with the same seed, effort and rounding succeeds.
+- Rounding never bends a setback or the spacing. Where the nearest multiples would, a turbine takes the nearest that have room, up to five steps each way. Failing that, a layout is searched for among the multiples, and if none is found, the turbines couldn't be fitted.
 - The wind's percentages must add up to between 99 and 101, and are scaled to 8760 hours. Rows with the same direction and speed add up.
 - A direction that's listed with 0% still counts as a neighbor, unless its speed is 0 too. Leaving it out widens the sectors beside it, or narrows them if that leaves a gap too wide to count.
 - The curves run straight between rows, and fade to nothing over the 0.5 m/s below the first. Above the last, the turbine is stopped and has no wake.

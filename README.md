@@ -61,6 +61,26 @@ Each direction's hours are spread over a sector around it, so that turbines can'
 
 **The curves** are CSV with the columns `speed`, `power_kw` and `thrust_coefficient`, from the cut-in speed to the cut-out.
 
+## Rounding for staking
+`--round-to METERS`, a whole number from 1 to 10, puts each new turbine's east and north on multiples of that many meters, counted from the grid's 0. With `--round-to 10`, the first example's table is:
+
+```
+Turbine    East m   North m  Gross MWh  Wake loss MWh  Loss %  Net MWh
+E1        450.000   550.000    13443.8          209.8    1.56  13233.9
+E2        950.000   450.000    13443.8          466.2    3.47  12977.6
+N1        850.000  2180.000    13443.8          132.6    0.99  13311.2
+N2       3010.000   360.000    13443.8          136.3    1.01  13307.5
+N3       3040.000  2610.000    13443.8          172.2    1.28  13271.5
+N4       3090.000  1350.000    13443.8          216.5    1.61  13227.3
+Total                          80662.5         1333.6    1.65  79329.0
+```
+
+Turbines that already stand aren't rounded. Every figure is for the rounded layout, and the layout with one fewer is rounded too.
+
+**The setbacks and the spacing still hold, so a turbine doesn't always get the nearest multiples.** N2 went from 3016.501 to 3010, since 3020 is too near the property line. You usually get the layout that you'd get without the option, with each turbine a step or two away at most. If that can't be rounded, another is searched for among the multiples. A nearly full site may hold a turbine or two fewer, and a scrap of land with no multiples in it holds none.
+
+On the example with 20 turbines, rounding to 10 m costs 0.04% of the energy, and takes about as long. A site with tens of thousands of corners can take three times as long.
+
 ## Neighbors and other models
 List a neighbor's turbines, or yours of another model or height, in the site's `farms`.
 
@@ -110,7 +130,7 @@ Sixty neighboring turbines make the first example with 20 take about two and a h
 ## How it works
 Wakes follow the Jensen model, on flat ground. For each direction and speed, the turbines are solved from upwind to downwind, whoever owns them, each by its own curves and the wind that reaches it. A wake starts as wide as its source's rotor, and is felt by the share of a rotor that it covers, allowing for their heights. Overlapping wakes add as the root of the sum of their squares. No other losses, such as downtime, are counted, so lower the price to allow for them.
 
-The turbines are packed in (src/fit.stet), and then moved by simulated annealing (src/search.stet). At first they may come too close, so that they can pass each other on a crowded site (src/rearrange.stet), but only a layout that keeps every rule is taken from that. A quick estimate steers that, with each wake's real size and height, but with differences in thrust averaged over the speeds. Then the full solver (src/wakes.stet) picks the winner and gives every printed figure.
+The turbines are packed in (src/fit.stet), and then moved by simulated annealing (src/search.stet). At first they may come too close, so that they can pass each other on a crowded site (src/rearrange.stet), but only a layout that keeps every rule is taken from that. With `--round-to`, the result is then rounded (src/rounding.stet). A quick estimate steers that, with each wake's real size and height, but with differences in thrust averaged over the speeds. Then the full solver (src/wakes.stet) picks the winner and gives every printed figure.
 
 The last turbine is credited with all of your turbines' output, less that of the best layout found with one fewer. Each of the two gets its own search, and is then replaced if the other beats it by simply losing or gaining a turbine. Its cost is its upkeep and the level yearly payment that repays it over its life.
 
@@ -124,12 +144,14 @@ These hold for any layout that's reported, to the millimeter.
 - Each new turbine is at least its setback from every house, and from every part of the property line and of each wetland's border. It's at least the outline's setback from every part of each left-out parcel's border.
 - Each new turbine is inside the outline or on it, and is neither inside a left-out parcel or a wetland nor on its border. A point is inside if the border goes round it. You can't walk to such a point from far away without meeting the border.
 - An outline that's accepted, of the property, a left-out parcel or a wetland, goes round all of its ground the same way and equally often. So going round a parcel the wrong way can't make it part of the property.
+- With `--round-to`, both coordinates of every new turbine are multiples of it, here and in the layout with one fewer. It's those rounded coordinates that keep the rules above.
 - The existing turbines are in it, unmoved.
 - The table has a row for each of your turbines and no other, whose coordinates read back as exactly those that kept the rules. This stops at the cells that the table library is given.
 
 **The wakes**
 - Each turbine's yield in each wind is exactly what comes of the turbines that are strictly upwind of it, whatever their owner, model or height, each with the thrust of the wind that reaches it (src/wakes_spec.stet). That covers the order of solving and the speeds.
 - Adding or removing a turbine that's never upwind of another doesn't change that one's yield at all.
+- Each row's net yield is that of a turbine at the row's coordinates, with the others at theirs, whether or not they were rounded.
 - The table's total net yield is the sum of your turbines' alone, in everyone's wakes. A neighbor's turbine that's never upwind of yours doesn't change it at all.
 - These take the positions along the wind, each turbine's curves, rotor and height, and the formulas for a wake as the code has them. Those are only tested.
 
@@ -146,9 +168,10 @@ These hold for any layout that's reported, to the millimeter.
 - The energy, against cases worked by hand and two separately written versions of the model. It hasn't been compared with a real farm or another tool. The wind is sampled every 3 degrees or less, so the losses come out a little low: by up to 4% of them in trials with a `wake_decay` of 0.04 or more, and 13% with 0.01.
 - Which reason is given for an existing turbine that breaks a rule, and that a left-out parcel takes no more than its ground and its setback.
 - Which curves, rotor and height a farm's turbines get, the refusal of a bad farm, and the neighbors' table. A script checks every energy figure among random farms against a separately written model. That a neighbor's power curve changes neither the layout nor the credit is tested on one site, with many seeds.
+- That rounding takes the nearest multiples where they keep the rules, and what it costs in energy and time. The scripts that check the coordinates and every energy figure do so with `--round-to` too.
 - The yearly cost, and the price at which the last turbine pays.
-- That good input is accepted, and that room is found when there is some. It fits the best possible packings of six counts from 5 to 13 in a square, given 2% of slack.
-- That the search finds good layouts. A script compares seeds on crowded sites. The search is only proved never to end with less energy than it started with.
+- That good input is accepted, and that room is found when there is some. It fits the best possible packings of six counts from 5 to 13 in a square, given 2% of slack, or 4% with `--round-to`. That a usable multiple is found if there's one is tested on random slivers of land.
+- That the search finds good layouts. A script compares seeds on crowded sites. The search is only proved never to end with less energy than it started with, before any rounding.
 
 ## What's checked at run time
 It isn't proved that the program never panics. An overflow, an index out of range or a broken `require` would stop it with the exit code 101.
