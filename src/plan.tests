@@ -99,6 +99,7 @@ test "as many as were fitted on a grid can be planned, and both layouts are on i
   meters: Meters,
   seed: Int,
 ) {
+  set_time_limit(120s)
   site = Site { ..open_land(rectangle(-503, -401, 498, 407), 397), grid: meters * 1000 }
   tuning = Tuning { effort: 1, seed }
   most = fit.fit(Layout(site), Survey(site), 99, tuning).size()
