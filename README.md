@@ -135,34 +135,35 @@ The turbines are packed in (src/fit.stet), and then moved by simulated annealing
 The last turbine is credited with all of your turbines' output, less that of the best layout found with one fewer. Each of the two gets its own search, and is then replaced if the other beats it by simply losing or gaining a turbine. Its cost is its upkeep and the level yearly payment that repays it over its life.
 
 ## What's proved
-These hold for any layout that's reported, to the millimeter.
+These hold for any layout that's reported, to the millimeter. It isn't proved that a layout is found whenever one exists, so "couldn't fit" doesn't show that there's no room. The proofs start from the numbers read from the site's JSON, and stop before the table's columns are laid out.
 
 **The layout**
 - It has exactly the requested number of turbines. The report is all that a run prints on standard output, and there's none without a layout.
-- It's on the site in the file that you named. Every corner, left-out parcel, house, wetland and standing turbine is there, at the nearest millimeter, and the setbacks and the spacing are rounded up. A farm's turbines are yours just if it says `mine`. This starts from the numbers that the JSON library read.
+- It's on the site in the file that you named. Every corner, left-out parcel, house, wetland and standing turbine is there, at the nearest millimeter, and the setbacks and the spacing are rounded up. A farm's turbines count as yours if its `mine` is `true`, and not otherwise.
 - Each new turbine is at least the spacing from every other turbine, whether new, existing or a neighbor's.
 - Each new turbine is at least its setback from every house, and from every part of the property line and of each wetland's border. It's at least the outline's setback from every part of each left-out parcel's border.
 - Each new turbine is inside the outline or on it, and is neither inside a left-out parcel or a wetland nor on its border. A point is inside if the border goes round it. You can't walk to such a point from far away without meeting the border.
 - An outline that's accepted, of the property, a left-out parcel or a wetland, goes round all of its ground the same way and equally often. So going round a parcel the wrong way can't make it part of the property.
 - With `--round-to`, both coordinates of every new turbine are multiples of it, here and in the layout with one fewer. It's those rounded coordinates that keep the rules above.
 - The existing turbines are in it, unmoved.
-- The table has a row for each of your turbines and no other, whose coordinates read back as exactly those that kept the rules. This stops at the cells that the table library is given.
+- The table has a row for each of your turbines and no other. Its coordinates are exactly those that kept the rules.
 
 **The wakes**
-- Each turbine's yield in each wind is exactly what comes of the turbines that are strictly upwind of it, whatever their owner, model or height, each with the thrust of the wind that reaches it (src/wakes_spec.stet). That covers the order of solving and the speeds.
-- Adding or removing a turbine that's never upwind of another doesn't change that one's yield at all.
-- Each row's net yield is that of a turbine at the row's coordinates, with the others at theirs, whether or not they were rounded.
-- The table's total net yield is the sum of your turbines' alone, in everyone's wakes. A neighbor's turbine that's never upwind of yours doesn't change it at all.
-- These take the positions along the wind, each turbine's curves, rotor and height, and the formulas for a wake as the code has them. Those are only tested.
+
+What's proved is which turbines go into each figure. The physics is only tested: each turbine's place along and across the wind, its curves, rotor and height, and how much a wake slows it.
+- A turbine is slowed only by those strictly upwind of it, and all of those are counted, whatever their owner, model or height. Each one's wake comes from the wind that reaches it, after any wakes on it (src/wakes_spec.stet).
+- In a given layout, adding or removing a turbine that's never upwind of another doesn't change that one's yield at all.
+- The energy that's printed is for the coordinates that are printed, rounded or not. That's proved for the Net MWh column, apart from writing it to one decimal. The other energy figures are only tested.
+- The total net yield is the sum of your turbines' yields, in everyone's wakes. No neighbor's output is in it.
 
 **The last turbine**
 - It's credited with the yield of all your turbines, existing ones included and no neighbor's, less that of a rival layout. The rival has one turbine fewer, on the same site and under the same rules.
-- The rival makes at least as much as this layout would with any one new turbine taken out, and as a separate search for one fewer found. A better rival may exist.
-- The layout makes at least as much as the rival would with a turbine put in the best gap that's found, to within 0.1% of one turbine's yield. Finding that gap is only tested.
-- It's said to earn its cost exactly if that credit, at the file's price, covers its yearly cost. Working out that cost is only tested.
+- The rival makes at least as much as this layout would with any one new turbine taken out. It's also no worse than this run's own search for one fewer. A better rival may exist, and a run that asks for one fewer may find it.
+- Putting a turbine in the best gap that's found in the rival wouldn't beat this layout by more than 0.1% of one turbine's yield. Finding that gap is only tested.
+- The last turbine is said to earn its cost if its credit, at the file's price, covers its yearly cost, and not otherwise. Working out that cost is only tested.
 
 ## What's only tested
-- Reading the CSV files, spreading the wind over its sectors, and printing the other energy figures, the money and the notes. That a table of the whole compass has wind all the way round is tested on random tables. A script also checks the printed coordinates against the input files on random sites, in exact fractions.
+- Reading the CSV files, spreading the wind over its sectors, and printing the money, the notes and every energy figure but the Net MWh column. That a table of the whole compass has wind all the way round is tested on random tables. A script also checks the printed coordinates against the input files on random sites, in exact fractions.
 - That an outline is refused in just the cases that NOTES.md gives. It's compared with a sum of angles on every shape of five corners on a small grid, and on random longer ones. The refusal of a setback of 0 where the property is only a line has a few examples.
 - That the ground inside a border counts as inside. That's proved for an upright rectangle. Other shapes are compared with those angles.
 - The energy, against cases worked by hand and two separately written versions of the model. It hasn't been compared with a real farm or another tool. The wind is sampled every 3 degrees or less, so the losses come out a little low: by up to 4% of them in trials with a `wake_decay` of 0.04 or more, and 13% with 0.01.
