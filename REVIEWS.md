@@ -35,3 +35,49 @@ README.md allows or names each of these, but they could hurt.
 - Bad and odd values of `--round-to`, rounding with no new turbine, and a site's height at and just under half of a farm's rotor.
 - The corners of the map, a spacing of 1 m, a strip with no multiples in it, and 1000 turbines where 243 fit.
 - A byte order mark, CRLF, extra and repeated columns, a doubled file, files cut short, NaN, nothing but calms, 8760 hourly rows, control characters in a farm's name, and a full disk.
+
+## 2027-01-09, at 05d28fb
+This review looked where the one above didn't, and found one more bug. The code is the same, so that review's bug and questions are still open. Runs use example/site.json and `--curves example/turbine.csv`, unless it says otherwise.
+
+### Bug: a year of wind records takes minutes if its directions have decimals
+Input, from this script, as `python3 hourly.py 2 > hourly.csv`. Its argument is the number of decimals in each direction.
+
+    import random, sys
+    random.seed(1)
+    print("direction,speed,percent")
+    for _ in range(8760):
+        print(f"{random.gauss(260, 80) % 360:.{sys.argv[1]}f},{random.weibullvariate(8.5, 2):.1f},0.011416")
+
+    wakes example/site.json --wind hourly.csv --curves example/turbine.csv -n 20
+
+**The right answer** is a report in seconds. A mast's log or a weather model gives such rows, and README.md allows them. It says that 20 turbines take about 3 seconds, and that the wind is sampled every 3 degrees or less. The same records in whole degrees take 6 seconds, and give the same total to within 0.03%.
+
+**The program** takes minutes on four cores, and prints nothing meanwhile. Nothing tells the owner that rounding her directions would help. The ten-minute records are from the same script, with 52560 rows of 0.0019026.
+
+| Records | Decimals | Seconds | Net MWh |
+|-|-|-|-|
+| Hourly | 0 | 6 | 262923.1 |
+| Hourly | 1 | 33 | 262923.0 |
+| Hourly | 2 | 106 | 262969.4 |
+| Hourly | 4 | 138 | 262981.1 |
+| Every ten minutes | 0 | 9 | 262339.3 |
+| Every ten minutes | 2 | 520 | 262344.6 |
+
+### For the owner to decide
+Each of these follows README.md, but could hurt.
+1. **Should directions that are very close share a sector?** If a table gives each speed its own mean direction, most of its sectors become slivers, and turbines hide between them again. This turns the example's directions by a tenth of a degree for each m/s, so by 2.1 degrees at most:
+
+       awk -F, -v OFS=, 'NR > 1 { $1 += $2 / 10 } 1' example/wind.csv > veer.csv
+
+   With `-n 24`, the loss falls from 9.00% to 5.30%, the total rises by 4%, and the verdict turns from "does not earn" to "earns". Assessed with `--sector-width 30`, that layout loses 10.14%, so it's worse than the 8.99% of a search with that width. The only sign is "0.2 to 28.6 degrees" in the last line. One stray row can do it too: with `-n 20`, the single wind `270,8,100` loses 8.01%, and adding `271,8,0` makes that 3.58%.
+2. **Should "couldn't fit" suggest another seed, a higher effort, or one parcel at a time?** On 7 of 8 properties of six distant parcels at odd angles, it fitted one or two fewer than the parcels hold when each is run alone. With two upright parcels, that happened once in 150. The outline below, with no houses, wetlands or existing turbines, "fitted" 25. Its parcels hold 11 and 15, and `--seed 2` or `--effort 100` fits 26.
+
+       [[0, 0], [1100, 0], [1100, 1300], [0, 1300], [0, 0], [3000, 0], [4700, 0], [4700, 1200], [3000, 1200], [3000, 0]]
+
+### What else was tried
+- The ticket's "today's answers, as fast". Six runs without `--round-to` print the same as a build of 8d7893f, in about the same time. README.md's three examples match what's printed, and one core gives the same report as four.
+- 2500 random runs with extreme but allowed curves, winds, heights, scales and setbacks, of which 1836 gave a report. None panicked or hung, and asking for the most that it had fitted always succeeded. Each layout, given back as a standing farm, had the same total and broke no rule. One loss was printed as `-Infinity`, on a gross of almost nothing, which no real turbine's curves would give.
+- Known answers. It fitted 18 exact grids with no slack, upright and turned, and up to eight copies of a square parcel. Among 40 sets of random farms, a grid of spots never beat its one new turbine by over 0.1% of that one's yield.
+- 10,000 houses in a town nearby, 100 farms of different heights, and a table of 360 directions by 25 speeds. Each took under 15 seconds.
+- Null, mistyped, unknown and repeated fields inside farms, costs and setbacks, an outline that's listed twice, and wide letters in a farm's name.
+- Ragged, quoted and reordered CSV, directions of -0 and 360, the ends of `--seed` and `--sector-width`, a site reached through a link or a pipe, and a closed standard output.
