@@ -694,3 +694,93 @@ test "only a whole number from 1 to 10 can be rounded to" with scenarios {
     expect run_command("--help").stdout.contains("--round-to METERS")
   })
 }
+
+// A square of 2000 m, where these turbines stand.
+fn wide_square(existing: Str) -> Text {
+  moved_to(square_with(`"existing": ` + existing), 0.0, 0.0, 2000.0, 2000.0)
+}
+
+const trio = "[[400, 1000], [1000, 1070], [1500, 1400]]"
+
+test "turbines can't hide between directions that turn a little with the speed" with scenarios {
+  with_tool(() => {
+    veering = List.filled_by(8, index => {
+      (degrees, share) = (index * 45, if index is 5 | 6 { 2 } else { 1 })
+      "{degrees}.5,5,{3 * share}\n{degrees}.9,9,{5 * share}\n{degrees + 1}.3,13,{2 * share}\n"
+    })
+
+    expect run_farms(wide_square(trio), veering.join(""), "-n 3") == CommandResult {
+      stdout: """
+        Turbine    East m   North m  Gross MWh  Wake loss MWh  Loss %  Net MWh
+        E1        400.000  1000.000    18172.6          253.5    1.40  17919.1
+        E2       1000.000  1070.000    18172.6          610.5    3.36  17562.1
+        E3       1500.000  1400.000    18172.6          511.1    2.81  17661.5
+        Total                          54517.9         1375.2    2.52  53142.7
+
+        No turbine is new, so there's no last one to judge.
+
+        Energy is per year. Each wind direction was spread over 44.6 to 45 degrees.
+
+        """,
+    }
+  })
+}
+
+test "a stray direction doesn't narrow the one beside it" with scenarios {
+  with_tool(() => {
+    expect run_farms(wide_square(trio), "270,8,100\n271,8,0\n", "-n 3") == CommandResult {
+      stdout: """
+        Turbine    East m   North m  Gross MWh  Wake loss MWh  Loss %  Net MWh
+        E1        400.000  1000.000    16468.8            0.0    0.00  16468.8
+        E2       1000.000  1070.000    16468.8         3451.4   20.96  13017.4
+        E3       1500.000  1400.000    16468.8          970.5    5.89  15498.3
+        Total                          49406.4         4421.8    8.95  44984.6
+
+        No turbine is new, so there's no last one to judge.
+
+        Energy is per year. Each wind direction was spread over 45 degrees.
+
+        """,
+    }
+  })
+}
+
+test "a direction that's 5 degrees away is a neighbor, and one that's 4.9 isn't" with scenarios {
+  with_tool(() => {
+    expect run_farms(wide_square(trio), "265.1,8,30\n270,8,40\n275,8,30\n", "-n 3")
+      == CommandResult {
+        stdout: """
+          Turbine    East m   North m  Gross MWh  Wake loss MWh  Loss %  Net MWh
+          E1        400.000  1000.000    16468.8            0.0    0.00  16468.8
+          E2       1000.000  1070.000    16468.8         5595.7   33.98  10873.1
+          E3       1500.000  1400.000    16468.8            0.0    0.00  16468.8
+          Total                          49406.4         5595.7   11.33  43810.7
+
+          No turbine is new, so there's no last one to judge.
+
+          Energy is per year. Each wind direction was spread over 5 to 9.9 degrees.
+
+          """,
+      }
+  })
+}
+
+test "a close direction helps to cover the compass, but isn't a neighbor" with scenarios {
+  with_tool(() => {
+    winds = "0,8,10\n90,8,10\n180,8,10\n270,8,40\n272,10,30\n"
+    expect run_farms(wide_square(trio), winds, "-n 3") == CommandResult {
+      stdout: """
+        Turbine    East m   North m  Gross MWh  Wake loss MWh  Loss %  Net MWh
+        E1        400.000  1000.000    19858.9          218.4    1.10  19640.6
+        E2       1000.000  1070.000    19858.9         1356.7    6.83  18502.2
+        E3       1500.000  1400.000    19858.9         1459.0    7.35  18399.9
+        Total                          59576.8         3034.1    5.09  56542.7
+
+        No turbine is new, so there's no last one to judge.
+
+        Energy is per year. Each wind direction was spread over 90 to 92 degrees.
+
+        """,
+    }
+  })
+}
