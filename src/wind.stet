@@ -38,6 +38,10 @@ pub type Rose { pub readonly directions: List<Direction>, pub readonly sector_wi
 // Each direction in the table stands for a sector around it, and its hours are spread over that.
 // Otherwise a search would hide turbines between the listed directions, and report almost no loss.
 pub fn read(text: Str, sector_degrees: Degrees? = none) -> Rose {
+  claim if succeeds and sector_degrees is none {
+    every width in result.sector_widths { width >= 5.0 }
+  }
+
   sectors = sectors_of(tables.read_rows<Row>(text))
   widths = guessed_widths(sectors).map(guess => sector_degrees else guess)
 

@@ -96,10 +96,10 @@ fn rows_from(listed: [Int], tenths: Tenths = 0) -> Text {
   listed.map(degrees => "{degrees % 360}.{tenths},8,{99.5 / F64(listed.size)}\n").join("")
 }
 
+fn angle_between(a: F64, b: F64) -> F64 { ((a - b + 180.0).floor_mod(360.0) - 180.0).abs() }
+
 fn Rose.comes_near(self, degrees: Int) -> Bool {
-  @directions.any(
-    each => ((each.degrees - F64(degrees) + 180.0).floor_mod(360.0) - 180.0).abs() <= 1.501
-  )
+  @directions.any(each => angle_between(each.degrees, F64(degrees)) <= 1.501)
 }
 
 test "however the directions are spaced, there's wind all the way from each to the next" (
@@ -140,4 +140,30 @@ test "it makes no difference which direction a calm is listed under" (
 ) {
   table_text = header + rows_from(spaced_by(first, gaps))
   expect read("{table_text}{calm},0,0.5\n") == read("{table_text}{first},0,0.5\n")
+}
+
+type SectorCount = Int where 4 <= it <= 36
+type TurnTenths = Int where 0 <= it < 50
+
+// Turning may leave a hole of under 5 degrees, and the wind is sampled every 3.
+test "if each speed's directions are turned a little, each speed still blows all the way round" (
+  count: SectorCount,
+  first: Compass,
+  turns: [TurnTenths; 4],
+) {
+  var rows = ""
+  for sector in 0..count {
+    for index, turn in turns {
+      degrees = F64(first) + F64(sector) * 360.0 / F64(count) + F64(turn) / 10.0
+      rows.add("{degrees.floor_mod(360.0)},{index + 5},{25.0 / F64(count)}\n")
+    }
+  }
+
+  rose = read(header + rows)
+  for speed in 5..9 {
+    winds = rose.directions.filter(each => each.spells.any(spell => spell.speed == F64(speed)))
+    for degrees in 0..360 {
+      expect winds.any(each => angle_between(each.degrees, F64(degrees)) < 4.0)
+    }
+  }
 }
