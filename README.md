@@ -57,7 +57,9 @@ Use `left_out` to leave out a parcel. The `outline` can also go in to one, round
 
 **The wind** is CSV with the columns `direction` (where it blows from, in degrees clockwise from the grid's north), `speed` (m/s at hub height) and `percent` (of the year, adding up to 100 with calms). A calm is a row with a speed of 0, under any direction.
 
-Each direction's hours are spread over a sector around it, so that turbines can't hide between the listed directions. The sector is as wide as the gap to the farther of its two neighbors. If no gap between neighboring directions is over 90 degrees, all the way round, the table covers the whole compass and every neighbor counts. In any other table, a neighbor that's over 45 degrees away doesn't count, and a direction with no nearer one gets 45. So list a quarter that has no wind too, with a speed above 0 and 0%, or the others are narrowed and the losses will be too low. `--sector-width` sets one width for all, and 0 takes the directions exactly.
+Each direction's hours are spread over a sector around it, so that turbines can't hide between the listed directions. A direction's neighbor on each side is the nearest listed one that's at least 5 degrees from it, and its sector is as wide as the gap to the farther of the two. If no gap from one listed direction to the next is over 90 degrees, all the way round, the table covers the whole compass and every neighbor counts. In any other table, a neighbor that's over 45 degrees away doesn't count, and a direction with no nearer one gets 45. So list a quarter that has no wind too, with a speed above 0 and 0%, or the others are narrowed and the losses will be too low. `--sector-width` sets one width for all, and 0 takes the directions exactly.
+
+So 270 and 271 alone each get 45 degrees, and each row keeps its own direction and hours. **Directions that are 5 degrees apart or more are taken as separate sectors:** 270 and 275 alone each get only 5. If such rows stand for one sector, set its width with `--sector-width`.
 
 **The curves** are CSV with the columns `speed`, `power_kw` and `thrust_coefficient`, from the cut-in speed to the cut-out.
 
@@ -156,6 +158,9 @@ What's proved is which turbines go into each figure. The physics is only tested:
 - The energy that's printed is for the coordinates that are printed, rounded or not. That's proved for the Net MWh column, apart from writing it to one decimal. The other energy figures are only tested.
 - The total net yield is the sum of your turbines' yields, in everyone's wakes. No neighbor's output is in it.
 
+**The wind**
+- Unless you set a width, no sector is given one of under 5 degrees. Which width it gets, and spreading its hours over that, are only tested.
+
 **The last turbine**
 - It's credited with the yield of all your turbines, existing ones included and no neighbor's, less that of a rival layout. The rival has one turbine fewer, on the same site and under the same rules.
 - The rival makes at least as much as this layout would with any one new turbine taken out. It's also no worse than this run's own search for one fewer. A better rival may exist, and a run that asks for one fewer may find it.
@@ -163,7 +168,7 @@ What's proved is which turbines go into each figure. The physics is only tested:
 - The last turbine is said to earn its cost if its credit, at the file's price, covers its yearly cost, and not otherwise. Working out that cost is only tested.
 
 ## What's only tested
-- Reading the CSV files, spreading the wind over its sectors, and printing the money, the notes and every energy figure but the Net MWh column. That a table of the whole compass has wind all the way round is tested on random tables. A script also checks the printed coordinates against the input files on random sites, in exact fractions.
+- Reading the CSV files, spreading the wind over its sectors, and printing the money, the notes and every energy figure but the Net MWh column. That a table of the whole compass has wind all the way round is tested on random tables, and so is that each speed still has, if its directions are turned by under 5 degrees. A script also checks the printed coordinates against the input files on random sites, in exact fractions.
 - That an outline is refused in just the cases that NOTES.md gives. It's compared with a sum of angles on every shape of five corners on a small grid, and on random longer ones. The refusal of a setback of 0 where the property is only a line has a few examples.
 - That the ground inside a border counts as inside. That's proved for an upright rectangle. Other shapes are compared with those angles.
 - The energy, against cases worked by hand and two separately written versions of the model. It hasn't been compared with a real farm or another tool. The wind is sampled every 3 degrees or less, so the losses come out a little low: by up to 4% of them in trials with a `wake_decay` of 0.04 or more, and 13% with 0.01.

@@ -205,7 +205,7 @@ test "turbines can't hide between six directions, with a stray row and a calm" w
 
         No turbine is new, so there's no last one to judge.
 
-        Energy is per year. Each wind direction was spread over 59 to 60 degrees.
+        Energy is per year. Each wind direction was spread over 60 to 61 degrees.
 
         """,
     }

@@ -11,6 +11,10 @@ const widest_covered_gap = 90.0
 // Any other table lists the only winds, and each mustn't be spread over a half or all of it.
 const widest_guessed_sector = 45.0
 
+// Directions that are closer than this aren't neighbors. They'd cut each other's sectors to
+// slivers.
+const narrowest_guessed_sector = 5.0
+
 // A wake is wider than this at any distance that matters, so none can hide between two directions.
 const widest_step = 3.0
 
@@ -43,7 +47,8 @@ pub fn read(text: Str, sector_degrees: Degrees? = none) -> Rose {
   }
 
   sectors = sectors_of(tables.read_rows<Row>(text))
-  widths = guessed_widths(sectors).map(guess => sector_degrees else guess)
+  is_covered = covers_compass(sectors)
+  widths = sectors.map(sector => sector_degrees else guessed_width(sector, sectors, is_covered))
 
   var directions = List<Direction>()
   for index, sector in sectors {
@@ -87,20 +92,35 @@ fn sectors_of(rows: [Row]) -> List<Direction> {
   sectors
 }
 
+fn covers_compass(sectors: [Direction]) -> Bool {
+  gaps = List.filled_by(sectors.size, index => {
+    clockwise_gap(sectors[index], sectors[(index + 1) % sectors.size])
+  })
+
+  gaps.all(gap => gap <= widest_covered_gap)
+}
+
 // A sector meets both of its neighbors, so it's as wide as the gap to the farther one. But past a
 // wide gap, a table that doesn't cover the compass has just left out directions that have no wind.
-fn guessed_widths(sectors: [Direction]) -> List<F64> {
-  gaps = List.filled_by(sectors.size, index => gap_after(sectors, index))
-  covers_compass = gaps.all(gap => gap <= widest_covered_gap)
-  List.filled_by(gaps.size, index => {
-    beside = [gaps[(index - 1).floor_mod(gaps.size)], gaps[index]]
-    counted = beside.filter(gap => covers_compass or 0.0 < gap <= widest_guessed_sector)
-    counted.max() else widest_guessed_sector
-  })
+fn guessed_width(sector: Direction, sectors: [Direction], is_covered: Bool) -> F64 {
+  claim result >= narrowest_guessed_sector
+
+  before = gap_to_neighbor(sectors.map(other => clockwise_gap(other, sector)))
+  after = gap_to_neighbor(sectors.map(other => clockwise_gap(sector, other)))
+  counted = [before, after].filter(gap => is_covered or gap <= widest_guessed_sector)
+  counted.max() else widest_guessed_sector
+}
+
+// `gaps` go one way round, from a direction to every one in the table.
+fn gap_to_neighbor(gaps: [F64]) -> F64 {
+  claim result >= narrowest_guessed_sector
+
+  gaps.filter(gap => gap >= narrowest_guessed_sector).min()
+    else panic("a direction is a full turn from itself")
 }
 
 // It's rounded so that a gap such as 67.4 - 22.4 isn't taken for a hair over 45.
-fn gap_after(sectors: [Direction], index: Size) -> F64 {
-  next = sectors.get(index + 1)?.degrees else (sectors[0].degrees + 360.0)
-  (next - sectors[index].degrees).round_to(6)
+fn clockwise_gap(from: Direction, to: Direction) -> F64 {
+  end = if to.degrees > from.degrees { to.degrees } else { to.degrees + 360.0 }
+  (end - from.degrees).round_to(6)
 }

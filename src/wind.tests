@@ -48,6 +48,15 @@ test "every neighbor counts if no gap is over 90 degrees, unless a width is set"
   expect widths_with([90.0, 180.0, 270.0], 10.0) == [10.0, 10.0, 10.0, 10.0]
 }
 
+test "a neighbor is the nearest direction that's at least 5 degrees away, even across north" {
+  expect widths_with([2.0, 30.0, 358.0]) == [30.0, 28.0, 28.0, 32.0]
+  expect widths_with([1.0, 2.0, 3.0, 4.0, 5.0]) == [5.0, 45.0, 45.0, 45.0, 45.0, 5.0]
+
+  // In floats, these are a hair under 5 apart.
+  expect widths_with([59.1, 64.1]) == [45.0, 5.0, 5.0]
+  expect widths_with([1.0], 0.5) == [0.5, 0.5]
+}
+
 test "a year of calms is a year" {
   expect read(header + "90,0,100\n").hours().is_near(8760.0, 1e-6)
 }
