@@ -784,3 +784,46 @@ test "a close direction helps to cover the compass, but isn't a neighbor" with s
     }
   })
 }
+
+// Two turbines in this many directions, which go up from 261.5 in steps of 0.025 degrees.
+fn run_fine_directions(count: Int, percent: F64, more_rows: Str = "") -> CommandResult {
+  rows = List.filled_by(count, index => "{F64(261_500 + 25 * index) / 1000.0},8,{percent}\n")
+  site = wide_square("[[100, 1000], [1900, 950]]")
+  run_farms(site, rows.join("") + more_rows, "-n 2 --sector-width 0")
+}
+
+test "361 different directions are rounded to whole degrees" with scenarios {
+  with_tool(() => {
+    expect run_fine_directions(361, 0.27701) == CommandResult {
+      stdout: """
+        Turbine    East m   North m  Gross MWh  Wake loss MWh  Loss %  Net MWh
+        E1        100.000  1000.000    16468.8            0.0    0.00  16468.8
+        E2       1900.000   950.000    16468.8         1438.1    8.73  15030.7
+        Total                          32937.6         1438.1    4.37  31499.5
+
+        No turbine is new, so there's no last one to judge.
+
+        Energy is per year. Each wind direction was spread over 0 degrees.
+
+        """,
+    }
+  })
+}
+
+test "360 different directions and a calm aren't rounded" with scenarios {
+  with_tool(() => {
+    expect run_fine_directions(360, 0.27778, "10,0,0\n") == CommandResult {
+      stdout: """
+        Turbine    East m   North m  Gross MWh  Wake loss MWh  Loss %  Net MWh
+        E1        100.000  1000.000    16468.8            0.0    0.00  16468.8
+        E2       1900.000   950.000    16468.8         1430.7    8.69  15038.1
+        Total                          32937.6         1430.7    4.34  31506.9
+
+        No turbine is new, so there's no last one to judge.
+
+        Energy is per year. Each wind direction was spread over 0 degrees.
+
+        """,
+    }
+  })
+}
