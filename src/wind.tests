@@ -176,3 +176,31 @@ test "if each speed's directions are turned a little, each speed still blows all
     }
   }
 }
+
+type RecordCount = Int where 361 <= it <= 1000
+type Hundredths = Int where 0 <= it <= 36_000
+
+// Different directions, in hundredths of a degree, with an equal share of the year each.
+fn scattered(count: RecordCount, first: Hundredths, stride: Compass) -> List<Int> {
+  List.filled_by(count, index => (first + index * (30 * stride + 1)) % 36_000)
+}
+
+fn records(hundredths: [Int]) -> Text {
+  rows = List.filled_by(hundredths.size, index => {
+    "{F64(hundredths[index]) / 100.0},{3 + index % 20},{100.0 / F64(hundredths.size)}\n"
+  })
+
+  header + rows.join("")
+}
+
+test "any table of over 360 directions is read as if it were in whole degrees" (
+  count: RecordCount,
+  first: Hundredths,
+  stride: Compass,
+  width: Degrees?,
+) {
+  listed = scattered(count, first, stride)
+  rose = read(records(listed), width)
+  expect rose.sector_widths.size <= 360
+  expect rose == read(records(listed.map(exact => (exact + 50) / 100 * 100)), width)
+}
