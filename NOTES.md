@@ -41,7 +41,8 @@ None.
 - If it says that it fitted at most some number, asking for that number with the same seed, effort and rounding succeeds.
 - Rounding never bends a setback or the spacing. Where the nearest multiples would, a turbine takes the nearest that have room, up to five steps each way. Failing that, a layout is searched for among the multiples, and if none is found, the turbines couldn't be fitted.
 - The wind's percentages must add up to between 99 and 101, and are scaled to 8760 hours. Rows with the same direction and speed add up.
-- A direction that's listed with 0% can still be a neighbor, unless its speed is 0 too. Leaving it out widens the sectors beside it, or narrows them if that leaves a gap too wide to count.
+- A direction that's listed with 0% can still be a neighbor, and counts toward the 360 that stay exact, unless its speed is 0 too. Leaving it out widens the sectors beside it, or narrows them if that leaves a gap too wide to count.
+- If a table's directions are rounded, its neighbors and whether it covers the compass go by the rounded ones.
 - The curves run straight between rows, and fade to nothing over the 0.5 m/s below the first. Above the last, the turbine is stopped and has no wake.
 - A thrust coefficient from 1 to 2 counts as 1, and a higher one is refused.
 - A wake loss can be negative, if the power curve falls in high wind or a wake brings a turbine under its cut-out. So can what a neighbor loses, and what the neighbors cost me.

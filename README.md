@@ -61,6 +61,8 @@ Each direction's hours are spread over a sector around it, so that turbines can'
 
 So 270 and 271 alone each get 45 degrees, and each row keeps its own direction and hours. **Directions that are 5 degrees apart or more are taken as separate sectors:** 270 and 275 alone each get only 5. If such rows stand for one sector, set its width with `--sector-width`.
 
+The rows may be a year of hourly or ten-minute records. If a table has more than 360 different directions, each is first rounded to a whole degree, with halves up, whatever the `--sector-width`. Calms don't count, and 360 is 0.
+
 **The curves** are CSV with the columns `speed`, `power_kw` and `thrust_coefficient`, from the cut-in speed to the cut-out.
 
 ## Rounding for staking
@@ -168,7 +170,7 @@ What's proved is which turbines go into each figure. The physics is only tested:
 - The last turbine is said to earn its cost if its credit, at the file's price, covers its yearly cost, and not otherwise. Working out that cost is only tested.
 
 ## What's only tested
-- Reading the CSV files, spreading the wind over its sectors, and printing the money, the notes and every energy figure but the Net MWh column. That a table of the whole compass has wind all the way round is tested on random tables, and so is that each speed still has, if its directions are turned by under 5 degrees. A script also checks the printed coordinates against the input files on random sites, in exact fractions.
+- Reading the CSV files, rounding a table's directions, spreading the wind over its sectors, and printing the money, the notes and every energy figure but the Net MWh column. That a table of the whole compass has wind all the way round is tested on random tables, and so is that each speed still has, if its directions are turned by under 5 degrees. A script also checks the printed coordinates against the input files on random sites, in exact fractions.
 - That an outline is refused in just the cases that NOTES.md gives. It's compared with a sum of angles on every shape of five corners on a small grid, and on random longer ones. The refusal of a setback of 0 where the property is only a line has a few examples.
 - That the ground inside a border counts as inside. That's proved for an upright rectangle. Other shapes are compared with those angles.
 - The energy, against cases worked by hand and two separately written versions of the model. It hasn't been compared with a real farm or another tool. The wind is sampled every 3 degrees or less, so the losses come out a little low: by up to 4% of them in trials with a `wake_decay` of 0.04 or more, and 13% with 0.01.

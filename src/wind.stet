@@ -18,6 +18,9 @@ const narrowest_guessed_sector = 5.0
 // A wake is wider than this at any distance that matters, so none can hide between two directions.
 const widest_step = 3.0
 
+// The work grows with the number of directions, and a mast's log may have a new one in every row.
+const most_exact_directions = 360
+
 pub type Degrees = F64 where 0.0 <= it <= 360.0, "must be from 0 to 360 degrees"
 type Percent = F64 where 0.0 <= it <= 100.0, "must be from 0 to 100"
 
@@ -46,7 +49,7 @@ pub fn read(text: Str, sector_degrees: Degrees? = none) -> Rose {
     every width in result.sector_widths { width >= 5.0 }
   }
 
-  sectors = sectors_of(tables.read_rows<Row>(text))
+  sectors = sectors_of(rounded_if_many(tables.read_rows<Row>(text)))
   is_covered = covers_compass(sectors)
   widths = sectors.map(sector => sector_degrees else guessed_width(sector, sectors, is_covered))
 
@@ -67,6 +70,14 @@ pub fn read(text: Str, sector_degrees: Degrees? = none) -> Rose {
 
   directions.sort_by(direction => direction.degrees)
   Rose { directions, sector_widths: widths }
+}
+
+fn rounded_if_many(take rows: List<Row>) -> List<Row> {
+  var listed =
+    rows.filter(row => row.speed > 0.0).map(row => row.direction.floor_mod(360.0)).sorted()
+  listed.dedup()
+  if listed.size <= most_exact_directions { return rows }
+  rows.map(row => Row { ..row, direction: row.direction.round() })
 }
 
 // Returns the table's own directions, in order, with their hours scaled to exactly a year.

@@ -177,6 +177,15 @@ test "if each speed's directions are turned a little, each speed still blows all
   }
 }
 
+test "only different directions with wind count toward the 360 that stay exact" {
+  rows = List.filled_by(360, index => "{F64(index) / 10.0},8,{100.0 / 360.0}\n").join("")
+  expect read(header + rows + each("360,8,0", "-0,8,0", "0.1,9,0", "90,0,0")).sector_widths.size
+    == 360
+
+  // One more makes them 0 to 36, even if it's listed with 0%, and 359.5 rounds up to 0.
+  expect read(header + rows + "359.5,8,0").sector_widths.size == 37
+}
+
 type RecordCount = Int where 361 <= it <= 1000
 type Hundredths = Int where 0 <= it <= 36_000
 
