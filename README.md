@@ -134,7 +134,7 @@ Sixty neighboring turbines make the first example with 20 take about two and a h
 ## How it works
 Wakes follow the Jensen model, on flat ground. For each direction and speed, the turbines are solved from upwind to downwind, whoever owns them, each by its own curves and the wind that reaches it. A wake starts as wide as its source's rotor, and is felt by the share of a rotor that it covers, allowing for their heights. Overlapping wakes add as the root of the sum of their squares. No other losses, such as downtime, are counted, so lower the price to allow for them.
 
-The turbines are packed in (src/fit.stet), and then moved by simulated annealing (src/search.stet). At first they may come too close, so that they can pass each other on a crowded site (src/rearrange.stet), but only a layout that keeps every rule is taken from that. With `--round-to`, the result is then rounded (src/rounding.stet). A quick estimate steers that, with each wake's real size and height, but with differences in thrust averaged over the speeds. Then the full solver (src/wakes.stet) picks the winner and gives every printed figure.
+The turbines are packed in (src/fit.stet), and then moved by simulated annealing (src/search.stet). At first they may come too close, so that they can pass each other on a crowded site (src/rearrange.stet), but only a layout that keeps every rule is taken from that. With `--round-to`, the result is then rounded (src/rounding.stet). A quick estimate steers that, with each wake's real size and height, but with differences in thrust averaged over the speeds, and with the wind of many close directions pooled by whole degree. Then the full solver (src/wakes.stet) picks the winner and gives every printed figure.
 
 The last turbine is credited with all of your turbines' output, less that of the best layout found with one fewer. Each of the two gets its own search, and is then replaced if the other beats it by simply losing or gaining a turbine. Its cost is its upkeep and the level yearly payment that repays it over its life.
 

@@ -43,7 +43,7 @@ pub fn Estimate.new(model: Model, turbines: [Turbine], neighbors_turbines: [Turb
   my_designs = copy designs
   neighbors = sort_into_kinds(neighbors_turbines, edit designs)
 
-  winds = model.rose.directions.map(direction => Thrusts(model, designs, direction))
+  winds = model.rose.steering.map(direction => Thrusts(model, designs, direction))
   var estimate = Estimate {
     shading: Shading {
       model,
@@ -153,7 +153,7 @@ fn Shading.each_shade(self, source: Placed, target: Placed, visit: fn(Size, F64)
   reach = (@model.wake_decay + min(radii / distance, 1.0).asin()).to_degrees()
   first_degrees = ((-east).atan2(-north).to_degrees() - reach).floor_mod(360.0)
 
-  directions = @model.rose.directions
+  directions = @model.rose.steering
   weights = @weights[target.kind][source.kind]
   var index = directions.partition_point(direction => direction.degrees < first_degrees)
   var last_degrees = first_degrees + 2.0 * reach

@@ -27,6 +27,20 @@ test "with two turbines, the thrust is the free wind's and the estimate is right
   expect Estimate(winds, [turbine_at(0, 0)], []).worth(at(x, y)).is_near(added, 1.0)
 }
 
+test "in a wind that's pooled for the search, it's within 0.2% of the solver" (
+  x: Offset,
+  y: Offset,
+) {
+  if x * x + y * y < 100 * 100 { return }  // A spacing under the rotor's diameter is refused.
+
+  rows = List.filled_by(250, index => "{(200 + index) % 360},{5.0 + F64(index) * 0.037},0.4\n")
+  (winds, point) = (model(rows.join(""), none), at(x, y))
+  expect winds.rose.steering.size < winds.rose.directions.size
+  added = winds.total_yield([turbine_at(0, 0), Turbine { point }], []) - winds.free_yield()
+  worth = Estimate(winds, [turbine_at(0, 0)], []).worth(point)
+  expect worth.is_near(added, 0.002 * winds.free_yield())
+}
+
 test "in a crowd, it's within 2% of the solver" {
   winds = mixed_winds()
   crowd = List.filled_by(9, index => turbine_at(index % 3 * 500, index / 3 * 500))

@@ -39,8 +39,12 @@ pub fn Direction.new(degrees: F64, take spells: List<Spell>) -> Direction {
   Direction { degrees: degrees.floor_mod(360.0), east: -angle.sin(), north: -angle.cos(), spells }
 }
 
-// The directions are in order of their degrees. `sector_widths` has one for each in the table.
-pub type Rose { pub readonly directions: List<Direction>, pub readonly sector_widths: List<F64> }
+// Both lists of directions are in order of their degrees.
+pub type Rose {
+  pub readonly directions: List<Direction>,
+  pub readonly steering: List<Direction>,  // the same wind for the search, which may be pooled
+  pub readonly sector_widths: List<F64>,   // one for each direction in the table
+}
 
 // Each direction in the table stands for a sector around it, and its hours are spread over that.
 // Otherwise a search would hide turbines between the listed directions, and report almost no loss.
@@ -69,8 +73,33 @@ pub fn read(text: Str, sector_degrees: Degrees? = none) -> Rose {
   }
 
   directions.sort_by(direction => direction.degrees)
-  Rose { directions, sector_widths: widths }
+
+  // The sectors that are guessed for close directions overlap, and needn't each slow the search.
+  is_crowded = sector_degrees is none and directions.size > most_exact_directions
+  steering = if is_crowded { pooled(directions) } else { directions }
+  Rose { directions, steering, sector_widths: widths }
 }
+
+// Adds up the hours by whole degree and tenth of a m/s.
+fn pooled(directions: [Direction]) -> List<Direction> {
+  var pools = List.filled(360, Map<Int, F64>())
+  for direction in directions {
+    edit pool = pools[nearest_int(direction.degrees) % 360]
+    for spell in direction.spells {
+      pool.get_or_insert(nearest_int(spell.speed * 10.0), 0.0) += spell.hours
+    }
+  }
+
+  var winds = List<Direction>()
+  for degrees, pool in pools {
+    spells = pool.map((tenths, hours) => Spell { speed: F64(tenths) / 10.0, hours })
+    if not spells.is_empty() { winds.push(Direction(F64(degrees), spells)) }
+  }
+
+  winds
+}
+
+fn nearest_int(number: F64) -> Int { number.round().to_int() else panic("the wind is finite") }
 
 fn rounded_if_many(take rows: List<Row>) -> List<Row> {
   var listed =

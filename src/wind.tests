@@ -213,3 +213,22 @@ test "any table of over 360 directions is read as if it were in whole degrees" (
   expect rose.sector_widths.size <= 360
   expect rose == read(records(listed.map(exact => (exact + 50) / 100 * 100)), width)
 }
+
+test "unless a width is set, the search has the whole year in at most 360 directions" (
+  count: RecordCount,
+  first: Hundredths,
+  stride: Compass,
+) {
+  rose = read(records(scattered(count, first, stride).first_items(each(30, 360, count))))
+  expect rose.steering.size <= 360 and rose.steering.map(each => each.degrees).is_sorted()
+  expect rose.steering.sum(each => each.spells.sum(spell => spell.hours)).is_near(8760.0, 1e-6)
+}
+
+test "the search has the very same wind if the directions aren't close, or a width is set" (
+  first: Compass,
+  gaps: List<WideGap>,
+) {
+  text = header + rows_from(spaced_by(first, gaps.map(gap => max(gap, 5))))
+  rose = read(text, each(none, 360.0))
+  expect rose.steering == rose.directions
+}
