@@ -30,3 +30,9 @@ test "a row with nothing to spare can't be rounded" {
   expect to_tens(open_land(rectangle(0, 0, 804, 1), 402), [at(0, 0), at(402, 0), at(804, 0)])
     is none
 }
+
+test "a long row is rounded, if each turbine is halfway and the first can only go up" {
+  row = List.filled_by(30, index => at(5 + (29 - index) * 400, 0))
+  expect to_tens(open_land(rectangle(5, 0, 11_610, 1), 400), row)
+    == row.map(point => Point { ..point, x: point.x + 5000 })
+}
