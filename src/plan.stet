@@ -39,6 +39,18 @@ spec fn yield_without(layout: Layout, index: Int, model: Model) -> F64 {
   farm_yield(model, mine, layout.site.neighbors_turbines())
 }
 
+// The same plan was tried without the grid, and it either failed or can't be rounded by hand.
+spec fn tried_rounding(site: Site, model: Model, count: Int, tuning: Tuning) -> Bool {
+  wanted = (Site { ..site, grid: every_point }, model, count, tuning)
+  (any plan(exact_site, solver, asked, tuned) failed {
+    identical((exact_site, solver, asked, tuned), wanted)
+  })
+    or any plan(exact_site, solver, asked, tuned) returned exact {
+      identical((exact_site, solver, asked, tuned), wanted)
+        and rounding.by_hand(exact.layout.added, Layout(site)) is none
+    }
+}
+
 // `count` includes the existing turbines.
 pub fn plan(site: Site, model: Model, count: Int, tuning: Tuning) -> Plan {
   claim if succeeds { result.layout.size() == count and is_on(result.layout, site) }
@@ -61,6 +73,11 @@ pub fn plan(site: Site, model: Model, count: Int, tuning: Tuning) -> Plan {
         and not (fuller is some(other)
           and credit(other, result.layout, model) > 0.001 * model.free_yield())
     }
+  }
+
+  // On a grid, there's a layout whenever the one without it can be rounded by hand.
+  claim if fails and count >= site.existing.size and site.grid != every_point {
+    tried_rounding(site, model, count, tuning)
   }
 
   if count < site.existing.size { fail NoLayout.fewer_than_existing }

@@ -121,3 +121,12 @@ test "a layout that can't be rounded is searched for on the grid" {
   expect plan(site, west, 2, quick).layout.added.sorted_by(point => point.x)
     == [at(0, 0), at(1660, 0)]
 }
+
+test "a layout that rounds is planned, even if packing on the grid falls short of its rival too" {
+  (exact, west) = (open_land(rectangle(0, 0, 2000, 1350), 391), model("270,8,100"))
+  (site, count) = (Site { ..exact, grid: 1000 }, each(26, 28))
+  expect fit.fit(Layout(site), Survey(site), 99, quick).size() == 25
+
+  found = plan(site, west, count, quick)
+  expect found.layout.size() == count and found.one_fewer?.size() == count - 1
+}

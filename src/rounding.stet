@@ -16,6 +16,8 @@ pub fn round(points: [Point], empty: Layout) -> Layout? {
     is_on(rounded, empty.site) and rounded.added.size == points.size
   }
 
+  claim if by_hand(points, empty) is not none { result is not none }
+
   choices = points.map(point => nearest_first(point, empty))
   var order = List.filled_by(points.size, index => index), chosen = copy points
   for _ in 0..attempts {
@@ -27,6 +29,13 @@ pub fn round(points: [Point], empty: Layout) -> Layout? {
   }
 
   none
+}
+
+// Each turbine at its nearest point of the grid, with halves away from 0, if that keeps every rule.
+pub fn by_hand(points: [Point], empty: Layout) -> Layout? {
+  var nearest = List<Point>()
+  for point in points { nearest.push(try Vector.of(point).point(empty.site.grid)) }
+  empty.with_added(nearest)
 }
 
 // The grid's points around this one that would have room, but for the other new turbines.
