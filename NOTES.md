@@ -1,7 +1,7 @@
 # Notes
 
 ## Open questions
-None.
+1. With `--round-to`, should a refusal work out the most that could be rounded? Today it gives the most that it packed among the multiples, which is quick, and asking for that many succeeds. But on about 2% of bare rectangles, one to three more succeed too, by rounding. Knowing that takes a whole search for each number, so the refusal would take as long as several reports.
 
 ## Rules that must always hold
 1. I get exactly the number of turbines that I asked for, or I'm told that they couldn't be fitted and get no layout.
@@ -16,6 +16,7 @@ None.
 10. With `--round-to`, both coordinates of every new turbine are multiples of it, in the layout with one fewer too.
 11. The energy that's printed is for the coordinates that are printed.
 12. Unless I set a width, no sector is under 5 degrees wide.
+13. If the nearest multiples of the layout that I get without `--round-to` keep every rule, I get a layout with it too.
 
 ## Other rules
 - A distance that equals its setback or the spacing is allowed. With a setback of 0, a turbine may stand on the outline, but not on the border of a left-out parcel or a wetland.
@@ -39,7 +40,8 @@ None.
 - An existing turbine that breaks a setback or the spacing stays, and the report points it out. Of the site's rules, it's given just the first that it breaks: outside the property, which includes on a left-out parcel or its border; too near a property line; too near a house; and in or too near a wetland. New turbines keep every rule, including their spacing from it.
 - The last turbine is judged against the best layout that's found with one fewer. A run that asks for one fewer may find a better or a worse one.
 - If it says that it fitted at most some number, asking for that number with the same seed, effort and rounding succeeds.
-- Rounding never bends a setback or the spacing. Where the nearest multiples would, a turbine takes the nearest that have room, up to five steps each way. Failing that, a layout is searched for among the multiples, and if none is found, the turbines couldn't be fitted.
+- Rounding never bends a setback or the spacing. Where the nearest multiples would, a turbine takes the nearest that have room, up to five steps each way. Failing that, a layout is searched for among the multiples. The turbines couldn't be fitted only if none is found there, and the layout that's printed without the option can't be rounded.
+- For rule 13, the nearest multiple of a coordinate that's exactly halfway is the one farther from 0.
 - The wind's percentages must add up to between 99 and 101, and are scaled to 8760 hours. Rows with the same direction and speed add up.
 - A direction that's listed with 0% can still be a neighbor, and counts toward the 360 that stay exact, unless its speed is 0 too. Leaving it out widens the sectors beside it, or narrows them if that leaves a gap too wide to count.
 - If a table's directions are rounded, its neighbors and whether it covers the compass go by the rounded ones.

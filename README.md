@@ -83,6 +83,8 @@ Turbines that already stand aren't rounded. Every figure is for the rounded layo
 
 **The setbacks and the spacing still hold, so a turbine doesn't always get the nearest multiples.** N2 went from 3016.501 to 3010, since 3020 is too near the property line. You usually get the layout that you'd get without the option, with each turbine a step or two away at most. If that can't be rounded, another is searched for among the multiples. A nearly full site may hold a turbine or two fewer, and a scrap of land with no multiples in it holds none.
 
+It never refuses before it has tried rounding the very layout that the same command prints without the option. So if that layout's nearest multiples keep every rule, you get a layout. The most that a refusal says it fitted is what it packed among the multiples. Asking for that many succeeds, and asking for a few more sometimes does.
+
 On the example with 20 turbines, rounding to 10 m costs 0.04% of the energy, and takes about as long. A site with tens of thousands of corners can take three times as long.
 
 ## Neighbors and other models
@@ -149,6 +151,7 @@ These hold for any layout that's reported, to the millimeter. It isn't proved th
 - Each new turbine is inside the outline or on it, and is neither inside a left-out parcel or a wetland nor on its border. A point is inside if the border goes round it. You can't walk to such a point from far away without meeting the border.
 - An outline that's accepted, of the property, a left-out parcel or a wetland, goes round all of its ground the same way and equally often. So going round a parcel the wrong way can't make it part of the property.
 - With `--round-to`, both coordinates of every new turbine are multiples of it, here and in the layout with one fewer. It's those rounded coordinates that keep the rules above.
+- With `--round-to`, it only refuses if the same plan without the option fails too, or if that layout's nearest multiples don't pass its check of the rules. Working out those multiples is only tested, and so is that the check passes all that keep the rules.
 - The existing turbines are in it, unmoved.
 - The table has a row for each of your turbines and no other. Its coordinates are exactly those that kept the rules.
 

@@ -61,8 +61,10 @@ pub fn plan(site: Site, model: Model, count: Int, tuning: Tuning) -> Plan {
 
   // The rival is also no worse than what a search of its own finds.
   claim if succeeds and result.one_fewer is some(fewer) {
-    any best_layout(count: asked) returned searched {
-      asked == count - 1 and not (my_yield(model, searched) > my_yield(model, fewer))
+    any best_layout(start, _, _, _) returned searched {
+      start.size() == count - 1
+        and is_on(start, site)
+        and not (my_yield(model, searched) > my_yield(model, fewer))
     }
   }
 
@@ -86,10 +88,18 @@ pub fn plan(site: Site, model: Model, count: Int, tuning: Tuning) -> Plan {
   if count == site.existing.size { return Plan { layout: empty, one_fewer: none } }
 
   land = Survey(site)
-  var layout = best_layout(empty, land, model, count, tuning)
+  packed = fit.fit(empty, land, count, tuning)
+  var layout = if packed.size() == count {
+    best_layout(packed, land, model, tuning)
+  } else {
+    rounded_plan(site, model, count, tuning) else fail NoLayout.no_room(packed.size())
+  }
 
-  // With one fewer, the rest can spread out, so it gets a search of its own.
-  var rival = best_layout(empty, land, model, count - 1, tuning)
+  // With one fewer, the rest can spread out, so it gets a search of its own. If only rounding
+  // fitted them all, the packing may fall short of that many too.
+  fewer = fit.fit(empty, land, count - 1, tuning)
+  rival_start = if fewer.size() == count - 1 { fewer } else { without_weakest(layout, model) }
+  var rival = best_layout(rival_start, land, model, tuning)
 
   // Either search may be unlucky. A poor rival would flatter the last turbine, and a poor layout
   // would condemn it. So each has to beat what the other becomes by losing or gaining a turbine.
@@ -109,32 +119,41 @@ fn clearly_beats(a: Layout, b: Layout, model: Model) -> Bool {
   a.total_yield(model) - b.total_yield(model) > least_gain * model.free_yield()
 }
 
-fn best_layout(empty: Layout, land: Survey, model: Model, count: Int, tuning: Tuning) -> Layout {
-  require empty.added.is_empty() and empty.size() <= count
-  claim if succeeds { result.size() == count and is_on(result, empty.site) }
-
-  layout = fit.fit(empty, land, count, tuning)
-  if layout.size() < count { fail NoLayout.no_room(layout.size()) }
+fn best_layout(start: Layout, land: Survey, model: Model, tuning: Tuning) -> Layout {
+  claim result.size() == start.size() and is_on(result, start.site)
 
   // On a crowded site, rounding may leave a turbine no room. The search then stays on the grid.
-  if empty.site.grid != every_point and rounded_layout(empty, model, count, tuning) is some(found) {
-    return found
-  }
-
-  search.improve(layout, land, model, tuning)
+  rounded_layout(start.site, model, start.size(), tuning)
+    else search.improve(start, land, model, tuning)
 }
 
 // Searches as if there were no grid, so that a layout that was seen without one is recognized.
-fn rounded_layout(empty: Layout, model: Model, count: Int, tuning: Tuning) -> Layout? {
-  require empty.added.is_empty() and empty.size() <= count
-  claim if result is some(found) { found.size() == count and is_on(found, empty.site) }
+fn rounded_layout(site: Site, model: Model, count: Int, tuning: Tuning) -> Layout? {
+  require site.existing.size <= count
+  claim if result is some(found) { found.size() == count and is_on(found, site) }
 
-  site = Site { ..empty.site, grid: every_point }
-  land = Survey(site)
-  layout = fit.fit(Layout(site), land, count, tuning)
+  if site.grid == every_point { return none }
+  exact_site = without_grid(site)
+  land = Survey(exact_site)
+  layout = fit.fit(Layout(exact_site), land, count, tuning)
   if layout.size() < count { return none }
-  rounding.round(search.improve(layout, land, model, tuning).added, empty)
+  rounding.round(search.improve(layout, land, model, tuning).added, Layout(site))
 }
+
+// Rounds the very layout that's planned without the grid. It may hold more than can be packed on
+// it.
+fn rounded_plan(site: Site, model: Model, count: Int, tuning: Tuning) -> Layout? {
+  claim if result is some(found) { found.size() == count and is_on(found, site) }
+  claim if result is none and site.grid != every_point {
+    tried_rounding(site, model, count, tuning)
+  }
+
+  if site.grid == every_point { return none }
+  exact = plan(without_grid(site), model, count, tuning) catch _ { return none }
+  rounding.round(exact.layout.added, Layout(site))
+}
+
+fn without_grid(site: Site) -> Site { Site { ..site, grid: every_point } }
 
 // Removes the new turbine that the farm would miss least.
 fn without_weakest(layout: Layout, model: Model) -> Layout {

@@ -27,18 +27,26 @@ test "too few and too many are told apart" {
   expect plan(farm(), mixed_winds(), Int.max_value(), quick) fails :no_room(21..=30)
 }
 
+// What one search finds, before it's compared with any other.
+fn searched_alone(site: Site, winds: Model, count: Int, tuning: Tuning) -> Layout {
+  land = Survey(site)
+  packed = fit.fit(Layout(site), land, count, tuning)
+  expect packed.size() == count
+  best_layout(packed, land, winds, tuning)
+}
+
 // With this seed, the search for 13 is unlucky, and the search for 12 isn't.
 test "the last turbine earns its cost if it would by just being added to the rival" {
   (west, costs) = (model("270,8,100", none), Costs { ..plain_costs, price_per_mwh: 40.0 })
   site = open_land(rectangle(0, 0, 1500, 1500), 400)
   unlucky = Tuning { ..quick, seed: 15 }
-  searched = best_layout(Layout(site), Survey(site), west, 12, unlucky)
+  searched = searched_alone(site, west, 12, unlucky)
   var by_hand = copy searched
   expect by_hand.add(Point { x: 330_587, y: 1_274_805 })
   gain = by_hand.total_yield(west) - searched.total_yield(west)
   expect costs.verdict(gain).earns_its_cost
 
-  poor = best_layout(Layout(site), Survey(site), west, 13, unlucky)
+  poor = searched_alone(site, west, 13, unlucky)
   poor_gain = poor.total_yield(west) - searched.total_yield(west)
   expect not costs.verdict(poor_gain).earns_its_cost
 
@@ -87,8 +95,8 @@ type Meters = Int where 1 <= it <= 10
 
 test "with room to spare, a layout on a grid is the one without it, rounded" {
   (site, winds) = (Site { ..farm(), grid: each(1000, 7000) }, mixed_winds())
-  exact = best_layout(Layout(farm()), Survey(farm()), winds, 6, quick)
-  rounded = best_layout(Layout(site), Survey(site), winds, 6, quick)
+  exact = searched_alone(farm(), winds, 6, quick)
+  rounded = searched_alone(site, winds, 6, quick)
   for index, point in rounded.added {
     other = exact.added[index]
     expect max((point.x - other.x).abs(), (point.y - other.y).abs()) <= site.grid
@@ -117,7 +125,7 @@ test "as many as were fitted on a grid can be planned, and both layouts are on i
 test "a layout that can't be rounded is searched for on the grid" {
   wedge = shape([at(0, -5), at(3000, 4), at(0, 5)])
   (site, west) = (Site { ..open_land(wedge, 400), grid: 10_000 }, model("270,8,100"))
-  expect rounded_layout(Layout(site), west, 2, quick) is none
+  expect rounded_layout(site, west, 2, quick) is none
   expect plan(site, west, 2, quick).layout.added.sorted_by(point => point.x)
     == [at(0, 0), at(1660, 0)]
 }

@@ -18,6 +18,11 @@ pub fn round(points: [Point], empty: Layout) -> Layout? {
 
   claim if by_hand(points, empty) is not none { result is not none }
 
+  // A turbine that's halfway tries the lower multiple first, where a whole row may need the upper.
+  making_room(points, empty) else by_hand(points, empty)
+}
+
+fn making_room(points: [Point], empty: Layout) -> Layout? {
   choices = points.map(point => nearest_first(point, empty))
   var order = List.filled_by(points.size, index => index), chosen = copy points
   for _ in 0..attempts {
