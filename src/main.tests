@@ -827,3 +827,50 @@ test "360 different directions and a calm aren't rounded" with scenarios {
     }
   })
 }
+
+test "curves that end early are pointed out, in the order that they were given" with scenarios {
+  with_tool(() => {
+    listed = [
+      farm("Old", true, "[1500, 1400]", v80),
+      farm("Ridge", false, "[-600, 950]", `"model": "big", "rotor_diameter": 150`),
+      farm("Co-op", false, "[1000, 2300]", `"model": "a60", "rotor_diameter": 60`),
+    ]
+    write_file("site.json", wide_square("[[50, 1000], [1000, 1070]], " + farms(listed)))
+    write_file("wind.csv", "direction,speed,percent\n0,8,20\n180,8,20\n270,8,40\n270,13,20\n")
+    cut_short = new_rows.replace("12,3400,0.33\n25,3400,0.04", "11,3380,0.45")
+    write_file("turbine.csv", curves_header + cut_short)
+    write_file(
+      "models/v80.csv",
+      curves_header + "4,66,0.82\n8,700,0.81\n12,1866,0.71\n19.5,2000,0.1\n",
+    )
+    write_file(
+      "models/big.csv",
+      curves_header + "3,60,0.85\n8,2500,0.8\n12,4500,0.35\n20,4500,0.08\n",
+    )
+    write_file("models/a60.csv", curves_header + "4,30,0.8\n9,600,0.75\n14,1000,0.3\n")
+    options = "--curves turbine.csv {both_models} --model models/a60.csv"
+    expect run_command("site.json --wind wind.csv -n 3 {options}") == CommandResult {
+      stdout: """
+        Turbine    East m   North m  Gross MWh  Wake loss MWh  Loss %  Net MWh
+        E1         50.000  1000.000    13175.0         1535.4   11.65  11639.7
+        E2       1000.000  1070.000    13175.0          942.1    7.15  12232.9
+        E3       1500.000  1400.000     8206.1          135.3    1.65   8070.9
+        Total                          34556.2         2612.8    7.56  31943.4
+
+        No turbine is new, so there's no last one to judge.
+
+        Neighbor  Turbines  Before MWh  After MWh  Loss MWh
+        Ridge            1     25404.0    25404.0       0.0
+        Co-op            1      4968.4     4968.4       0.0
+        The neighbors' wakes cost this farm 1749.2 MWh.
+
+        Energy is per year. Each wind direction was spread over 45 degrees.
+        turbine.csv ends at 11 m/s, so that's taken as the cut-out.
+        models/v80.csv ends at 19.5 m/s, so that's taken as the cut-out.
+        models/a60.csv ends at 14 m/s, so that's taken as the cut-out.
+        E1 is too near the property line, but it exists, so it stays.
+
+        """,
+    }
+  })
+}
