@@ -874,3 +874,28 @@ test "curves that end early are pointed out, in the order that they were given" 
     }
   })
 }
+
+type LastTenths = Int where 100 <= it <= 260
+
+// The speed of a file's last row is written with zeros to spare, and the row comes first.
+test "any file of curves is pointed out if it stops a turbine in a wind of 20 m/s" (
+  ends: [LastTenths; 3],
+) with scenarios {
+  with_tool(() => {
+    paths: List<Text> = ["./new.csv", "z/unused.csv", "a.txt"]
+    var expected = "spread over 0 degrees.\n"
+    for index, end in ends {
+      (path, speed) = (paths[index], "{end / 10}.{end % 10}")
+      write_file(path, curves_header + "{speed}00,2000,0.3\n4,100,0.8\n")
+      if end < 200 {
+        expected.add(
+          "{path} ends at {speed.trim_suffix(".0")} m/s, so that's taken as the cut-out.\n"
+        )
+      }
+    }
+
+    options = "--model z/unused.csv --curves ./new.csv --model a.txt"
+    report = run_command("site.json --wind wind.csv --sector-width 0 -n 1 {options}").stdout
+    expect report.ends_with(expected)
+  })
+}
