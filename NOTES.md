@@ -46,6 +46,7 @@
 - A direction that's listed with 0% can still be a neighbor, and counts toward the 360 that stay exact, unless its speed is 0 too. Leaving it out widens the sectors beside it, or narrows them if that leaves a gap too wide to count.
 - If a table's directions are rounded, its neighbors and whether it covers the compass go by the rounded ones.
 - The curves run straight between rows, and fade to nothing over the 0.5 m/s below the first. Above the last, the turbine is stopped and has no wake.
+- A `--model` that no farm uses still gets a line if it ends early. A path that's given as both `--curves` and a `--model` gets one line.
 - A thrust coefficient from 1 to 2 counts as 1, and a higher one is refused.
 - A wake loss can be negative, if the power curve falls in high wind or a wake brings a turbine under its cut-out. So can what a neighbor loses, and what the neighbors cost me.
 - A turbine that exactly breaks even earns its cost. The verdict is reached before the figures are rounded for printing.

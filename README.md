@@ -63,7 +63,9 @@ So 270 and 271 alone each get 45 degrees, and each row keeps its own direction a
 
 The rows may be a year of hourly or ten-minute records. If a table has more than 360 different directions, each is first rounded to a whole degree, with halves up, whatever the `--sector-width`. Calms don't count, and 360 is 0.
 
-**The curves** are CSV with the columns `speed`, `power_kw` and `thrust_coefficient`, from the cut-in speed to the cut-out.
+**The curves** are CSV with the columns `speed`, `power_kw` and `thrust_coefficient`, from the cut-in speed to the cut-out. The turbine is stopped above the highest speed. If that's under 20 m/s, the file may have been cut short, so the report adds a line for it. `--curves` comes first, and then each `--model` in your order.
+
+    turbine.csv ends at 11 m/s, so that's taken as the cut-out.
 
 ## Rounding for staking
 `--round-to METERS`, a whole number from 1 to 10, puts each new turbine's east and north on multiples of that many meters, counted from the grid's 0. With `--round-to 10`, the first example's table is:

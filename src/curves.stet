@@ -41,9 +41,12 @@ pub fn read(text: Str) -> Curves {
   Curves { rows }
 }
 
+// The highest speed that's listed.
+pub fn Curves.cut_out(self) -> F64 { @rows[@rows.size - 1].speed }
+
 // Interpolates between the rows. Below the first and above the last, the turbine is stopped.
 pub fn Curves.at(self, speed: F64) -> Response {
-  if speed < @rows[0].speed or speed > @rows[@rows.size - 1].speed {
+  if speed < @rows[0].speed or speed > @cut_out() {
     return Response { kilowatts: 0.0, thrust: 0.0 }
   }
 

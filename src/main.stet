@@ -3,11 +3,11 @@ import cli
 import io
 import system
 import ./bad_input { BadInput }
-import ./curves
+import ./curves { Curves }
 import ./geometry { Grid, Point, every_point }
 import ./layout { is_on }
 import ./plan { NoLayout, is_fair_rival }
-import ./report
+import ./report { CutOut }
 import ./site { Site }
 import ./site_file { Models }
 import ./tuning { Effort, Tuning }
@@ -76,6 +76,17 @@ fn load_models(files: [cli.File]) -> Models {
   models
 }
 
+// One for each file of curves, with the new model's first.
+fn cut_outs(options: Options, new_curves: Curves, models: Models) -> List<CutOut> {
+  var found: List<CutOut> = [CutOut { path: options.curves.text(), speed: new_curves.cut_out() }]
+  for file in options.models {
+    loaded = models.get(model_name(file.text())) else panic("every model was loaded")
+    found.push_unique(CutOut { path: file.text(), speed: loaded.cut_out() })
+  }
+
+  found
+}
+
 fn explain(problem: NoLayout, count: Count, existing: Int) -> Failure {
   match problem {
     :fewer_than_existing => Failure {
@@ -100,10 +111,10 @@ spec fn are_multiples(points: [Point], meters: RoundingMeters) -> Bool {
 }
 
 fn run(options: Options) {
-  claim before report.report(reported, _, _) { reported.layout.size() == options.turbines }
+  claim before report.report(reported, _, _, _) { reported.layout.size() == options.turbines }
 
   // The layout is on the site in the file that was named, and is priced by that file's costs.
-  claim before report.report(reported, _, costs) {
+  claim before report.report(reported, _, costs, _) {
     any io.read_text(path, _) returned text {
       path == options.site.path() and any site_file.read(parsed, _) returned file {
         parsed == text
@@ -114,7 +125,7 @@ fn run(options: Options) {
   }
 
   // If a turbine is new, the last is judged against a fair layout with one fewer, on that site.
-  claim before report.report(reported, model, _) {
+  claim before report.report(reported, model, _, _) {
     match reported.one_fewer {
       some(fewer) => fewer.size() == options.turbines - 1
         and is_on(fewer, reported.layout.site)
@@ -124,7 +135,7 @@ fn run(options: Options) {
   }
 
   // Both layouts are rounded as was asked.
-  claim before report.report(reported, _, _) {
+  claim before report.report(reported, _, _, _) {
     if options.round_to is some(meters) {
       are_multiples(reported.layout.added, meters)
         and if reported.one_fewer is some(fewer) { are_multiples(fewer.added, meters) }
@@ -133,7 +144,7 @@ fn run(options: Options) {
 
   // All that's printed is that report. So nothing is, if the turbines don't fit.
   claim if succeeds {
-    any report.report(_, _, _) returned text { io.printed() == text.bytes }
+    any report.report(_, _, _, _) returned text { io.printed() == text.bytes }
   }
 
   claim report.report called or io.printed() == "".bytes
@@ -153,7 +164,7 @@ fn run(options: Options) {
     fail explain(problem, options.turbines, site.existing.size)
   }
 
-  output = report.report(found, model, file.costs)
+  output = report.report(found, model, file.costs, cut_outs(options, model.curves, models))
   io.with_stdout(print => print(output)) catch e {
     fail Failure { exit_code: lost_output_code, message: "the output is incomplete: {e.text()}" }
   }

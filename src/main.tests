@@ -899,3 +899,11 @@ test "any file of curves is pointed out if it stops a turbine in a wind of 20 m/
     expect report.ends_with(expected)
   })
 }
+
+test "a file that's both the curves and a model is pointed out once" with scenarios {
+  with_tool(() => {
+    write_file("curves.csv", curves_header + "4,100,0.8\n19.999,2000,0.3\n")
+    expect wakes("-n 1 --model curves.csv").stdout
+      .ends_with("degrees.\ncurves.csv ends at 19.999 m/s, so that's taken as the cut-out.\n")
+  })
+}

@@ -50,7 +50,7 @@ test "the last turbine earns its cost if it would by just being added to the riv
   poor_gain = poor.total_yield(west) - searched.total_yield(west)
   expect not costs.verdict(poor_gain).earns_its_cost
 
-  expect report.report(plan(site, west, 13, unlucky), west, costs).contains("earns its cost")
+  expect report.report(plan(site, west, 13, unlucky), west, costs, []).contains("earns its cost")
 }
 
 type Count = Int where 8 <= it <= 16

@@ -10,7 +10,13 @@ import ./wakes { Model, farm_yield, own_yields }
 
 type Meters = Decimal(3)
 
-pub fn report(plan: Plan, model: Model, costs: Costs) -> Text {
+// Turbines seldom stop below this many m/s, so curves that do may have been cut short.
+const least_usual_cut_out = 20.0
+
+// Where a file of curves ends. The path is as the user gave it.
+pub data CutOut { path: Text, speed: F64 }
+
+pub fn report(plan: Plan, model: Model, costs: Costs, cut_outs: [CutOut]) -> Text {
   claim any turbine_table(site, solver, listed) returned text {
     is_on(plan.layout, site)
       and identical((solver, listed), (model, my_turbines(plan.layout)))
@@ -33,7 +39,7 @@ pub fn report(plan: Plan, model: Model, costs: Costs) -> Text {
     last_turbine(plan, model, costs),
   ]
   if not site.neighbors.is_empty() { parts.push(neighbor_table(plan.layout, model)) }
-  parts.push(notes(site, model))
+  parts.push(notes(site, model, cut_outs))
   parts.join("\n")
 }
 
@@ -174,11 +180,15 @@ fn neighbor_table(layout: Layout, model: Model) -> Text {
 }
 
 // What the reader should know about how the inputs were taken.
-fn notes(site: Site, model: Model) -> Text {
+fn notes(site: Site, model: Model, cut_outs: [CutOut]) -> Text {
   widths = model.rose.sector_widths.map(width => width.round_to(3)).sorted()
   (least, most) = (widths[0], widths[widths.size - 1])
   spread = if least == most { "{least}" } else { "{least} to {most}" }
   var text = "Energy is per year. Each wind direction was spread over {spread} degrees.\n"
+  for early in cut_outs.filter(cut_out => cut_out.speed < least_usual_cut_out) {
+    text.add("{early.path} ends at {early.speed} m/s, so that's taken as the cut-out.\n")
+  }
+
   for index, turbine in site.existing {
     name = turbine_name(site, index)
     if site.breach(turbine.point) is some(breach) {

@@ -47,7 +47,7 @@ test "existing turbines that break today's rules are pointed out" {
     existing: [turbine_at(1500, 500), turbine_at(500, 700), turbine_at(1500, 800)],
   }
 
-  expect notes(site, model("270,8,100")) == """
+  expect notes(site, model("270,8,100"), []) == """
     Energy is per year. Each wind direction was spread over 0 degrees.
     E2 is too near a house, but it exists, so it stays.
     E3 is too near E1, but it exists, so it stays.
@@ -56,7 +56,7 @@ test "existing turbines that break today's rules are pointed out" {
 }
 
 test "sectors of different widths are pointed out" {
-  expect notes(farm(), model("0,8,50\n10,8,25\n40,8,25", none))
+  expect notes(farm(), model("0,8,50\n10,8,25\n40,8,25", none), [])
     == "Energy is per year. Each wind direction was spread over 10 to 30 degrees.\n"
 }
 
