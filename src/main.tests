@@ -224,6 +224,7 @@ test "a table with a gap of 91 degrees lists the only winds" with scenarios {
         No turbine is new, so there's no last one to judge.
 
         Energy is per year. Each wind direction was spread over 45 degrees.
+        The wind table doesn't cover the compass, so the losses may be too low.
 
         """,
     }
@@ -739,6 +740,7 @@ test "a stray direction doesn't narrow the one beside it" with scenarios {
         No turbine is new, so there's no last one to judge.
 
         Energy is per year. Each wind direction was spread over 45 degrees.
+        The wind table doesn't cover the compass, so the losses may be too low.
 
         """,
     }
@@ -759,6 +761,7 @@ test "a direction that's 5 degrees away is a neighbor, and one that's 4.9 isn't"
           No turbine is new, so there's no last one to judge.
 
           Energy is per year. Each wind direction was spread over 5 to 9.9 degrees.
+          The wind table doesn't cover the compass, so the losses may be too low.
 
           """,
       }
@@ -865,6 +868,7 @@ test "curves that end early are pointed out, in the order that they were given" 
         The neighbors' wakes cost this farm 1749.2 MWh.
 
         Energy is per year. Each wind direction was spread over 45 degrees.
+        The wind table doesn't cover the compass, so the losses may be too low.
         turbine.csv ends at 11 m/s, so that's taken as the cut-out.
         models/v80.csv ends at 19.5 m/s, so that's taken as the cut-out.
         models/a60.csv ends at 14 m/s, so that's taken as the cut-out.
@@ -905,5 +909,28 @@ test "a file that's both the curves and a model is pointed out once" with scenar
     write_file("curves.csv", curves_header + "4,100,0.8\n19.999,2000,0.3\n")
     expect wakes("-n 1 --model curves.csv").stdout
       .ends_with("degrees.\ncurves.csv ends at 19.999 m/s, so that's taken as the cut-out.\n")
+  })
+}
+
+test "with a set width and curves that reach 20 m/s, there's nothing to point out" with scenarios {
+  with_tool(() => {
+    write_file("site.json", wide_square(trio))
+    write_file("wind.csv", "direction,speed,percent\n0,8,30\n180,8,30\n270,8,40\n")
+    write_file("curves.csv", curves_header + new_rows.replace("25,3400,0.04", "20,3400,0.07"))
+    options = "--wind wind.csv --curves curves.csv --sector-width 90"
+    expect run_command("site.json -n 3 {options}") == CommandResult {
+      stdout: """
+        Turbine    East m   North m  Gross MWh  Wake loss MWh  Loss %  Net MWh
+        E1        400.000  1000.000    16468.8            0.0    0.00  16468.8
+        E2       1000.000  1070.000    16468.8          709.1    4.31  15759.7
+        E3       1500.000  1400.000    16468.8          873.9    5.31  15594.9
+        Total                          49406.4         1583.0    3.20  47823.4
+
+        No turbine is new, so there's no last one to judge.
+
+        Energy is per year. Each wind direction was spread over 90 degrees.
+
+        """,
+    }
   })
 }

@@ -56,8 +56,11 @@ test "existing turbines that break today's rules are pointed out" {
 }
 
 test "sectors of different widths are pointed out" {
-  expect notes(farm(), model("0,8,50\n10,8,25\n40,8,25", none), [])
-    == "Energy is per year. Each wind direction was spread over 10 to 30 degrees.\n"
+  expect notes(farm(), model("0,8,50\n10,8,25\n40,8,25", none), []) == """
+    Energy is per year. Each wind direction was spread over 10 to 30 degrees.
+    The wind table doesn't cover the compass, so the losses may be too low.
+
+    """
 }
 
 test "a wake is a gain where the power falls in high wind" {
