@@ -3,6 +3,7 @@ import ./layout { Layout }
 import ./samples { at, farm, machine, model, open_land, plain_costs, rectangle, turbine_at }
 import ./site { Neighbor }
 import ./turbine { Design }
+import ./wind
 
 // A steady west wind of 8 m/s, which is 7 m/s at 500 m behind a turbine with a thrust of 0.75.
 fn west_wind_on(rows: Str) -> Model {
@@ -97,4 +98,23 @@ test "where a wake is a gain, a neighbor's loss and mine are negative" {
     The neighbors' wakes cost this farm -2190.0 MWh.
 
     """
+}
+
+type Compass = Int where 0 <= it < 360
+
+// A gap is too wide if there's no other direction within 90 degrees clockwise of one.
+test "the report warns just when widths are guessed for a table with too wide a gap" (
+  first: Compass,
+  others: List<Compass>,
+  has_quarters: Bool,
+  width: wind.Degrees?,
+) {
+  quarters: List<Compass> = if has_quarters { [0, 90, 180] } else { [] }
+  listed = others + quarters + [first]
+  rows = listed.map(degrees => "{degrees},8,{99.5 / F64(listed.size)}\n").join("")
+  has_hole = listed.any(from => listed.all(to => not (0 < (to - from).floor_mod(360) <= 90)))
+
+  // The calm is no wind from 270.
+  text = notes(farm(), model("{rows}270,0,0.5\n", width), [])
+  expect text.contains("doesn't cover the compass") == (has_hole and width is none)
 }
