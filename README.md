@@ -31,7 +31,7 @@ The exit code is 0 with a layout, 1 if it couldn't fit the turbines, 2 for bad i
 
 The same inputs give the same layout. It's a search, so a better layout or a tighter fit may exist: try another `--seed`, or a higher `--effort` than 10, above all when the verdict is close or the site is nearly full. In trials with one prevailing wind and up to 90% of the turbines that fit, the seed changed the farm's energy by under 1%. But all of that falls on the last turbine's credit, so a close verdict can turn on it. On a fuller site the energy can differ by 4%, and the credit by more than its own size. A low `--effort` or `--sector-width 0` adds to the scatter.
 
-On four cores, 20 turbines take about 3 seconds and 100 take 45. 400 take a minute and a half with `--effort 1`.
+On four cores, 20 turbines take about 3 seconds, or 10 with a year of wind records, and 100 take 45. 400 take a minute and a half with `--effort 1`.
 
 ## The inputs
 example/ has one of each, with made-up numbers.
@@ -57,7 +57,7 @@ Use `left_out` to leave out a parcel. The `outline` can also go in to one, round
 
 **The wind** is CSV with the columns `direction` (where it blows from, in degrees clockwise from the grid's north), `speed` (m/s at hub height) and `percent` (of the year, adding up to 100 with calms). A calm is a row with a speed of 0, under any direction.
 
-Each direction's hours are spread over a sector around it, so that turbines can't hide between the listed directions. A direction's neighbor on each side is the nearest listed one that's at least 5 degrees from it, and its sector is as wide as the gap to the farther of the two. If no gap from one listed direction to the next is over 90 degrees, all the way round, the table covers the whole compass and every neighbor counts. In any other table, a neighbor that's over 45 degrees away doesn't count, and a direction with no nearer one gets 45. So list a quarter that has no wind too, with a speed above 0 and 0%, or the others are narrowed and the losses will be too low. `--sector-width` sets one width for all, and 0 takes the directions exactly.
+Each direction's hours are spread over a sector around it, so that turbines can't hide between the listed directions. A direction's neighbor on each side is the nearest listed one that's at least 5 degrees from it, and its sector is as wide as the gap to the farther of the two. If no gap from one listed direction to the next is over 90 degrees, all the way round, the table covers the whole compass and every neighbor counts. In any other table, a neighbor that's over 45 degrees away doesn't count, and a direction with no nearer one gets 45. So list a quarter that has no wind too, with a speed above 0 and 0%, or the others are narrowed and the losses will be too low. Unless you set a width, the report warns of a table that doesn't cover the compass. `--sector-width` sets one width for all, and 0 takes the directions exactly.
 
 So 270 and 271 alone each get 45 degrees, and each row keeps its own direction and hours. **Directions that are 5 degrees apart or more are taken as separate sectors:** 270 and 275 alone each get only 5. If such rows stand for one sector, set its width with `--sector-width`.
 
@@ -66,6 +66,8 @@ The rows may be a year of hourly or ten-minute records. If a table has more than
 **The curves** are CSV with the columns `speed`, `power_kw` and `thrust_coefficient`, from the cut-in speed to the cut-out. The turbine is stopped above the highest speed. If that's under 20 m/s, the file may have been cut short, so the report adds a line for it. `--curves` comes first, and then each `--model` in your order.
 
     turbine.csv ends at 11 m/s, so that's taken as the cut-out.
+
+The report ends with the sectors' widths, then any warning about the compass, any lines about cut-outs, and the notes on existing turbines.
 
 ## Rounding for staking
 `--round-to METERS`, a whole number from 1 to 10, puts each new turbine's east and north on multiples of that many meters, counted from the grid's 0. With `--round-to 10`, the first example's table is:

@@ -185,6 +185,10 @@ fn notes(site: Site, model: Model, cut_outs: [CutOut]) -> Text {
   (least, most) = (widths[0], widths[widths.size - 1])
   spread = if least == most { "{least}" } else { "{least} to {most}" }
   var text = "Energy is per year. Each wind direction was spread over {spread} degrees.\n"
+  if model.rose.is_narrowed {
+    text.add("The wind table doesn't cover the compass, so the losses may be too low.\n")
+  }
+
   for early in cut_outs.filter(cut_out => cut_out.speed < least_usual_cut_out) {
     text.add("{early.path} ends at {early.speed} m/s, so that's taken as the cut-out.\n")
   }

@@ -43,7 +43,8 @@ pub fn Direction.new(degrees: F64, take spells: List<Spell>) -> Direction {
 pub type Rose {
   pub readonly directions: List<Direction>,
   pub readonly steering: List<Direction>,  // the same wind for the search, which may be pooled
-  pub readonly sector_widths: List<F64>,   // one for each direction in the table
+  pub readonly sector_widths: List<F64>,  // one for each direction in the table
+  pub readonly is_narrowed: Bool,  // the widths were guessed, but it doesn't cover the compass
 }
 
 // Each direction in the table stands for a sector around it, and its hours are spread over that.
@@ -77,7 +78,8 @@ pub fn read(text: Str, sector_degrees: Degrees? = none) -> Rose {
   // The sectors that are guessed for close directions overlap, and needn't each slow the search.
   is_crowded = sector_degrees is none and directions.size > most_exact_directions
   steering = if is_crowded { pooled(directions) } else { directions }
-  Rose { directions, steering, sector_widths: widths }
+  is_narrowed = sector_degrees is none and not is_covered
+  Rose { directions, steering, sector_widths: widths, is_narrowed }
 }
 
 // Adds up the hours by whole degree and tenth of a m/s.
