@@ -146,6 +146,31 @@ def check_layout(site, count, round_to):
     assert ("earns its cost" in result.stdout) == (added * 48 >= yearly_cost)
 
 
+def rounds_by_hand(site, report, meters):
+    def nearest(cell):
+        steps = math.floor(abs(Fraction(cell)) / meters + Fraction(1, 2))
+        return steps * meters * (-1 if cell.startswith("-") else 1)
+
+    new = [[nearest(x), nearest(y)] for x, y in re.findall(r"^N\d+ +(\S+) +(\S+)", report, re.M)]
+    try:
+        check_rules(site, site["existing"] + new)
+    except AssertionError:
+        return False
+    return True
+
+
+# One more than it says it fitted is refused, unless that's a layout without the option, rounded.
+def check_one_more(site, count, round_to):
+    exact = run(count, None)
+    if not round_to or exact.returncode == 1:
+        assert run(count, round_to).returncode == 1
+    elif run(count, round_to).returncode == 1:
+        assert not rounds_by_hand(site, exact.stdout, round_to)
+    else:
+        print(count, "fit only by rounding")
+        check_layout(site, count, round_to)
+
+
 for seed in range(12):
     print("site", seed)
     text = json.dumps(random_site(random.Random(seed)))
@@ -157,6 +182,6 @@ for seed in range(12):
         refused = run(500, round_to)
         assert refused.returncode == 1 and refused.stdout == ""
         most = int(re.search(r"fitted was (\d+)", refused.stderr)[1])
-        assert run(most + 1, round_to).returncode == 1
+        check_one_more(site, most + 1, round_to)
         for count in [len(site["existing"]) + 1, most // 2, most]:
             check_layout(site, count, round_to)
