@@ -89,7 +89,7 @@ Turbines that already stand aren't rounded. Every figure is for the rounded layo
 
 It never refuses before it has tried rounding the very layout that the same command prints without the option. So if that layout's nearest multiples keep every rule, you get a layout. The most that a refusal says it fitted is what it packed among the multiples. Asking for that many succeeds, and asking for a few more sometimes does.
 
-On the example with 20 turbines, rounding to 10 m costs 0.04% of the energy, and takes about as long. A site with tens of thousands of corners can take three times as long.
+On the example with 20 turbines, rounding to 10 m costs 0.04% of the energy, and takes about as long. A refusal takes twice as long, and a site with tens of thousands of corners can take three times.
 
 ## Neighbors and other models
 List a neighbor's turbines, or yours of another model or height, in the site's `farms`.
@@ -177,7 +177,7 @@ What's proved is which turbines go into each figure. The physics is only tested:
 - The last turbine is said to earn its cost if its credit, at the file's price, covers its yearly cost, and not otherwise. Working out that cost is only tested.
 
 ## What's only tested
-- Reading the CSV files, rounding a table's directions, spreading the wind over its sectors, and printing the money, the notes and every energy figure but the Net MWh column. That a table of the whole compass has wind all the way round is tested on random tables, and so is that each speed still has, if its directions are turned by under 5 degrees. A script also checks the printed coordinates against the input files on random sites, in exact fractions.
+- Reading the CSV files, rounding a table's directions, spreading the wind over its sectors, and printing the money, the notes and every energy figure but the Net MWh column. That a table of the whole compass has wind all the way round is tested on random tables, and so is that turning each speed's directions by under 5 degrees leaves every speed blowing all round. A script times a year of wind records. A script also checks the printed coordinates against the input files on random sites, in exact fractions.
 - That an outline is refused in just the cases that NOTES.md gives. It's compared with a sum of angles on every shape of five corners on a small grid, and on random longer ones. The refusal of a setback of 0 where the property is only a line has a few examples.
 - That the ground inside a border counts as inside. That's proved for an upright rectangle. Other shapes are compared with those angles.
 - The energy, against cases worked by hand and two separately written versions of the model. It hasn't been compared with a real farm or another tool. The wind is sampled every 3 degrees or less, so the losses come out a little low: by up to 4% of them in trials with a `wake_decay` of 0.04 or more, and 13% with 0.01.

@@ -140,8 +140,7 @@ fn rounded_layout(site: Site, model: Model, count: Int, tuning: Tuning) -> Layou
   rounding.round(search.improve(layout, land, model, tuning).added, Layout(site))
 }
 
-// Rounds the very layout that's planned without the grid. It may hold more than can be packed on
-// it.
+// Rounds the very layout that's planned without the grid, which may beat any packing on it.
 fn rounded_plan(site: Site, model: Model, count: Int, tuning: Tuning) -> Layout? {
   claim if result is some(found) { found.size() == count and is_on(found, site) }
   claim if result is none and site.grid != every_point {

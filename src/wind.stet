@@ -11,8 +11,7 @@ const widest_covered_gap = 90.0
 // Any other table lists the only winds, and each mustn't be spread over a half or all of it.
 const widest_guessed_sector = 45.0
 
-// Directions that are closer than this aren't neighbors. They'd cut each other's sectors to
-// slivers.
+// Closer directions than this aren't neighbors, or they'd cut each other's sectors to slivers.
 const narrowest_guessed_sector = 5.0
 
 // A wake is wider than this at any distance that matters, so none can hide between two directions.
