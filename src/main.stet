@@ -3,10 +3,11 @@ import cli
 import io
 import system
 import ./bad_input { BadInput }
+import ./contest { is_fair_rival }
 import ./curves { Curves }
 import ./geometry { Grid, Point, every_point }
 import ./layout { is_on }
-import ./plan { NoLayout, is_fair_rival }
+import ./plan { NoLayout }
 import ./report { CutOut }
 import ./site { Site }
 import ./site_file { Models }

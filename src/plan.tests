@@ -5,7 +5,7 @@ import ./samples {
   at, farm, machine, mixed_winds, model, open_land, plain_costs, rectangle, shape, turbine_at,
 }
 import ./site { Neighbor }
-import ./turbine { Design }
+import ./turbine { Design, of_new_model }
 
 const quick = Tuning { effort: 1 }
 
@@ -32,7 +32,7 @@ fn searched_alone(site: Site, winds: Model, count: Int, tuning: Tuning) -> Layou
   land = Survey(site)
   packed = fit.fit(Layout(site), land, count, tuning)
   expect packed.size() == count
-  best_layout(packed, land, winds, tuning)
+  search.improve(packed, land, winds, tuning)
 }
 
 // With this seed, the search for 13 is unlucky, and the search for 12 isn't.
@@ -93,14 +93,21 @@ test "what a neighbor makes or loses changes neither the layout nor the credit" 
 
 type Meters = Int where 1 <= it <= 10
 
-test "with room to spare, a layout on a grid is the one without it, rounded" {
-  (site, winds) = (Site { ..farm(), grid: each(1000, 7000) }, mixed_winds())
-  exact = searched_alone(farm(), winds, 6, quick)
-  rounded = searched_alone(site, winds, 6, quick)
+fn expect_within_a_step(rounded: Layout, exact: Layout) {
+  expect rounded.size() == exact.size()
   for index, point in rounded.added {
     other = exact.added[index]
-    expect max((point.x - other.x).abs(), (point.y - other.y).abs()) <= site.grid
+    expect max((point.x - other.x).abs(), (point.y - other.y).abs()) <= rounded.site.grid
   }
+}
+
+test "with room to spare, a layout on a grid is the one without it, rounded" {
+  (site, winds) = (Site { ..farm(), grid: each(1000, 7000) }, mixed_winds())
+  expect fit.fit(Layout(site), Survey(site), 6, quick).size() == 6
+
+  rounded = search_and_round(site, winds, 6, quick) else panic("there's room")
+  expect_within_a_step(rounded, searched_alone(farm(), winds, 6, quick))
+  expect_within_a_step(plan(site, winds, 6, quick).layout, plan(farm(), winds, 6, quick).layout)
 }
 
 test "as many as were fitted on a grid can be planned, and both layouts are on it" (
@@ -125,7 +132,7 @@ test "as many as were fitted on a grid can be planned, and both layouts are on i
 test "a layout that can't be rounded is searched for on the grid" {
   wedge = shape([at(0, -5), at(3000, 4), at(0, 5)])
   (site, west) = (Site { ..open_land(wedge, 400), grid: 10_000 }, model("270,8,100"))
-  expect rounded_layout(site, west, 2, quick) is none
+  expect search_and_round(site, west, 2, quick) is none
   expect plan(site, west, 2, quick).layout.added.sorted_by(point => point.x)
     == [at(0, 0), at(1660, 0)]
 }

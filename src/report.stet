@@ -1,9 +1,10 @@
 // The text that the command prints.
 import unicode
+import ./contest { credit }
 import ./costs { Costs }
 import ./geometry { Coordinate, Point, are_apart }
 import ./layout { Layout, is_on, my_turbines }
-import ./plan { Plan, credit }
+import ./plan { Plan }
 import ./site { Site }
 import ./turbine { Turbine }
 import ./wakes { Model, farm_yield, own_yields }
