@@ -9,8 +9,7 @@ const reach = 5
 
 const attempts = 100
 
-// Each turbine takes the nearest point that has room, and keeps its number. It's none if no way was
-// found to give them all one.
+// Each turbine keeps its number. It's none if neither way of rounding gives them all room.
 pub fn round(points: [Point], empty: Layout) -> Layout? {
   claim if result is some(rounded) {
     is_on(rounded, empty.site) and rounded.added.size == points.size
@@ -18,10 +17,14 @@ pub fn round(points: [Point], empty: Layout) -> Layout? {
 
   claim if by_hand(points, empty) is not none { result is not none }
 
-  // A turbine that's halfway tries the lower multiple first, where a whole row may need the upper.
-  making_room(points, empty) else by_hand(points, empty)
+  if making_room(points, empty) is some(rounded) { return rounded }
+
+  // This takes exact halves away from 0, so it can round a whole row that needs them to go up.
+  by_hand(points, empty)
 }
 
+// The turbines take turns, and each takes the nearest point that has room, or the lower of two that
+// are as near. It's none if every order that's tried leaves one with no room.
 fn making_room(points: [Point], empty: Layout) -> Layout? {
   choices = points.map(point => nearest_first(point, empty))
   var order = List.filled_by(points.size, index => index), chosen = copy points
