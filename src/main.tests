@@ -1,6 +1,33 @@
-// These tests run the real main on a simulated machine.
+// Runs the real main on a simulated machine. The tests that do so are in command/, by subject.
+import json
 import server/scenarios { CommandResult, run_command, write_file }
+import ./command/inputs { Inputs }
 import ./samples
+
+// Runs the command on these files. It names them all and then has the `options`, unless a test
+// gives its own `file_arguments`.
+pub fn wakes(given: Inputs, options: Str, file_arguments: Str? = none) -> CommandResult {
+  models = given.models.map(model => " --model {model.path}").join("")
+  all_files = "site.json --wind wind.csv --curves curves.csv{models}"
+  var ended = CommandResult {}
+  scenarios.run(main, autostart: false, () => {
+    write_file("site.json", json.encode(given.site))
+    write_file("wind.csv", "direction,speed,percent\n{given.wind}")
+    write_curves("curves.csv", given.curves)
+    for model in given.models { write_curves(model.path, model.curves) }
+    ended = run_command("{file_arguments else all_files} {options}")
+  })
+
+  ended
+}
+
+fn write_curves(path: Str, rows: Str) {
+  write_file(path, "speed,power_kw,thrust_coefficient\n{rows}")
+}
+
+pub fn refusal(message: Str) -> CommandResult {
+  CommandResult { exit_code: 2, stderr: "wakes: {message}\n" }
+}
 
 // A strip that runs with the wind, with a turbine at its downwind end.
 const strip = """
@@ -27,99 +54,16 @@ fn with_tool(scene: fn()) {
   scenarios.run(main, autostart: false, files: files.map(x => (x.0, x.1.bytes)), scene)
 }
 
-fn wakes(options: Str) -> CommandResult {
+fn run_strip(options: Str) -> CommandResult {
   run_command("site.json --wind wind.csv --curves curves.csv --sector-width 0 --effort 1 {options}")
-}
-
-fn refusal(message: Str) -> CommandResult {
-  CommandResult { exit_code: 2, stderr: "wakes: {message}\n" }
-}
-
-test "the existing turbines are reported" with scenarios {
-  with_tool(() => {
-    expect wakes("-n 1") == CommandResult {
-      stdout: """
-        Turbine    East m  North m  Gross MWh  Wake loss MWh  Loss %  Net MWh
-        E1       1000.000    0.000     8760.0            0.0    0.00   8760.0
-        Total                          8760.0            0.0    0.00   8760.0
-
-        No turbine is new, so there's no last one to judge.
-
-        Energy is per year. Each wind direction was spread over 0 degrees.
-
-        """,
-    }
-  })
-}
-
-test "the strip is filled exactly, or the command says that it's full" with scenarios {
-  with_tool(() => {
-    rows = wakes("-n 3").stdout.lines()[1..4].map(line => line.words().list()[1..3].join(" "))
-    expect rows[0] == "1000.000 0.000"
-    expect rows[1..].sorted() == ["0.000 0.000", "500.000 0.000"]
-    expect wakes("-n 4") == CommandResult {
-      exit_code: 1,
-      stderr: "wakes: couldn't fit 4 turbines within the spacing and setbacks; the most that it fitted was 3, including 1 existing\n",
-    }
-  })
-}
-
-// The second turbine stands clear, but slows the existing one from 8 m/s to 7.56. The third makes
-// 6570 MWh itself, which would pay, but takes over 1600 from the existing one.
-test "the second turbine on the strip earns its cost, and the third doesn't" with scenarios {
-  with_tool(() => {
-    expect wakes("-n 2").stdout.contains("""
-      The last turbine earns its cost.
-        Best found with 1 turbine  8760.0  MWh
-        Added by the last turbine  7786.7  MWh
-        Its income                 389333  a year
-        Its cost                   300000  a year
-        Price at which it pays      38.53  per MWh
-      """)
-    expect wakes("-n 3").stdout.contains("""
-      The last turbine does not earn its cost.
-        Best found with 2 turbines  16546.7  MWh
-        Added by the last turbine    4933.8  MWh
-      """)
-  })
-}
-
-test "no existing turbine is dropped to meet the count" with scenarios {
-  with_tool(() => {
-    write_file("site.json", strip.replace("[1000, 0]", "[1000, 0], [0, 0]"))
-    expect wakes("-n 1") == refusal("--turbines counts the 2 existing turbines, so it can't be 1")
-    expect wakes("-n 0").exit_code == 2
-  })
-}
-
-test "a bad input is refused, with its file's name" with scenarios {
-  with_tool(() => {
-    expect run_command("x -n 1 --wind wind.csv --curves curves.csv")
-      == refusal("x: no such file or folder")
-    write_file("wind.csv", "direction,speed,percent\n270,8,1\n")
-    expect wakes("-n 1")
-      == refusal("wind.csv: the percentages add up to 1, but should make 100 with calms")
-    write_file("site.json", strip.replace("500,\n", "50,\n"))
-    expect wakes("-n 1") == refusal("site.json: spacing: must be at least the rotor's diameter")
-  })
 }
 
 test "an existing turbine that's off the property stays, and is pointed out" with scenarios {
   with_tool(() => {
     write_file("site.json", strip.replace("[1000, 0]", "[2000, 0]"))
-    report = wakes("-n 2").stdout
+    report = run_strip("-n 2").stdout
     expect report.lines()[1].words().list()[..3] == ["E1", "2000.000", "0.000"]
     expect report.ends_with("E1 is outside the property, but it exists, so it stays.\n")
-  })
-}
-
-test "the seed and the effort each change the search" with scenarios {
-  with_tool(() => {
-    write_file("site.json", strip.replace("1050", "3050").replace(`"outline": 50`, `"outline": 9`))
-    first = wakes("-n 4")
-    expect first.exit_code == 0 and wakes("-n 4 --seed 1") == first
-    other = wakes("-n 4 {each("--seed 2", "--effort 2")}")
-    expect other.exit_code == 0 and other.stdout != first.stdout
   })
 }
 
@@ -134,10 +78,10 @@ test "a neighbor's parcel gets no turbine, or the outline is refused" with scena
   with_tool(() => {
     outside = "[0,0],[3000,0],[3000,3000],[0,3000],[0,0]"
     write_outline("[{outside},[500,700],[2500,700],[2500,2500],[500,2500],[500,700]]")
-    expect wakes("-n 15") == refusal("site.json: outline: crosses itself")
+    expect run_strip("-n 15") == refusal("site.json: outline: crosses itself")
 
     write_outline("[{outside},[500,700],[500,2500],[2500,2500],[2500,700],[500,700]]")
-    rows = wakes("-n 15").stdout.lines().filter(line => line.starts_with("N"))
+    rows = run_strip("-n 15").stdout.lines().filter(line => line.starts_with("N"))
     expect rows.size == 14
     for row in rows {
       [_, some(x), some(y), ..] =
@@ -397,10 +341,10 @@ test "unused models are checked too, and can't share a name" with scenarios {
   with_tool(() => {
     write_file("v80.txt", curves_header + v80_rows)
     write_file("short.csv", curves_header + "4,66,0.82\n")
-    expect wakes("-n 1 --model v80.txt") == wakes("-n 1")
-    expect wakes("-n 1 --model short.csv")
+    expect run_strip("-n 1 --model v80.txt") == run_strip("-n 1")
+    expect run_strip("-n 1 --model short.csv")
       == refusal("short.csv: the curves need at least two speeds")
-    expect wakes("-n 1 --model gone.csv") == refusal("gone.csv: no such file or folder")
+    expect run_strip("-n 1 --model gone.csv") == refusal("gone.csv: no such file or folder")
     expect run_farms(square, quarters, "-n 1 --model models/v80.csv --model v80.txt")
       == refusal(`v80.txt: another --model is named "v80" too`)
   })
@@ -689,7 +633,7 @@ test "a turbine isn't rounded into a setback, even if that leaves no room" with 
 
 test "only a whole number from 1 to 10 can be rounded to" with scenarios {
   with_tool(() => {
-    refused = wakes("-n 1 --round-to{each(" 0", " 11", " -5", " 2.5", " five", "=", "")}")
+    refused = run_strip("-n 1 --round-to{each(" 0", " 11", " -5", " 2.5", " five", "=", "")}")
     expect refused.exit_code == 2 and refused.stdout == ""
     expect refused.stderr.lines()[0].contains("--round-to")
     expect run_command("--help").stdout.contains("--round-to METERS")
@@ -907,7 +851,7 @@ test "any file of curves is pointed out if it stops a turbine in a wind of 20 m/
 test "a file that's both the curves and a model is pointed out once" with scenarios {
   with_tool(() => {
     write_file("curves.csv", curves_header + "4,100,0.8\n19.999,2000,0.3\n")
-    expect wakes("-n 1 --model curves.csv").stdout
+    expect run_strip("-n 1 --model curves.csv").stdout
       .ends_with("degrees.\ncurves.csv ends at 19.999 m/s, so that's taken as the cut-out.\n")
   })
 }

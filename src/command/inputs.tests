@@ -1,0 +1,99 @@
+// The files that the tests in this folder give to the command. `wakes`, in main.tests, runs it.
+import json { Json }
+
+// `wind` and `curves` are a table's rows, without its header.
+pub data Inputs { site: SiteJson, wind: Text, curves: Text, models: List<ModelFile> = [] }
+
+pub data ModelFile { path: Text, curves: Text }
+
+pub type Number = Decimal(3)
+pub type Place = (Number, Number)
+
+// The site file, field for field. One that's none is left out of it.
+pub data SiteJson {
+  outline: List<Place>,
+  left_out: List<List<Place>>? = none,
+  houses: List<Place>? = none,
+  wetlands: List<List<Place>>? = none,
+  existing: List<Place>? = none,
+  farms: List<FarmJson>? = none,
+  setbacks: SetbacksJson,
+  spacing: Number,
+  rotor_diameter: Number,
+  hub_height: Number? = none,
+  wind_shear: Number? = none,
+  wake_decay: Number? = none,
+  costs: CostsJson,
+}
+
+pub SiteJson is Json
+
+pub data SetbacksJson { outline: Number, houses: Number, wetlands: Number }
+
+pub data CostsJson {
+  price_per_mwh: Int,
+  turbine_cost: Int,
+  yearly_upkeep: Int,
+  life_years: Int,
+  discount_percent: Int,
+}
+
+pub data FarmJson {
+  name: Text,
+  mine: Bool,
+  turbines: List<Place>,
+  model: Text? = none,
+  rotor_diameter: Number? = none,
+  hub_height: Number? = none,
+}
+
+pub fn rectangle(west: Number, south: Number, east: Number, north: Number) -> List<Place> {
+  [(west, south), (east, south), (east, north), (west, north)]
+}
+
+// A strip that runs with a west wind, with a turbine at its downwind end.
+pub const strip = SiteJson {
+  outline: rectangle(-50, -50, 1050, 50),
+  houses: [(0, 900)],
+  wetlands: [[(0, 200), (100, 200), (0, 300)]],
+  existing: [(1000, 0)],
+  setbacks: SetbacksJson { outline: 50, houses: 500, wetlands: 30 },
+  spacing: 500,
+  rotor_diameter: 100,
+  wake_decay: 0.1,
+  costs: CostsJson {
+    price_per_mwh: 50,
+    turbine_cost: 4_000_000,
+    yearly_upkeep: 100_000,
+    life_years: 20,
+    discount_percent: 0,
+  },
+}
+
+// Bare land, with a rotor and costs like the example's.
+pub const square = SiteJson {
+  outline: rectangle(0, 0, 1000, 1000),
+  setbacks: SetbacksJson { outline: 100, houses: 0, wetlands: 0 },
+  spacing: 400,
+  rotor_diameter: 130,
+  costs: CostsJson {
+    price_per_mwh: 48,
+    turbine_cost: 4_600_000,
+    yearly_upkeep: 130_000,
+    life_years: 25,
+    discount_percent: 7,
+  },
+}
+
+pub const west_wind = "270,8,100\n"
+pub const four_winds = "0,8,20\n90,8,10\n180,8,30\n270,8,40\n"
+
+// From 4 to 12 m/s, the power rises by 250 kW and the thrust falls by 0.05 for each m/s.
+pub const straight_curves = "4,0,0.95\n12,2000,0.55\n25,2000,0.1\n"
+
+// A turbine like the example's, in few rows and in more.
+pub const coarse_curves = "3,40,0.84\n8,1880,0.79\n12,3400,0.33\n25,3400,0.04\n"
+pub const fine_curves = "3,40,0.84\n5,440,0.81\n6,790,0.8\n7,1260,0.8\n8,1880,0.79\n10,3170,0.62\n12,3400,0.33\n25,3400,0.04\n"
+
+// Its figures are easy to work out by hand, with `--sector-width 0`.
+pub const strip_inputs = Inputs { site: strip, wind: west_wind, curves: straight_curves }
