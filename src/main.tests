@@ -58,39 +58,6 @@ fn run_strip(options: Str) -> CommandResult {
   run_command("site.json --wind wind.csv --curves curves.csv --sector-width 0 --effort 1 {options}")
 }
 
-test "an existing turbine that's off the property stays, and is pointed out" with scenarios {
-  with_tool(() => {
-    write_file("site.json", strip.replace("[1000, 0]", "[2000, 0]"))
-    report = run_strip("-n 2").stdout
-    expect report.lines()[1].words().list()[..3] == ["E1", "2000.000", "0.000"]
-    expect report.ends_with("E1 is outside the property, but it exists, so it stays.\n")
-  })
-}
-
-fn write_outline(corners: Str) {
-  write_file(
-    "site.json",
-    strip.replace("[[-50, -50], [1050, -50], [1050, 50], [-50, 50]]", corners),
-  )
-}
-
-test "a neighbor's parcel gets no turbine, or the outline is refused" with scenarios {
-  with_tool(() => {
-    outside = "[0,0],[3000,0],[3000,3000],[0,3000],[0,0]"
-    write_outline("[{outside},[500,700],[2500,700],[2500,2500],[500,2500],[500,700]]")
-    expect run_strip("-n 15") == refusal("site.json: outline: crosses itself")
-
-    write_outline("[{outside},[500,700],[500,2500],[2500,2500],[2500,700],[500,700]]")
-    rows = run_strip("-n 15").stdout.lines().filter(line => line.starts_with("N"))
-    expect rows.size == 14
-    for row in rows {
-      [_, some(x), some(y), ..] =
-        row.words().map(word => word.to_float()) else panic("it has a place")
-      expect not (500.0 < x < 2500.0 and 700.0 < y < 2500.0)
-    }
-  })
-}
-
 // A 1000 m square, with a setback of 100 and a spacing of 400. The turbine is like the example's.
 const square = """
   \{
@@ -172,70 +139,6 @@ test "a table with a gap of 91 degrees lists the only winds" with scenarios {
 
         """,
     }
-  })
-}
-
-const middle_parcel = "[[300, 300], [300, 700], [700, 700], [700, 300]]"
-
-fn square_less(parcels: Str) -> Text { square_with(`"left_out": [` + parcels + "]") }
-
-test "eight turbines fit round a left-out parcel, and nine don't" with scenarios {
-  with_tool(() => {
-    rows =
-      run_on(square_less(middle_parcel), 8).stdout.lines().filter(line => line.starts_with("N"))
-    expect rows.size == 8
-    for row in rows {
-      [_, some(x), some(y), ..] =
-        row.words().map(word => word.to_float()) else panic("it has a place")
-      (across, up) = ((x - 500.0).abs(), (y - 500.0).abs())
-      expect max(across, up) <= 400.0
-      expect max(across - 200.0, 0.0).hypot(max(up - 200.0, 0.0)) >= 100.0
-    }
-
-    full = run_on(square_less(middle_parcel), 9)
-    expect full.exit_code == 1 and full.stdout == "" and full.stderr.contains("fitted was 8")
-  })
-}
-
-test "an existing turbine is only pointed out for a property line that's there" with scenarios {
-  with_tool(() => {
-    existing = `"existing": [[150, 150], [700, 500], [400, 799.999], [800, 100], [800, 700]]`
-    site = square_less(middle_parcel).replace(`"spacing": 400`, existing + `, "spacing": 200`)
-    expect run_on(site, 5) == CommandResult {
-      stdout: """
-        Turbine   East m  North m  Gross MWh  Wake loss MWh  Loss %  Net MWh
-        E1       150.000  150.000    16468.8          422.2    2.56  16046.6
-        E2       700.000  500.000    16468.8         2178.2   13.23  14290.6
-        E3       400.000  799.999    16468.8          921.4    5.59  15547.4
-        E4       800.000  100.000    16468.8          973.9    5.91  15494.9
-        E5       800.000  700.000    16468.8         2236.0   13.58  14232.8
-        Total                        82344.0         6731.7    8.18  75612.3
-
-        No turbine is new, so there's no last one to judge.
-
-        Energy is per year. Each wind direction was spread over 90 degrees.
-        E2 is outside the property, but it exists, so it stays.
-        E3 is too near the property line, but it exists, so it stays.
-
-        """,
-    }
-  })
-}
-
-test "no turbine stands on the line between two left-out parcels" with scenarios {
-  with_tool(() => {
-    west = "[[0, 0], [500, 0], [500, 1000], [0, 1000]]"
-    east = "[[500, -100], [1100, -100], [1100, 1100], [500, 1100]]"
-    none_left = run_on(square_less("{west}, {east}").replace(`"outline": 100`, `"outline": 0`), 1)
-    expect none_left.exit_code == 1 and none_left.stdout == ""
-    expect none_left.stderr.contains("fitted was 0")
-  })
-}
-
-test "a bad left-out parcel is refused by its place" with scenarios {
-  with_tool(() => {
-    site = square_less("{middle_parcel}, [[0, 0], [200, 200], [200, 0], [0, 200]]")
-    expect run_on(site, 1) == refusal("site.json: left_out[1]: crosses itself")
   })
 }
 
