@@ -72,75 +72,9 @@ const square = """
   }
   """
 
-const square_curves = "3,40,0.84\n8,1880,0.79\n12,3400,0.33\n25,3400,0.04\n"
 const quarters = "0,8,20\n90,8,10\n180,8,30\n270,8,40\n"
 
 fn square_with(fields: Str) -> Text { square.replace(`"spacing"`, fields + `, "spacing"`) }
-
-fn run_on(site: Str, count: Int, wind_rows: Str = quarters) -> CommandResult {
-  write_file("site.json", site)
-  write_file("wind.csv", "direction,speed,percent\n{wind_rows}")
-  write_file("curves.csv", "speed,power_kw,thrust_coefficient\n{square_curves}")
-  run_command("site.json --wind wind.csv --curves curves.csv --effort 1 --turbines {count}")
-}
-
-const diagonal = `"existing": [[200, 200], [700, 700]]`
-
-test "turbines can't hide between the quarters of the compass" with scenarios {
-  with_tool(() => {
-    expect run_on(square_with(diagonal), 2) == CommandResult {
-      stdout: """
-        Turbine   East m  North m  Gross MWh  Wake loss MWh  Loss %  Net MWh
-        E1       200.000  200.000    16468.8          130.8    0.79  16338.0
-        E2       700.000  700.000    16468.8          305.2    1.85  16163.6
-        Total                        32937.6          436.1    1.32  32501.5
-
-        No turbine is new, so there's no last one to judge.
-
-        Energy is per year. Each wind direction was spread over 90 degrees.
-
-        """,
-    }
-  })
-}
-
-test "turbines can't hide between six directions, with a stray row and a calm" with scenarios {
-  with_tool(() => {
-    sixths = "15,8,10\n75,8,10\n135,8,10\n195,8,20\n255,8,30\n315,8,10\n316,8,5\n0,0,5\n"
-    expect run_on(square_with(diagonal), 2, sixths) == CommandResult {
-      stdout: """
-        Turbine   East m  North m  Gross MWh  Wake loss MWh  Loss %  Net MWh
-        E1       200.000  200.000    15645.4          130.8    0.84  15514.5
-        E2       700.000  700.000    15645.4          327.0    2.09  15318.3
-        Total                        31290.7          457.9    1.46  30832.9
-
-        No turbine is new, so there's no last one to judge.
-
-        Energy is per year. Each wind direction was spread over 60 to 61 degrees.
-
-        """,
-    }
-  })
-}
-
-test "a table with a gap of 91 degrees lists the only winds" with scenarios {
-  with_tool(() => {
-    expect run_on(square_with(diagonal), 2, quarters.replace("270", "269")) == CommandResult {
-      stdout: """
-        Turbine   East m  North m  Gross MWh  Wake loss MWh  Loss %  Net MWh
-        E1       200.000  200.000    16468.8            0.0    0.00  16468.8
-        E2       700.000  700.000    16468.8            0.0    0.00  16468.8
-        Total                        32937.6            0.0    0.00  32937.6
-
-        No turbine is new, so there's no last one to judge.
-
-        Energy is per year. Each wind direction was spread over 45 degrees.
-        The wind table doesn't cover the compass, so the losses may be too low.
-
-        """,
-    }
-  })
-}
 
 const curves_header = "speed,power_kw,thrust_coefficient\n"
 const new_rows = "3,40,0.84\n5,440,0.81\n6,790,0.8\n7,1260,0.8\n8,1880,0.79\n10,3170,0.62\n12,3400,0.33\n25,3400,0.04\n"
@@ -549,134 +483,6 @@ fn wide_square(existing: Str) -> Text {
 }
 
 const trio = "[[400, 1000], [1000, 1070], [1500, 1400]]"
-
-test "turbines can't hide between directions that turn a little with the speed" with scenarios {
-  with_tool(() => {
-    veering = List.filled_by(8, index => {
-      (degrees, share) = (index * 45, if index is 5 | 6 { 2 } else { 1 })
-      "{degrees}.5,5,{3 * share}\n{degrees}.9,9,{5 * share}\n{degrees + 1}.3,13,{2 * share}\n"
-    })
-
-    expect run_farms(wide_square(trio), veering.join(""), "-n 3") == CommandResult {
-      stdout: """
-        Turbine    East m   North m  Gross MWh  Wake loss MWh  Loss %  Net MWh
-        E1        400.000  1000.000    18172.6          253.5    1.40  17919.1
-        E2       1000.000  1070.000    18172.6          610.5    3.36  17562.1
-        E3       1500.000  1400.000    18172.6          511.1    2.81  17661.5
-        Total                          54517.9         1375.2    2.52  53142.7
-
-        No turbine is new, so there's no last one to judge.
-
-        Energy is per year. Each wind direction was spread over 44.6 to 45 degrees.
-
-        """,
-    }
-  })
-}
-
-test "a stray direction doesn't narrow the one beside it" with scenarios {
-  with_tool(() => {
-    expect run_farms(wide_square(trio), "270,8,100\n271,8,0\n", "-n 3") == CommandResult {
-      stdout: """
-        Turbine    East m   North m  Gross MWh  Wake loss MWh  Loss %  Net MWh
-        E1        400.000  1000.000    16468.8            0.0    0.00  16468.8
-        E2       1000.000  1070.000    16468.8         3451.4   20.96  13017.4
-        E3       1500.000  1400.000    16468.8          970.5    5.89  15498.3
-        Total                          49406.4         4421.8    8.95  44984.6
-
-        No turbine is new, so there's no last one to judge.
-
-        Energy is per year. Each wind direction was spread over 45 degrees.
-        The wind table doesn't cover the compass, so the losses may be too low.
-
-        """,
-    }
-  })
-}
-
-test "a direction that's 5 degrees away is a neighbor, and one that's 4.9 isn't" with scenarios {
-  with_tool(() => {
-    expect run_farms(wide_square(trio), "265.1,8,30\n270,8,40\n275,8,30\n", "-n 3")
-      == CommandResult {
-        stdout: """
-          Turbine    East m   North m  Gross MWh  Wake loss MWh  Loss %  Net MWh
-          E1        400.000  1000.000    16468.8            0.0    0.00  16468.8
-          E2       1000.000  1070.000    16468.8         5595.7   33.98  10873.1
-          E3       1500.000  1400.000    16468.8            0.0    0.00  16468.8
-          Total                          49406.4         5595.7   11.33  43810.7
-
-          No turbine is new, so there's no last one to judge.
-
-          Energy is per year. Each wind direction was spread over 5 to 9.9 degrees.
-          The wind table doesn't cover the compass, so the losses may be too low.
-
-          """,
-      }
-  })
-}
-
-test "a close direction helps to cover the compass, but isn't a neighbor" with scenarios {
-  with_tool(() => {
-    winds = "0,8,10\n90,8,10\n180,8,10\n270,8,40\n272,10,30\n"
-    expect run_farms(wide_square(trio), winds, "-n 3") == CommandResult {
-      stdout: """
-        Turbine    East m   North m  Gross MWh  Wake loss MWh  Loss %  Net MWh
-        E1        400.000  1000.000    19858.9          218.4    1.10  19640.6
-        E2       1000.000  1070.000    19858.9         1356.7    6.83  18502.2
-        E3       1500.000  1400.000    19858.9         1459.0    7.35  18399.9
-        Total                          59576.8         3034.1    5.09  56542.7
-
-        No turbine is new, so there's no last one to judge.
-
-        Energy is per year. Each wind direction was spread over 90 to 92 degrees.
-
-        """,
-    }
-  })
-}
-
-// Two turbines in this many directions, which go up from 261.5 in steps of 0.025 degrees.
-fn run_fine_directions(count: Int, percent: F64, more_rows: Str = "") -> CommandResult {
-  rows = List.filled_by(count, index => "{F64(261_500 + 25 * index) / 1000.0},8,{percent}\n")
-  site = wide_square("[[100, 1000], [1900, 950]]")
-  run_farms(site, rows.join("") + more_rows, "-n 2 --sector-width 0")
-}
-
-test "361 different directions are rounded to whole degrees" with scenarios {
-  with_tool(() => {
-    expect run_fine_directions(361, 0.27701) == CommandResult {
-      stdout: """
-        Turbine    East m   North m  Gross MWh  Wake loss MWh  Loss %  Net MWh
-        E1        100.000  1000.000    16468.8            0.0    0.00  16468.8
-        E2       1900.000   950.000    16468.8         1438.1    8.73  15030.7
-        Total                          32937.6         1438.1    4.37  31499.5
-
-        No turbine is new, so there's no last one to judge.
-
-        Energy is per year. Each wind direction was spread over 0 degrees.
-
-        """,
-    }
-  })
-}
-
-test "360 different directions and a calm aren't rounded" with scenarios {
-  with_tool(() => {
-    expect run_fine_directions(360, 0.27778, "10,0,0\n") == CommandResult {
-      stdout: """
-        Turbine    East m   North m  Gross MWh  Wake loss MWh  Loss %  Net MWh
-        E1        100.000  1000.000    16468.8            0.0    0.00  16468.8
-        E2       1900.000   950.000    16468.8         1430.7    8.69  15038.1
-        Total                          32937.6         1430.7    4.34  31506.9
-
-        No turbine is new, so there's no last one to judge.
-
-        Energy is per year. Each wind direction was spread over 0 degrees.
-
-        """,
-    }
-  })
-}
 
 test "curves that end early are pointed out, in the order that they were given" with scenarios {
   with_tool(() => {

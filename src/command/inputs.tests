@@ -85,6 +85,8 @@ pub const square = SiteJson {
   },
 }
 
+pub const large_square = SiteJson { ..square, outline: rectangle(0, 0, 2000, 2000) }
+
 pub const west_wind = "270,8,100\n"
 pub const four_winds = "0,8,20\n90,8,10\n180,8,30\n270,8,40\n"
 
