@@ -83,21 +83,8 @@ const v80_rows =
   "4,66,0.82\n6,282,0.8\n8,696,0.81\n10,1341,0.79\n12,1866,0.71\n15,2000,0.25\n22,2000,0.07\n"
 
 const big_rows = "3,60,0.86\n6,1250,0.82\n8,2950,0.8\n11,5600,0.5\n24,5600,0.04\n"
-const west_mostly = "0,7,10\n90,8,20\n180,7,15\n270,9,55\n"
 const both_models = "--model models/v80.csv --model models/big.csv"
 const v80 = `"model": "v80", "rotor_diameter": 80`
-const big = `"model": "big", "rotor_diameter": 162`
-
-// Twice as wide as the square.
-fn field_with(fields: Str) -> Text {
-  square_with(fields).replace("[1000, 0], [1000, 1000]", "[2000, 0], [2000, 1000]")
-}
-
-// The only place for a turbine is [100, 100].
-fn plot_with(fields: Str) -> Text {
-  square_with(fields)
-    .replace("[1000, 0], [1000, 1000], [0, 1000]", "[200, 0], [200, 200], [0, 200]")
-}
 
 fn farm(name: Str, is_mine: Bool, points: Str, fields: Str = "") -> Text {
   rest = if fields.is_empty() { "" } else { ", {fields}" }
@@ -113,60 +100,6 @@ fn run_farms(site: Str, wind_rows: Str, options: Str) -> CommandResult {
   write_file("models/v80.csv", curves_header + v80_rows)
   write_file("models/big.csv", curves_header + big_rows)
   run_command("site.json --wind wind.csv --curves curves.csv {options}")
-}
-
-test "my farms' turbines are existing ones in every way" with scenarios {
-  with_tool(() => {
-    mine = [
-      farm("Old Hill", true, "[800, 500], [1950, 500]", v80),
-      farm("Phase 2", true, "[1400, 700]"),
-    ]
-    site = field_with(`"existing": [[500, 500]], ` + farms(mine))
-    expect run_farms(site, west_mostly, "-n 4 {both_models}") == CommandResult {
-      stdout: """
-        Turbine    East m  North m  Gross MWh  Wake loss MWh  Loss %  Net MWh
-        E1        500.000  500.000    18218.6          525.3    2.88  17693.3
-        E2        800.000  500.000     7197.4         1217.8   16.92   5979.7
-        E3       1950.000  500.000     7197.4          651.7    9.06   6545.7
-        E4       1400.000  700.000    18218.6         1026.5    5.63  17192.1
-        Total                         50832.1         3421.3    6.73  47410.8
-
-        No turbine is new, so there's no last one to judge.
-
-        Energy is per year. Each wind direction was spread over 90 degrees.
-        E2 is too near E1, but it exists, so it stays.
-        E3 is too near the property line, but it exists, so it stays.
-
-        """,
-    }
-
-    expect run_farms(site, west_mostly, "-n 3 {both_models}")
-      == refusal("--turbines counts the 4 existing turbines, so it can't be 3")
-  })
-}
-
-test "a neighbor's turbine that's a millimeter too near leaves no room" with scenarios {
-  with_tool(() => {
-    site = plot_with(farms([farm("Ridge", false, "[499.999, 100], [1000, 100]")]))
-    expect run_farms(site, "270,8,100\n", "-n 1 --sector-width 0") == CommandResult {
-      exit_code: 1,
-      stderr: "wakes: couldn't fit 1 turbine within the spacing and setbacks; the most that it fitted was 0, including 0 existing\n",
-    }
-  })
-}
-
-test "a farm's model has to be given, and its height needs a shear" with scenarios {
-  with_tool(() => {
-    listed = [farm("Ridge", false, "[-200, 500]", v80), farm("Tall", false, "[-900, 500]", big)]
-    site = field_with(`"existing": [[500, 500]], ` + farms(listed))
-    expect run_farms(site, west_mostly, "-n 1 --model models/v80.csv")
-      == refusal(`site.json: farms[1].model: no --model is named "big"`)
-
-    low = farm("Ridge", false, "[-200, 500]", v80 + `, "hub_height": 70`)
-    no_shear = field_with(`"hub_height": 110, "existing": [[500, 500]], ` + farms([low]))
-    expect run_farms(no_shear, west_mostly, "-n 1 --model models/v80.csv")
-      == refusal("site.json: farms[0]: has a hub_height, so the site needs a wind_shear")
-  })
 }
 
 test "a model is named by its file, without the folder and the extension" {
@@ -187,134 +120,9 @@ test "unused models are checked too, and can't share a name" with scenarios {
   })
 }
 
-test "a neighbor's wake slows my turbine, and its output isn't mine" with scenarios {
-  with_tool(() => {
-    site =
-      field_with(`"existing": [[100, 500]], ` + farms([farm("Ridge", false, "[-200, 500]", v80)]))
-    options = "-n 1 --sector-width 0 --model models/v80.csv"
-    expect run_farms(site, "270,8,100\n", options) == CommandResult {
-      stdout: """
-        Turbine   East m  North m  Gross MWh  Wake loss MWh  Loss %  Net MWh
-        E1       100.000  500.000    16468.8         8350.4   50.70   8118.4
-        Total                        16468.8         8350.4   50.70   8118.4
-
-        No turbine is new, so there's no last one to judge.
-
-        Neighbor  Turbines  Before MWh  After MWh  Loss MWh
-        Ridge            1      6097.0     6097.0       0.0
-        The neighbors' wakes cost this farm 8350.4 MWh.
-
-        Energy is per year. Each wind direction was spread over 0 degrees.
-
-        """,
-    }
-  })
-}
-
-test "turbines of three heights are solved together" with scenarios {
-  with_tool(() => {
-    tall = farm("Tall", false, "[-100, 540]", big + `, "hub_height": 166`)
-    low = farm("Old Hill", true, "[400, 470]", v80 + `, "hub_height": 70`)
-    own = `"hub_height": 110, "wind_shear": 0.2, "existing": [[900, 500]], `
-    (site, winds) = (field_with(own + farms([tall, low])), "270,8,60\n90,9,30\n270,23,10\n")
-    expect run_farms(site, winds, "-n 2 --sector-width 0 {both_models}") == CommandResult {
-      stdout: """
-        Turbine   East m  North m  Gross MWh  Wake loss MWh  Loss %  Net MWh
-        E1       900.000  500.000    19495.4         4013.5   20.59  15481.9
-        E2       400.000  470.000     6675.2         1711.0   25.63   4964.2
-        Total                        26170.6         5724.5   21.87  20446.1
-
-        No turbine is new, so there's no last one to judge.
-
-        Neighbor  Turbines  Before MWh  After MWh  Loss MWh
-        Tall             1     28354.5    28354.5       0.0
-        The neighbors' wakes cost this farm 2239.3 MWh.
-
-        Energy is per year. Each wind direction was spread over 0 degrees.
-
-        """,
-    }
-  })
-}
-
-test "what a neighbor loses is reported, but isn't charged to the last turbine" with scenarios {
-  with_tool(() => {
-    site = plot_with(farms([farm("Ridge", false, "[500, 100], [1000, 100]")]))
-    expect run_farms(site, "270,8,100\n", "-n 1 --sector-width 0") == CommandResult {
-      stdout: """
-        Turbine   East m  North m  Gross MWh  Wake loss MWh  Loss %  Net MWh
-        N1       100.000  100.000    16468.8            0.0    0.00  16468.8
-        Total                        16468.8            0.0    0.00  16468.8
-
-        The last turbine earns its cost.
-          Best found with 0 turbines      0.0  MWh
-          Added by the last turbine   16468.8  MWh
-          Its income                   790502  a year
-          Its cost                     524728  a year
-          Price at which it pays        31.86  per MWh
-
-        Neighbor  Turbines  Before MWh  After MWh  Loss MWh
-        Ridge            2     24447.9    13560.3   10887.6
-        The neighbors' wakes cost this farm 0.0 MWh.
-
-        Energy is per year. Each wind direction was spread over 0 degrees.
-
-        """,
-    }
-  })
-}
-
-test "each neighbor has a row, in the file's order" with scenarios {
-  with_tool(() => {
-    listed = [
-      farm("West Moor Wind", false, "[-400, 100], [-400, 600], [-900, 300]", big),
-      farm("Old Hill", true, "[520, 100]", v80),
-      farm("Co-op", false, "[100, 550]", v80),
-    ]
-    site = plot_with(farms(listed)).replace(`mwh": 48`, `mwh": 31`)
-    expect run_farms(site, west_mostly, "-n 2 {both_models}") == CommandResult {
-      stdout: """
-        Turbine   East m  North m  Gross MWh  Wake loss MWh  Loss %  Net MWh
-        E1       520.000  100.000     7197.4         1348.7   18.74   5848.7
-        N1       100.000  100.000    18218.6         3027.2   16.62  15191.4
-        Total                        25416.0         4376.0   17.22  21040.1
-
-        The last turbine does not earn its cost.
-          Best found with 1 turbine   6306.1  MWh
-          Added by the last turbine  14734.0  MWh
-          Its income                  456752  a year
-          Its cost                    524728  a year
-          Price at which it pays       35.61  per MWh
-
-        Neighbor        Turbines  Before MWh  After MWh  Loss MWh
-        West Moor Wind         3     77716.4    76811.4     904.9
-        Co-op                  1      5775.1     5668.7     106.4
-        The neighbors' wakes cost this farm 3365.1 MWh.
-
-        Energy is per year. Each wind direction was spread over 90 degrees.
-        E1 is outside the property, but it exists, so it stays.
-
-        """,
-    }
-  })
-}
-
 // Two turbines of mine, among these farms, on a site whose height is 80 m.
 fn low_site(listed: [Text]) -> Text {
   square_with(`"existing": [[200, 500], [800, 520]], "hub_height": 80, ` + farms(listed))
-}
-
-test "a farm whose rotor would reach the ground at the site's height is refused" with scenarios {
-  with_tool(() => {
-    site = low_site([
-      farm("Co-op", false, "[1500, 500]"),
-      farm("Ridge", false, "[-400, 500]", v80.replace(": 80", ": 160.5")),
-    ])
-    expect run_farms(site, "270,8,100\n", "-n 2 --sector-width 0 --model models/v80.csv")
-      == refusal(
-        "site.json: farms[1]: needs a hub_height, as the site's is under half its rotor's diameter"
-      )
-  })
 }
 
 // The site, with an upright rectangle in place of the square.

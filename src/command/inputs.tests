@@ -47,6 +47,18 @@ pub data FarmJson {
   hub_height: Number? = none,
 }
 
+pub fn my_farm(name: Str, turbines: [Place]) -> FarmJson { FarmJson { name, mine: true, turbines } }
+
+pub fn neighbor(name: Str, turbines: [Place]) -> FarmJson {
+  FarmJson { name, mine: false, turbines }
+}
+
+pub fn FarmJson.of_model(self, model: Str, rotor_diameter: Number) -> FarmJson {
+  FarmJson { ..self, model, rotor_diameter }
+}
+
+pub fn FarmJson.at_height(self, hub_height: Number) -> FarmJson { FarmJson { ..self, hub_height } }
+
 pub fn rectangle(west: Number, south: Number, east: Number, north: Number) -> List<Place> {
   [(west, south), (east, south), (east, north), (west, north)]
 }
@@ -85,6 +97,9 @@ pub const square = SiteJson {
   },
 }
 
+// The only place for a turbine is [100, 100].
+pub const plot = SiteJson { ..square, outline: rectangle(0, 0, 200, 200) }
+
 pub const large_square = SiteJson { ..square, outline: rectangle(0, 0, 2000, 2000) }
 
 pub const west_wind = "270,8,100\n"
@@ -96,6 +111,16 @@ pub const straight_curves = "4,0,0.95\n12,2000,0.55\n25,2000,0.1\n"
 // A turbine like the example's, in few rows and in more.
 pub const coarse_curves = "3,40,0.84\n8,1880,0.79\n12,3400,0.33\n25,3400,0.04\n"
 pub const fine_curves = "3,40,0.84\n5,440,0.81\n6,790,0.8\n7,1260,0.8\n8,1880,0.79\n10,3170,0.62\n12,3400,0.33\n25,3400,0.04\n"
+
+pub const v80 = ModelFile {
+  path: "models/v80.csv",
+  curves: "4,66,0.82\n6,282,0.8\n8,696,0.81\n10,1341,0.79\n12,1866,0.71\n15,2000,0.25\n22,2000,0.07\n",
+}
+
+pub const big = ModelFile {
+  path: "models/big.csv",
+  curves: "3,60,0.86\n6,1250,0.82\n8,2950,0.8\n11,5600,0.5\n24,5600,0.04\n",
+}
 
 // Its figures are easy to work out by hand, with `--sector-width 0`.
 pub const strip_inputs = Inputs { site: strip, wind: west_wind, curves: straight_curves }
