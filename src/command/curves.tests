@@ -1,7 +1,9 @@
 // The files of curves, and the lines about those that end early.
 import server/scenarios { CommandResult }
 import ../main { refusal, wakes }
-import ./inputs { Inputs, ModelFile, SiteJson, large_square, my_farm, neighbor, strip_inputs, v80 }
+import ./inputs {
+  Inputs, ModelFile, SiteJson, four_winds, large_square, my_farm, neighbor, strip_inputs, v80,
+}
 
 with scenarios
 
@@ -113,6 +115,54 @@ test "with a set width and curves that reach 20 m/s, there's nothing to point ou
       No turbine is new, so there's no last one to judge.
 
       Energy is per year. Each wind direction was spread over 90 degrees.
+
+      """,
+  }
+}
+
+test "a model that no farm uses is pointed out too, after the new model's curves" {
+  given = Inputs {
+    site: SiteJson { ..large_square, existing: [(400, 1000), (1000, 1070)] },
+    wind: four_winds,
+    curves: "3,40,0.84\n8,1880,0.79\n12,3400,0.33\n18.5,3400,0.1\n",
+    models: [ModelFile { path: "models/spare.csv", curves: "4,66,0.82\n15,2000,0.25\n" }],
+  }
+
+  expect wakes(given, "-n 2 --model curves.csv") == CommandResult {
+    stdout: """
+      Turbine    East m   North m  Gross MWh  Wake loss MWh  Loss %  Net MWh
+      E1        400.000  1000.000    16468.8          108.1    0.66  16360.7
+      E2       1000.000  1070.000    16468.8          432.6    2.63  16036.2
+      Total                          32937.6          540.7    1.64  32396.9
+
+      No turbine is new, so there's no last one to judge.
+
+      Energy is per year. Each wind direction was spread over 90 degrees.
+      curves.csv ends at 18.5 m/s, so that's taken as the cut-out.
+      models/spare.csv ends at 15 m/s, so that's taken as the cut-out.
+
+      """,
+  }
+}
+
+// The wind also has a repeated row, a direction of 360, a calm and only 99% of the year.
+test "the curves fade in below their first row, and a thrust above 1 counts as 1" {
+  given = Inputs {
+    site: SiteJson { ..large_square, existing: [(400, 1000), (1000, 1040)], wake_decay: 0.04 },
+    wind: "270,2.8,20\n270,4,15\n270,4,15\n360,8,10\n90,9,25\n123,0,14\n",
+    curves: "3,40,1.3\n5,440,1.1\n8,1880,0.79\n12,3400,0.33\n25,3400,0.04\n",
+  }
+
+  expect wakes(given, "-n 2 --sector-width 10") == CommandResult {
+    stdout: """
+      Turbine    East m   North m  Gross MWh  Wake loss MWh  Loss %  Net MWh
+      E1        400.000  1000.000     7342.5         1569.0   21.37   5773.5
+      E2       1000.000  1040.000     7342.5          658.1    8.96   6684.4
+      Total                          14684.9         2227.1   15.17  12457.9
+
+      No turbine is new, so there's no last one to judge.
+
+      Energy is per year. Each wind direction was spread over 10 degrees.
 
       """,
   }

@@ -2,8 +2,8 @@
 import server/scenarios { CommandResult }
 import ../main { refusal, wakes }
 import ./inputs {
-  CostsJson, Inputs, SiteJson, big, fine_curves, my_farm, neighbor, plot, rectangle, square, v80,
-  west_wind,
+  CostsJson, Inputs, ModelFile, SiteJson, big, fine_curves, four_winds, large_square, medium_curves,
+  my_farm, neighbor, plot, rectangle, square, v80, west_wind,
 }
 
 with scenarios
@@ -180,4 +180,38 @@ test "a farm whose rotor would reach the ground at the site's height is refused"
     == refusal(
       "site.json: farms[1]: needs a hub_height, as the site's is under half its rotor's diameter"
     )
+}
+
+test "a neighbor's wake is a gain if it brings my turbine under its cut-out" {
+  ridge = neighbor("Ridge", [(-100, 1000)]).of_model("big", 162)
+  given = Inputs {
+    site: SiteJson { ..large_square, existing: [(900, 1000)], farms: [ridge] },
+    wind: "270,8,20\n270,25.2,30\n0,0,50\n",
+    curves: medium_curves,
+    models: [ModelFile { ..big, curves: "3,60,0.86\n8,2950,0.8\n11,5600,0.5\n28,5600,0.2\n" }],
+  }
+
+  expect wakes(given, "-n 1 --sector-width 0") == CommandResult {
+    stdout: """
+      Turbine   East m   North m  Gross MWh  Wake loss MWh   Loss %  Net MWh
+      E1       900.000  1000.000     3293.8        -7932.6  -240.84  11226.3
+      Total                          3293.8        -7932.6  -240.84  11226.3
+
+      No turbine is new, so there's no last one to judge.
+
+      Neighbor  Turbines  Before MWh  After MWh  Loss MWh
+      Ridge            1     19885.2    19885.2       0.0
+      The neighbors' wakes cost this farm -7932.6 MWh.
+
+      Energy is per year. Each wind direction was spread over 0 degrees.
+
+      """,
+  }
+}
+
+test "standing turbines a millimeter closer than the mean of their diameters are refused" {
+  ridge = neighbor("Ridge", [(604.999, 500)]).of_model("v80", 80)
+  site = SiteJson { ..large_square, existing: [(500, 500)], farms: [ridge] }
+  expect wakes(Inputs { site, wind: four_winds, curves: medium_curves, models: [v80] }, "-n 1")
+    == refusal("site.json: farms[0].turbines[0]: its blades would hit those of existing[0]")
 }

@@ -108,8 +108,12 @@ pub const four_winds = "0,8,20\n90,8,10\n180,8,30\n270,8,40\n"
 // From 4 to 12 m/s, the power rises by 250 kW and the thrust falls by 0.05 for each m/s.
 pub const straight_curves = "4,0,0.95\n12,2000,0.55\n25,2000,0.1\n"
 
-// A turbine like the example's, in few rows and in more.
+// A turbine like the example's, in four rows, six and eight.
 pub const coarse_curves = "3,40,0.84\n8,1880,0.79\n12,3400,0.33\n25,3400,0.04\n"
+
+pub const medium_curves =
+  "3,40,0.84\n5,440,0.81\n8,1880,0.79\n10,3170,0.62\n12,3400,0.33\n25,3400,0.04\n"
+
 pub const fine_curves = "3,40,0.84\n5,440,0.81\n6,790,0.8\n7,1260,0.8\n8,1880,0.79\n10,3170,0.62\n12,3400,0.33\n25,3400,0.04\n"
 
 pub const v80 = ModelFile {

@@ -2,8 +2,8 @@
 import server/scenarios { CommandResult }
 import ../main { refusal, wakes }
 import ./inputs {
-  Inputs, Place, SetbacksJson, SiteJson, coarse_curves, four_winds, rectangle, square, strip,
-  strip_inputs,
+  Inputs, Place, SetbacksJson, SiteJson, coarse_curves, four_winds, large_square, medium_curves,
+  rectangle, square, strip, strip_inputs,
 }
 
 with scenarios
@@ -98,6 +98,38 @@ test "an existing turbine is only pointed out for a property line that's there" 
       Energy is per year. Each wind direction was spread over 90 degrees.
       E2 is outside the property, but it exists, so it stays.
       E3 is too near the property line, but it exists, so it stays.
+
+      """,
+  }
+}
+
+test "an existing turbine is pointed out for a house, a wetland and each turbine that's too near" {
+  site = SiteJson {
+    ..large_square,
+    houses: [(500, 500)],
+    wetlands: [rectangle(1200, 1200, 1600, 1600), rectangle(450, 700, 550, 850)],
+    existing: [(500, 799.999), (1400, 1400), (1649.999, 1600), (800, 500), (1150, 1200)],
+    setbacks: SetbacksJson { outline: 100, houses: 300, wetlands: 50 },
+  }
+
+  expect wakes(Inputs { site, wind: four_winds, curves: medium_curves }, "-n 5") == CommandResult {
+    stdout: """
+      Turbine    East m   North m  Gross MWh  Wake loss MWh  Loss %  Net MWh
+      E1        500.000   799.999    16468.8          585.2    3.55  15883.6
+      E2       1400.000  1400.000    16468.8         1753.7   10.65  14715.1
+      E3       1649.999  1600.000    16468.8         1404.0    8.53  15064.8
+      E4        800.000   500.000    16468.8          971.8    5.90  15497.0
+      E5       1150.000  1200.000    16468.8         1163.4    7.06  15305.4
+      Total                          82344.0         5878.1    7.14  76465.9
+
+      No turbine is new, so there's no last one to judge.
+
+      Energy is per year. Each wind direction was spread over 90 degrees.
+      E1 is too near a house, but it exists, so it stays.
+      E2 is in a wetland, but it exists, so it stays.
+      E3 is too near a wetland, but it exists, so it stays.
+      E3 is too near E2, but it exists, so it stays.
+      E5 is too near E2, but it exists, so it stays.
 
       """,
   }

@@ -1,7 +1,9 @@
 // How many turbines are placed, and the verdict on the last one.
 import server/scenarios { CommandResult }
 import ../main { refusal, wakes }
-import ./inputs { Inputs, SetbacksJson, SiteJson, rectangle, strip, strip_inputs }
+import ./inputs {
+  CostsJson, Inputs, SetbacksJson, SiteJson, plot, rectangle, strip, strip_inputs, west_wind,
+}
 
 with scenarios
 
@@ -54,6 +56,40 @@ test "the second turbine on the strip earns its cost, and the third doesn't" {
       Best found with 2 turbines  16546.7  MWh
       Added by the last turbine    4933.8  MWh
     """)
+}
+
+test "a turbine that exactly breaks even earns its cost" {
+  costs = CostsJson {
+    price_per_mwh: 50,
+    turbine_cost: 6_000_000,
+    yearly_upkeep: 138_000,
+    life_years: 20,
+    discount_percent: 0,
+  }
+
+  given = Inputs {
+    site: SiteJson { ..plot, costs },
+    wind: west_wind,
+    curves: "4,0,0.8\n12,2000,0.5\n25,2000,0.1\n",
+  }
+
+  expect wakes(given, "-n 1 --sector-width 0") == CommandResult {
+    stdout: """
+      Turbine   East m  North m  Gross MWh  Wake loss MWh  Loss %  Net MWh
+      N1       100.000  100.000     8760.0            0.0    0.00   8760.0
+      Total                         8760.0            0.0    0.00   8760.0
+
+      The last turbine earns its cost.
+        Best found with 0 turbines     0.0  MWh
+        Added by the last turbine   8760.0  MWh
+        Its income                  438000  a year
+        Its cost                    438000  a year
+        Price at which it pays       50.00  per MWh
+
+      Energy is per year. Each wind direction was spread over 0 degrees.
+
+      """,
+  }
 }
 
 test "the seed and the effort each change the search" {

@@ -1,7 +1,9 @@
 // How the wind table's directions are spread over sectors, and rounded if there are many.
 import server/scenarios { CommandResult }
 import ../main { wakes }
-import ./inputs { Inputs, SiteJson, coarse_curves, fine_curves, large_square, square }
+import ./inputs {
+  Inputs, SiteJson, coarse_curves, fine_curves, large_square, medium_curves, plot, square,
+}
 
 with scenarios
 
@@ -178,4 +180,35 @@ test "360 different directions and a calm aren't rounded" {
 
       """,
   }
+}
+
+test "records from all round the compass are rounded, and spread over 5 degrees" {
+  records = List.filled_by(400, index => {
+    (degrees, speed) = (0.13 + 0.9 * F64(index), 4.0 + 0.0937 * F64(index * 37 % 100))
+    "{degrees.to_fixed(2)},{speed.round_to(2)},0.25\n"
+  })
+
+  site = SiteJson { ..plot, existing: [(-400, 130), (450, 500)] }
+  expect wakes(Inputs { site, wind: records.join(""), curves: medium_curves }, "-n 3")
+    == CommandResult {
+      stdout: """
+        Turbine    East m  North m  Gross MWh  Wake loss MWh  Loss %  Net MWh
+        E1       -400.000  130.000    18651.7          395.4    2.12  18256.2
+        E2        450.000  500.000    18651.7          367.4    1.97  18284.2
+        N1        100.000  100.000    18651.7          532.3    2.85  18119.4
+        Total                         55955.0         1295.1    2.31  54659.8
+
+        The last turbine earns its cost.
+          Best found with 2 turbines  37068.5  MWh
+          Added by the last turbine   17591.3  MWh
+          Its income                   844384  a year
+          Its cost                     524728  a year
+          Price at which it pays        29.83  per MWh
+
+        Energy is per year. Each wind direction was spread over 5 degrees.
+        E1 is outside the property, but it exists, so it stays.
+        E2 is outside the property, but it exists, so it stays.
+
+        """,
+    }
 }
