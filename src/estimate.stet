@@ -10,7 +10,8 @@
 import ./geometry { Point }
 import ./turbine { Design, Turbine }
 import ./wakes { Model, Rotor }
-import ./wind { Direction, Spell }
+import ./wind { Direction }
+import ./wind_table { Spell }
 
 const table_steps = 256
 

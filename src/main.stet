@@ -14,6 +14,7 @@ import ./site_file { Models }
 import ./tuning { Effort, Tuning }
 import ./wakes { Model }
 import ./wind
+import ./wind_table { Degrees }
 
 type Count = Int where it >= 1, "must be at least 1"
 type RoundingMeters = Int where 1 <= it <= 10, "must be a whole number from 1 to 10"
@@ -25,7 +26,7 @@ data Options {
   wind: cli.File,  // CSV of direction, speed and percent
   curves: cli.File,  // CSV of speed, power_kw and thrust_coefficient
   models: List<cli.File>,  // such curves for a farm's model, named by the file, as v80 for v80.csv
-  sector_width: wind.Degrees?,  // degrees that each wind direction stands for, if not their spacing
+  sector_width: Degrees?,  // degrees that each wind direction stands for, if not their spacing
   round_to: RoundingMeters?,  // rounds the new turbines' coordinates to multiples of 1 to 10 meters
   effort: Effort = tuning.default_effort,  // how long to search; the time grows in step with it
   seed: Int = 1,  // another seed gives another search

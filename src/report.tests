@@ -3,7 +3,7 @@ import ./layout { Layout }
 import ./samples { at, farm, machine, model, open_land, plain_costs, rectangle, turbine_at }
 import ./site { Neighbor }
 import ./turbine { Design }
-import ./wind
+import ./wind_table { Degrees }
 
 // A steady west wind of 8 m/s, which is 7 m/s at 500 m behind a turbine with a thrust of 0.75.
 fn west_wind_on(rows: Str) -> Model {
@@ -107,7 +107,7 @@ test "the report warns just when widths are guessed for a table with too wide a 
   first: Compass,
   others: List<Compass>,
   has_quarters: Bool,
-  width: wind.Degrees?,
+  width: Degrees?,
 ) {
   quarters: List<Compass> = if has_quarters { [0, 90, 180] } else { [] }
   listed = others + quarters + [first]

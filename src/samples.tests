@@ -6,6 +6,7 @@ import ./site { Setbacks, Site }
 import ./turbine { Design, Machine, Turbine }
 import ./wakes { Model }
 import ./wind
+import ./wind_table { Degrees }
 
 pub fn at(x: Int, y: Int) -> Point { Point { x: x * 1000, y: y * 1000 } }
 
@@ -58,7 +59,7 @@ pub fn machine(rotor_meters: F64, rows: Str) -> Frozen<Machine> {
 }
 
 // A 100 m rotor in these rows of wind, which have a direction, a speed and a percentage.
-pub fn model(rows: Str, sector_degrees: wind.Degrees? = 0.0) -> Model {
+pub fn model(rows: Str, sector_degrees: Degrees? = 0.0) -> Model {
   Model {
     curves: curves.read(curves_csv) catch _ { panic("a bad sample") },
     rose: wind.read("direction,speed,percent\n{rows}", sector_degrees) catch _ {

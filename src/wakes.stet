@@ -8,7 +8,8 @@ import math { pi }
 import ./curves { Curves, Response }
 import ./geometry { Point }
 import ./turbine { Design, Turbine }
-import ./wind { Direction, Rose, Spell }
+import ./wind { Direction, Rose }
+import ./wind_table { Spell }
 
 // The curves and the rotor are the new model's. A wake's radius grows by `wake_decay` meters for
 // each meter that it travels.

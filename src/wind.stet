@@ -1,9 +1,5 @@
 // How long the wind blows from each direction, at each speed, in a year.
-import csv
-import ./bad_input { bad_input }
-import ./tables { Speed }
-
-const hours_per_year = 8760.0
+import ./wind_table { Degrees, Sector, Spell }
 
 // A table with no gap wider than this, all the way round, covers the whole compass.
 const widest_covered_gap = 90.0
@@ -17,20 +13,11 @@ const narrowest_guessed_sector = 5.0
 // A wake is wider than this at any distance that matters, so none can hide between two directions.
 const widest_step = 3.0
 
-// The work grows with the number of directions, and a mast's log may have a new one in every row.
-const most_exact_directions = 360
+// The search's time grows with the number of directions, so it pools any more than this.
+const most_unpooled_directions = 360
 
-pub type Degrees = F64 where 0.0 <= it <= 360.0, "must be from 0 to 360 degrees"
-type Percent = F64 where 0.0 <= it <= 100.0, "must be from 0 to 100"
-
-data Row { direction: Degrees, speed: Speed, percent: Percent }
-
-Row is csv.Csv
-
-pub data Spell { speed: F64, hours: F64 }
-
-// The wind comes from `degrees`, clockwise from north. `east` and `north` are the unit vector that
-// it blows along.
+// One sample of a sector's wind. It comes from `degrees`, clockwise from north. `east` and `north`
+// are the unit vector that it blows along.
 pub data Direction { degrees: F64, east: F64, north: F64, spells: List<Spell> }
 
 pub fn Direction.new(degrees: F64, take spells: List<Spell>) -> Direction {
@@ -53,7 +40,7 @@ pub fn read(text: Str, sector_degrees: Degrees? = none) -> Rose {
     every width in result.sector_widths { width >= 5.0 }
   }
 
-  sectors = sectors_of(rounded_if_many(tables.read_rows<Row>(text)))
+  sectors = wind_table.read(text)
   is_covered = covers_compass(sectors)
   widths = sectors.map(sector => sector_degrees else guessed_width(sector, sectors, is_covered))
 
@@ -75,7 +62,7 @@ pub fn read(text: Str, sector_degrees: Degrees? = none) -> Rose {
   directions.sort_by(direction => direction.degrees)
 
   // The sectors that are guessed for close directions overlap, and needn't each slow the search.
-  is_crowded = sector_degrees is none and directions.size > most_exact_directions
+  is_crowded = sector_degrees is none and directions.size > most_unpooled_directions
   steering = if is_crowded { pooled(directions) } else { directions }
   is_narrowed = sector_degrees is none and not is_covered
   Rose { directions, steering, sector_widths: widths, is_narrowed }
@@ -102,38 +89,7 @@ fn pooled(directions: [Direction]) -> List<Direction> {
 
 fn nearest_int(number: F64) -> Int { number.round().to_int() else panic("the wind is finite") }
 
-fn rounded_if_many(take rows: List<Row>) -> List<Row> {
-  var listed =
-    rows.filter(row => row.speed > 0.0).map(row => row.direction.floor_mod(360.0)).sorted()
-  listed.dedup()
-  if listed.size <= most_exact_directions { return rows }
-  rows.map(row => Row { ..row, direction: row.direction.round() })
-}
-
-// Returns the table's own directions, in order, with their hours scaled to exactly a year.
-fn sectors_of(rows: [Row]) -> List<Direction> {
-  // Scaling up a table that leaves out its calms would overstate the output.
-  total = rows.sum(row => F64(row.percent))
-  if not (99.0 <= total.round_to(6) <= 101.0) {
-    fail bad_input("the percentages add up to {total.round_to(6)}, but should make 100 with calms")
-  }
-
-  // A calm has no direction, whichever its row names, so it mustn't get a sector of its own.
-  windy = rows.first_where(row => row.speed > 0.0)?.direction else 0.0
-  placed = rows.map(row => if row.speed > 0.0 { row } else { Row { ..row, direction: windy } })
-
-  var sectors = List<Direction>()
-  for row in placed.sorted_by(row => row.direction.floor_mod(360.0)) {
-    degrees = row.direction.floor_mod(360.0)
-    if sectors.last()?.degrees != degrees { sectors.push(Direction(degrees, [])) }
-    hours = row.percent / total * hours_per_year
-    sectors[sectors.size - 1].spells.push(Spell { speed: row.speed, hours })
-  }
-
-  sectors
-}
-
-fn covers_compass(sectors: [Direction]) -> Bool {
+fn covers_compass(sectors: [Sector]) -> Bool {
   gaps = List.filled_by(sectors.size, index => {
     clockwise_gap(sectors[index], sectors[(index + 1) % sectors.size])
   })
@@ -143,7 +99,7 @@ fn covers_compass(sectors: [Direction]) -> Bool {
 
 // A sector meets both of its neighbors, so it's as wide as the gap to the farther one. But past a
 // wide gap, a table that doesn't cover the compass has just left out directions that have no wind.
-fn guessed_width(sector: Direction, sectors: [Direction], is_covered: Bool) -> F64 {
+fn guessed_width(sector: Sector, sectors: [Sector], is_covered: Bool) -> F64 {
   claim result >= narrowest_guessed_sector
 
   before = gap_to_neighbor(sectors.map(other => clockwise_gap(other, sector)))
@@ -161,7 +117,7 @@ fn gap_to_neighbor(gaps: [F64]) -> F64 {
 }
 
 // It's rounded so that a gap such as 67.4 - 22.4 isn't taken for a hair over 45.
-fn clockwise_gap(from: Direction, to: Direction) -> F64 {
+fn clockwise_gap(from: Sector, to: Sector) -> F64 {
   end = if to.degrees > from.degrees { to.degrees } else { to.degrees + 360.0 }
   (end - from.degrees).round_to(6)
 }

@@ -1,11 +1,4 @@
-import ./bad_input { BadInput }
-
 const header = "direction,speed,percent\n"
-
-fn complaint(rows: Str) -> Text {
-  _ = read(header + rows) catch BadInput(bad) { return bad.message }
-  "accepted"
-}
 
 fn Rose.hours(self) -> F64 {
   @directions.sum(direction => direction.spells.sum(spell => spell.hours))
@@ -64,19 +57,6 @@ test "a year of calms is a year" {
 test "the hours make a year, despite rounded percentages" {
   rose = read(header + "0,8,33.3\n22.5,8,33.3\n0,0,33.3\n", each(none, 0.0, 7.0, 360.0))
   expect rose.hours().is_near(8760.0, 1e-6)
-}
-
-test "a table that isn't a year of wind is refused" {
-  expect complaint("") == "the percentages add up to 0, but should make 100 with calms"
-  expect complaint("0,8,92\n") == "the percentages add up to 92, but should make 100 with calms"
-  expect complaint("0,8,60\n90,8,60\n").contains("add up to 120")
-  expect complaint("361,8,100\n").contains("must be from 0 to 360 degrees")
-  expect complaint("0,-8,100\n").contains("must be from 0 to 200 m/s")
-}
-
-test "the percentages may be a whole point off, and no more" {
-  expect complaint("0,8,{each(49.0, 51.0)}\n90,8,50\n") == "accepted"
-  expect complaint("0,8,{each(48.999, 51.001)}\n90,8,50\n").contains("should make 100")
 }
 
 test "rows with the same direction and speed add up" {
@@ -175,15 +155,6 @@ test "if each speed's directions are turned a little, each speed still blows all
       expect winds.any(each => angle_between(each.degrees, F64(degrees)) < 4.0)
     }
   }
-}
-
-test "only different directions with wind count toward the 360 that stay exact" {
-  rows = List.filled_by(360, index => "{F64(index) / 10.0},8,{100.0 / 360.0}\n").join("")
-  expect read(header + rows + each("360,8,0", "-0,8,0", "0.1,9,0", "90,0,0")).sector_widths.size
-    == 360
-
-  // One more makes them 0 to 36, even if it's listed with 0%, and 359.5 rounds up to 0.
-  expect read(header + rows + "359.5,8,0").sector_widths.size == 37
 }
 
 type RecordCount = Int where 361 <= it <= 1000
