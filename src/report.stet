@@ -186,7 +186,7 @@ fn notes(site: Site, model: Model, cut_outs: [CutOut]) -> Text {
   (least, most) = (widths[0], widths[widths.size - 1])
   spread = if least == most { "{least}" } else { "{least} to {most}" }
   var text = "Energy is per year. Each wind direction was spread over {spread} degrees.\n"
-  if model.rose.is_narrowed {
+  if model.rose.width_basis is :part_of_compass {
     text.add("The wind table doesn't cover the compass, so the losses may be too low.\n")
   }
 
