@@ -9,7 +9,7 @@
 // speed, and the exposure to a weaker wake is weighted down.
 import ./geometry { Point }
 import ./turbine { Design, Turbine }
-import ./wakes { Model, Rotor }
+import ./wakes { Solver, Rotor }
 import ./wind { Direction }
 import ./wind_table { Spell }
 
@@ -25,7 +25,7 @@ const new_kind = 0
 data Placed { point: Point, kind: Size }
 
 data Shading {
-  model: Model,
+  solver: Solver,
   rotors: List<Rotor>,             // by kind
   weights: List<List<List<F64>>>,  // by the kind that's shaded, the source's kind and direction
 }
@@ -38,20 +38,24 @@ pub type Estimate {
   neighbors: List<Placed>,
 }
 
-pub fn Estimate.new(model: Model, turbines: [Turbine], neighbors_turbines: [Turbine]) -> Estimate {
+pub fn Estimate.new(
+  solver: Solver,
+  turbines: [Turbine],
+  neighbors_turbines: [Turbine],
+) -> Estimate {
   var designs: List<Design> = [Design {}]
   placed = sort_into_kinds(turbines, edit designs)
   my_designs = copy designs
   neighbors = sort_into_kinds(neighbors_turbines, edit designs)
 
-  winds = model.rose.steering.map(direction => Thrusts(model, designs, direction))
+  winds = solver.rose.steering.map(direction => Thrusts(solver, designs, direction))
   var estimate = Estimate {
     shading: Shading {
-      model,
-      rotors: designs.map(design => model.rotor(design)),
-      weights: my_designs.map(design => weights_on(model, design, winds, designs.size)),
+      solver,
+      rotors: designs.map(design => solver.rotor(design)),
+      weights: my_designs.map(design => weights_on(solver, design, winds, designs.size)),
     },
-    tables: my_designs.map(design => winds.map(thrusts => thrusts.yield_table(model, design))),
+    tables: my_designs.map(design => winds.map(thrusts => thrusts.yield_table(solver, design))),
     turbines: List.filled(turbines.size, none),
     shades: List.filled(turbines.size, List.filled(winds.size, 0.0)),
     neighbors,
@@ -72,10 +76,10 @@ fn sort_into_kinds(turbines: [Turbine], edit designs: List<Design>) -> List<Plac
 // The strengths of the wakes in each of one direction's spells.
 data Thrusts { spells: List<Spell>, by_kind: List<List<F64>>, strongest: List<F64> }
 
-fn Thrusts.new(model: Model, designs: [Design], direction: Direction) -> Thrusts {
+fn Thrusts.new(solver: Solver, designs: [Design], direction: Direction) -> Thrusts {
   spells = direction.spells
   by_kind = designs.map(design => {
-    spells.map(spell => wakes.strength(model.response(design, spell.speed, 0.0).thrust))
+    spells.map(spell => wakes.strength(solver.response(design, spell.speed, 0.0).thrust))
   })
 
   strongest = List.filled_by(spells.size, index => {
@@ -85,12 +89,12 @@ fn Thrusts.new(model: Model, designs: [Design], direction: Direction) -> Thrusts
   Thrusts { spells, by_kind, strongest }
 }
 
-fn Thrusts.yield_table(self, model: Model, design: Design) -> YieldTable {
+fn Thrusts.yield_table(self, solver: Solver, design: Design) -> YieldTable {
   var yields = [0.0; table_steps + 1]
   for index, spell in @spells {
     for step in 0..=table_steps {
       lost_share = @strongest[index] * F64(step) / F64(table_steps)
-      yields[step] += model.response(design, spell.speed, lost_share).kilowatts * spell.hours
+      yields[step] += solver.response(design, spell.speed, lost_share).kilowatts * spell.hours
         / 1000.0
     }
   }
@@ -102,12 +106,12 @@ fn Thrusts.yield_table(self, model: Model, design: Design) -> YieldTable {
 const sample_exposures = [0.05, 0.2, 1.0]
 
 // How much wakes matter to a turbine in each spell. They don't where it has wind to spare.
-fn Thrusts.stakes(self, model: Model, design: Design) -> List<F64> {
+fn Thrusts.stakes(self, solver: Solver, design: Design) -> List<F64> {
   List.filled_by(@spells.size, index => {
     spell = @spells[index]
-    free = model.response(design, spell.speed, 0.0).kilowatts
+    free = solver.response(design, spell.speed, 0.0).kilowatts
     sample_exposures.sum(exposure => {
-      shaded = model.response(design, spell.speed, @strongest[index] * exposure).kilowatts
+      shaded = solver.response(design, spell.speed, @strongest[index] * exposure).kilowatts
       (free - shaded).abs() / exposure * spell.hours
     })
   })
@@ -127,8 +131,8 @@ fn Thrusts.weight(self, kind: Size, stakes: [F64]) -> F64 {
 }
 
 // The weights of the wakes on a turbine of this design, by the source's kind and then by direction.
-fn weights_on(model: Model, design: Design, winds: [Thrusts], kinds: Size) -> List<List<F64>> {
-  stakes = winds.map(thrusts => thrusts.stakes(model, design))
+fn weights_on(solver: Solver, design: Design, winds: [Thrusts], kinds: Size) -> List<List<F64>> {
+  stakes = winds.map(thrusts => thrusts.stakes(solver, design))
   List.filled_by(kinds, kind => {
     List.filled_by(winds.size, direction => winds[direction].weight(kind, stakes[direction]))
   })
@@ -151,10 +155,10 @@ fn Shading.each_shade(self, source: Placed, target: Placed, visit: fn(Size, F64)
   // Only winds within `reach` degrees of the line between the two can matter.
   distance = (east * east + north * north).sqrt()
   radii = casting.radius + shaded.radius
-  reach = (@model.wake_decay + min(radii / distance, 1.0).asin()).to_degrees()
+  reach = (@solver.wake_decay + min(radii / distance, 1.0).asin()).to_degrees()
   first_degrees = ((-east).atan2(-north).to_degrees() - reach).floor_mod(360.0)
 
-  directions = @model.rose.steering
+  directions = @solver.rose.steering
   weights = @weights[target.kind][source.kind]
   var index = directions.partition_point(direction => direction.degrees < first_degrees)
   var last_degrees = first_degrees + 2.0 * reach
@@ -165,7 +169,7 @@ fn Shading.each_shade(self, source: Placed, target: Placed, visit: fn(Size, F64)
 
     behind = east * direction.east + north * direction.north
     aside = east * direction.north - north * direction.east
-    exposure = @model.exposure(casting, shaded, behind, aside)
+    exposure = @solver.exposure(casting, shaded, behind, aside)
     if exposure > 0.0 { visit(index, (exposure * weights[index]).powi(2)) }
     index += 1
   }

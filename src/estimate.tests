@@ -1,9 +1,13 @@
-import ./samples { at, machine, mixed_winds, model, turbine_at }
+import ./samples { at, machine, mixed_winds, solver_for, turbine_at }
 
 type Offset = Int where -1500 <= it <= 1500
 
 test "no direction that matters is skipped" (x: Offset, y: Offset) {
-  winds = Model { ..model("0,8,50\n100,8,50\n", each(0.0, 360.0)), wake_decay: each(0.02, 1.0) }
+  winds = Solver {
+    ..solver_for("0,8,50\n100,8,50\n", each(0.0, 360.0)),
+    wake_decay: each(0.02, 1.0),
+  }
+
   var visited = List.filled(winds.rose.directions.size, 0.0)
   rows = samples.curves_csv.cut('\n').1 else panic("it has rows")
   design = each(Design {}, Design { machine: machine(300.0, rows), rise_meters: 60.0 })
@@ -34,7 +38,7 @@ test "in a wind that's pooled for the search, it's within 0.2% of the solver" (
   if x * x + y * y < 100 * 100 { return }  // A spacing under the rotor's diameter is refused.
 
   rows = List.filled_by(250, index => "{(200 + index) % 360},{5.0 + F64(index) * 0.037},0.4\n")
-  (winds, point) = (model(rows.join(""), none), at(x, y))
+  (winds, point) = (solver_for(rows.join(""), none), at(x, y))
   expect winds.rose.steering.size < winds.rose.directions.size
   added = winds.total_yield([turbine_at(0, 0), Turbine { point }], []) - winds.free_yield()
   worth = Estimate(winds, [turbine_at(0, 0)], []).worth(point)
@@ -78,7 +82,7 @@ test "with one speed from each direction, it's right beside a turbine of any des
   y: Offset,
   other: Other,
 ) {
-  (winds, standing) = (model("270,8,60\n90,11,40\n", 180.0), turbine_at(0, 0, other.design()))
+  (winds, standing) = (solver_for("270,8,60\n90,11,40\n", 180.0), turbine_at(0, 0, other.design()))
   added = winds.total_yield([standing, turbine_at(x, y)], []) - winds.total_yield([standing], [])
   expect Estimate(winds, [standing], []).worth(at(x, y)).is_near(added, 1.0)
 }
@@ -88,21 +92,21 @@ test "a neighbor's wakes count, on new and existing turbines, but not what it lo
   y: Offset,
   other: Other,
 ) {
-  (winds, theirs) = (model("270,8,60\n90,11,40\n", 180.0), [turbine_at(0, 0, other.design())])
+  (winds, theirs) = (solver_for("270,8,60\n90,11,40\n", 180.0), [turbine_at(0, 0, other.design())])
   alone = winds.total_yield([turbine_at(x, y)], theirs)
   expect Estimate(winds, [], theirs).worth(at(x, y)).is_near(alone, 1.0)
 
   // It's abreast of the neighbor's, with their blades clear, so neither changes the other's thrust.
   north = 151 + y.abs() / 10
-  (west, mine) = (model("270,8,100"), [turbine_at(600, 80)])
+  (west, mine) = (solver_for("270,8,100"), [turbine_at(600, 80)])
   added = west.total_yield(mine + [turbine_at(0, north)], theirs) - west.total_yield(mine, theirs)
   expect Estimate(west, mine, theirs).worth(at(0, north)).is_near(added, 1.0)
 }
 
 fn speeds_up_to(top: Int) -> List<(Int, Int)> { [(5, 20), (8, 30), (11, 20), (15, 20), (top, 10)] }
 
-fn west_winds(top: Int) -> Model {
-  model(speeds_up_to(top).map(((speed, percent)) => "270,{speed},{percent}\n").join(""), 90.0)
+fn west_winds(top: Int) -> Solver {
+  solver_for(speeds_up_to(top).map(((speed, percent)) => "270,{speed},{percent}\n").join(""), 90.0)
 }
 
 fn rows_of(designs: [Design]) -> List<Turbine> {
@@ -115,7 +119,7 @@ const beside_rows = [at(-500, 700), at(350, 350), at(1900, 700)]
 fn averaging_error(others: [Other; 3], top: Int, point: Point) -> F64 {
   (winds, crowd) = (west_winds(top), rows_of(others.map(other => other.design())))
   alone = speeds_up_to(top).sum(((speed, percent)) => {
-    Estimate(model("270,{speed},100", 90.0), crowd, []).worth(point) * F64(percent) / 100.0
+    Estimate(solver_for("270,{speed},100", 90.0), crowd, []).worth(point) * F64(percent) / 100.0
   })
 
   (Estimate(winds, crowd, []).worth(point) - alone).abs() / winds.free_yield()

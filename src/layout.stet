@@ -3,7 +3,7 @@
 import ./geometry { Distance, Point, are_apart, squared_gap }
 import ./site { Site, keeps_setbacks }
 import ./turbine { Turbine, of_new_model }
-import ./wakes { Model, farm_yield }
+import ./wakes { Solver, farm_yield }
 
 pub type Layout { pub readonly site: Frozen<Site>, pub readonly added: List<Point> }
   claim every point in @added { keeps_setbacks(@site, point) }
@@ -33,8 +33,8 @@ pub spec fn my_turbines(layout: Layout) -> [Turbine] {
 }
 
 // What my turbines make in everyone's wakes. No neighbor's own output is in it.
-pub spec fn my_yield(model: Model, layout: Layout) -> F64 {
-  farm_yield(model, my_turbines(layout), layout.site.neighbors_turbines())
+pub spec fn my_yield(solver: Solver, layout: Layout) -> F64 {
+  farm_yield(solver, my_turbines(layout), layout.site.neighbors_turbines())
 }
 
 pub fn Layout.new(take site: Site) -> Layout { Layout { site: Frozen.of(site), added: [] } }
@@ -50,10 +50,10 @@ pub fn Layout.turbines(self) -> List<Turbine> {
 
 pub fn Layout.size(self) -> Int { @site.existing.size + @added.size }
 
-pub fn Layout.total_yield(self, model: Model) -> F64 {
-  claim identical(result, my_yield(model, self))
+pub fn Layout.total_yield(self, solver: Solver) -> F64 {
+  claim identical(result, my_yield(solver, self))
 
-  model.total_yield(@turbines(), @site.neighbors_turbines())
+  solver.total_yield(@turbines(), @site.neighbors_turbines())
 }
 
 // Whether a turbine here would keep its distances, even if it's off the grid. If it's one of

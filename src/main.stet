@@ -12,7 +12,7 @@ import ./report { CutOut }
 import ./site { Site }
 import ./site_file { Models }
 import ./tuning { Effort, Tuning }
-import ./wakes { Model }
+import ./wakes { Solver }
 import ./wind
 import ./wind_table { Degrees }
 
@@ -127,11 +127,11 @@ fn run(options: Options) {
   }
 
   // If a turbine is new, the last is judged against a fair layout with one fewer, on that site.
-  claim before report.report(reported, model, _, _) {
+  claim before report.report(reported, solver, _, _) {
     match reported.one_fewer {
       some(fewer) => fewer.size() == options.turbines - 1
         and is_on(fewer, reported.layout.site)
-        and is_fair_rival(fewer, reported.layout, model)
+        and is_fair_rival(fewer, reported.layout, solver)
       none => reported.layout.added.is_empty()
     }
   }
@@ -154,7 +154,7 @@ fn run(options: Options) {
   models = load_models(options.models)
   file = load(options.site, text => site_file.read(text, models))
   site = Site { ..file.site, grid: grid_for(options.round_to) }
-  model = Model {
+  solver = Solver {
     curves: load(options.curves, text => curves.read(text)),
     rose: load(options.wind, text => wind.read(text, options.sector_width)),
     rotor_meters: file.rotor_meters,
@@ -162,11 +162,11 @@ fn run(options: Options) {
   }
 
   search = Tuning { effort: options.effort, seed: options.seed }
-  found = plan.plan(site, model, options.turbines, search) catch problem {
+  found = plan.plan(site, solver, options.turbines, search) catch problem {
     fail explain(problem, options.turbines, site.existing.size)
   }
 
-  output = report.report(found, model, file.costs, cut_outs(options, model.curves, models))
+  output = report.report(found, solver, file.costs, cut_outs(options, solver.curves, models))
   io.with_stdout(print => print(output)) catch e {
     fail Failure { exit_code: lost_output_code, message: "the output is incomplete: {e.text()}" }
   }

@@ -2,7 +2,7 @@ import ./costs { Costs }
 import ./geometry { Point }
 import ./report
 import ./samples {
-  at, farm, machine, mixed_winds, model, open_land, plain_costs, rectangle, shape, turbine_at,
+  at, farm, machine, mixed_winds, solver_for, open_land, plain_costs, rectangle, shape, turbine_at,
 }
 import ./site { Neighbor }
 import ./turbine { Design, of_new_model }
@@ -28,7 +28,7 @@ test "too few and too many are told apart" {
 }
 
 // What one search finds, before it's compared with any other.
-fn searched_alone(site: Site, winds: Model, count: Int, tuning: Tuning) -> Layout {
+fn searched_alone(site: Site, winds: Solver, count: Int, tuning: Tuning) -> Layout {
   land = Survey(site)
   packed = fit.fit(Layout(site), land, count, tuning)
   expect packed.size() == count
@@ -37,7 +37,7 @@ fn searched_alone(site: Site, winds: Model, count: Int, tuning: Tuning) -> Layou
 
 // With this seed, the search for 13 is unlucky, and the search for 12 isn't.
 test "the last turbine earns its cost if it would by just being added to the rival" {
-  (west, costs) = (model("270,8,100", none), Costs { ..plain_costs, price_per_mwh: 40.0 })
+  (west, costs) = (solver_for("270,8,100", none), Costs { ..plain_costs, price_per_mwh: 40.0 })
   site = open_land(rectangle(0, 0, 1500, 1500), 400)
   unlucky = Tuning { ..quick, seed: 15 }
   searched = searched_alone(site, west, 12, unlucky)
@@ -62,7 +62,7 @@ test "no gap in the rival would hold a turbine that adds much more than the last
   degrees: Compass,
   seed: Int,
 ) {
-  winds = model("{degrees},8,100", 15.0)
+  winds = solver_for("{degrees},8,100", 15.0)
   site = open_land(rectangle(0, 0, 1500, 1500), 400)
   found = plan(site, winds, count, Tuning { effort: 1, seed })
   fewer = found.one_fewer else panic("a turbine is new")
@@ -83,7 +83,7 @@ fn farm_beside(kilowatts: Int) -> Site {
 }
 
 test "what a neighbor makes or loses changes neither the layout nor the credit" (seed: Int) {
-  (winds, tuning) = (model("270,8,60\n90,10,40\n", 15.0), Tuning { effort: 1, seed })
+  (winds, tuning) = (solver_for("270,8,60\n90,10,40\n", 15.0), Tuning { effort: 1, seed })
   (idle, rich) =
     (plan(farm_beside(0), winds, 4, tuning), plan(farm_beside(90_000), winds, 4, tuning))
   expect idle.layout.size() == 4 and idle.layout.added == rich.layout.added
@@ -131,14 +131,14 @@ test "as many as were fitted on a grid can be planned, and both layouts are on i
 // The best place is the wedge's tip, and the grid's last point in it is 1340 m short of that.
 test "a layout that can't be rounded is searched for on the grid" {
   wedge = shape([at(0, -5), at(3000, 4), at(0, 5)])
-  (site, west) = (Site { ..open_land(wedge, 400), grid: 10_000 }, model("270,8,100"))
+  (site, west) = (Site { ..open_land(wedge, 400), grid: 10_000 }, solver_for("270,8,100"))
   expect search_and_round(site, west, 2, quick) is none
   expect plan(site, west, 2, quick).layout.added.sorted_by(point => point.x)
     == [at(0, 0), at(1660, 0)]
 }
 
 test "a layout that rounds is planned, even if packing on the grid falls short of its rival too" {
-  (exact, west) = (open_land(rectangle(0, 0, 2000, 1350), 391), model("270,8,100"))
+  (exact, west) = (open_land(rectangle(0, 0, 2000, 1350), 391), solver_for("270,8,100"))
   (site, count) = (Site { ..exact, grid: 1000 }, each(26, 28))
   expect fit.fit(Layout(site), Survey(site), 99, quick).size() == 25
 

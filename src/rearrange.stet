@@ -11,7 +11,7 @@ import ./layout { Layout, is_on }
 import ./site { Site }
 import ./survey { Survey }
 import ./tuning { cooled }
-import ./wakes { Model }
+import ./wakes { Solver }
 
 const tries_per_turn = 16
 
@@ -33,7 +33,7 @@ const pushes_per_round = 20
 pub fn rearrange(
   start: Layout,
   land: Survey,
-  model: Model,
+  solver: Solver,
   first_stiffness: F64,
   rounds: Int,
   edit rng: Rng,
@@ -42,9 +42,9 @@ pub fn rearrange(
 
   site = start.site
   var points = copy start.added
-  var estimate = Estimate(model, start.turbines(), site.neighbors_turbines())
+  var estimate = Estimate(solver, start.turbines(), site.neighbors_turbines())
   var crowd = Crowd(site.spacing, site.standing() + points)
-  free_yield = model.free_yield()
+  free_yield = solver.free_yield()
   for round in 0..rounds {
     temperature = free_yield * cooled(first_temperature, last_temperature, round, rounds)
     stiffness = free_yield * cooled(first_stiffness, last_stiffness, round, rounds)

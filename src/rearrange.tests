@@ -1,9 +1,9 @@
-import ./samples { at, farm, model, open_land, rectangle, turbine_at }
+import ./samples { at, farm, solver_for, open_land, rectangle, turbine_at }
 import ./site { Neighbor }
 
 // Only the ends of a diagonal are far enough apart, so neither can leave it while the other stays.
 test "two turbines that block each other are taken out of line with the wind" (seed: Int) {
-  (southwest, site) = (model("225,8,100"), open_land(rectangle(0, 0, 300, 300), 400))
+  (southwest, site) = (solver_for("225,8,100"), open_land(rectangle(0, 0, 300, 300), 400))
   start = Layout(site).with_added([at(0, 0), at(300, 300)]) else panic("it keeps the rules")
   var rng = random.new(seed)
   found = rearrange(start, Survey(site), southwest, 1.0, 100, edit rng) else panic("there's room")

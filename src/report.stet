@@ -7,7 +7,7 @@ import ./layout { Layout, is_on, my_turbines }
 import ./plan { Plan }
 import ./site { Site }
 import ./turbine { Turbine }
-import ./wakes { Model, farm_yield, own_yields }
+import ./wakes { Solver, farm_yield, own_yields }
 
 type Meters = Decimal(3)
 
@@ -17,10 +17,10 @@ const least_usual_cut_out = 20.0
 // Where a file of curves ends. The path is as the user gave it.
 pub data CutOut { path: Text, speed: F64 }
 
-pub fn report(plan: Plan, model: Model, costs: Costs, cut_outs: [CutOut]) -> Text {
-  claim any turbine_table(site, solver, listed) returned text {
+pub fn report(plan: Plan, solver: Solver, costs: Costs, cut_outs: [CutOut]) -> Text {
+  claim any turbine_table(site, solver_used, listed) returned text {
     is_on(plan.layout, site)
-      and identical((solver, listed), (model, my_turbines(plan.layout)))
+      and identical((solver_used, listed), (solver, my_turbines(plan.layout)))
       and result.starts_with(text)
   }
 
@@ -31,16 +31,16 @@ pub fn report(plan: Plan, model: Model, costs: Costs, cut_outs: [CutOut]) -> Tex
   claim before Costs.verdict(prices, added) {
     identical(prices, costs)
       and plan.one_fewer is some(fewer)
-      and identical(added, credit(plan.layout, fewer, model))
+      and identical(added, credit(plan.layout, fewer, solver))
   }
 
   site = plan.layout.site
   var parts: List<Text> = [
-    turbine_table(site, model, plan.layout.turbines()),
-    last_turbine(plan, model, costs),
+    turbine_table(site, solver, plan.layout.turbines()),
+    last_turbine(plan, solver, costs),
   ]
-  if not site.neighbors.is_empty() { parts.push(neighbor_table(plan.layout, model)) }
-  parts.push(notes(site, model, cut_outs))
+  if not site.neighbors.is_empty() { parts.push(neighbor_table(plan.layout, solver)) }
+  parts.push(notes(site, solver, cut_outs))
   parts.join("\n")
 }
 
@@ -76,7 +76,7 @@ fn energy_cells(gross: F64, net: F64) -> List<Text> {
   [fixed(gross, 1), fixed(gross - net, 1), percent, fixed(net, 1)]
 }
 
-fn turbine_table(site: Site, model: Model, turbines: [Turbine]) -> Text {
+fn turbine_table(site: Site, solver: Solver, turbines: [Turbine]) -> Text {
   // Between the headings and the totals, each turbine has a row with its exact coordinates.
   claim any unicode.format_table(cells, _) returned text {
     result == text
@@ -87,7 +87,7 @@ fn turbine_table(site: Site, model: Model, turbines: [Turbine]) -> Text {
   // Each row's net is what a turbine makes at those very coordinates, among the others at theirs.
   claim any unicode.format_table(cells, _) returned text {
     result == text and cells.size == turbines.size + 2 and every index in 0..turbines.size {
-      shows_net(cells[index + 1], own_yields(model, turbines, site.neighbors_turbines())[index])
+      shows_net(cells[index + 1], own_yields(solver, turbines, site.neighbors_turbines())[index])
     }
   }
 
@@ -95,14 +95,14 @@ fn turbine_table(site: Site, model: Model, turbines: [Turbine]) -> Text {
   claim any unicode.format_table(cells, _) returned text {
     result == text
       and cells.size > 0
-      and shows_net(cells[cells.size - 1], farm_yield(model, turbines, site.neighbors_turbines()))
+      and shows_net(cells[cells.size - 1], farm_yield(solver, turbines, site.neighbors_turbines()))
   }
 
   var rows: List<List<Text>> = [
     ["Turbine", "East m", "North m", "Gross MWh", "Wake loss MWh", "Loss %", "Net MWh"],
   ]
 
-  yields = model.yields_beside(turbines, site.neighbors_turbines())
+  yields = solver.yields_beside(turbines, site.neighbors_turbines())
   for index, turbine in turbines {
     invariant rows.size == index + 1
     invariant every at in 0..index { shows(rows[at + 1], turbines[at].point) }
@@ -110,18 +110,18 @@ fn turbine_table(site: Site, model: Model, turbines: [Turbine]) -> Text {
 
     point = turbine.point
     place: List<Text> = [turbine_name(site, index), meters(point.x), meters(point.y)]
-    rows.push(place + energy_cells(model.free_yield(turbine.design), yields[index]))
+    rows.push(place + energy_cells(solver.free_yield(turbine.design), yields[index]))
   }
 
   total: List<Text> = ["Total", "", ""]
   alike = turbines.chunks_by(turbine => turbine.design)
-  gross = alike.map(group => model.free_yield(group[0].design) * F64(group.size)).sum()
-  prove identical(yields.sum(), farm_yield(model, turbines, site.neighbors_turbines()))
+  gross = alike.map(group => solver.free_yield(group[0].design) * F64(group.size)).sum()
+  prove identical(yields.sum(), farm_yield(solver, turbines, site.neighbors_turbines()))
   rows.push(total + energy_cells(gross, yields.sum()))
   unicode.format_table(rows, [:left, :right, :right, :right, :right, :right, :right])
 }
 
-fn last_turbine(plan: Plan, model: Model, costs: Costs) -> Text {
+fn last_turbine(plan: Plan, solver: Solver, costs: Costs) -> Text {
   claim if plan.one_fewer is not none {
     any Costs.verdict(_, _) returned verdict {
       result.starts_with(
@@ -135,8 +135,8 @@ fn last_turbine(plan: Plan, model: Model, costs: Costs) -> Text {
   }
 
   fewer = plan.one_fewer else return "No turbine is new, so there's no last one to judge.\n"
-  before = fewer.total_yield(model)
-  added = plan.layout.total_yield(model) - before
+  before = fewer.total_yield(solver)
+  added = plan.layout.total_yield(solver) - before
   verdict = costs.verdict(added)
 
   var rows: List<List<Text>> = [
@@ -154,11 +154,11 @@ fn last_turbine(plan: Plan, model: Model, costs: Costs) -> Text {
 }
 
 // What my new turbines cost each neighbor, and what all the neighbors cost me.
-fn neighbor_table(layout: Layout, model: Model) -> Text {
+fn neighbor_table(layout: Layout, solver: Solver) -> Text {
   site = layout.site
   theirs = site.neighbors_turbines()
-  today = model.yields_beside(theirs, site.existing)
-  planned = model.yields_beside(theirs, layout.turbines())
+  today = solver.yields_beside(theirs, site.existing)
+  planned = solver.yields_beside(theirs, layout.turbines())
 
   var rows: List<List<Text>> = [["Neighbor", "Turbines", "Before MWh", "After MWh", "Loss MWh"]]
   var first = 0
@@ -175,18 +175,18 @@ fn neighbor_table(layout: Layout, model: Model) -> Text {
     first += count
   }
 
-  cost = model.total_yield(layout.turbines(), []) - layout.total_yield(model)
+  cost = solver.total_yield(layout.turbines(), []) - layout.total_yield(solver)
   unicode.format_table(rows, [:left, :right, :right, :right, :right])
     + "The neighbors' wakes cost this farm {fixed(cost, 1)} MWh.\n"
 }
 
 // What the reader should know about how the inputs were taken.
-fn notes(site: Site, model: Model, cut_outs: [CutOut]) -> Text {
-  widths = model.rose.sector_widths.map(width => width.round_to(3)).sorted()
+fn notes(site: Site, solver: Solver, cut_outs: [CutOut]) -> Text {
+  widths = solver.rose.sector_widths.map(width => width.round_to(3)).sorted()
   (least, most) = (widths[0], widths[widths.size - 1])
   spread = if least == most { "{least}" } else { "{least} to {most}" }
   var text = "Energy is per year. Each wind direction was spread over {spread} degrees.\n"
-  if model.rose.width_basis is :part_of_compass {
+  if solver.rose.width_basis is :part_of_compass {
     text.add("The wind table doesn't cover the compass, so the losses may be too low.\n")
   }
 

@@ -1,30 +1,35 @@
 import ./curves
 import ./layout { Layout }
-import ./samples { at, farm, machine, model, open_land, plain_costs, rectangle, turbine_at }
+import ./samples { at, farm, machine, solver_for, open_land, plain_costs, rectangle, turbine_at }
 import ./site { Neighbor }
 import ./turbine { Design }
 import ./wind_table { Degrees }
 
 // A steady west wind of 8 m/s, which is 7 m/s at 500 m behind a turbine with a thrust of 0.75.
-fn west_wind_on(rows: Str) -> Model {
-  Model { ..model("270,8,100"), curves: curves.read("speed,power_kw,thrust_coefficient\n{rows}") }
+fn west_wind_on(rows: Str) -> Solver {
+  Solver {
+    ..solver_for("270,8,100"),
+    curves: curves.read("speed,power_kw,thrust_coefficient\n{rows}"),
+  }
 }
 
 test "the table has each turbine's place and losses, and their totals" {
-  expect turbine_table(farm(), model("270,8,100"), [turbine_at(1500, 500), turbine_at(1000, 500)])
-    == """
-      Turbine    East m  North m  Gross MWh  Wake loss MWh  Loss %  Net MWh
-      E1       1500.000  500.000     8760.0         2190.0   25.00   6570.0
-      N1       1000.000  500.000     8760.0            0.0    0.00   8760.0
-      Total                         17520.0         2190.0   12.50  15330.0
+  expect turbine_table(farm(), solver_for("270,8,100"), [
+    turbine_at(1500, 500),
+    turbine_at(1000, 500),
+  ]) == """
+    Turbine    East m  North m  Gross MWh  Wake loss MWh  Loss %  Net MWh
+    E1       1500.000  500.000     8760.0         2190.0   25.00   6570.0
+    N1       1000.000  500.000     8760.0            0.0    0.00   8760.0
+    Total                         17520.0         2190.0   12.50  15330.0
 
-      """
+    """
 }
 
 test "each turbine's gross is what it would make alone" {
   small = Design { machine: machine(50.0, "0,0,0\n20,2000,0"), wind_ratio: 0.5 }
   turbines = [turbine_at(1500, 500, small), turbine_at(1000, 500)]
-  expect turbine_table(farm(), model("270,8,100"), turbines) == """
+  expect turbine_table(farm(), solver_for("270,8,100"), turbines) == """
     Turbine    East m  North m  Gross MWh  Wake loss MWh  Loss %  Net MWh
     E1       1500.000  500.000     3504.0          438.0   12.50   3066.0
     N1       1000.000  500.000     8760.0            0.0    0.00   8760.0
@@ -48,7 +53,7 @@ test "existing turbines that break today's rules are pointed out" {
     existing: [turbine_at(1500, 500), turbine_at(500, 700), turbine_at(1500, 800)],
   }
 
-  expect notes(site, model("270,8,100"), []) == """
+  expect notes(site, solver_for("270,8,100"), []) == """
     Energy is per year. Each wind direction was spread over 0 degrees.
     E2 is too near a house, but it exists, so it stays.
     E3 is too near E1, but it exists, so it stays.
@@ -57,7 +62,7 @@ test "existing turbines that break today's rules are pointed out" {
 }
 
 test "sectors of different widths are pointed out" {
-  expect notes(farm(), model("0,8,50\n10,8,25\n40,8,25", none), []) == """
+  expect notes(farm(), solver_for("0,8,50\n10,8,25\n40,8,25", none), []) == """
     Energy is per year. Each wind direction was spread over 10 to 30 degrees.
     The wind table doesn't cover the compass, so the losses may be too low.
 
@@ -115,6 +120,6 @@ test "the report warns just when widths are guessed for a table with too wide a 
   has_hole = listed.any(from => listed.all(to => not (0 < (to - from).floor_mod(360) <= 90)))
 
   // The calm is no wind from 270.
-  text = notes(farm(), model("{rows}270,0,0.5\n", width), [])
+  text = notes(farm(), solver_for("{rows}270,0,0.5\n", width), [])
   expect text.contains("doesn't cover the compass") == (has_hole and width is none)
 }

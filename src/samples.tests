@@ -4,7 +4,7 @@ import ./curves
 import ./geometry { Point, Polygon }
 import ./site { Setbacks, Site }
 import ./turbine { Design, Machine, Turbine }
-import ./wakes { Model }
+import ./wakes { Solver }
 import ./wind
 import ./wind_table { Degrees }
 
@@ -59,8 +59,8 @@ pub fn machine(rotor_meters: F64, rows: Str) -> Frozen<Machine> {
 }
 
 // A 100 m rotor in these rows of wind, which have a direction, a speed and a percentage.
-pub fn model(rows: Str, sector_degrees: Degrees? = 0.0) -> Model {
-  Model {
+pub fn solver_for(rows: Str, sector_degrees: Degrees? = 0.0) -> Solver {
+  Solver {
     curves: curves.read(curves_csv) catch _ { panic("a bad sample") },
     rose: wind.read("direction,speed,percent\n{rows}", sector_degrees) catch _ {
       panic("a bad sample")
@@ -71,8 +71,8 @@ pub fn model(rows: Str, sector_degrees: Degrees? = 0.0) -> Model {
 }
 
 // The wind is mostly from the west, in sectors of 45 degrees.
-pub fn mixed_winds() -> Model {
-  model("270,7,30\n270,11,20\n225,9,25\n0,6,15\n90,14,10\n", none)
+pub fn mixed_winds() -> Solver {
+  solver_for("270,7,30\n270,11,20\n225,9,25\n0,6,15\n90,14,10\n", none)
 }
 
 // A turbine costs 300,000 a year, so it needs 6000 MWh.

@@ -6,7 +6,7 @@ import ./layout { Layout, is_on, my_yield }
 import ./rearrange { rearrange }
 import ./survey { Survey }
 import ./tuning { Tuning, cooled }
-import ./wakes { Model }
+import ./wakes { Solver }
 
 // Each run rearranges the turbines with one of these. Soft runs find the best arrangements, but on
 // a nearly full site only the stiff ones may get the turbines apart again.
@@ -27,28 +27,28 @@ const last_temperature = 0.00002
 const first_short_step = 0.1
 const last_short_step = 0.002
 
-pub fn improve(start: Layout, land: Survey, model: Model, tuning: Tuning) -> Layout {
+pub fn improve(start: Layout, land: Survey, solver: Solver, tuning: Tuning) -> Layout {
   claim is_on(result, start.site) and result.size() == start.size()
-  claim not (my_yield(model, start) > my_yield(model, result))
+  claim not (my_yield(solver, start) > my_yield(solver, result))
 
   rounds = rounds_per_effort * tuning.effort
-  best_run(start, land, model, Scope { rearranges: true, held: 0, rounds }, tuning.seed)
+  best_run(start, land, solver, Scope { rearranges: true, held: 0, rounds }, tuning.seed)
 }
 
 // Adds a turbine in the best gap that's found, and moves no other. It's none if there's no gap.
-pub fn with_one_more(layout: Layout, land: Survey, model: Model, tuning: Tuning) -> Layout? {
+pub fn with_one_more(layout: Layout, land: Survey, solver: Solver, tuning: Tuning) -> Layout? {
   claim if result is some(fuller) {
     is_on(fuller, layout.site) and fuller.size() == layout.size() + 1
   }
 
-  estimate = Estimate(model, layout.turbines(), layout.site.neighbors_turbines())
+  estimate = Estimate(solver, layout.turbines(), layout.site.neighbors_turbines())
   nook = try land.nooks_left_by(layout).max_by(nook => estimate.worth(nook))
   var fuller = layout
   if not fuller.add(nook) { panic("there's room at every nook") }
 
   rounds = lone_rounds_per_effort * tuning.effort
   scope = Scope { rearranges: false, held: layout.added.size, rounds }
-  best_run(fuller, land, model, scope, tuning.seed)
+  best_run(fuller, land, solver, scope, tuning.seed)
 }
 
 // After any rearranging, the first `held` of the new turbines stay where they are. Each other gets
@@ -57,39 +57,39 @@ data Scope { rearranges: Bool, held: Size, rounds: Int }
 
 // The estimate steers several runs, and the full solver picks the best, or `start` if none beats
 // it.
-fn best_run(start: Layout, land: Survey, model: Model, scope: Scope, seed: Int) -> Layout {
+fn best_run(start: Layout, land: Survey, solver: Solver, scope: Scope, seed: Int) -> Layout {
   claim is_on(result, start.site) and result.size() == start.size()
-  claim not (my_yield(model, start) > my_yield(model, result))
+  claim not (my_yield(solver, start) > my_yield(solver, result))
 
   annealed = parallel.filled_by(first_stiffnesses.size, run => {
     var rng = random.stream(seed, run)
     rearranged = if scope.rearranges {
-      rearrange(start, land, model, first_stiffnesses[run], scope.rounds, edit rng)
+      rearrange(start, land, solver, first_stiffnesses[run], scope.rounds, edit rng)
     } else {
       none
     }
 
-    anneal(rearranged else start, land, model, scope, edit rng)
+    anneal(rearranged else start, land, solver, scope, edit rng)
   })
 
   var best = start
-  for layout in annealed { best = better(best, layout, model) }
+  for layout in annealed { best = better(best, layout, solver) }
   best
 }
 
-pub fn better(take a: Layout, take b: Layout, model: Model) -> Layout {
+pub fn better(take a: Layout, take b: Layout, solver: Solver) -> Layout {
   claim identical(result, old a) or identical(result, old b)
-  claim every other in [old a, old b] { not (my_yield(model, other) > my_yield(model, result)) }
+  claim every other in [old a, old b] { not (my_yield(solver, other) > my_yield(solver, result)) }
 
-  if b.total_yield(model) > a.total_yield(model) { b } else { a }
+  if b.total_yield(solver) > a.total_yield(solver) { b } else { a }
 }
 
-fn anneal(start: Layout, land: Survey, model: Model, scope: Scope, edit rng: Rng) -> Layout {
+fn anneal(start: Layout, land: Survey, solver: Solver, scope: Scope, edit rng: Rng) -> Layout {
   claim is_on(result, start.site) and result.size() == start.size()
 
   Scope { held, rounds, .. } = scope
-  var layout = start, estimate = Estimate(model, start.turbines(), start.site.neighbors_turbines())
-  free_yield = model.free_yield()
+  var layout = start, estimate = Estimate(solver, start.turbines(), start.site.neighbors_turbines())
+  free_yield = solver.free_yield()
   for round in 0..rounds {
     temperature = free_yield * cooled(first_temperature, last_temperature, round, rounds)
     short_step = cooled(first_short_step, last_short_step, round, rounds)

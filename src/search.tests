@@ -1,15 +1,15 @@
-import ./samples { at, farm, machine, mixed_winds, model, open_land, rectangle, turbine_at }
+import ./samples { at, farm, machine, mixed_winds, solver_for, open_land, rectangle, turbine_at }
 import ./site { Neighbor, Site }
 import ./geometry { Point }
 import ./turbine { Design }
 
-fn improved(site: Site, points: [Point], winds: Model, seed: Int = 1) -> Layout {
+fn improved(site: Site, points: [Point], winds: Solver, seed: Int = 1) -> Layout {
   start = Layout(site).with_added(points) else panic("the start keeps the rules")
   improve(start, Survey(site), winds, Tuning { effort: 1, seed })
 }
 
 test "a row along the wind is moved until nothing is lost" {
-  west = model("270,8,100")
+  west = solver_for("270,8,100")
   row = List.filled_by(5, index => at(index * 400, 500))
   layout = improved(open_land(rectangle(0, 0, 1600, 1000), 400), row, west)
   expect layout.total_yield(west).is_near(5.0 * west.free_yield(), 5.0)
@@ -17,12 +17,12 @@ test "a row along the wind is moved until nothing is lost" {
 
 test "where wakes can't be dodged, the turbines go to the far ends" {
   strip = open_land(rectangle(0, 0, 3000, 2), 400)
-  layout = improved(strip, [at(1000, 1), at(1400, 1)], model("270,8,100"))
+  layout = improved(strip, [at(1000, 1), at(1400, 1)], solver_for("270,8,100"))
   expect (layout.added[0].x - layout.added[1].x).abs() > 2_990_000
 }
 
 test "a new turbine keeps its wake off an existing one" {
-  west = model("270,8,100")
+  west = solver_for("270,8,100")
   site = Site { ..open_land(rectangle(0, 0, 500, 400), 400), existing: [turbine_at(900, 100)] }
   layout = improved(site, [at(500, 100)], west)
   expect layout.turbines()[0] == turbine_at(900, 100)
@@ -31,7 +31,7 @@ test "a new turbine keeps its wake off an existing one" {
 
 // Of three wakes that cross the site, one is wide and one passes overhead. That leaves one lane.
 test "a new turbine finds the lane that a neighbor's real wakes leave clear" {
-  (west, rows) = (model("270,8,100"), "3,0,0.8\n25,2000,0.8")
+  (west, rows) = (solver_for("270,8,100"), "3,0,0.8\n25,2000,0.8")
   turbines = [
     turbine_at(-500, 200, Design { machine: machine(300.0, rows) }),
     turbine_at(-500, 520, Design { rise_meters: 200.0 }),
@@ -48,7 +48,7 @@ test "a new turbine finds the lane that a neighbor's real wakes leave clear" {
 }
 
 test "no spot on a 50 m grid is much better for any one turbine" {
-  winds = model("270,8,60\n0,10,40\n", 15.0)
+  winds = solver_for("270,8,60\n0,10,40\n", 15.0)
   layout = improved(farm(), List.filled_by(5, index => at(100 + index * 400, 1000)), winds)
   found = layout.total_yield(winds)
   for index in 0..5 {
@@ -69,7 +69,7 @@ test "a seed repeats its layout" {
 }
 
 test "on a grid too, a row along the wind is moved until nothing is lost" {
-  (west, site) = (model("270,8,100"), open_land(rectangle(0, 0, 1600, 1000), 400))
+  (west, site) = (solver_for("270,8,100"), open_land(rectangle(0, 0, 1600, 1000), 400))
   row = List.filled_by(5, index => at(index * 400, 500))
   layout = improved(Site { ..site, grid: 10_000 }, row, west)
   expect layout.total_yield(west).is_near(5.0 * west.free_yield(), 5.0)

@@ -1,4 +1,4 @@
-// Solves the wakes of a whole farm with Jensen's model, as Katic extended it to many turbines.
+// Solves the wakes of a whole farm by Jensen's method, as Katic extended it to many turbines.
 //
 // A wake is a cone that starts as wide as its source's rotor. It slows a turbine by the share of
 // that one's rotor that it covers, and several wakes add as the root of the sum of their squares.
@@ -13,12 +13,12 @@ import ./wind_table { Spell }
 
 // The curves and the rotor are the new model's. A wake's radius grows by `wake_decay` meters for
 // each meter that it travels.
-pub data Model { curves: Curves, rose: Rose, rotor_meters: F64, wake_decay: F64 }
+pub data Solver { curves: Curves, rose: Rose, rotor_meters: F64, wake_decay: F64 }
 
 // In meters. `rise` is how far its center is above the site's hub height.
 pub data Rotor { radius: F64, rise: F64 }
 
-pub fn Model.rotor(self, design: Design) -> Rotor {
+pub fn Solver.rotor(self, design: Design) -> Rotor {
   Rotor {
     radius: (design.machine?.rotor_meters else @rotor_meters) / 2.0,
     rise: design.rise_meters,
@@ -26,7 +26,7 @@ pub fn Model.rotor(self, design: Design) -> Rotor {
 }
 
 // What a turbine does when the table's wind has this speed, and wakes take this share of its own.
-pub fn Model.response(self, design: Design, table_speed: F64, lost_share: F64) -> Response {
+pub fn Solver.response(self, design: Design, table_speed: F64, lost_share: F64) -> Response {
   speed = slowed(table_speed * design.wind_ratio, lost_share)
   if design.machine is some(machine) { machine.curves.at(speed) } else { @curves.at(speed) }
 }
@@ -48,7 +48,7 @@ pub fn strength(thrust: F64) -> F64 { 1.0 - (1.0 - min(thrust, 1.0)).sqrt() }
 
 // How much of a wake's strength is felt by a rotor that's this many meters behind its source, and
 // this many to either side.
-pub fn Model.exposure(self, source: Rotor, target: Rotor, behind: F64, aside: F64) -> F64 {
+pub fn Solver.exposure(self, source: Rotor, target: Rotor, behind: F64, aside: F64) -> F64 {
   claim if behind <= 0.0 { result == 0.0 }
 
   wake = source.radius + @wake_decay * behind
@@ -58,7 +58,7 @@ pub fn Model.exposure(self, source: Rotor, target: Rotor, behind: F64, aside: F6
   covered_share(target.radius, wake, gap) * (source.radius * source.radius) / (wake * wake)
 }
 
-fn Model.exposure_between(self, source: Spot, target: Spot) -> F64 {
+fn Solver.exposure_between(self, source: Spot, target: Spot) -> F64 {
   (behind, aside) = (target.along - source.along, target.across - source.across)
   @exposure(@rotor(source.design), @rotor(target.design), behind, aside)
 }
@@ -82,7 +82,7 @@ fn segment_area(radius: F64, to_chord: F64) -> F64 {
 data Wake { source: Size, exposure: F64 }
 
 // The wakes that reach a turbine. Nothing else slows it.
-fn Model.wakes_on(self, target: Spot, spots: [Spot]) -> List<Wake> {
+fn Solver.wakes_on(self, target: Spot, spots: [Spot]) -> List<Wake> {
   claim every wake in result {
     wake.source < spots.size and spots[wake.source].along < target.along
   }
@@ -101,7 +101,7 @@ fn Model.wakes_on(self, target: Spot, spots: [Spot]) -> List<Wake> {
 }
 
 // Each turbine's MWh in the hours of the year when the wind is from this direction.
-fn Model.yields_from(self, direction: Direction, turbines: [Turbine]) -> List<F64> {
+fn Solver.yields_from(self, direction: Direction, turbines: [Turbine]) -> List<F64> {
   claim result.size == turbines.size
   claim every index, turbine in turbines {
     identical(result[index], yield_from(self, direction, turbines, turbine))
@@ -129,7 +129,7 @@ fn upwind_first(spots: [Spot]) -> List<Int> {
 
 // Each turbine's power in one wind. A slowed turbine has another thrust, so each has to be solved
 // before those behind it.
-fn Model.kilowatts(
+fn Solver.kilowatts(
   self,
   table_speed: F64,
   spots: [Spot],
@@ -174,7 +174,7 @@ fn sum_of_squares(wakes: [Wake], strengths: [F64]) -> F64 {
 fn slowed(speed: F64, lost_share: F64) -> F64 { speed * max(1.0 - lost_share, 0.0) }
 
 // Each turbine's MWh a year, after wakes.
-pub fn Model.yields(self, turbines: [Turbine]) -> List<F64> {
+pub fn Solver.yields(self, turbines: [Turbine]) -> List<F64> {
   claim result.size == turbines.size
   claim every index, turbine in turbines {
     identical(result[index], yearly_yield(self, @rose.directions, turbines, turbine))
@@ -189,7 +189,7 @@ pub fn Model.yields(self, turbines: [Turbine]) -> List<F64> {
 }
 
 // The yields of a farm's own turbines. The `others` only cast their wakes.
-pub fn Model.yields_beside(self, turbines: [Turbine], others: [Turbine]) -> List<F64> {
+pub fn Solver.yields_beside(self, turbines: [Turbine], others: [Turbine]) -> List<F64> {
   claim identical(result, own_yields(self, turbines, others))
 
   var yields = @yields(turbines + others)
@@ -197,13 +197,13 @@ pub fn Model.yields_beside(self, turbines: [Turbine], others: [Turbine]) -> List
   yields
 }
 
-pub fn Model.total_yield(self, turbines: [Turbine], others: [Turbine]) -> F64 {
+pub fn Solver.total_yield(self, turbines: [Turbine], others: [Turbine]) -> F64 {
   claim identical(result, farm_yield(self, turbines, others))
 
   @yields_beside(turbines, others).sum()
 }
 
 // The MWh a year of a turbine that stands alone.
-pub fn Model.free_yield(self, design: Design = Design {}) -> F64 {
+pub fn Solver.free_yield(self, design: Design = Design {}) -> F64 {
   @total_yield([Turbine { point: Point { x: 0, y: 0 }, design }], [])
 }

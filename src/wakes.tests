@@ -1,4 +1,4 @@
-import ./samples { machine, mixed_winds, model, turbine_at }
+import ./samples { machine, mixed_winds, solver_for, turbine_at }
 import ./turbine { of_new_model, places }
 
 type Cell = Int where 0 <= it <= 7
@@ -16,25 +16,26 @@ test "three in a row, worked by hand" {
   // At 8 m/s the thrust is 0.75, so half the speed is lost behind the rotor. After 500 m, the wake
   // has four times the area, which leaves 7 m/s. There the thrust is 0.8.
   third = 8.0 * (1.0 - (0.5 / 9.0).hypot((1.0 - (0.2).sqrt()) / 4.0))
-  yields = model("270,8,100").yields([turbine_at(1000, 0), turbine_at(0, 0), turbine_at(500, 0)])
+  yields =
+    solver_for("270,8,100").yields([turbine_at(1000, 0), turbine_at(0, 0), turbine_at(500, 0)])
   expect yields[1] == steady_yield(8.0)
   expect yields[2].is_near(steady_yield(7.0), 1e-6)
   expect yields[0].is_near(steady_yield(third), 1e-6)
 }
 
 test "turbines side by side or just outside a wake lose nothing" {
-  west = model("270,8,100")
+  west = solver_for("270,8,100")
   expect west.yields([turbine_at(0, 0), turbine_at(0, 100), turbine_at(500, 250)])
     == List.filled(3, west.free_yield())
 }
 
 test "a turbine that a storm has stopped leaves no wake" {
-  expect model("270,26,100").yields([turbine_at(0, 0), turbine_at(200, 0)]) == [0.0, 0.0]
+  expect solver_for("270,26,100").yields([turbine_at(0, 0), turbine_at(200, 0)]) == [0.0, 0.0]
 }
 
 test "a faint wake costs little, even in a wind that's exactly at the cut-in" {
   steep = curves.read("speed,power_kw,thrust_coefficient\n3,40,0.8\n12,2000,0.5\n")
-  light = Model { ..model("270,3,100"), curves: steep }
+  light = Solver { ..solver_for("270,3,100"), curves: steep }
   expect light.yields([turbine_at(0, 0), turbine_at(50_000, 0)])[1] > 0.999 * light.free_yield()
 }
 
@@ -81,7 +82,7 @@ fn plain_speed(turbines: [Point], target: Point, degrees: F64, edit known: Map<P
 test "the solver agrees with a plain version" (cells: [(Cell, Cell); 8], degrees: Compass) {
   turbines = on_grid(cells)
   var known = Map<Point, F64>()
-  for index, energy in model("{degrees},11,100").yields(turbines) {
+  for index, energy in solver_for("{degrees},11,100").yields(turbines) {
     speed = plain_speed(places(turbines), turbines[index].point, F64(degrees), edit known)
     expect energy.is_near(steady_yield(max(speed, 4.0)), 1.0)
   }
@@ -92,7 +93,7 @@ test "taking away all that isn't upwind changes nothing" (
   degrees: Compass,
 ) {
   turbines = on_grid(cells)
-  steady = model("{degrees},9,100")
+  steady = solver_for("{degrees},9,100")
   (east, north) = (F64(degrees).to_radians().sin(), F64(degrees).to_radians().cos())
   for index, energy in steady.yields(turbines) {
     target = turbines[index]
@@ -119,7 +120,7 @@ test "the yields don't depend on the map's origin, and wakes only cost" (cells: 
 // Twelve sectors of 30 degrees, of which two meet due west, and then this row.
 fn loss_across_sectors(last_row: Str) -> F64 {
   rows = List.filled_by(12, sector => "{sector * 30 + 15},8,8.25\n").join("")
-  winds = model(rows + last_row, none)
+  winds = solver_for(rows + last_row, none)
   winds.free_yield() - winds.yields([turbine_at(0, 0), turbine_at(1500, 0)])[1]
 }
 
@@ -141,17 +142,19 @@ fn gauge(rotor_meters: F64, thrust: F64, rise_meters: F64 = 0.0, wind_ratio: F64
 test "a wake that's narrower than a rotor is felt by the share that it covers" {
   // After 200 m, the wake's radius has doubled to 40 m. It covers a quarter of the large rotor.
   pair = [turbine_at(0, 0, gauge(40.0, 0.75)), turbine_at(200, each(0, 39), gauge(160.0, 0.1))]
-  expect model("270,8,100").yields(pair)[1].is_near(876.0 * 8.0 * (1.0 - 0.5 / 4.0 / 4.0), 1e-6)
+  expect solver_for("270,8,100")
+    .yields(pair)[1]
+    .is_near(876.0 * 8.0 * (1.0 - 0.5 / 4.0 / 4.0), 1e-6)
 }
 
 test "a wake passes over or under a rotor that's out of its reach" {
-  (west, design) = (model("270,8,100"), gauge(100.0, 0.75, each(-150.0, 150.0)))
+  (west, design) = (solver_for("270,8,100"), gauge(100.0, 0.75, each(-150.0, 150.0)))
   expect west.yields([turbine_at(0, 0), turbine_at(500, 0, design)])[1] == west.free_yield(design)
   expect west.yields([turbine_at(0, 0), turbine_at(600, 0, design)])[1] < west.free_yield(design)
 }
 
 test "the cut-out goes by the wind that reaches a turbine, at its own height" {
-  (storm, tall) = (model("270,19,100"), gauge(100.0, 0.75, wind_ratio: 1.1))
+  (storm, tall) = (solver_for("270,19,100"), gauge(100.0, 0.75, wind_ratio: 1.1))
   expect storm.free_yield(tall) == 0.0
   sheltered = storm.yields([turbine_at(0, 0, gauge(100.0, 0.75)), turbine_at(500, 0, tall)])[1]
   expect sheltered.is_near(876.0 * 19.0 * 1.1 * 0.875, 1e-6)
@@ -195,7 +198,7 @@ test "with any sizes and heights, the solver agrees with a plain version" (
   degrees: Compass,
 ) {
   masts = Map.of(drawn, mast => (mast.cell, mast)).values()
-  for index, energy in model("{degrees},11,100").yields(masts.map(mast => mast.turbine())) {
+  for index, energy in solver_for("{degrees},11,100").yields(masts.map(mast => mast.turbine())) {
     expect energy.is_near(876.0 * masts[index].plain_speed(masts, F64(degrees)), 1.0)
   }
 }

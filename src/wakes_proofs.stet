@@ -10,10 +10,10 @@ spec fn is_upwind_first(order: [Int], spots: [Spot]) -> Bool {
     }
 }
 
-spec fn wakes_among(model: Model, spots: [Spot], target: Spot) -> [Wake] {
+spec fn wakes_among(solver: Solver, spots: [Spot], target: Spot) -> [Wake] {
   spot = spots.last() else return []
-  others = wakes_among(model, spots[..spots.size - 1], target)
-  exposure = model.exposure_between(spot, target)
+  others = wakes_among(solver, spots[..spots.size - 1], target)
+  exposure = solver.exposure_between(spot, target)
   if spot.along < target.along and exposure > 0.0 {
     others + [Wake { source: Size.of(spots.size - 1) else 0, exposure }]
   } else {
@@ -27,13 +27,13 @@ spec fn squares_of(wakes: [Wake], strengths: [F64]) -> F64 {
     + ((strengths.get(wake.source) else 0.0) * wake.exposure).powi(2)
 }
 
-spec fn response_among(model: Model, table_speed: F64, spots: [Spot], target: Spot) -> Response {
-  response_behind(model, table_speed, upwind_of(target, spots), target)
+spec fn response_among(solver: Solver, table_speed: F64, spots: [Spot], target: Spot) -> Response {
+  response_behind(solver, table_speed, upwind_of(target, spots), target)
 }
 
 // Once all that's upwind of a turbine is solved, its list of wakes gives the right speed.
 proof fn losses_agree(
-  model: Model,
+  solver: Solver,
   table_speed: F64,
   spots: [Spot],
   count: Int,
@@ -43,14 +43,17 @@ proof fn losses_agree(
   require 0 <= count <= spots.size <= 1 << 48, strengths.size == spots.size
   require every source, spot in spots {
     if spot.along < target.along {
-      identical(strengths[source], strength(response_among(model, table_speed, spots, spot).thrust))
+      identical(
+        strengths[source],
+        strength(response_among(solver, table_speed, spots, spot).thrust),
+      )
     }
   }
 
   claim identical(
-    squares_of(wakes_among(model, spots[..count], target), strengths),
+    squares_of(wakes_among(solver, spots[..count], target), strengths),
     squared_losses(
-      model,
+      solver,
       table_speed,
       upwind_of(target, spots),
       upwind_of(target, spots[..count]).size,
@@ -60,7 +63,7 @@ proof fn losses_agree(
   decreases count
 
   if count > 0 {
-    losses_agree(model, table_speed, spots, count - 1, target, strengths)
+    losses_agree(solver, table_speed, spots, count - 1, target, strengths)
     source = spots[count - 1]
     if source.along < target.along { upwind_of_upwind(spots, source, target) }
   }
@@ -72,7 +75,7 @@ proof fn upwind_of_upwind(spots: [Spot], source: Spot, target: Spot) {
 }
 
 proof fn ignores_extra(
-  model: Model,
+  solver: Solver,
   directions: [Direction],
   first: [Turbine],
   extra: Turbine,
@@ -84,12 +87,12 @@ proof fn ignores_extra(
   }
 
   claim identical(
-    yearly_yield(model, directions, first + [extra] + last, turbine),
-    yearly_yield(model, directions, first + last, turbine),
+    yearly_yield(solver, directions, first + [extra] + last, turbine),
+    yearly_yield(solver, directions, first + last, turbine),
   )
 
   if directions.last() is some(direction) {
-    ignores_extra(model, directions[..directions.size - 1], first, extra, last, turbine)
+    ignores_extra(solver, directions[..directions.size - 1], first, extra, last, turbine)
     target = spot_of(turbine, direction)
     prove identical(
       upwind_of(target, (first + [extra] + last).map(other => spot_of(other, direction))),
