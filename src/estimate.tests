@@ -1,4 +1,4 @@
-import ./samples { at, machine, mixed_winds, solver_for, turbine_at }
+import ./samples { at, model, mixed_winds, solver_for, turbine_at }
 
 type Offset = Int where -1500 <= it <= 1500
 
@@ -9,8 +9,7 @@ test "no direction that matters is skipped" (x: Offset, y: Offset) {
   }
 
   var visited = List.filled(winds.rose.directions.size, 0.0)
-  rows = samples.curves_csv.cut('\n').1 else panic("it has rows")
-  design = each(Design {}, Design { machine: machine(300.0, rows), rise_meters: 60.0 })
+  design = each(Design {}, Design { model: model(300.0, samples.plain_curves), rise_meters: 60.0 })
   estimate = Estimate(winds, [turbine_at(0, 0, design), turbine_at(x, y)], [])
   [some(source), some(target)] = estimate.turbines else panic("both are placed")
   estimate.shading.each_shade(source, target, (direction, shade) => visited[direction] += shade)
@@ -71,7 +70,7 @@ data Other { diameter: Diameter, rise: Rise, thrust: Percent }
 fn Other.design(self) -> Design {
   thrust = F64(@thrust) / 100.0
   Design {
-    machine: machine(F64(@diameter), "3,0,{thrust}\n13,1500,{thrust}\n22,1500,0.1"),
+    model: model(F64(@diameter), "3,0,{thrust}\n13,1500,{thrust}\n22,1500,0.1"),
     rise_meters: F64(@rise),
     wind_ratio: (1.0 + F64(@rise) / 120.0).pow(0.2),
   }
@@ -142,15 +141,12 @@ test "with a tenth of the year just above a cut-out, it's a little rougher" {
 }
 
 test "among old and tall turbines, it's within 2% of the solver" {
-  v80 = machine(
-    80.0,
-    "4,66,0.82\n8,696,0.81\n10,1341,0.79\n12,1866,0.71\n15,2000,0.25\n22,2000,0.07",
-  )
-  big = machine(162.0, "3,60,0.86\n6,1250,0.82\n8,2950,0.8\n11,5600,0.5\n24,5600,0.04")
+  v80 = model(80.0, "4,66,0.82\n8,696,0.81\n10,1341,0.79\n12,1866,0.71\n15,2000,0.25\n22,2000,0.07")
+  big = model(162.0, "3,60,0.86\n6,1250,0.82\n8,2950,0.8\n11,5600,0.5\n24,5600,0.04")
   crowd = rows_of([
-    Design { machine: v80, rise_meters: -40.0, wind_ratio: 0.91 },
+    Design { model: v80, rise_meters: -40.0, wind_ratio: 0.91 },
     Design {},
-    Design { machine: big, rise_meters: 56.0, wind_ratio: 1.09 },
+    Design { model: big, rise_meters: 56.0, wind_ratio: 1.09 },
   ])
 
   (winds, point) = (west_winds(23), each(beside_rows))

@@ -10,8 +10,9 @@ import ./layout { is_on }
 import ./plan { NoLayout }
 import ./report { CutOut }
 import ./site { Site }
-import ./site_file { Models }
+import ./site_file { CurvesByName }
 import ./tuning { Effort, Tuning }
+import ./turbine { Model }
 import ./wakes { Solver }
 import ./wind
 import ./wind_table { Degrees }
@@ -63,8 +64,8 @@ fn model_name(path: Str) -> Str {
   if stem.is_empty() { name } else { stem }
 }
 
-fn load_models(files: [cli.File]) -> Models {
-  var models: Models = Map()
+fn load_models(files: [cli.File]) -> CurvesByName {
+  var models: CurvesByName = Map()
   for file in files {
     name = model_name(file.text())
     if models.has(name) {
@@ -79,7 +80,7 @@ fn load_models(files: [cli.File]) -> Models {
 }
 
 // One for each file of curves, with the new model's first.
-fn cut_outs(options: Options, new_curves: Curves, models: Models) -> List<CutOut> {
+fn cut_outs(options: Options, new_curves: Curves, models: CurvesByName) -> List<CutOut> {
   var found: List<CutOut> = [CutOut { path: options.curves.text(), speed: new_curves.cut_out() }]
   for file in options.models {
     loaded = models.get(model_name(file.text())) else panic("every model was loaded")
@@ -155,9 +156,11 @@ fn run(options: Options) {
   file = load(options.site, text => site_file.read(text, models))
   site = Site { ..file.site, grid: grid_for(options.round_to) }
   solver = Solver {
-    curves: load(options.curves, text => curves.read(text)),
+    new_model: Model {
+      curves: load(options.curves, text => curves.read(text)),
+      rotor_meters: file.rotor_meters,
+    },
     rose: load(options.wind, text => wind.read(text, options.sector_width)),
-    rotor_meters: file.rotor_meters,
     wake_decay: file.wake_decay,
   }
 
@@ -166,7 +169,8 @@ fn run(options: Options) {
     fail explain(problem, options.turbines, site.existing.size)
   }
 
-  output = report.report(found, solver, file.costs, cut_outs(options, solver.curves, models))
+  output =
+    report.report(found, solver, file.costs, cut_outs(options, solver.new_model.curves, models))
   io.with_stdout(print => print(output)) catch e {
     fail Failure { exit_code: lost_output_code, message: "the output is incomplete: {e.text()}" }
   }

@@ -2,7 +2,7 @@ import ./costs { Costs }
 import ./geometry { Point }
 import ./report
 import ./samples {
-  at, farm, machine, mixed_winds, solver_for, open_land, plain_costs, rectangle, shape, turbine_at,
+  at, farm, model, mixed_winds, solver_for, open_land, plain_costs, rectangle, shape, turbine_at,
 }
 import ./site { Neighbor }
 import ./turbine { Design, of_new_model }
@@ -77,7 +77,7 @@ test "no gap in the rival would hold a turbine that adds much more than the last
 
 // The sample farm, with a neighbor on both sides whose turbines make this much at most.
 fn farm_beside(kilowatts: Int) -> Site {
-  design = Design { machine: machine(80.0, "3,0,0.8\n12,{kilowatts},0.7\n25,{kilowatts},0.1") }
+  design = Design { model: model(80.0, "3,0,0.8\n12,{kilowatts},0.7\n25,{kilowatts},0.1") }
   turbines = List.filled_by(6, index => turbine_at(index % 2 * 2400 - 200, index * 350, design))
   Site { ..farm(), neighbors: [Neighbor { name: "Ridge", turbines }] }
 }

@@ -1,16 +1,12 @@
-import ./curves
 import ./layout { Layout }
-import ./samples { at, farm, machine, solver_for, open_land, plain_costs, rectangle, turbine_at }
+import ./samples { at, farm, model, solver_for, open_land, plain_costs, rectangle, turbine_at }
 import ./site { Neighbor }
 import ./turbine { Design }
 import ./wind_table { Degrees }
 
 // A steady west wind of 8 m/s, which is 7 m/s at 500 m behind a turbine with a thrust of 0.75.
 fn west_wind_on(rows: Str) -> Solver {
-  Solver {
-    ..solver_for("270,8,100"),
-    curves: curves.read("speed,power_kw,thrust_coefficient\n{rows}"),
-  }
+  Solver { ..solver_for("270,8,100"), new_model: model(100.0, rows) }
 }
 
 test "the table has each turbine's place and losses, and their totals" {
@@ -27,7 +23,7 @@ test "the table has each turbine's place and losses, and their totals" {
 }
 
 test "each turbine's gross is what it would make alone" {
-  small = Design { machine: machine(50.0, "0,0,0\n20,2000,0"), wind_ratio: 0.5 }
+  small = Design { model: model(50.0, "0,0,0\n20,2000,0"), wind_ratio: 0.5 }
   turbines = [turbine_at(1500, 500, small), turbine_at(1000, 500)]
   expect turbine_table(farm(), solver_for("270,8,100"), turbines) == """
     Turbine    East m  North m  Gross MWh  Wake loss MWh  Loss %  Net MWh

@@ -3,7 +3,7 @@ import ./costs { Costs }
 import ./curves
 import ./geometry { Point, Polygon }
 import ./site { Setbacks, Site }
-import ./turbine { Design, Machine, Turbine }
+import ./turbine { Design, Model, Turbine }
 import ./wakes { Solver }
 import ./wind
 import ./wind_table { Degrees }
@@ -50,22 +50,21 @@ pub fn farm() -> Site {
 }
 
 // From 4 to 12 m/s, the power rises by 250 kW and the thrust falls by 0.05 for each m/s.
-pub const curves_csv = "speed,power_kw,thrust_coefficient\n4,0,0.95\n12,2000,0.55\n25,2000,0.1\n"
+pub const plain_curves = "4,0,0.95\n12,2000,0.55\n25,2000,0.1\n"
 
-// Another model, whose curves have these rows.
-pub fn machine(rotor_meters: F64, rows: Str) -> Frozen<Machine> {
+// A model whose curves have these rows.
+pub fn model(rotor_meters: F64, rows: Str) -> Frozen<Model> {
   read = curves.read("speed,power_kw,thrust_coefficient\n{rows}") catch _ { panic("a bad sample") }
-  Frozen.of(Machine { curves: read, rotor_meters })
+  Frozen.of(Model { curves: read, rotor_meters })
 }
 
 // A 100 m rotor in these rows of wind, which have a direction, a speed and a percentage.
 pub fn solver_for(rows: Str, sector_degrees: Degrees? = 0.0) -> Solver {
   Solver {
-    curves: curves.read(curves_csv) catch _ { panic("a bad sample") },
+    new_model: model(100.0, plain_curves),
     rose: wind.read("direction,speed,percent\n{rows}", sector_degrees) catch _ {
       panic("a bad sample")
     },
-    rotor_meters: 100.0,
     wake_decay: 0.1,
   }
 }

@@ -1,4 +1,4 @@
-import ./samples { at, farm, machine, mixed_winds, solver_for, open_land, rectangle, turbine_at }
+import ./samples { at, farm, model, mixed_winds, solver_for, open_land, rectangle, turbine_at }
 import ./site { Neighbor, Site }
 import ./geometry { Point }
 import ./turbine { Design }
@@ -33,9 +33,9 @@ test "a new turbine keeps its wake off an existing one" {
 test "a new turbine finds the lane that a neighbor's real wakes leave clear" {
   (west, rows) = (solver_for("270,8,100"), "3,0,0.8\n25,2000,0.8")
   turbines = [
-    turbine_at(-500, 200, Design { machine: machine(300.0, rows) }),
+    turbine_at(-500, 200, Design { model: model(300.0, rows) }),
     turbine_at(-500, 520, Design { rise_meters: 200.0 }),
-    turbine_at(-500, 660, Design { machine: machine(40.0, rows) }),
+    turbine_at(-500, 660, Design { model: model(40.0, rows) }),
   ]
   site = Site {
     ..open_land(rectangle(0, 0, 10, 700), 400),

@@ -15,8 +15,8 @@ data RawFarm {
 
 RawFarm is Json { null_is_none = false }
 
-// The curves of other models of turbine, by name.
-pub type Models = Map<Text, Curves>
+// The curves that were given with --model. A farm names them, and adds its rotor to make a model.
+pub type CurvesByName = Map<Text, Curves>
 
 data Farms { mine: List<Turbine>, neighbors: List<Neighbor> }
 
@@ -33,7 +33,7 @@ spec fn are_as_listed(neighbors: [Neighbor], farms: [RawFarm]) -> Bool {
   }
 }
 
-fn read_farms(raw: RawSite, models: Models) -> Farms {
+fn read_farms(raw: RawSite, named_curves: CurvesByName) -> Farms {
   claim if succeeds {
     places(result.mine) == my_points(raw.farms) and are_as_listed(result.neighbors, raw.farms)
   }
@@ -44,7 +44,7 @@ fn read_farms(raw: RawSite, models: Models) -> Farms {
   for index, farm in raw.farms {
     place = "farms[{index}]"
     check_name(place, farm.name, raw.farms[..index])
-    turbines = turbines_of(place, farm, raw, models)
+    turbines = turbines_of(place, farm, raw, named_curves)
     if farm.mine {
       mine += turbines
     } else {
@@ -72,16 +72,21 @@ fn check_height(name: Str, meters: F64, rotor_meters: F64) {
   }
 }
 
-fn turbines_of(place: Str, farm: RawFarm, raw: RawSite, models: Models) -> List<Turbine> {
+fn turbines_of(
+  place: Str,
+  farm: RawFarm,
+  raw: RawSite,
+  named_curves: CurvesByName,
+) -> List<Turbine> {
   claim if succeeds { places(result) == nearest_points(farm.turbines) }
 
   if farm.turbines.is_empty() { fail bad_input("{place}.turbines: needs at least one point") }
-  design = design_of(place, farm, raw, models)
+  design = design_of(place, farm, raw, named_curves)
   points("{place}.turbines", farm.turbines).map(point => Turbine { point, design })
 }
 
-fn design_of(place: Str, farm: RawFarm, raw: RawSite, models: Models) -> Design {
-  machine = machine_of(place, farm, models)
+fn design_of(place: Str, farm: RawFarm, raw: RawSite, named_curves: CurvesByName) -> Design {
+  model = model_of(place, farm, named_curves)
   rotor_meters = farm.rotor_diameter else raw.rotor_diameter
   height = farm.hub_height else {
     if raw.hub_height is some(shared_height) and shared_height < rotor_meters / 2.0 {
@@ -90,7 +95,7 @@ fn design_of(place: Str, farm: RawFarm, raw: RawSite, models: Models) -> Design 
       )
     }
 
-    return Design { machine }
+    return Design { model }
   }
 
   check_height("{place}.hub_height", height, rotor_meters)
@@ -99,17 +104,14 @@ fn design_of(place: Str, farm: RawFarm, raw: RawSite, models: Models) -> Design 
     else fail bad_input("{place}: has a hub_height, so the site needs its own hub_height")
   shear =
     raw.wind_shear else fail bad_input("{place}: has a hub_height, so the site needs a wind_shear")
-  Design {
-    machine,
-    rise_meters: height - site_height,
-    wind_ratio: (height / site_height).pow(shear),
-  }
+  Design { model, rise_meters: height - site_height, wind_ratio: (height / site_height).pow(shear) }
 }
 
-fn machine_of(place: Str, farm: RawFarm, models: Models) -> Frozen<Machine>? {
+fn model_of(place: Str, farm: RawFarm, named_curves: CurvesByName) -> Frozen<Model>? {
   if farm.model is none and farm.rotor_diameter is none { return none }
   (some(name), some(rotor_meters)) = (farm.model, farm.rotor_diameter)
     else fail bad_input("{place}: needs both model and rotor_diameter, or neither")
-  curves = models.get(name) else fail bad_input("{place}.model: no --model is named \"{name}\"")
-  Frozen.of(Machine { curves, rotor_meters })
+  curves =
+    named_curves.get(name) else fail bad_input("{place}.model: no --model is named \"{name}\"")
+  Frozen.of(Model { curves, rotor_meters })
 }

@@ -10,7 +10,7 @@ import ./geometry {
   Coordinate, Distance, Point, Polygon, are_apart, border_through, max_coordinate, max_distance,
 }
 import ./site { Neighbor, Setbacks, Site }
-import ./turbine { Design, Machine, Turbine, of_new_model, places }
+import ./turbine { Design, Model, Turbine, of_new_model, places }
 
 // The file is where the rotor is described too, since the turbine's table has only its curves.
 pub data SiteFile { site: Site, rotor_meters: F64, wake_decay: F64, costs: Costs }
@@ -73,7 +73,7 @@ spec fn is_rounded_up(millimeters: Distance, meters: F64) -> Bool {
   meters <= F64(millimeters) / 1000.0 <= meters + 0.001_001
 }
 
-pub fn read(text: Str, models: Models = Map()) -> SiteFile {
+pub fn read(text: Str, named_curves: CurvesByName = Map()) -> SiteFile {
   claim if succeeds {
     any json.decode_strict<RawSite>(source, _, _) returned raw {
       source == text.bytes
@@ -92,7 +92,7 @@ pub fn read(text: Str, models: Models = Map()) -> SiteFile {
   }
 
   wetlands = polygons("wetlands", raw.wetlands)
-  farms = read_farms(raw, models)
+  farms = read_farms(raw, named_curves)
   site = Site {
     outline: polygon("outline", raw.outline),
     left_out: polygons("left_out", raw.left_out),

@@ -1,5 +1,5 @@
 import ./bad_input { BadInput }
-import ./samples { farm, machine, turbine_at }
+import ./samples { farm, model, turbine_at }
 import ./site { Breach }
 
 const sample = """
@@ -166,8 +166,11 @@ const small_rows = "4,66,0.82\n22,2000,0.07\n"
 
 // The sample with these farms and other fields, and one other model.
 fn read_with(farms: Str, fields: Str = "") -> Site {
-  models: Models = Map.of_pairs([("v80", machine(80.0, small_rows).curves)])
-  read(sample.replace(`"spacing"`, fields + `"farms": [` + farms + `], "spacing"`), models).site
+  named_curves: CurvesByName = Map.of_pairs([("v80", model(80.0, small_rows).curves)])
+  read(
+    sample.replace(`"spacing"`, fields + `"farms": [` + farms + `], "spacing"`),
+    named_curves,
+  ).site
 }
 
 test "my farms follow the existing turbines, and neighbors' are kept apart" {
@@ -181,7 +184,7 @@ test "my farms follow the existing turbines, and neighbors' are kept apart" {
   )
 
   tall = Design { rise_meters: 300.0, wind_ratio: 2.0 }
-  small = Design { machine: machine(80.0, small_rows) }
+  small = Design { model: model(80.0, small_rows) }
   expect site.existing
     == [turbine_at(1500, 500), turbine_at(0, 0, tall), turbine_at(0, 900, tall), turbine_at(900, 0)]
   expect site.neighbors == [Neighbor { name: "B", turbines: [turbine_at(-900, 0, small)] }]

@@ -2,12 +2,12 @@
 import ./curves { Curves }
 import ./geometry { Point }
 
-// A model of turbine other than the new one.
-pub data Machine { curves: Curves, rotor_meters: F64 }
+// A model of turbine, whether the new one or a standing farm's.
+pub data Model { curves: Curves, rotor_meters: F64 }
 
 // The defaults are the new model, at the height of the site and its wind table.
 pub data Design {
-  machine: Frozen<Machine>? = none,
+  model: Frozen<Model>? = none,
   rise_meters: F64 = 0.0,  // how far its hub is above that height
   wind_ratio: F64 = 1.0,   // its free wind over the table's
 }

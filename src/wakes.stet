@@ -5,22 +5,21 @@
 part wakes_spec, wakes_proofs
 
 import math { pi }
-import ./curves { Curves, Response }
+import ./curves { Response }
 import ./geometry { Point }
-import ./turbine { Design, Turbine }
+import ./turbine { Design, Model, Turbine }
 import ./wind { Direction, Rose }
 import ./wind_table { Spell }
 
-// The curves and the rotor are the new model's. A wake's radius grows by `wake_decay` meters for
-// each meter that it travels.
-pub data Solver { curves: Curves, rose: Rose, rotor_meters: F64, wake_decay: F64 }
+// A wake's radius grows by `wake_decay` meters for each meter that it travels.
+pub data Solver { new_model: Model, rose: Rose, wake_decay: F64 }
 
 // In meters. `rise` is how far its center is above the site's hub height.
 pub data Rotor { radius: F64, rise: F64 }
 
 pub fn Solver.rotor(self, design: Design) -> Rotor {
   Rotor {
-    radius: (design.machine?.rotor_meters else @rotor_meters) / 2.0,
+    radius: (design.model?.rotor_meters else @new_model.rotor_meters) / 2.0,
     rise: design.rise_meters,
   }
 }
@@ -28,7 +27,7 @@ pub fn Solver.rotor(self, design: Design) -> Rotor {
 // What a turbine does when the table's wind has this speed, and wakes take this share of its own.
 pub fn Solver.response(self, design: Design, table_speed: F64, lost_share: F64) -> Response {
   speed = slowed(table_speed * design.wind_ratio, lost_share)
-  if design.machine is some(machine) { machine.curves.at(speed) } else { @curves.at(speed) }
+  if design.model is some(model) { model.curves.at(speed) } else { @new_model.curves.at(speed) }
 }
 
 // A turbine with its position in meters, along the wind and across it.

@@ -1,4 +1,4 @@
-import ./samples { machine, mixed_winds, solver_for, turbine_at }
+import ./samples { model, mixed_winds, solver_for, turbine_at }
 import ./turbine { of_new_model, places }
 
 type Cell = Int where 0 <= it <= 7
@@ -34,8 +34,8 @@ test "a turbine that a storm has stopped leaves no wake" {
 }
 
 test "a faint wake costs little, even in a wind that's exactly at the cut-in" {
-  steep = curves.read("speed,power_kw,thrust_coefficient\n3,40,0.8\n12,2000,0.5\n")
-  light = Solver { ..solver_for("270,3,100"), curves: steep }
+  steep = model(100.0, "3,40,0.8\n12,2000,0.5\n")
+  light = Solver { ..solver_for("270,3,100"), new_model: steep }
   expect light.yields([turbine_at(0, 0), turbine_at(50_000, 0)])[1] > 0.999 * light.free_yield()
 }
 
@@ -132,11 +132,7 @@ test "a row for the calms, or a stray one, opens no gap for a turbine to hide in
 
 // Its power in kW is 100 times the speed that reaches it.
 fn gauge(rotor_meters: F64, thrust: F64, rise_meters: F64 = 0.0, wind_ratio: F64 = 1.0) -> Design {
-  Design {
-    machine: machine(rotor_meters, "0,0,{thrust}\n20,2000,{thrust}"),
-    rise_meters,
-    wind_ratio,
-  }
+  Design { model: model(rotor_meters, "0,0,{thrust}\n20,2000,{thrust}"), rise_meters, wind_ratio }
 }
 
 test "a wake that's narrower than a rotor is felt by the share that it covers" {

@@ -1,5 +1,6 @@
 // The files that the tests in this folder give to the command. `wakes`, in main.tests, runs it.
 import json { Json }
+import ../samples { plain_curves }
 
 // `wind` and `curves` are a table's rows, without its header.
 pub data Inputs { site: SiteJson, wind: Text, curves: Text, models: List<ModelFile> = [] }
@@ -105,9 +106,6 @@ pub const large_square = SiteJson { ..square, outline: rectangle(0, 0, 2000, 200
 pub const west_wind = "270,8,100\n"
 pub const four_winds = "0,8,20\n90,8,10\n180,8,30\n270,8,40\n"
 
-// From 4 to 12 m/s, the power rises by 250 kW and the thrust falls by 0.05 for each m/s.
-pub const straight_curves = "4,0,0.95\n12,2000,0.55\n25,2000,0.1\n"
-
 // A turbine like the example's, in four rows, six and eight.
 pub const coarse_curves = "3,40,0.84\n8,1880,0.79\n12,3400,0.33\n25,3400,0.04\n"
 
@@ -127,4 +125,4 @@ pub const big = ModelFile {
 }
 
 // Its figures are easy to work out by hand, with `--sector-width 0`.
-pub const strip_inputs = Inputs { site: strip, wind: west_wind, curves: straight_curves }
+pub const strip_inputs = Inputs { site: strip, wind: west_wind, curves: plain_curves }
