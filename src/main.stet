@@ -1,4 +1,5 @@
-// The command: it reads the three input files and prints the report. No other module uses a port.
+// The command: it reads the site, the wind and the curves of each model of turbine, and prints the
+// report. No other module uses a port.
 import cli
 import io
 import system
@@ -64,27 +65,39 @@ fn model_name(path: Str) -> Str {
   if stem.is_empty() { name } else { stem }
 }
 
-fn load_models(files: [cli.File]) -> CurvesByName {
-  var models: CurvesByName = Map()
+// The path is as the user gave it.
+data CurvesFile { path: Text, curves: Curves }
+
+fn load_curves(file: cli.File) -> CurvesFile {
+  CurvesFile { path: file.text(), curves: load(file, text => curves.read(text)) }
+}
+
+fn load_model_files(files: [cli.File]) -> List<CurvesFile> {
+  var loaded = List<CurvesFile>()
   for file in files {
     name = model_name(file.text())
-    if models.has(name) {
+    if loaded.any(earlier => model_name(earlier.path) == name) {
       message = "{file.path()}: another --model is named \"{name}\" too"
       fail Failure { exit_code: bad_input_code, message }
     }
 
-    models[name] = load(file, text => curves.read(text))
+    loaded.push(load_curves(file))
   }
 
-  models
+  loaded
 }
 
-// One for each file of curves, with the new model's first.
-fn cut_outs(options: Options, new_curves: Curves, models: CurvesByName) -> List<CutOut> {
-  var found: List<CutOut> = [CutOut { path: options.curves.text(), speed: new_curves.cut_out() }]
-  for file in options.models {
-    loaded = models.get(model_name(file.text())) else panic("every model was loaded")
-    found.push_unique(CutOut { path: file.text(), speed: loaded.cut_out() })
+fn by_model_name(files: [CurvesFile]) -> CurvesByName {
+  var named_curves: CurvesByName = Map()
+  for file in files { named_curves[model_name(file.path)] = file.curves }
+  named_curves
+}
+
+// A file that was given twice is only listed once.
+fn cut_outs(files: [CurvesFile]) -> List<CutOut> {
+  var found = List<CutOut>()
+  for file in files {
+    found.push_unique(CutOut { path: file.path, speed: file.curves.cut_out() })
   }
 
   found
@@ -152,14 +165,12 @@ fn run(options: Options) {
 
   claim report.report called or io.printed() == "".bytes
 
-  models = load_models(options.models)
-  file = load(options.site, text => site_file.read(text, models))
+  model_files = load_model_files(options.models)
+  file = load(options.site, text => site_file.read(text, by_model_name(model_files)))
   site = Site { ..file.site, grid: grid_for(options.round_to) }
+  new_model_file = load_curves(options.curves)
   solver = Solver {
-    new_model: Model {
-      curves: load(options.curves, text => curves.read(text)),
-      rotor_meters: file.rotor_meters,
-    },
+    new_model: Model { curves: new_model_file.curves, rotor_meters: file.rotor_meters },
     rose: load(options.wind, text => wind.read(text, options.sector_width)),
     wake_decay: file.wake_decay,
   }
@@ -169,8 +180,7 @@ fn run(options: Options) {
     fail explain(problem, options.turbines, site.existing.size)
   }
 
-  output =
-    report.report(found, solver, file.costs, cut_outs(options, solver.new_model.curves, models))
+  output = report.report(found, solver, file.costs, cut_outs([new_model_file] + model_files))
   io.with_stdout(print => print(output)) catch e {
     fail Failure { exit_code: lost_output_code, message: "the output is incomplete: {e.text()}" }
   }
