@@ -3,7 +3,7 @@
 // Either search may be unlucky. A poor rival would flatter the last turbine, and a poor layout
 // would condemn it. So each has to beat what the other becomes by losing or gaining a turbine.
 import parallel
-import ./layout { Layout, is_on, my_yield }
+import ./layout { Layout, is_on_site, my_yield }
 import ./search
 import ./survey { Survey }
 import ./tuning { Tuning }
@@ -49,10 +49,10 @@ pub fn settle(
   solver: Solver,
   tuning: Tuning,
 ) -> Outcome {
-  proved require is_on(first_rival, first_layout.site)
+  proved require is_on_site(first_rival, first_layout.site)
   proved require first_rival.size() == first_layout.size() - 1
-  claim result.layout.size() == first_layout.size() and is_on(result.layout, first_layout.site)
-  claim result.rival.size() == first_rival.size() and is_on(result.rival, first_layout.site)
+  claim result.layout.size() == first_layout.size() and is_on_site(result.layout, first_layout.site)
+  claim result.rival.size() == first_rival.size() and is_on_site(result.rival, first_layout.site)
   claim not (my_yield(solver, first_rival) > my_yield(solver, result.rival))
   claim is_fair_rival(result.rival, result.layout, solver)
   claim tried_best_gap(result.rival, result.layout, solver)
@@ -77,7 +77,7 @@ fn clearly_beats(a: Layout, b: Layout, solver: Solver) -> Bool {
 // Removes the new turbine that the farm would miss least.
 pub fn without_weakest(layout: Layout, solver: Solver) -> Layout {
   require not layout.added.is_empty()
-  claim result.size() == layout.size() - 1 and is_on(result, layout.site)
+  claim result.size() == layout.size() - 1 and is_on_site(result, layout.site)
   claim every index in 0..layout.added.size {
     total = yield_without(layout, index, solver)
     total.is_nan() or total <= my_yield(solver, result)

@@ -1,7 +1,7 @@
 // Finds room for the turbines, with no thought for energy.
 import math { tau }
 import ./geometry { are_apart }
-import ./layout { Layout, is_on }
+import ./layout { Layout, is_on_site }
 import ./squeeze
 import ./survey { Survey, Vector }
 import ./tuning { Tuning }
@@ -12,7 +12,7 @@ const edge_sweeps = 6
 // Returns a layout of `count` turbines, or else the fullest that was found. `count` only decides
 // when to stop, so asking again for as many as were found succeeds.
 pub fn fit(empty: Layout, land: Survey, count: Int, tuning: Tuning) -> Layout {
-  claim is_on(result, empty.site) and result.size() <= max(count, empty.size())
+  claim is_on_site(result, empty.site) and result.size() <= max(count, empty.size())
 
   var best = empty
   for heading in headings(empty) {
@@ -43,7 +43,7 @@ fn headings(layout: Layout) -> List<Vector> {
 
 // Packs the site from one side, always taking the rearmost nook. Each turbine makes new nooks.
 fn sweep(empty: Layout, land: Survey, heading: Vector, count: Int) -> Layout {
-  claim is_on(result, empty.site) and result.size() <= max(count, empty.size())
+  claim is_on_site(result, empty.site) and result.size() <= max(count, empty.size())
 
   var layout = empty, fences = land.fences, nooks = Set.of(land.nooks)
   while layout.size() < count {

@@ -19,7 +19,7 @@ pub type Grid = Int where 1 <= it <= 10_000
 
 pub const every_point: Grid = 1
 
-pub fn Point.is_on(self, grid: Grid) -> Bool { @x % grid == 0 and @y % grid == 0 }
+pub fn Point.is_on_grid(self, grid: Grid) -> Bool { @x % grid == 0 and @y % grid == 0 }
 
 pub spec fn squared_gap(a: Point, b: Point) -> Int {
   (a.x - b.x) * (a.x - b.x) + (a.y - b.y) * (a.y - b.y)

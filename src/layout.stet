@@ -26,7 +26,7 @@ spec fn is_spaced(site: Site, a: Point, b: Point) -> Bool {
   squared_gap(a, b) >= site.spacing * site.spacing
 }
 
-pub spec fn is_on(layout: Layout, site: Site) -> Bool { identical(layout.site, site) }
+pub spec fn is_on_site(layout: Layout, site: Site) -> Bool { identical(layout.site, site) }
 
 pub spec fn my_turbines(layout: Layout) -> [Turbine] {
   layout.site.existing + of_new_model(layout.added)
@@ -74,7 +74,7 @@ fn is_apart_from(point: Point, turbines: [Turbine], spacing: Distance) -> Bool {
 
 // Returns false, and changes nothing, if there's no room or the point is off the grid.
 pub fn Layout.add(edit self, point: Point) -> Bool {
-  if not point.is_on(@site.grid) or not @has_room(point) { return false }
+  if not point.is_on_grid(@site.grid) or not @has_room(point) { return false }
   @added.push(point)
   true
 }
@@ -83,14 +83,14 @@ pub fn Layout.add(edit self, point: Point) -> Bool {
 pub fn Layout.move(edit self, index: Size, point: Point) -> Bool {
   require index < @added.size
 
-  if not point.is_on(@site.grid) or not @has_room(point, index) { return false }
+  if not point.is_on_grid(@site.grid) or not @has_room(point, index) { return false }
   @added[index] = point
   true
 }
 
 pub fn Layout.without(take self, index: Size) -> Layout {
   require index < @added.size
-  claim result.added == (old @added).without(index) and is_on(result, old @site)
+  claim result.added == (old @added).without(index) and is_on_site(result, old @site)
 
   _ = @added.remove(index)
   self
@@ -98,7 +98,7 @@ pub fn Layout.without(take self, index: Size) -> Layout {
 
 // The same site with these new turbines instead, or none if they'd break a rule.
 pub fn Layout.with_added(self, points: [Point]) -> Layout? {
-  claim if result is some(made) { made.added.size == points.size and is_on(made, @site) }
+  claim if result is some(made) { made.added.size == points.size and is_on_site(made, @site) }
 
   var layout = Layout { site: @site, added: [] }
   for point in points {

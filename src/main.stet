@@ -7,7 +7,7 @@ import ./bad_input { BadInput }
 import ./contest { is_fair_rival }
 import ./curves { Curves }
 import ./geometry { Grid, Point, every_point }
-import ./layout { is_on }
+import ./layout { is_on_site }
 import ./plan { NoLayout }
 import ./report { CutOut }
 import ./site { Site }
@@ -134,7 +134,7 @@ fn run(options: Options) {
     any io.read_text(path, _) returned text {
       path == options.site.path() and any site_file.read(parsed, _) returned file {
         parsed == text
-          and is_on(reported.layout, Site { ..file.site, grid: grid_for(options.round_to) })
+          and is_on_site(reported.layout, Site { ..file.site, grid: grid_for(options.round_to) })
           and identical(costs, file.costs)
       }
     }
@@ -144,7 +144,7 @@ fn run(options: Options) {
   claim before report.report(reported, solver, _, _) {
     match reported.one_fewer {
       some(fewer) => fewer.size() == options.turbines - 1
-        and is_on(fewer, reported.layout.site)
+        and is_on_site(fewer, reported.layout.site)
         and is_fair_rival(fewer, reported.layout, solver)
       none => reported.layout.added.is_empty()
     }

@@ -3,7 +3,7 @@
 import ./contest { is_fair_rival, tried_best_gap }
 import ./fit
 import ./geometry { every_point }
-import ./layout { Layout, is_on, my_yield }
+import ./layout { Layout, is_on_site, my_yield }
 import ./rounding
 import ./search
 import ./site { Site }
@@ -21,10 +21,10 @@ pub type NoLayout =
 // The plan has `count` turbines on the site, and a rival that makes a fair test of the last one.
 spec fn is_well_judged(found: Plan, site: Site, solver: Solver, count: Int) -> Bool {
   found.layout.size() == count
-    and is_on(found.layout, site)
+    and is_on_site(found.layout, site)
     and found.one_fewer is some(fewer)
     and fewer.size() == count - 1
-    and is_on(fewer, site)
+    and is_on_site(fewer, site)
     and is_fair_rival(fewer, found.layout, solver)
     and tried_best_gap(fewer, found.layout, solver)
     and matches_own_search(fewer, solver)
@@ -40,7 +40,7 @@ spec fn matches_own_search(rival: Layout, solver: Solver) -> Bool {
 
 spec fn is_no_worse(rival: Layout, searched: Layout, solver: Solver) -> Bool {
   searched.size() == rival.size()
-    and is_on(searched, rival.site)
+    and is_on_site(searched, rival.site)
     and not (my_yield(solver, searched) > my_yield(solver, rival))
 }
 
@@ -58,7 +58,10 @@ spec fn tried_rounding(site: Site, solver: Solver, count: Int, tuning: Tuning) -
 
 // `count` includes the existing turbines.
 pub fn plan(site: Site, solver: Solver, count: Int, tuning: Tuning) -> Plan {
-  claim if succeeds { result.layout.size() == count and is_on(result.layout, site) }
+  claim if succeeds {
+    result.layout.size() == count and is_on_site(result.layout, site)
+  }
+
   claim if succeeds { (result.one_fewer is none) == (count == site.existing.size) }
   claim if succeeds and count > site.existing.size { is_well_judged(result, site, solver, count) }
 
@@ -130,7 +133,7 @@ fn plan_on_grid(site: Site, solver: Solver, count: Int, tuning: Tuning) -> Plan 
 // fit, or can't be rounded.
 fn search_and_round(site: Site, solver: Solver, count: Int, tuning: Tuning) -> Layout? {
   require site.existing.size <= count
-  claim if result is some(found) { found.size() == count and is_on(found, site) }
+  claim if result is some(found) { found.size() == count and is_on_site(found, site) }
 
   exact_site = without_grid(site)
   land = Survey(exact_site)
@@ -145,7 +148,7 @@ fn without_grid(site: Site) -> Site { Site { ..site, grid: every_point } }
 // the layout, the packing may fall short of that many too.
 fn rival_start(layout: Layout, land: Survey, solver: Solver, tuning: Tuning) -> Layout {
   require not layout.added.is_empty()
-  claim result.size() == layout.size() - 1 and is_on(result, layout.site)
+  claim result.size() == layout.size() - 1 and is_on_site(result, layout.site)
 
   count = layout.size() - 1
   packed = fit.fit(Layout(layout.site), land, count, tuning)

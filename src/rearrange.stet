@@ -7,7 +7,7 @@ import random { Rng }
 import ./crowd { Crowd }
 import ./estimate { Estimate }
 import ./geometry { Point }
-import ./layout { Layout, is_on }
+import ./layout { Layout, is_on_site }
 import ./site { Site }
 import ./survey { Survey }
 import ./tuning { cooled }
@@ -38,7 +38,9 @@ pub fn rearrange(
   rounds: Int,
   edit rng: Rng,
 ) -> Layout? {
-  claim if result is some(found) { is_on(found, start.site) and found.size() == start.size() }
+  claim if result is some(found) {
+    is_on_site(found, start.site) and found.size() == start.size()
+  }
 
   site = start.site
   var points = copy start.added

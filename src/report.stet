@@ -3,7 +3,7 @@ import unicode
 import ./contest { credit }
 import ./costs { Costs }
 import ./geometry { Coordinate, Point, are_apart }
-import ./layout { Layout, is_on, my_turbines }
+import ./layout { Layout, is_on_site, my_turbines }
 import ./plan { Plan }
 import ./site { Site }
 import ./turbine { Turbine }
@@ -19,7 +19,7 @@ pub data CutOut { path: Text, speed: F64 }
 
 pub fn report(plan: Plan, solver: Solver, costs: Costs, cut_outs: [CutOut]) -> Text {
   claim any turbine_table(site, solver_used, listed) returned text {
-    is_on(plan.layout, site)
+    is_on_site(plan.layout, site)
       and identical((solver_used, listed), (solver, my_turbines(plan.layout)))
       and result.starts_with(text)
   }

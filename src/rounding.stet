@@ -1,7 +1,7 @@
 // Rounds a layout to the site's grid. Good layouts are pressed against the setbacks and each other,
 // so a turbine's nearest point of the grid often breaks a rule, and it has to take another.
 import ./geometry { Point }
-import ./layout { Layout, is_on }
+import ./layout { Layout, is_on_site }
 import ./survey { Vector }
 
 // How many steps of the grid a turbine may go each way, to make room.
@@ -12,7 +12,7 @@ const attempts = 100
 // Each turbine keeps its number. It's none if neither way of rounding gives them all room.
 pub fn round(points: [Point], empty: Layout) -> Layout? {
   claim if result is some(rounded) {
-    is_on(rounded, empty.site) and rounded.added.size == points.size
+    is_on_site(rounded, empty.site) and rounded.added.size == points.size
   }
 
   claim if by_hand(points, empty) is not none { result is not none }

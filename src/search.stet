@@ -2,7 +2,7 @@
 import parallel
 import random { Rng }
 import ./estimate { Estimate }
-import ./layout { Layout, is_on, my_yield }
+import ./layout { Layout, is_on_site, my_yield }
 import ./rearrange { rearrange }
 import ./survey { Survey }
 import ./tuning { Tuning, cooled }
@@ -28,7 +28,7 @@ const first_short_step = 0.1
 const last_short_step = 0.002
 
 pub fn improve(start: Layout, land: Survey, solver: Solver, tuning: Tuning) -> Layout {
-  claim is_on(result, start.site) and result.size() == start.size()
+  claim is_on_site(result, start.site) and result.size() == start.size()
   claim not (my_yield(solver, start) > my_yield(solver, result))
 
   rounds = rounds_per_effort * tuning.effort
@@ -38,7 +38,7 @@ pub fn improve(start: Layout, land: Survey, solver: Solver, tuning: Tuning) -> L
 // Adds a turbine in the best gap that's found, and moves no other. It's none if there's no gap.
 pub fn with_one_more(layout: Layout, land: Survey, solver: Solver, tuning: Tuning) -> Layout? {
   claim if result is some(fuller) {
-    is_on(fuller, layout.site) and fuller.size() == layout.size() + 1
+    is_on_site(fuller, layout.site) and fuller.size() == layout.size() + 1
   }
 
   estimate = Estimate(solver, layout.turbines(), layout.site.neighbors_turbines())
@@ -58,7 +58,7 @@ data Scope { rearranges: Bool, held: Size, rounds: Int }
 // The estimate steers several runs, and the full solver picks the best, or `start` if none beats
 // it.
 fn best_run(start: Layout, land: Survey, solver: Solver, scope: Scope, seed: Int) -> Layout {
-  claim is_on(result, start.site) and result.size() == start.size()
+  claim is_on_site(result, start.site) and result.size() == start.size()
   claim not (my_yield(solver, start) > my_yield(solver, result))
 
   annealed = parallel.filled_by(first_stiffnesses.size, run => {
@@ -85,7 +85,7 @@ pub fn better(take a: Layout, take b: Layout, solver: Solver) -> Layout {
 }
 
 fn anneal(start: Layout, land: Survey, solver: Solver, scope: Scope, edit rng: Rng) -> Layout {
-  claim is_on(result, start.site) and result.size() == start.size()
+  claim is_on_site(result, start.site) and result.size() == start.size()
 
   Scope { held, rounds, .. } = scope
   var layout = start, estimate = Estimate(solver, start.turbines(), start.site.neighbors_turbines())

@@ -3,7 +3,7 @@
 import parallel
 import random { Rng }
 import ./crowd { Crowd }
-import ./layout { Layout, is_on }
+import ./layout { Layout, is_on_site }
 import ./survey { Survey }
 import ./tuning { Tuning, cooled }
 
@@ -16,7 +16,7 @@ const jump_chance = 0.1
 
 pub fn one_more(layout: Layout, land: Survey, tuning: Tuning) -> Layout? {
   claim if result is some(fuller) {
-    is_on(fuller, layout.site) and fuller.size() == layout.size() + 1
+    is_on_site(fuller, layout.site) and fuller.size() == layout.size() + 1
   }
 
   attempts = parallel.filled_by(first_steps.size, attempt => {
@@ -29,7 +29,7 @@ pub fn one_more(layout: Layout, land: Survey, tuning: Tuning) -> Layout? {
 
 fn jostle(layout: Layout, land: Survey, first_step: F64, rounds: Int, edit rng: Rng) -> Layout? {
   claim if result is some(fuller) {
-    is_on(fuller, layout.site) and fuller.size() == layout.size() + 1
+    is_on_site(fuller, layout.site) and fuller.size() == layout.size() + 1
   }
 
   site = layout.site

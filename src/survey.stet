@@ -212,7 +212,7 @@ fn add_crossings(
             and other.spans(spot)
             and spot.point(every_point) is some(point)
             and is_usable(point) {
-          if point.is_on(grid) {
+          if point.is_on_grid(grid) {
             _ = points.add(point)
           } else {
             points.extend(grid_points_by(spot, [fence, other], grid, is_usable))
