@@ -1,4 +1,4 @@
-import ./samples { at, model, mixed_winds, solver_for, turbine_at }
+import ./samples { at, mixed_winds, model, solver_for, turbine_at }
 
 type Offset = Int where -1500 <= it <= 1500
 

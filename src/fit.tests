@@ -1,4 +1,4 @@
-import ./samples { at, farm, open_land, rectangle, shape, turbine_at }
+import ./samples { at, mixed_site, open_land, rectangle, shape, turbine_at }
 import ./site { Neighbor, Site }
 
 fn fitted(site: Site, count: Int) -> Int {
@@ -7,7 +7,7 @@ fn fitted(site: Site, count: Int) -> Int {
 
 test "it stops at the count, which includes the existing turbine" {
   count = each(1, 2, 12)
-  expect fitted(farm(), count) == count
+  expect fitted(mixed_site(), count) == count
 }
 
 test "a row fits with nothing to spare" {
@@ -34,12 +34,12 @@ test "the gap between two of a neighbor's turbines is used" {
 }
 
 test "no turbine fits where there's no land" {
-  expect fitted(Site { ..farm(), wetlands: [rectangle(0, 0, 2000, 2000)] }, 5) == 1
+  expect fitted(Site { ..mixed_site(), wetlands: [rectangle(0, 0, 2000, 2000)] }, 5) == 1
 }
 
 test "asking for as many as were found succeeds" {
-  most = fitted(farm(), 99)
-  expect 20 < most < 99 and fitted(farm(), most) == most
+  most = fitted(mixed_site(), 99)
+  expect 20 < most < 99 and fitted(mixed_site(), most) == most
 }
 
 // The widest spacings at which this many points fit in a square of 1000 m, rounded down. These are

@@ -1,10 +1,10 @@
-import ./samples { at, farm, turbine_at }
+import ./samples { at, mixed_site, turbine_at }
 import ./site { Neighbor }
 
 type Cell = Int where -1 <= it <= 21
 type Step = add(Cell, Cell) | move(u8, Cell, Cell) | remove(u8)
 
-// The sample farm's rules, written out in its own numbers.
+// The sample site's rules, written out in its own numbers.
 fn is_free(point: Point, others: [Point]) -> Bool {
   (x, y) = (F64(point.x) / 1000.0, F64(point.y) / 1000.0)
   to_wetland = max((x - 1400.0).abs() - 200.0, 0.0).hypot(max((y - 1400.0).abs() - 200.0, 0.0))
@@ -16,7 +16,7 @@ fn is_free(point: Point, others: [Point]) -> Bool {
 }
 
 test "a layout takes just the changes that keep the rules" (steps: List<Step>) {
-  var layout = Layout(farm()), expected: List<Point> = [at(1500, 500)]
+  var layout = Layout(mixed_site()), expected: List<Point> = [at(1500, 500)]
   for step in steps {
     match step {
       :add(x, y) => {
@@ -42,7 +42,7 @@ test "a layout takes just the changes that keep the rules" (steps: List<Step>) {
 }
 
 test "a whole set of turbines is taken or refused together" {
-  empty = Layout(farm())
+  empty = Layout(mixed_site())
   expect empty.with_added([at(100, 1000), at(500, 1000)])?.size() == 3
   expect empty.with_added([at(100, 1000), at(499, 1000)]) is none
 }
@@ -52,7 +52,7 @@ test "a new turbine keeps the spacing from every neighbor's, which the layout do
     Neighbor { name: "East", turbines: [turbine_at(2200, 1000)] },
     Neighbor { name: "West", turbines: [turbine_at(-900, 0), turbine_at(-200, 1000)] },
   ]
-  var layout = Layout(Site { ..farm(), neighbors })
+  var layout = Layout(Site { ..mixed_site(), neighbors })
   expect not layout.add(Point { x: each(199_999, 1_800_001), y: 1_000_000 })
   expect layout.add(at(200, 1000)) and layout.add(at(1800, 1000))
   expect not layout.move(0, at(100, 1000))
@@ -60,7 +60,7 @@ test "a new turbine keeps the spacing from every neighbor's, which the layout do
 }
 
 test "a new turbine has to be on the grid, and an existing one doesn't" {
-  var layout = Layout(Site { ..farm(), grid: 7000 })
+  var layout = Layout(Site { ..mixed_site(), grid: 7000 })
   off = each(at(105, 1000), at(106, 1001), Point { x: 105_001, y: 1_001_000 })
   expect not layout.add(off) and layout.add(at(112, 1001))
   expect not layout.move(0, off) and layout.move(0, at(105, 1001))

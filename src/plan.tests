@@ -2,7 +2,8 @@ import ./costs { Costs }
 import ./geometry { Point }
 import ./report
 import ./samples {
-  at, farm, model, mixed_winds, solver_for, open_land, plain_costs, rectangle, shape, turbine_at,
+  at, mixed_site, mixed_winds, model, open_land, plain_costs, rectangle, shape, solver_for,
+  turbine_at,
 }
 import ./site { Neighbor }
 import ./turbine { Design, of_new_model }
@@ -11,20 +12,20 @@ const quick = Tuning { effort: 1 }
 
 test "the rival has one turbine fewer, and beats every plain removal" {
   (winds, count) = (mixed_winds(), each(2, 7))
-  found = plan(farm(), winds, count, quick)
+  found = plan(mixed_site(), winds, count, quick)
   fewer = found.one_fewer else panic("a turbine is new")
   expect found.layout.size() == count and fewer.size() == count - 1
 
   rival = fewer.total_yield(winds)
-  expect rival >= plan(farm(), winds, count - 1, quick).layout.total_yield(winds)
+  expect rival >= plan(mixed_site(), winds, count - 1, quick).layout.total_yield(winds)
   for index in 0..found.layout.added.size {
     expect rival >= found.layout.without(index).total_yield(winds)
   }
 }
 
 test "too few and too many are told apart" {
-  expect plan(farm(), mixed_winds(), 0, quick) fails :fewer_than_existing
-  expect plan(farm(), mixed_winds(), Int.max_value(), quick) fails :no_room(21..=30)
+  expect plan(mixed_site(), mixed_winds(), 0, quick) fails :fewer_than_existing
+  expect plan(mixed_site(), mixed_winds(), Int.max_value(), quick) fails :no_room(21..=30)
 }
 
 // What one search finds, before it's compared with any other.
@@ -75,17 +76,17 @@ test "no gap in the rival would hold a turbine that adds much more than the last
   }
 }
 
-// The sample farm, with a neighbor on both sides whose turbines make this much at most.
-fn farm_beside(kilowatts: Int) -> Site {
+// The sample site, with a neighbor on both sides whose turbines make this much at most.
+fn site_beside(kilowatts: Int) -> Site {
   design = Design { model: model(80.0, "3,0,0.8\n12,{kilowatts},0.7\n25,{kilowatts},0.1") }
   turbines = List.filled_by(6, index => turbine_at(index % 2 * 2400 - 200, index * 350, design))
-  Site { ..farm(), neighbors: [Neighbor { name: "Ridge", turbines }] }
+  Site { ..mixed_site(), neighbors: [Neighbor { name: "Ridge", turbines }] }
 }
 
 test "what a neighbor makes or loses changes neither the layout nor the credit" (seed: Int) {
   (winds, tuning) = (solver_for("270,8,60\n90,10,40\n", 15.0), Tuning { effort: 1, seed })
   (idle, rich) =
-    (plan(farm_beside(0), winds, 4, tuning), plan(farm_beside(90_000), winds, 4, tuning))
+    (plan(site_beside(0), winds, 4, tuning), plan(site_beside(90_000), winds, 4, tuning))
   expect idle.layout.size() == 4 and idle.layout.added == rich.layout.added
   expect idle.layout.total_yield(winds) == rich.layout.total_yield(winds)
   expect idle.one_fewer?.total_yield(winds) == rich.one_fewer?.total_yield(winds)
@@ -102,12 +103,15 @@ fn expect_within_a_step(rounded: Layout, exact: Layout) {
 }
 
 test "with room to spare, a layout on a grid is the one without it, rounded" {
-  (site, winds) = (Site { ..farm(), grid: each(1000, 7000) }, mixed_winds())
+  (site, winds) = (Site { ..mixed_site(), grid: each(1000, 7000) }, mixed_winds())
   expect fit.fit(Layout(site), Survey(site), 6, quick).size() == 6
 
   rounded = search_and_round(site, winds, 6, quick) else panic("there's room")
-  expect_within_a_step(rounded, searched_alone(farm(), winds, 6, quick))
-  expect_within_a_step(plan(site, winds, 6, quick).layout, plan(farm(), winds, 6, quick).layout)
+  expect_within_a_step(rounded, searched_alone(mixed_site(), winds, 6, quick))
+  expect_within_a_step(
+    plan(site, winds, 6, quick).layout,
+    plan(mixed_site(), winds, 6, quick).layout,
+  )
 }
 
 test "as many as were fitted on a grid can be planned, and both layouts are on it" (

@@ -1,5 +1,7 @@
 import ./layout { Layout }
-import ./samples { at, farm, model, solver_for, open_land, plain_costs, rectangle, turbine_at }
+import ./samples {
+  at, mixed_site, model, open_land, plain_costs, rectangle, solver_for, turbine_at,
+}
 import ./site { Neighbor }
 import ./turbine { Design }
 import ./wind_table { Degrees }
@@ -10,7 +12,7 @@ fn west_wind_on(rows: Str) -> Solver {
 }
 
 test "the table has each turbine's place and losses, and their totals" {
-  expect turbine_table(farm(), solver_for("270,8,100"), [
+  expect turbine_table(mixed_site(), solver_for("270,8,100"), [
     turbine_at(1500, 500),
     turbine_at(1000, 500),
   ]) == """
@@ -25,7 +27,7 @@ test "the table has each turbine's place and losses, and their totals" {
 test "each turbine's gross is what it would make alone" {
   small = Design { model: model(50.0, "0,0,0\n20,2000,0"), wind_ratio: 0.5 }
   turbines = [turbine_at(1500, 500, small), turbine_at(1000, 500)]
-  expect turbine_table(farm(), solver_for("270,8,100"), turbines) == """
+  expect turbine_table(mixed_site(), solver_for("270,8,100"), turbines) == """
     Turbine    East m  North m  Gross MWh  Wake loss MWh  Loss %  Net MWh
     E1       1500.000  500.000     3504.0          438.0   12.50   3066.0
     N1       1000.000  500.000     8760.0            0.0    0.00   8760.0
@@ -45,7 +47,7 @@ test "there's no minus zero, and no percentage of nothing" {
 
 test "existing turbines that break today's rules are pointed out" {
   site = Site {
-    ..farm(),
+    ..mixed_site(),
     existing: [turbine_at(1500, 500), turbine_at(500, 700), turbine_at(1500, 800)],
   }
 
@@ -58,7 +60,7 @@ test "existing turbines that break today's rules are pointed out" {
 }
 
 test "sectors of different widths are pointed out" {
-  expect notes(farm(), solver_for("0,8,50\n10,8,25\n40,8,25", none), []) == """
+  expect notes(mixed_site(), solver_for("0,8,50\n10,8,25\n40,8,25", none), []) == """
     Energy is per year. Each wind direction was spread over 10 to 30 degrees.
     The wind table doesn't cover the compass, so the losses may be too low.
 
@@ -67,7 +69,8 @@ test "sectors of different widths are pointed out" {
 
 test "a wake is a gain where the power falls in high wind" {
   falling = west_wind_on("4,2000,0.75\n12,0,0.75\n")
-  rows = turbine_table(farm(), falling, [turbine_at(1500, 500), turbine_at(1000, 500)]).lines()
+  rows =
+    turbine_table(mixed_site(), falling, [turbine_at(1500, 500), turbine_at(1000, 500)]).lines()
   expect rows[1] == "E1       1500.000  500.000     8760.0        -2190.0  -25.00  10950.0"
 }
 
@@ -116,6 +119,6 @@ test "the report warns just when widths are guessed for a table with too wide a 
   has_hole = listed.any(from => listed.all(to => not (0 < (to - from).floor_mod(360) <= 90)))
 
   // The calm is no wind from 270.
-  text = notes(farm(), solver_for("{rows}270,0,0.5\n", width), [])
+  text = notes(mixed_site(), solver_for("{rows}270,0,0.5\n", width), [])
   expect text.contains("doesn't cover the compass") == (has_hole and width is none)
 }

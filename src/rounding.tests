@@ -1,4 +1,4 @@
-import ./samples { at, farm, open_land, rectangle }
+import ./samples { at, mixed_site, open_land, rectangle }
 import ./site { Site }
 
 fn to_tens(site: Site, points: [Point]) -> List<Point>? {
@@ -17,7 +17,7 @@ test "where the nearest multiples keep the rules, they're taken" (nudges: [(Nudg
 }
 
 test "a turbine is rounded away from a house, and from an existing turbine" {
-  expect to_tens(farm(), [at(712, 713), at(1784, 782)]) == [at(710, 720), at(1790, 780)]
+  expect to_tens(mixed_site(), [at(712, 713), at(1784, 782)]) == [at(710, 720), at(1790, 780)]
 }
 
 test "a row gives way to a turbine that's pressed against the border" {

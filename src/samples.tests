@@ -37,7 +37,7 @@ pub fn open_land(take outline: Polygon, spacing: Int) -> Site {
 }
 
 // A 2 km square with a house, a wetland and an existing turbine.
-pub fn farm() -> Site {
+pub fn mixed_site() -> Site {
   Site {
     outline: rectangle(0, 0, 2000, 2000),
     left_out: [],

@@ -1,4 +1,6 @@
-import ./samples { at, farm, model, mixed_winds, solver_for, open_land, rectangle, turbine_at }
+import ./samples {
+  at, mixed_site, mixed_winds, model, open_land, rectangle, solver_for, turbine_at,
+}
 import ./site { Neighbor, Site }
 import ./geometry { Point }
 import ./turbine { Design }
@@ -49,7 +51,7 @@ test "a new turbine finds the lane that a neighbor's real wakes leave clear" {
 
 test "no spot on a 50 m grid is much better for any one turbine" {
   winds = solver_for("270,8,60\n0,10,40\n", 15.0)
-  layout = improved(farm(), List.filled_by(5, index => at(100 + index * 400, 1000)), winds)
+  layout = improved(mixed_site(), List.filled_by(5, index => at(100 + index * 400, 1000)), winds)
   found = layout.total_yield(winds)
   for index in 0..5 {
     for cell in 0..1600 {
@@ -63,9 +65,9 @@ test "no spot on a 50 m grid is much better for any one turbine" {
 
 test "a seed repeats its layout" {
   start = [at(100, 1000), at(500, 1000)]
-  first = improved(farm(), start, mixed_winds(), 7)
-  expect improved(farm(), start, mixed_winds(), 7).added == first.added
-  expect improved(farm(), start, mixed_winds(), 8).added != first.added
+  first = improved(mixed_site(), start, mixed_winds(), 7)
+  expect improved(mixed_site(), start, mixed_winds(), 7).added == first.added
+  expect improved(mixed_site(), start, mixed_winds(), 8).added != first.added
 }
 
 test "on a grid too, a row along the wind is moved until nothing is lost" {

@@ -1,5 +1,5 @@
 import ./bad_input { BadInput }
-import ./samples { farm, model, turbine_at }
+import ./samples { mixed_site, model, turbine_at }
 import ./site { Breach }
 
 const sample = """
@@ -25,8 +25,12 @@ fn complaint(part: Str, replacement: Str) -> Text {
 }
 
 test "every field ends up in its place" {
-  expect read(sample)
-    == SiteFile { site: farm(), rotor_meters: 100.0, wake_decay: 0.075, costs: samples.plain_costs }
+  expect read(sample) == SiteFile {
+    site: mixed_site(),
+    rotor_meters: 100.0,
+    wake_decay: 0.075,
+    costs: samples.plain_costs,
+  }
 }
 
 test "coordinates go to the nearest millimeter, and distances go up" {

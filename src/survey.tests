@@ -1,15 +1,15 @@
 import ./geometry { Polygon }
-import ./samples { at, farm, open_land, rectangle, shape }
+import ./samples { at, mixed_site, open_land, rectangle, shape }
 import ./site { Setbacks }
 
 test "the corners of the usable land are nooks" {
-  nooks = Survey(farm()).nooks
+  nooks = Survey(mixed_site()).nooks
   expect [at(100, 100), at(1900, 100), at(1900, 1900), at(100, 1900)].all(point => nooks.has(point))
 }
 
 test "the corners of land that only left-out parcels bound are nooks" {
   parcels: List<Polygon> = [rectangle(-50, -50, 700, 2050), rectangle(0, 1300, 2000, 2000)]
-  expect Survey(Site { ..farm(), left_out: parcels }).nooks.has(at(800, 1200))
+  expect Survey(Site { ..mixed_site(), left_out: parcels }).nooks.has(at(800, 1200))
 }
 
 test "a patch of a few millimeters is found between four houses" {
@@ -33,7 +33,7 @@ test "a narrow slanting strip has nooks, even far from the origin" {
 }
 
 test "a site with no usable land has no nooks" {
-  expect Survey(Site { ..farm(), wetlands: [rectangle(0, 0, 2000, 2000)] }).nooks.is_empty()
+  expect Survey(Site { ..mixed_site(), wetlands: [rectangle(0, 0, 2000, 2000)] }).nooks.is_empty()
 }
 
 type Place = Int where 0 <= it <= 2000
@@ -45,7 +45,7 @@ test "passing over distant fences loses no nook" (
   setback: Setback,
 ) {
   site = Site {
-    ..farm(),
+    ..mixed_site(),
     wetlands: ponds.map(((x, y)) => shape([at(x, y), at(x + 150, y), at(x + 40, y + 90)])),
     houses: houses.map(((x, y)) => at(x, y)),
     setbacks: Setbacks { outline: setback, houses: setback, wetlands: setback },

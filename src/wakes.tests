@@ -1,4 +1,4 @@
-import ./samples { model, mixed_winds, solver_for, turbine_at }
+import ./samples { mixed_winds, model, solver_for, turbine_at }
 import ./turbine { of_new_model, places }
 
 type Cell = Int where 0 <= it <= 7
