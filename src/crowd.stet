@@ -1,7 +1,7 @@
 // Turbines that may be too close together, filed by the square that they stand in so that a
 // turbine's neighbors are quick to find.
 import ./geometry { Distance, Point, are_apart }
-import ./survey { Vector }
+import ./vector { Vector }
 
 // Aiming a little wide gets the turbines all the way apart, and not just ever closer to it.
 const aim = 1.001

@@ -3,8 +3,9 @@ import math { tau }
 import ./geometry { are_apart }
 import ./layout { Layout, is_on_site }
 import ./squeeze
-import ./survey { Survey, Vector }
+import ./survey { Survey }
 import ./tuning { Tuning }
+import ./vector { Vector }
 
 const compass_sweeps = 48
 const edge_sweeps = 6

@@ -2,7 +2,7 @@
 // so a turbine's nearest point of the grid often breaks a rule, and it has to take another.
 import ./geometry { Point }
 import ./layout { Layout, is_on_site }
-import ./survey { Vector }
+import ./vector { Vector }
 
 // How many steps of the grid a turbine may go each way, to make room.
 const reach = 5
