@@ -1,5 +1,6 @@
 // Finds room for the turbines, with no thought for energy.
 import math { tau }
+import ./fence { circle }
 import ./geometry { are_apart }
 import ./layout { Layout, is_on_site }
 import ./squeeze
@@ -53,7 +54,7 @@ fn sweep(empty: Layout, land: Survey, heading: Vector, count: Int) -> Layout {
 
     spacing = layout.site.spacing
     nooks.retain(nook => are_apart(nook, point, spacing))
-    fences.add(survey.circle(point, spacing), edit nooks, nook => layout.has_room(nook))
+    fences.add(circle(point, spacing), edit nooks, nook => layout.has_room(nook))
   }
 
   layout

@@ -2,109 +2,12 @@
 // suggests points, which the site's exact rules then judge.
 import math { tau }
 import random { Rng }
-import ./geometry { Grid, Point, Polygon, every_point }
+import ./extent { Extent }
+import ./fence { Fence, circle, fences_around, meetings }
+import ./geometry { Grid, Point, every_point }
 import ./layout { Layout }
 import ./site { Site }
 import ./vector { Vector }
-
-// A fence is where a setback or the spacing is just met.
-pub type Fence = line(Line) | arc(Arc)
-
-// `along` and `outward` have length 1, and `outward` points away from what's being kept clear.
-data Line { start: Vector, along: Vector, length: F64, outward: Vector }
-
-// Around a polygon's corner, the arc leaves out whatever is beside either of the corner's `edges`.
-data Arc { center: Vector, radius: F64, edges: [Vector; 2] }
-
-pub fn circle(center: Point, radius: Int) -> Fence {
-  no_edge = Vector { x: 0.0, y: 0.0 }
-  :arc(Arc { center: Vector.of(center), radius: F64(radius), edges: [no_edge, no_edge] })
-}
-
-// Fences both sides of the border, so it doesn't matter which way round the polygon goes.
-fn fences_around(polygon: Polygon, setback: Int) -> List<Fence> {
-  arrows = polygon.edges.map(edge => Vector.of(edge.to) - Vector.of(edge.from))
-  var fences = List<Fence>()
-  for index, edge in polygon.edges {
-    (corner, length) = (Vector.of(edge.from), arrows[index].length())
-    along = arrows[index] / length
-    for outward in [along.turned_left(), -along.turned_left()] {
-      fences.push(:line(Line { start: corner + outward * F64(setback), along, length, outward }))
-    }
-
-    before = arrows[(index - 1).floor_mod(arrows.size)]
-    edges = [along, -before / before.length()]
-    fences.push(:arc(Arc { center: corner, radius: F64(setback), edges }))
-  }
-
-  fences
-}
-
-// Fences that meet end to end mustn't miss each other by a rounding.
-const end_slack = 2.0
-
-fn Fence.spans(self, spot: Vector) -> Bool {
-  match self {
-    :line(line) => -end_slack <= (spot - line.start).dot(line.along) <= line.length + end_slack
-    :arc(arc) => arc.edges.all(edge => (spot - arc.center).dot(edge) <= end_slack)
-  }
-}
-
-// Where a walk along the fence from `spot` ends, or none if that's off its end or over halfway
-// round. A negative distance goes the other way.
-fn Fence.walk(self, spot: Vector, distance: F64) -> Vector? {
-  end = match self {
-    :line(line) => spot + line.along * distance
-    :arc(arc) => {
-      if distance.abs() >= arc.radius * tau / 2.0 { return none }
-      (arm, turn) = (spot - arc.center, Vector.toward(distance / arc.radius))
-      arc.center + arm * turn.x + arm.turned_left() * turn.y
-    }
-  }
-
-  if @spans(end) { end } else { none }
-}
-
-fn Fence.moved_out(self, margin: F64) -> Fence {
-  match self {
-    :line(line) => :line(Line { ..line, start: line.start + line.outward * margin })
-    :arc(arc) => :arc(Arc { ..arc, radius: arc.radius + margin })
-  }
-}
-
-// An upright rectangle.
-data Extent { southwest: Vector, northeast: Vector }
-
-fn Extent.around(center: Vector, reach: F64) -> Extent {
-  corner = Vector { x: reach, y: reach }
-  Extent { southwest: center - corner, northeast: center + corner }
-}
-
-fn Extent.joined(self, other: Extent) -> Extent {
-  (low, high) = (other.southwest, other.northeast)
-  Extent {
-    southwest: Vector { x: min(@southwest.x, low.x), y: min(@southwest.y, low.y) },
-    northeast: Vector { x: max(@northeast.x, high.x), y: max(@northeast.y, high.y) },
-  }
-}
-
-fn Extent.overlaps(self, other: Extent) -> Bool {
-  (low, high) = (other.southwest, other.northeast)
-  low.x <= @northeast.x
-    and @southwest.x <= high.x
-    and low.y <= @northeast.y
-    and @southwest.y <= high.y
-}
-
-// Holds all that the fence spans, with room to spare for `end_slack` and for being moved out.
-fn Fence.extent(self) -> Extent {
-  spare = 10.0
-  match self {
-    :line(line) => Extent.around(line.start, spare)
-      .joined(Extent.around(line.start + line.along * line.length, spare))
-    :arc(arc) => Extent.around(arc.center, arc.radius + spare)
-  }
-}
 
 // Surveyed borders have many thousands of fences. Each stretch of this many has an extent, so that
 // those far from a fence can be passed over.
@@ -129,35 +32,6 @@ pub fn Fences.add(edit self, fence: Fence, edit points: Set<Point>, is_usable: f
   edit last = @stretches[@stretches.size - 1]
   last = last.joined(extent)
   @all.push(fence)
-}
-
-// Where two fences would meet, if they were endless lines and whole circles.
-fn meetings(a: Fence, b: Fence) -> [Vector; 2]? {
-  match (a, b) {
-    (:line(first), :line(second)) => {
-      slope = first.along.dot(second.outward)
-      if slope == 0.0 { return none }
-      spot = first.start + first.along * ((second.start - first.start).dot(second.outward) / slope)
-      [spot, spot]
-    }
-    (:line(line), :arc(arc)) | (:arc(arc), :line(line)) => {
-      chord(arc, line.outward, (line.start - arc.center).dot(line.outward))
-    }
-    (:arc(first), :arc(second)) => {
-      gap = (second.center - first.center).length()
-      if gap == 0.0 { return none }
-      to_chord = (gap * gap + first.radius.powi(2) - second.radius.powi(2)) / (2.0 * gap)
-      chord(first, (second.center - first.center) / gap, to_chord)
-    }
-  }
-}
-
-// The ends of the chord that's `distance` from the arc's center, in the direction `toward`.
-fn chord(arc: Arc, toward: Vector, distance: F64) -> [Vector; 2]? {
-  if distance.abs() > arc.radius { return none }
-  middle = arc.center + toward * distance
-  half = toward.turned_left() * (arc.radius * arc.radius - distance * distance).sqrt()
-  [middle - half, middle + half]
 }
 
 // Adds the usable points where `fence` crosses one of `others`, or the grid's next to those.
@@ -219,16 +93,7 @@ pub fn Survey.new(site: Site) -> Survey {
     fences.add(fence, edit nooks, point => empty.has_room(point))
   }
 
-  Survey { fences, nooks: nooks.keys(), property: extent_of(site.outline) }
-}
-
-fn extent_of(polygon: Polygon) -> Extent {
-  var extent = Extent.around(Vector.of(polygon.edges[0].from), 0.0)
-  for edge in polygon.edges {
-    extent = extent.joined(Extent.around(Vector.of(edge.from), 0.0))
-  }
-
-  extent
+  Survey { fences, nooks: nooks.keys(), property: Extent.of(site.outline) }
 }
 
 fn fences_on(site: Site) -> List<Fence> {
@@ -239,7 +104,7 @@ fn fences_on(site: Site) -> List<Fence> {
   for turbine in site.existing { fences.push(circle(turbine.point, site.spacing)) }
 
   // Most of a neighbor's are far from the property, and the search would waste its jumps on them.
-  property = extent_of(site.outline)
+  property = Extent.of(site.outline)
   circles = site.neighbors_turbines().map(turbine => circle(turbine.point, site.spacing))
   fences + circles.filter(fence => fence.extent().overlaps(property))
 }
