@@ -8,6 +8,7 @@ import ./crowd { Crowd }
 import ./estimate { Estimate }
 import ./geometry { Point }
 import ./layout { Layout, is_on_site }
+import ./moves
 import ./site { Site }
 import ./survey { Survey }
 import ./tuning { cooled }
@@ -57,7 +58,7 @@ pub fn rearrange(
       crowd.remove(point)
       var worth = estimate.worth(point) - stiffness * crowd.pressure(point)
       for _ in 0..tries_per_turn {
-        target = land.jump_or_step(point, site.spacing, short_step, edit rng) else continue
+        target = moves.jump_or_step(land, point, site.spacing, short_step, edit rng) else continue
         needed = worth + temperature * rng.float().ln()
         price = stiffness * crowd.pressure(target)
 
@@ -85,7 +86,7 @@ fn push_apart(edit points: [Point], site: Site, rounds: Int, edit rng: Rng) {
       crowd.remove(point)
       pressure = crowd.pressure(point)
       if pressure > 0.0
-          and survey.near(
+          and moves.near(
             point,
             F64(site.spacing) * pressure.sqrt() * rng.float(),
             site.grid,

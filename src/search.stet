@@ -3,6 +3,7 @@ import parallel
 import random { Rng }
 import ./estimate { Estimate }
 import ./layout { Layout, is_on_site, my_yield }
+import ./moves
 import ./rearrange { rearrange }
 import ./survey { Survey }
 import ./tuning { Tuning, cooled }
@@ -98,8 +99,13 @@ fn anneal(start: Layout, land: Survey, solver: Solver, scope: Scope, edit rng: R
       estimate.lift(slot)
       var worth = estimate.worth(layout.added[index])
       for _ in 0..tries_per_turn {
-        target = land.jump_or_step(layout.added[index], layout.site.spacing, short_step, edit rng)
-          else continue
+        target = moves.jump_or_step(
+          land,
+          layout.added[index],
+          layout.site.spacing,
+          short_step,
+          edit rng,
+        ) else continue
         if not layout.has_room(target, index) { continue }
         new_worth = estimate.worth(target)
         if new_worth - worth > temperature * rng.float().ln() and layout.move(index, target) {

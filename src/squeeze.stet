@@ -4,6 +4,7 @@ import parallel
 import random { Rng }
 import ./crowd { Crowd }
 import ./layout { Layout, is_on_site }
+import ./moves
 import ./survey { Survey }
 import ./tuning { Tuning, cooled }
 
@@ -40,10 +41,9 @@ fn jostle(layout: Layout, land: Survey, first_step: F64, rounds: Int, edit rng: 
     temperature = 0.1 * step * step
     for edit point in points {
       target = if rng.chance(jump_chance) {
-        land.anywhere(edit rng) else continue
+        moves.anywhere(land, edit rng) else continue
       } else {
-        survey.near(point, step * F64(site.spacing) * rng.float(), site.grid, edit rng)
-          else continue
+        moves.near(point, step * F64(site.spacing) * rng.float(), site.grid, edit rng) else continue
       }
 
       crowd.remove(point)

@@ -1,7 +1,5 @@
-// Finds the edges and corners of the land that turbines may use. It works in floats and only
-// suggests points, which the site's exact rules then judge.
-import math { tau }
-import random { Rng }
+// Finds the nooks of the land that turbines may use, which are its corners. They're where the
+// packing puts turbines, and where the search looks for gaps.
 import ./extent { Extent }
 import ./fence { Fence, circle, fences_around, meetings }
 import ./geometry { Grid, Point, every_point }
@@ -13,7 +11,11 @@ import ./vector { Vector }
 // those far from a fence can be passed over.
 const stretch_size = 64
 
-pub type Fences { grid: Grid, all: List<Fence> = [], stretches: List<Extent> = [] }
+pub type Fences {
+  pub readonly grid: Grid,
+  pub readonly all: List<Fence> = [],
+  stretches: List<Extent> = [],
+}
 
 // Adds a fence, and adds to `points` the usable ones where it crosses those that were there before.
 pub fn Fences.add(edit self, fence: Fence, edit points: Set<Point>, is_usable: fn(Point) -> Bool) {
@@ -84,7 +86,11 @@ fn grid_points_by(
 // A nook is a usable point where two fences cross. Every patch of usable land has some, however
 // small it is, and a grid of samples would miss the small ones. If the crossing is off the site's
 // grid, the usable points of the grid next to it take its place.
-pub type Survey { pub readonly fences: Fences, pub readonly nooks: List<Point>, property: Extent }
+pub type Survey {
+  pub readonly fences: Fences,
+  pub readonly nooks: List<Point>,
+  pub readonly property: Extent,
+}
 
 pub fn Survey.new(site: Site) -> Survey {
   empty = Layout(site)
@@ -117,44 +123,4 @@ pub fn Survey.nooks_left_by(self, layout: Layout) -> List<Point> {
   }
 
   nooks.keys()
-}
-
-// Suggests a point anywhere on the site, which may not be usable. Nooks and fences get a large
-// share, since good layouts are pressed against them, and they reach the smallest patches.
-pub fn Survey.anywhere(self, edit rng: Rng) -> Point? {
-  grid = @fences.grid
-  match rng.below(4) {
-    0 => rng.choice(@nooks)
-    1 => match (try rng.choice(@fences.all)).moved_out(1.0) {
-      :line(line) => (line.start + line.along * (line.length * rng.float())).point(grid)
-      :arc(arc) => (arc.center + Vector.toward(tau * rng.float()) * arc.radius).point(grid)
-    }
-    else => {
-      size = @property.northeast - @property.southwest
-      (@property.southwest + Vector { x: size.x * rng.float(), y: size.y * rng.float() }).point(
-        grid
-      )
-    }
-  }
-}
-
-// Suggests a point of the grid that's about `reach` millimeters from this one.
-pub fn near(point: Point, reach: F64, grid: Grid, edit rng: Rng) -> Point? {
-  // On a coarse grid, a short step would only ever come back to the same point.
-  step = if grid == every_point { reach } else { max(reach, F64(grid) / 2.0) }
-  (Vector.of(point) + Vector { x: rng.normal(), y: rng.normal() } * step).point(grid)
-}
-
-const jump_chance = 0.25
-
-// Suggests another place for a turbine. A step is from `short_step` of the spacing to all of it.
-pub fn Survey.jump_or_step(
-  self,
-  from: Point,
-  spacing: Int,
-  short_step: F64,
-  edit rng: Rng,
-) -> Point? {
-  if rng.chance(jump_chance) { return @anywhere(edit rng) }
-  near(from, F64(spacing) * short_step.pow(rng.float()), @fences.grid, edit rng)
 }
