@@ -3,39 +3,25 @@
 
 The wake model is written out again, with every turbine's own curves, rotor and height.
 """
-import cmath, csv, json, math, os, random, re, subprocess
+import cmath, math, random, re
 from collections import namedtuple
 
-EXAMPLE = os.path.join(os.path.dirname(os.path.abspath(__file__)), "..", "example")
+import program
+
 Turbine = namedtuple("Turbine", "place curves radius height")
 
 
-def read_table(path):
-    with open(path) as file:
-        return [[float(cell) for cell in row] for row in list(csv.reader(file))[1:]]
-
-
-def read_curves(path):
-    rows = read_table(path)
+def read_curves(name):
+    rows = program.read_example_table(name)
     return [[rows[0][0] - 0.5, 0, 0]] + rows
 
 
-with open(f"{EXAMPLE}/site.json") as file:
-    SITE = json.load(file)
-NEW, V80 = read_curves(f"{EXAMPLE}/turbine.csv"), read_curves(f"{EXAMPLE}/models/v80.csv")
+SITE = program.read_example_site()
+NEW, V80 = read_curves("turbine.csv"), read_curves("models/v80.csv")
+WITH_V80 = ["--model", f"{program.EXAMPLE}/models/v80.csv"]
 
 # At 23 m/s, a turbine's height and the wakes on it decide whether it's above its cut-out.
 WIND = [(direction, speed, 100 / 36) for direction in range(7, 360, 30) for speed in (6, 10, 23)]
-with open("wind.csv", "w") as file:
-    file.write("direction,speed,percent\n" + "".join("%s,%s,%s\n" % row for row in WIND))
-
-
-def run(site, count, *options):
-    with open("site.json", "w") as file:
-        json.dump(site, file)
-    command = [os.environ["PROGRAM"], "site.json", "-n", str(count), *options]
-    command += ["--curves", f"{EXAMPLE}/turbine.csv", "--model", f"{EXAMPLE}/models/v80.csv"]
-    return subprocess.run(command, stdout=subprocess.PIPE, text=True, check=True).stdout
 
 
 def random_site(rng):
@@ -103,9 +89,10 @@ def check(site, new_count, *options):
     my_farms = [{"turbines": site["existing"]}] + [farm for farm in site["farms"] if farm["mine"]]
     neighbors = [farm for farm in site["farms"] if not farm["mine"]]
     old, theirs = ([one for farm in farms for one in turbines_of(site, farm)] for farms in (my_farms, neighbors))
-    report = run(site, len(old) + new_count, "--wind", "wind.csv", "--sector-width", "0", "--effort", "1", *options)
+    files = program.write_site(site), program.write_wind(WIND)
+    report = program.run(*files, len(old) + new_count, *WITH_V80, "--sector-width", 0, "--effort", 1, *options).report
 
-    rows = [line.split() for line in re.findall(r"^[EN]\d+  .*", report, re.M)]
+    rows = program.rows(report, "EN")
     listed = turbines_of(site, {"turbines": [[float(row[1]), float(row[2])] for row in rows]})
     assert [one.place for one in listed[: len(old)]] == [one.place for one in old]
     new = listed[len(old) :]
@@ -118,12 +105,12 @@ def check(site, new_count, *options):
     mine = old + new
     before, after = yields(site, theirs + old), yields(site, theirs + mine)
     grosses, nets = [yields(site, [one])[0] for one in mine], after[len(theirs) :]
-    rows.append(re.search(r"^Total .*", report, re.M)[0].split())
+    rows.append(program.total(report))
     for row, gross, net in zip(rows, grosses + [sum(grosses)], nets + [sum(nets)], strict=True):
         assert_printed(row[-4:], [gross, gross - net, (gross - net) / gross * 100, net])
-    assert abs(sum(map(float, re.findall(r"(\S+)  MWh$", report, re.M))) - sum(nets)) < 0.11
+    assert abs(sum(program.rival_and_credit(report)) - sum(nets)) < 0.11
 
-    rows, first = [line.split() for line in re.findall(r"^F\d+  .*", report, re.M)], 0
+    rows, first = program.rows(report, "F"), 0
     for row, farm in zip(rows, neighbors, strict=True):
         part = slice(first, first := first + len(farm["turbines"]))
         today, planned = sum(before[part]), sum(after[part])
@@ -136,13 +123,7 @@ def check(site, new_count, *options):
 for seed in range(20):
     print("site", seed)
     check(random_site(random.Random(seed)), new_count=1 + seed % 10)
-    check(random_site(random.Random(seed)), 1 + seed % 7, "--round-to", str(1 + seed % 10))
-
-
-def processor_seconds(site):
-    before = os.times().children_user
-    run(site, 20, "--wind", f"{EXAMPLE}/wind.csv")
-    return os.times().children_user - before
+    check(random_site(random.Random(seed)), 1 + seed % 7, "--round-to", 1 + seed % 10)
 
 
 # Near turbines cost the most, since they cast a wake in more directions. These ring the property,
@@ -152,7 +133,9 @@ farms = [
     {"name": f"F{index}", "mine": False, "turbines": [[place.real, place.imag]], "hub_height": 80 + index}
     for index, place in enumerate(ring)
 ]
-alone = processor_seconds(SITE)
-ringed = processor_seconds(SITE | {"hub_height": 110, "wind_shear": 0.2, "farms": farms})
+alone, ringed = (
+    program.run(program.write_site(site), program.EXAMPLE_WIND, 20, *WITH_V80).seconds
+    for site in [SITE, SITE | {"hub_height": 110, "wind_shear": 0.2, "farms": farms}]
+)
 print(f"sixty neighbors took {ringed / alone:.1f} times as long")
 assert ringed < 5 * alone

@@ -3,26 +3,18 @@
 
 The rules are checked in exact fractions, and the energy by a wake model that's written out again.
 """
-import csv, json, math, os, random, re, subprocess
+import json, math, random
 from fractions import Fraction
 
-EXAMPLE = os.path.join(os.path.dirname(os.path.abspath(__file__)), "..", "example")
-
-
-def read_table(name):
-    with open(f"{EXAMPLE}/{name}") as file:
-        return [[float(cell) for cell in row] for row in list(csv.reader(file))[1:]]
-
+import program
 
 # The curves fade in from 0.5 m/s below their first row.
-WIND, CURVES = read_table("wind.csv"), [[2.5, 0, 0]] + read_table("turbine.csv")
+WIND, CURVES = program.read_example_table("wind.csv"), [[2.5, 0, 0]] + program.read_example_table("turbine.csv")
 
 
-def run(count, round_to):
-    command = [os.environ["PROGRAM"], "site.json", "-n", str(count), "--effort", "1"]
-    command += ["--round-to", str(round_to)] if round_to else []
-    command += ["--wind", f"{EXAMPLE}/wind.csv", "--curves", f"{EXAMPLE}/turbine.csv"]
-    return subprocess.run(command, capture_output=True, text=True)
+def attempt(count, round_to):
+    rounding = ["--round-to", round_to] if round_to else []
+    return program.attempt("site.json", program.EXAMPLE_WIND, count, "--effort", 1, *rounding)
 
 
 def random_site(rng):
@@ -38,15 +30,14 @@ def random_site(rng):
             for angle, arm in arms
         ][:: rng.choice([1, -1])]
 
-    with open(f"{EXAMPLE}/site.json") as file:
-        return json.load(file) | {
-            "outline": star([east, north], 1400, rng.choice([5, 9, 40])),
-            "houses": [place(1200) for _ in range(rng.randrange(4))],
-            "wetlands": [star(place(900), 400, 6) for _ in range(rng.randrange(3))],
-            "existing": [place(1200) for _ in range(rng.randrange(2))],
-            "setbacks": {"outline": rng.choice([0, 65.5]), "houses": 350, "wetlands": rng.choice([0, 80])},
-            "left_out": [star(place(1100), 350, 5) for _ in range(rng.randrange(4))],
-        }
+    return program.read_example_site() | {
+        "outline": star([east, north], 1400, rng.choice([5, 9, 40])),
+        "houses": [place(1200) for _ in range(rng.randrange(4))],
+        "wetlands": [star(place(900), 400, 6) for _ in range(rng.randrange(3))],
+        "existing": [place(1200) for _ in range(rng.randrange(2))],
+        "setbacks": {"outline": rng.choice([0, 65.5]), "houses": 350, "wetlands": rng.choice([0, 80])},
+        "left_out": [star(place(1100), 350, 5) for _ in range(rng.randrange(4))],
+    }
 
 
 def squared_gap(a, b):
@@ -126,9 +117,9 @@ def yields(turbines):
 
 
 def check_layout(site, count, round_to):
-    result = run(count, round_to)
-    assert result.returncode == 0, result.stderr
-    rows = [line.split() for line in re.findall(r"^[EN]\d+  .*", result.stdout, re.M)]
+    result = attempt(count, round_to)
+    assert result.exit_code == 0, result.error
+    rows = program.rows(result.report, "EN")
     assert len(rows) == count
     turbines = [[Fraction(row[1]), Fraction(row[2])] for row in rows]
     check_rules(site, turbines)
@@ -140,10 +131,10 @@ def check_layout(site, count, round_to):
         expected = [gross, gross - net, (gross - net) / gross * 100, net]
         assert all(abs(float(cell) - value) < 0.051 for cell, value in zip(row[3:], expected)), row
 
-    before, added = map(float, re.findall(r"(\S+)  MWh$", result.stdout, re.M))
+    before, added = program.rival_and_credit(result.report)
     assert abs(before + added - sum(nets)) < 0.11
     yearly_cost = 4_600_000 * 0.07 / (1 - 1.07**-25) + 130_000
-    assert ("earns its cost" in result.stdout) == (added * 48 >= yearly_cost)
+    assert ("earns its cost" in result.report) == (added * 48 >= yearly_cost)
 
 
 def rounds_by_hand(site, report, meters):
@@ -151,7 +142,7 @@ def rounds_by_hand(site, report, meters):
         steps = math.floor(abs(Fraction(cell)) / meters + Fraction(1, 2))
         return steps * meters * (-1 if cell.startswith("-") else 1)
 
-    new = [[nearest(x), nearest(y)] for x, y in re.findall(r"^N\d+ +(\S+) +(\S+)", report, re.M)]
+    new = [[nearest(x), nearest(y)] for _, x, y, *_ in program.rows(report, "N")]
     try:
         check_rules(site, site["existing"] + new)
     except AssertionError:
@@ -161,11 +152,11 @@ def rounds_by_hand(site, report, meters):
 
 # One more than it says it fitted is refused, unless that's a layout without the option, rounded.
 def check_one_more(site, count, round_to):
-    exact = run(count, None)
-    if not round_to or exact.returncode == 1:
-        assert run(count, round_to).returncode == 1
-    elif run(count, round_to).returncode == 1:
-        assert not rounds_by_hand(site, exact.stdout, round_to)
+    exact = attempt(count, None)
+    if not round_to or exact.exit_code == 1:
+        assert attempt(count, round_to).exit_code == 1
+    elif attempt(count, round_to).exit_code == 1:
+        assert not rounds_by_hand(site, exact.report, round_to)
     else:
         print(count, "fit only by rounding")
         check_layout(site, count, round_to)
@@ -173,15 +164,11 @@ def check_one_more(site, count, round_to):
 
 for seed in range(12):
     print("site", seed)
-    text = json.dumps(random_site(random.Random(seed)))
-    with open("site.json", "w") as file:
-        file.write(text)
-    site = json.loads(text, parse_float=Fraction, parse_int=Fraction)
+    with open(program.write_site(random_site(random.Random(seed)))) as file:
+        site = json.load(file, parse_float=Fraction, parse_int=Fraction)
 
     for round_to in [None, 10 - seed % 10]:
-        refused = run(500, round_to)
-        assert refused.returncode == 1 and refused.stdout == ""
-        most = int(re.search(r"fitted was (\d+)", refused.stderr)[1])
+        most = program.most_fitted(attempt(500, round_to))
         check_one_more(site, most + 1, round_to)
         for count in [len(site["existing"]) + 1, most // 2, most]:
             check_layout(site, count, round_to)
