@@ -1,6 +1,13 @@
 # wakes
 
-Places wind turbines on a property to capture the most energy in a year. It prints their coordinates, what each loses to the others' wakes, and whether the last one earns its cost.
+`wakes` places wind turbines on a property so that they capture the most energy in a year. A turbine slows the wind behind it, and that wake takes energy from the turbines downwind. You give the command your land, your wind, a turbine's curves and the number of turbines that you want. It prints where they should stand, what each one loses to wakes, and whether the last one earns its cost.
+
+It never trades the spacing or a setback for energy, and it never moves a turbine that already stands. If it can't fit the number that you asked for, it says so and prints no layout.
+
+## A first run
+The command reads three kinds of file, and example/ has one of each, with made-up numbers. The site describes your land, what stands on it and your costs. The wind table says how often the wind blows from each direction at each speed. The curves give the new turbines' power and thrust at each speed.
+
+From the top of the project, build the command and ask for six turbines:
 
     stet build -o tmp/wakes
     tmp/wakes example/site.json --wind example/wind.csv --curves example/turbine.csv --turbines 6
@@ -25,18 +32,41 @@ The last turbine earns its cost.
 Energy is per year. Each wind direction was spread over 30 degrees.
 ```
 
-E is an existing turbine and N is a new one. **`--turbines` counts both.** Ask for just the number that exist to have them assessed where they stand.
+The site has two turbines already, so the command placed four more. **`--turbines` counts the existing turbines as well as the new ones.** To have the existing ones assessed where they stand, ask for just that many.
 
-The exit code is 0 with a layout, 1 if it couldn't fit the turbines, 2 for bad input and 3 if the output was lost. With 1, it says how many it did fit.
+## Reading the report
+The report has these parts, in this order.
 
-The same inputs give the same layout. It's a search, so a better layout or a tighter fit may exist: try another `--seed`, or a higher `--effort` than 10, above all when the verdict is close or the site is nearly full. In trials with one prevailing wind and up to 90% of the turbines that fit, the seed changed the farm's energy by under 1%. But all of that falls on the last turbine's credit, so a close verdict can turn on it. On a fuller site the energy can differ by 4%, and the credit by more than its own size. A low `--effort` or `--sector-width 0` adds to the scatter.
+1. The table has a row for each of your turbines, where E is an existing one and N is a new one. Gross is what it makes in a year before wakes, and Net is what's left after them.
+2. The verdict compares your total with that of the best layout that was found with one turbine fewer. The last turbine earns its cost if the difference, sold at your price, covers its upkeep and the level yearly payment that repays it over its life.
+3. If the site has neighbors, a second table shows what your new turbines cost them, and what they cost you.
+4. The last lines say how the inputs were taken. The widths of the wind's sectors come first. Then come any warning that the wind table doesn't cover the compass, any lines about curves that end early, and any notes on existing turbines that break a setback or the spacing.
 
-On four cores, 20 turbines take about 3 seconds, or 10 with a year of wind records, and 100 take 45. 400 take a minute and a half with `--effort 1`.
+| Exit code | Meaning |
+|-|-|
+| 0 | It printed a layout |
+| 1 | It couldn't fit the turbines, and says how many it did fit |
+| 2 | The input is bad |
+| 3 | The output was lost |
+
+## Options
+The command takes the site's file, and these options.
+
+| Option | Meaning |
+|-|-|
+| `--turbines`, `-n` | How many turbines you'll have, counting the existing ones. Required |
+| `--wind` | The wind table. Required |
+| `--curves` | The new turbines' curves. Required |
+| `--model` | The curves of a standing farm's model of turbine. It may be repeated |
+| `--sector-width` | One width for every sector of the wind, from 0 to 360 degrees. Without it, the widths come from the table |
+| `--round-to` | Puts the new turbines on multiples of this many meters, which is a whole number from 1 to 10 |
+| `--effort` | How long to search, from 1 to 1,000,000. The default is 10, and the time grows in step with it |
+| `--seed` | A whole number that chooses the search's random moves. The default is 1 |
 
 ## The inputs
-example/ has one of each, with made-up numbers.
 
-**The site** is JSON. Lengths are in meters, and a point is `[east, north]` on a flat grid such as UTM, not a longitude and latitude.
+### The site
+The site is a JSON file. Lengths are in meters, and a point is `[east, north]` on a flat grid such as UTM, not a longitude and latitude. Coordinates are taken to the nearest millimeter, and the setbacks and the spacing are rounded up to one.
 
 | Field | Meaning |
 |-|-|
@@ -46,8 +76,8 @@ example/ has one of each, with made-up numbers.
 | `wetlands` | A list of outlines. Optional |
 | `farms` | A list of other standing turbines, yours or a neighbor's. See below. Optional |
 | `setbacks` | The least distance from a tower's center to the `outline`, `houses` and `wetlands`. Allow for the blades yourself |
-| `spacing` | The least distance between two towers |
-| `rotor_diameter` | The new turbines' |
+| `spacing` | The least distance between two towers. It must be at least every rotor's diameter |
+| `rotor_diameter` | The diameter of the new turbines' rotors |
 | `hub_height` | The height of the wind table, and of every turbine whose farm gives none. From half the rotor's diameter to 1000. Needed if any farm has one |
 | `wind_shear` | From 0 to 1. A turbine's free wind is the table's times (its height / the site's) to this power. Needed if any farm has a `hub_height` |
 | `wake_decay` | Meters that a wake's radius grows for each meter downwind. Optional, and 0.075 by default, as is usual on land |
@@ -55,44 +85,36 @@ example/ has one of each, with made-up numbers.
 
 Use `left_out` to leave out a parcel. The `outline` can also go in to one, round it the other way and back, but the line that leads in then gets a setback too, which can cost a turbine.
 
-**The wind** is CSV with the columns `direction` (where it blows from, in degrees clockwise from the grid's north), `speed` (m/s at hub height) and `percent` (of the year, adding up to 100 with calms). A calm is a row with a speed of 0, under any direction.
+### The wind
+The wind table is a CSV file with three columns. `direction` is where the wind blows from, in degrees clockwise from the grid's north. `speed` is in m/s at hub height. `percent` is the share of the year, and adds up to 100 with the calms. A calm is a row with a speed of 0, under any direction.
 
-Each direction's hours are spread over a sector around it, so that turbines can't hide between the listed directions. A direction's neighbor on each side is the nearest listed one that's at least 5 degrees from it, and its sector is as wide as the gap to the farther of the two. If no gap from one listed direction to the next is over 90 degrees, all the way round, the table covers the whole compass and every neighbor counts. In any other table, a neighbor that's over 45 degrees away doesn't count, and a direction with no nearer one gets 45. So list a quarter that has no wind too, with a speed above 0 and 0%, or the others are narrowed and the losses will be too low. Unless you set a width, the report warns of a table that doesn't cover the compass. `--sector-width` sets one width for all, and 0 takes the directions exactly.
+The rows may be a summary, or a year of hourly or ten-minute records. If a table has more than 360 different directions, each is first rounded to a whole degree, with halves up, whatever the `--sector-width`. Calms don't count toward those, and 360 is the same direction as 0.
 
-So 270 and 271 alone each get 45 degrees, and each row keeps its own direction and hours. **Directions that are 5 degrees apart or more are taken as separate sectors:** 270 and 275 alone each get only 5. If such rows stand for one sector, set its width with `--sector-width`.
+Each direction's hours are then spread over a sector around it, so that turbines can't hide between the listed directions. `--sector-width` sets one width for all, and 0 takes the directions exactly. Without it, each width is worked out from the table:
 
-The rows may be a year of hourly or ten-minute records. If a table has more than 360 different directions, each is first rounded to a whole degree, with halves up, whatever the `--sector-width`. Calms don't count, and 360 is 0.
+1. A direction's neighbor on each side is the nearest listed direction that's at least 5 degrees from it.
+2. The table covers the whole compass if no gap from one listed direction to the next is over 90 degrees, all the way round. Every neighbor then counts. In any other table, a neighbor that's over 45 degrees away doesn't count, and the report has a warning.
+3. A sector is as wide as the gap to the farther neighbor that counts. If neither counts, it's 45 degrees wide.
 
-**The curves** are CSV with the columns `speed`, `power_kw` and `thrust_coefficient`, from the cut-in speed to the cut-out. The turbine is stopped above the highest speed. If that's under 20 m/s, the file may have been cut short, so the report adds a line for it. `--curves` comes first, and then each `--model` in your order.
+Two things follow from this. **List a quarter that has no wind too,** with a speed above 0 and 0%, or the other sectors are narrowed and the losses will be too low. And **directions that are 5 degrees apart or more are separate sectors.** In a table of just 270 and 271, each row keeps its own direction and hours and gets 45 degrees, but in a table of just 270 and 275, each gets only 5. If such rows stand for one sector, set its width with `--sector-width`.
+
+### The curves
+The curves are a CSV file with the columns `speed`, `power_kw` and `thrust_coefficient`, and rows from the cut-in speed to the cut-out. The turbine is stopped above the highest speed. If that's under 20 m/s, the file may have been cut short, so the report adds a line like this one. The line for `--curves` comes first, and then those for each `--model` in your order.
 
     turbine.csv ends at 11 m/s, so that's taken as the cut-out.
 
-The report ends with the sectors' widths, then any warning about the compass, any lines about cut-outs, and the notes on existing turbines.
-
-## Rounding for staking
-`--round-to METERS`, a whole number from 1 to 10, puts each new turbine's east and north on multiples of that many meters, counted from the grid's 0. With `--round-to 10`, the first example's table is:
-
-```
-Turbine    East m   North m  Gross MWh  Wake loss MWh  Loss %  Net MWh
-E1        450.000   550.000    13443.8          209.8    1.56  13233.9
-E2        950.000   450.000    13443.8          466.2    3.47  12977.6
-N1        850.000  2180.000    13443.8          132.6    0.99  13311.2
-N2       3010.000   360.000    13443.8          136.3    1.01  13307.5
-N3       3040.000  2610.000    13443.8          172.2    1.28  13271.5
-N4       3090.000  1350.000    13443.8          216.5    1.61  13227.3
-Total                          80662.5         1333.6    1.65  79329.0
-```
-
-Turbines that already stand aren't rounded. Every figure is for the rounded layout, and the layout with one fewer is rounded too.
-
-**The setbacks and the spacing still hold, so a turbine doesn't always get the nearest multiples.** N2 went from 3016.501 to 3010, since 3020 is too near the property line. You usually get the layout that you'd get without the option, with each turbine a step or two away at most. If that can't be rounded, another is searched for among the multiples. A nearly full site may hold a turbine or two fewer, and a scrap of land with no multiples in it holds none.
-
-It never refuses before it has tried rounding the very layout that the same command prints without the option. So if that layout's nearest multiples keep every rule, you get a layout. The most that a refusal says it fitted is what it packed among the multiples. Asking for that many succeeds, and asking for a few more sometimes does.
-
-On the example with 20 turbines, rounding to 10 m costs 0.04% of the energy, and takes about as long. A refusal takes twice as long, and a site with tens of thousands of corners can take three times.
-
 ## Neighbors and other models
 List a neighbor's turbines, or yours of another model or height, in the site's `farms`.
+
+| A farm's field | Meaning |
+|-|-|
+| `name` | One line, not blank or repeated |
+| `mine` | `true` or `false` |
+| `turbines` | One or more points |
+| `model`, `rotor_diameter` | Both, or neither for the new model. `--model`, which may be repeated, gives a model's curves in the form of `--curves`, and `models/v80.csv` is named `v80` |
+| `hub_height` | From half its rotor's diameter to 1000. Optional, unless the site has one that's under half that diameter |
+
+Your farms' turbines are existing ones, numbered after those in `existing`, so `--turbines` counts them. A neighbor's aren't counted or listed. New turbines keep the spacing from all of them.
 
     tmp/wakes example/farms.json --wind example/wind.csv --curves example/turbine.csv \
       --model example/models/v80.csv --turbines 7
@@ -123,26 +145,60 @@ The neighbors' wakes cost this farm 1104.7 MWh.
 Energy is per year. Each wind direction was spread over 30 degrees.
 ```
 
-| A farm's field | Meaning |
-|-|-|
-| `name` | One line, not blank or repeated |
-| `mine` | `true` or `false` |
-| `turbines` | One or more points |
-| `model`, `rotor_diameter` | Both, or neither for the new model. `--model`, which may be repeated, gives a model's curves in the form of `--curves`, and `models/v80.csv` is named `v80` |
-| `hub_height` | From half its rotor's diameter to 1000. Optional, unless the site's is under half that diameter |
+Before is a neighbor's output with all that stands today, and After adds your new turbines. The search raises only your total, so what a neighbor loses changes neither the layout nor the last turbine's credit. The line under that table is what this same layout would make with no neighbors, less what it makes.
 
-Your farms' turbines are existing ones, numbered after `existing`, so `--turbines` counts them. A neighbor's aren't counted or listed. New turbines keep the spacing from all of them, and the spacing must be at least every rotor's diameter.
+## Rounding for staking
+`--round-to` puts each new turbine's east and north on multiples of a number of meters, counted from the grid's 0. Turbines that already stand aren't rounded. Every figure is for the rounded layout, and the layout with one fewer is rounded too. With `--round-to 10`, the first run's table is:
 
-Before is a neighbor's output with all that stands today, and After adds your new turbines. The search raises only your total, so it makes no effort to spare a neighbor. The last line is what this same layout would make with no neighbors, less what it makes.
+```
+Turbine    East m   North m  Gross MWh  Wake loss MWh  Loss %  Net MWh
+E1        450.000   550.000    13443.8          209.8    1.56  13233.9
+E2        950.000   450.000    13443.8          466.2    3.47  12977.6
+N1        850.000  2180.000    13443.8          132.6    0.99  13311.2
+N2       3010.000   360.000    13443.8          136.3    1.01  13307.5
+N3       3040.000  2610.000    13443.8          172.2    1.28  13271.5
+N4       3090.000  1350.000    13443.8          216.5    1.61  13227.3
+Total                          80662.5         1333.6    1.65  79329.0
+```
 
-Sixty neighboring turbines make the first example with 20 take about two and a half times as long, and 1000 make it take about 35 seconds.
+**The setbacks and the spacing still hold, so a turbine doesn't always get the nearest multiples.** N2 went from 3016.501 to 3010, since 3020 is too near the property line.
+
+The command first packs the turbines among the multiples, to see whether they fit. What it does next depends on that.
+
+- If they fit, it searches as it would without the option, and rounds what it finds. So you usually get the layout that you'd get without the option, with each turbine a step or two away at most. If that can't be rounded, it searches among the multiples instead.
+- If they don't fit, it rounds the very layout that the same command prints without the option. It refuses only if there's no such layout, or if that one can't be rounded. So if that layout's nearest multiples keep every rule, you get a layout.
+
+A nearly full site may hold a turbine or two fewer with the option, and a scrap of land with no multiples in it holds none. A refusal gives the most that were packed among the multiples. Asking for that many succeeds, and a few more sometimes fit too.
+
+On the example with 20 turbines, rounding to 10 m costs 0.04% of the energy.
+
+## How far to trust a layout
+The same inputs give the same layout. But it comes from a search, so a better layout or a tighter fit may exist. Try another `--seed` or a higher `--effort`, above all when the verdict is close or the site is nearly full.
+
+In trials with one prevailing wind and up to 90% of the turbines that fit, the seed changed the farm's energy by under 1%. But all of that falls on the last turbine's credit, so a close verdict can turn on it. On a fuller site the energy can differ by 4%, and the credit by more than its own size. A low `--effort` or `--sector-width 0` adds to the scatter. A run that asks for one turbine fewer may also find a better or a worse layout than the one that the verdict used.
+
+The ground is taken to be flat, and wakes are the only loss that's counted. Lower the price to allow for others, such as downtime.
+
+## How long it takes
+On four cores, 20 turbines take about 3 seconds, or 10 with a year of wind records, and 100 turbines take 45 seconds. With `--effort 1`, 400 turbines take a minute and a half.
+
+Sixty neighboring turbines make the example with 20 take about two and a half times as long, and 1000 make it take about 35 seconds.
+
+With `--round-to`, the example takes about as long as without it. A refusal takes twice as long, and a site with tens of thousands of corners can take three times as long.
 
 ## How it works
-Wakes follow the Jensen model, on flat ground. For each direction and speed, the turbines are solved from upwind to downwind, whoever owns them, each by its own curves and the wind that reaches it. A wake starts as wide as its source's rotor, and is felt by the share of a rotor that it covers, allowing for their heights. Overlapping wakes add as the root of the sum of their squares. No other losses, such as downtime, are counted, so lower the price to allow for them.
+Wakes follow the Jensen model. For each direction and speed, the turbines are solved from upwind to downwind, whoever owns them, each by its own curves, rotor and height and the wind that reaches it. A wake starts as wide as its source's rotor, and is felt by the share of a rotor that it covers, allowing for their heights. Overlapping wakes add as the root of the sum of their squares.
 
-The turbines are packed in (src/fit.stet), and then moved by simulated annealing (src/search.stet). At first they may come too close, so that they can pass each other on a crowded site (src/rearrange.stet), but only a layout that keeps every rule is taken from that. With `--round-to`, the result is then rounded (src/rounding.stet). A quick estimate steers that, with each wake's real size and height, but with differences in thrust averaged over the speeds, and with the wind of many close directions pooled by whole degree. Then the full solver (src/wakes.stet) picks the winner and gives every printed figure.
+src/plan.stet takes these steps.
 
-The last turbine is credited with all of your turbines' output, less that of the best layout found with one fewer. Each of the two gets its own search, and is then replaced if the other beats it by simply losing or gaining a turbine. Its cost is its upkeep and the level yearly payment that repays it over its life.
+1. The turbines are packed in, with no thought for energy (src/fit.stet).
+2. They're moved by simulated annealing (src/search.stet). At first they may come too close, so that they can pass each other on a crowded site (src/rearrange.stet), but only a layout that keeps every rule is taken from that.
+3. With `--round-to`, the result is rounded (src/rounding.stet).
+4. A rival layout with one turbine fewer gets a search of its own. Each of the two is then replaced if the other beats it by simply losing or gaining a turbine (src/contest.stet).
+
+A quick estimate steers the annealing (src/estimate.stet). It uses each wake's real size and height, but it averages differences in thrust over the speeds, and pools the wind of many close directions by whole degree. The full solver picks the winner and gives every printed figure (src/wakes.stet).
+
+`stet prove` proves the claims below, and `stet test --scripts` runs the tests. A module's tests are beside it, those of the whole command are in src/command/ by subject, and the scripts in test/ run the built program. NOTES.md has the rules that must always hold, and the finer ones that this page leaves out.
 
 ## What's proved
 These hold for any layout that's reported, to the millimeter. It isn't proved that a layout is found whenever one exists, so "couldn't fit" doesn't show that there's no room. The proofs start from the numbers read from the site's JSON, and stop before the table's columns are laid out.
